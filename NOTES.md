@@ -1,0 +1,22 @@
+# Notes
+
+## Open questions about the spec
+1. **Which wins when an object's hottest child is itself seldom used?** The spec puts the hottest
+   child directly after its parent, and also sends seldom used branches to the far end. Here the
+   first wins, since its only stated exception is a child that was already placed. Counts of zero
+   are equal counts, so an object whose links were never followed still gets its first child.
+   Only its other children go to the far end. The price is that some unread objects lie between
+   hot chains.
+2. **What is a recorded visit?** Here it is a sampled follow of a link, so that recording costs no
+   more than sampling does. A sample interval of 1 records every follow.
+
+## Rules that must always hold
+1. After a collection, everything that I can reach has the same bytes and the same links, and
+   what was shared is still shared, cycles included.
+2. An object's hottest child lies directly after it, unless that child was already placed.
+3. Equal counts are settled by field order.
+4. Sampling never keeps anything alive, and never changes what I read.
+5. Heavily used chains lie together at the front, seldom used branches lie at the far end, and
+   what I stop using stops counting as used.
+6. The report's two counts of lines are exact, and are about the same visits.
+7. A reference from before a collection never reads or changes some other object.
