@@ -1,0 +1,76 @@
+// How objects are laid out in memory. An object is a header word, then a word for each link, then
+// its bytes, padded to a whole word.
+
+pub const word_size = 8
+
+// A position in memory, in words.
+pub type Address = u32
+
+// The target of an empty link. Memory ends before this address.
+pub const nowhere: Address = 0xffff_ffff
+
+pub const max_links = (1 << 29) - 1
+pub const max_bytes = (1 << 32) - 1
+pub type LinkCount = Int where 0 <= it <= max_links
+pub type ByteCount = Int where 0 <= it <= max_bytes
+
+// Bits 0 to 31 count the object's bytes, and bits 32 to 60 count its links.
+pub data Header { bits: u64 }
+
+pub fn Header.new(links: LinkCount, bytes: ByteCount) -> Header {
+  claim result.link_count() == links and result.byte_count() == bytes
+
+  Header { bits: (u64(links) << 32) | u64(bytes) }
+}
+
+pub fn Header.link_count(self) -> LinkCount { Int((@bits >> 32) & max_links) }
+pub fn Header.byte_count(self) -> ByteCount { Int(@bits & max_bytes) }
+
+// The size of the whole object, in words.
+pub fn Header.size(self) -> Int { 1 + @link_count() + @byte_count().ceil_div(word_size) }
+
+// Bits 0 to 31 are the target's address.
+pub data Link { bits: u64 }
+
+pub fn Link.to(target: Address) -> Link {
+  claim result.target() == target
+
+  Link { bits: u64(target) }
+}
+
+pub fn Link.target(self) -> Address { u32.wrap(@bits) }
+pub fn Link.is_empty(self) -> Bool { @target() == nowhere }
+
+// Objects, one after another with no gaps. It holds bytes and not words, so that it can lend an
+// object's bytes without copying them.
+pub data Memory { bytes: List<u8> = [] }
+
+// The number of words.
+pub fn Memory.size(self) -> Size { @bytes.size / word_size }
+
+pub fn Memory.header(self, at: Int) -> Header { Header { bits: @bytes.load_le64(at * word_size) } }
+pub fn Memory.link(self, at: Int) -> Link { Link { bits: @bytes.load_le64(at * word_size) } }
+
+pub fn Memory.set_header(edit self, at: Int, header: Header) {
+  @bytes.store_le64(at * word_size, header.bits)
+}
+
+pub fn Memory.set_link(edit self, at: Int, link: Link) {
+  @bytes.store_le64(at * word_size, link.bits)
+}
+
+// Adds an object whose links are empty and whose bytes are zero.
+pub fn Memory.add_object(edit self, header: Header) -> Address {
+  address = Address(@size())
+  @bytes.grow_by(header.size() * word_size, 0)
+  @set_header(address, header)
+  for field in 0..header.link_count() { @set_link(link_address(address, field), Link.to(nowhere)) }
+  address
+}
+
+pub fn link_address(object: Address, field: Int) -> Int { Int(object) + 1 + field }
+
+// Where an object's own bytes begin, in words.
+pub fn bytes_address(object: Address, header: Header) -> Int {
+  link_address(object, header.link_count())
+}
