@@ -1,7 +1,9 @@
-// A heap of linked objects.
+// A heap of linked objects, with a copying collector.
 
 pub module
 
+import ./heap/breadth_first
+import ./heap/copier { Copier }
 import ./heap/words { Address, Header, Link, Memory, nowhere, word_size }
 
 pub type LinkCount = words.LinkCount
@@ -16,12 +18,16 @@ pub data Options {
   capacity: Capacity = max_capacity,
 }
 
-// Refers to an object. Nothing ties it to one heap, so use it only with the heap that it came from.
-pub type Object { address: Address }
+// Refers to an object until the next collection, and using it after that is a panic. Nothing ties
+// it to one heap, so use it only with the heap that it came from.
+pub type Object { address: Address, collections: Int }
 
 Object is Equal
 
-pub type ObjectHeap { options: Options, memory: Memory }
+pub type ObjectHeap { options: Options, memory: Memory, collections: Int = 0 }
+
+// What a collection did.
+pub data Report { live_objects: Int, live_bytes: Int, freed_bytes: Int }
 
 pub data Full { capacity: Int }
 
@@ -49,7 +55,7 @@ pub fn ObjectHeap.allocate(edit self, links: LinkCount, bytes: ByteCount) -> Obj
     fail Full { capacity: @options.capacity }
   }
 
-  Object { address: @memory.add_object(header) }
+  @object_at(@memory.add_object(header))
 }
 
 // Adds an object whose links are empty, and which holds a copy of the bytes.
@@ -71,7 +77,7 @@ pub fn ObjectHeap.bytes(self, object: Object) -> edit [u8] {
 pub fn ObjectHeap.link_count(self, object: Object) -> LinkCount { @header(object).link_count() }
 
 // How far the object is from the start of the heap, in bytes.
-pub fn ObjectHeap.offset(self, object: Object) -> Int { Int(object.address) * word_size }
+pub fn ObjectHeap.offset(self, object: Object) -> Int { Int(@address(object)) * word_size }
 
 // The bytes that the object takes, with its header, links and padding.
 pub fn ObjectHeap.size_of(self, object: Object) -> Int { @header(object).size() * word_size }
@@ -79,15 +85,44 @@ pub fn ObjectHeap.size_of(self, object: Object) -> Int { @header(object).size() 
 // Returns what a link leads to, or none if it's empty.
 pub fn ObjectHeap.peek(self, object: Object, field: Int) -> Object? {
   link = @memory.link(@link_address(object, field))
-  if link.is_empty() { none } else { Object { address: link.target() } }
+  if link.is_empty() { none } else { @object_at(link.target()) }
 }
 
 // Points a link at an object, or empties it.
 pub fn ObjectHeap.set_link(edit self, object: Object, field: Int, target: Object?) {
-  @memory.set_link(@link_address(object, field), Link.to(target?.address else nowhere))
+  address = if target is some(child) { @address(child) } else { nowhere }
+  @memory.set_link(@link_address(object, field), Link.to(address))
 }
 
-fn ObjectHeap.header(self, object: Object) -> Header { @memory.header(object.address) }
+// Keeps what the roots can reach, and frees the rest. Each root is changed to refer to its object's
+// new place, and every other Object goes out of date.
+pub fn ObjectHeap.collect(edit self, edit roots: [Object]) -> ignorable Report {
+  // An outdated root has to be refused before anything moves.
+  addresses = roots.map(root => @address(root))
+  size_before = @used_bytes()
+
+  var copier = Copier.new(replace(edit @memory, Memory {}))
+  breadth_first.copy_all(edit copier, addresses)
+
+  @collections += 1
+  for index, address in addresses { roots[index] = @object_at(copier.forward(address)) }
+  live_objects = copier.copied_objects
+  @memory = copier.finish()
+  Report { live_objects, live_bytes: @used_bytes(), freed_bytes: size_before - @used_bytes() }
+}
+
+fn ObjectHeap.object_at(self, address: Address) -> Object {
+  Object { address, collections: @collections }
+}
+
+fn ObjectHeap.address(self, object: Object) -> Address {
+  claim object.collections == @collections
+
+  if object.collections != @collections { panic("the Object is from before a collection") }
+  object.address
+}
+
+fn ObjectHeap.header(self, object: Object) -> Header { @memory.header(@address(object)) }
 
 fn ObjectHeap.link_address(self, object: Object, field: Int) -> Int {
   if not 0 <= field < @link_count(object) { panic("the object has no such link") }

@@ -49,3 +49,75 @@ test "a field that isn't one of the object's links is refused" {
     changed.set_link(object, field, none)
   })
 }
+
+// Adds an object whose bytes are its name, with a link to each child.
+fn ObjectHeap.add(edit self, name: Str, children: [Object] = []) -> Object {
+  object = @allocate_with(children.size, name)
+  for field, child in children { @set_link(object, field, child) }
+  object
+}
+
+// The names of all the objects, in the order in which they lie in memory.
+fn ObjectHeap.layout(self) -> Text {
+  var names = List<Text>(), address = 0
+  while address < @memory.size() {
+    object = @object_at(Address(address))
+    names.push(@bytes(object).utf8_lossy())
+    address += @header(object).size()
+  }
+
+  names.join(" ")
+}
+
+test "breadth-first copying goes level by level, and frees what no root reaches" {
+  var heap = ObjectHeap.new()
+  a = heap.add("a", [heap.add("a1"), heap.add("a2")])
+  b = heap.add("b", [heap.add("b1")])
+  _ = heap.add("dropped", [a])
+  var roots = [heap.add("root", [a, b])]
+  expect heap.collect(edit roots) == Report { live_objects: 6, live_bytes: 136, freed_bytes: 24 }
+  expect heap.layout() == "root a b a1 a2 b1"
+}
+
+test "sharing, cycles and repeated roots survive a collection" {
+  var heap = ObjectHeap.new()
+  subtitle = heap.add("subtitle")
+  episode = heap.add("episode", [subtitle, subtitle, subtitle])
+  heap.set_link(episode, 2, episode)
+  var roots = [episode, subtitle, episode]
+  expect heap.collect(edit roots).live_objects == 2
+  expect roots[0] == roots[2] and heap.peek(roots[0], 2) == roots[0]
+  expect heap.peek(roots[0], 0) == roots[1] and heap.peek(roots[0], 1) == roots[1]
+}
+
+test "a collection with no roots makes room in a full heap" {
+  var heap = ObjectHeap.new(Options { capacity: 16 }), roots = List<Object>()
+  _ = heap.add("first")
+  expect heap.add("second") fails Full { .. }
+  expect heap.collect(edit roots).freed_bytes == 16
+  expect heap.add("second") succeeds
+}
+
+type Use = bytes | link_count | offset | size_of | peek | link_from | link_to | collect
+
+test "an Object from before a collection is refused, even if its object didn't move" {
+  var heap = ObjectHeap.new()
+  outdated = heap.allocate(links: 1, bytes: 1)
+  var roots = [outdated]
+  heap.collect(edit roots)
+  use = each(Use.all)
+  sim.allow_panics(1)
+  expect panics(() => {
+    var changed = copy heap, outdated_roots = [outdated]
+    match use {
+      :bytes => _ = heap.bytes(outdated)
+      :link_count => _ = heap.link_count(outdated)
+      :offset => _ = heap.offset(outdated)
+      :size_of => _ = heap.size_of(outdated)
+      :peek => _ = heap.peek(outdated, 0)
+      :link_from => changed.set_link(outdated, 0, none)
+      :link_to => changed.set_link(roots[0], 0, outdated)
+      :collect => _ = changed.collect(edit outdated_roots)
+    }
+  })
+}

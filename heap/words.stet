@@ -14,11 +14,15 @@ pub const max_bytes = (1 << 32) - 1
 pub type LinkCount = Int where 0 <= it <= max_links
 pub type ByteCount = Int where 0 <= it <= max_bytes
 
-// Bits 0 to 31 count the object's bytes, and bits 32 to 60 count its links.
+// Bits 0 to 31 count the object's bytes, bits 32 to 60 count its links, and the rest are flags.
+// Once the object has been copied, its old header holds only the new address and `forwarded_flag`.
 pub data Header { bits: u64 }
+
+const forwarded_flag: u64 = 1 << 63
 
 pub fn Header.new(links: LinkCount, bytes: ByteCount) -> Header {
   claim result.link_count() == links and result.byte_count() == bytes
+  claim result.forwarded_to() is none
 
   Header { bits: (u64(links) << 32) | u64(bytes) }
 }
@@ -28,6 +32,16 @@ pub fn Header.byte_count(self) -> ByteCount { Int(@bits & max_bytes) }
 
 // The size of the whole object, in words.
 pub fn Header.size(self) -> Int { 1 + @link_count() + @byte_count().ceil_div(word_size) }
+
+pub fn Header.forwarding(address: Address) -> Header {
+  claim result.forwarded_to() == address
+
+  Header { bits: forwarded_flag | u64(address) }
+}
+
+pub fn Header.forwarded_to(self) -> Address? {
+  if (@bits & forwarded_flag) != 0 { u32.wrap(@bits) } else { none }
+}
 
 // Bits 0 to 31 are the target's address.
 pub data Link { bits: u64 }
