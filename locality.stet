@@ -4,16 +4,25 @@ pub module
 
 import ./heap/breadth_first
 import ./heap/copier { Copier }
+import ./heap/sampler { Sampler }
 import ./heap/words { Address, Header, Link, Memory, nowhere, word_size }
 
 pub type LinkCount = words.LinkCount
 pub type ByteCount = words.ByteCount
+pub type Heat = words.Heat
+pub type SampleInterval = sampler.Interval
 
 // Addresses count words of 8 bytes in 32 bits, so a heap can hold just under 32 GiB.
 pub const max_capacity: Int = Int(nowhere) * word_size
 pub type Capacity = Int where 0 <= it <= max_capacity
 
 pub data Options {
+  // On average, one follow in this many is sampled. With 1, they all are.
+  sample_interval: SampleInterval = 32,
+
+  // The same seed and the same calls give the same samples.
+  seed: Int = 0,
+
   // The most bytes that the objects may take, garbage included.
   capacity: Capacity = max_capacity,
 }
@@ -24,7 +33,7 @@ pub type Object { address: Address, collections: Int }
 
 Object is Equal
 
-pub type ObjectHeap { options: Options, memory: Memory, collections: Int = 0 }
+pub type ObjectHeap { options: Options, memory: Memory, sampler: Sampler, collections: Int = 0 }
 
 // What a collection did.
 pub data Report { live_objects: Int, live_bytes: Int, freed_bytes: Int }
@@ -38,7 +47,11 @@ Full is Shown {
 }
 
 pub fn ObjectHeap.new(options: Options = Options {}) -> ObjectHeap {
-  ObjectHeap { options, memory: Memory {} }
+  ObjectHeap {
+    options,
+    memory: Memory {},
+    sampler: Sampler.new(options.sample_interval, options.seed),
+  }
 }
 
 // The bytes that the objects take, garbage included.
@@ -82,16 +95,36 @@ pub fn ObjectHeap.offset(self, object: Object) -> Int { Int(@address(object)) * 
 // The bytes that the object takes, with its header, links and padding.
 pub fn ObjectHeap.size_of(self, object: Object) -> Int { @header(object).size() * word_size }
 
-// Returns what a link leads to, or none if it's empty.
+// Returns what a link leads to, or none if it's empty, and now and then takes a sample.
+pub fn ObjectHeap.follow(edit self, object: Object, field: Int) -> Object? {
+  claim result == (old self).peek(object, field)
+  claim never allocates
+
+  at = @link_address(object, field)
+  link = @memory.link(at)
+  if link.is_empty() { return none }
+  if @sampler.is_due() { @memory.set_link(at, link.sampled()) }
+  @object_at(link.target())
+}
+
+// Like `follow`, but never takes a sample. Use it for work that shouldn't shape the layout, such as
+// an export.
 pub fn ObjectHeap.peek(self, object: Object, field: Int) -> Object? {
   link = @memory.link(@link_address(object, field))
   if link.is_empty() { none } else { @object_at(link.target()) }
 }
 
-// Points a link at an object, or empties it.
+// A link's samples, which each collection halves.
+pub fn ObjectHeap.heat(self, object: Object, field: Int) -> Heat {
+  @memory.link(@link_address(object, field)).heat()
+}
+
+// Points a link at an object, or empties it. A link that changes starts again with no heat, since
+// its samples were about the old target.
 pub fn ObjectHeap.set_link(edit self, object: Object, field: Int, target: Object?) {
   address = if target is some(child) { @address(child) } else { nowhere }
-  @memory.set_link(@link_address(object, field), Link.to(address))
+  at = @link_address(object, field)
+  if @memory.link(at).target() != address { @memory.set_link(at, Link.to(address)) }
 }
 
 // Keeps what the roots can reach, and frees the rest. Each root is changed to refer to its object's

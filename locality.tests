@@ -121,3 +121,63 @@ test "an Object from before a collection is refused, even if its object didn't m
     }
   })
 }
+
+fn heap_that_samples_all() -> ObjectHeap { ObjectHeap.new(Options { sample_interval: 1 }) }
+
+fn ObjectHeap.follow_times(edit self, object: Object, field: Int, times: Int) {
+  for _ in 0..times { _ = @follow(object, field) }
+}
+
+test "following heats a link, but peeking doesn't, and an empty link stays cold" {
+  var heap = heap_that_samples_all()
+  child = heap.add("child")
+  parent = heap.add("parent", [child, child, child])
+  heap.set_link(parent, 2, none)
+  expect heap.follow(parent, 0) == child and heap.peek(parent, 1) == child
+  expect heap.follow(parent, 2) is none
+  expect [0, 1, 2].map(field => heap.heat(parent, field)) == [1, 0, 0]
+}
+
+test "each collection halves the heat, down to nothing" {
+  var heap = heap_that_samples_all()
+  var roots = [heap.add("parent", [heap.add("child")])]
+  heap.follow_times(roots[0], 0, 11)
+  for heat in [5, 2, 1, 0, 0] {
+    heap.collect(edit roots)
+    expect heap.heat(roots[0], 0) == heat
+  }
+}
+
+test "a link loses its heat only if it's given another target" {
+  var heap = heap_that_samples_all()
+  child = heap.add("child")
+  parent = heap.add("parent", [child])
+  heap.follow_times(parent, 0, 3)
+  heap.set_link(parent, 0, child)
+  expect heap.heat(parent, 0) == 3
+  heap.set_link(parent, 0, parent)
+  expect heap.heat(parent, 0) == 0
+}
+
+test "samples keep nothing alive" {
+  var heap = heap_that_samples_all()
+  series = heap.add("series", [heap.add("season")])
+  var roots = [heap.add("catalog", [series])]
+  heap.follow_times(roots[0], 0, 50)
+  heap.follow_times(series, 0, 50)
+  heap.set_link(roots[0], 0, none)
+  heap.collect(edit roots)
+  expect heap.layout() == "catalog"
+}
+
+test "fields that are followed in turn each get their share of the samples" {
+  var heap = ObjectHeap.new(Options { sample_interval: 8, seed: each(0..3) })
+  parent = heap.add("parent", List.filled(each(2, 8, 15), heap.add("child")))
+  fields = heap.link_count(parent)
+  for _ in 0..4000 {
+    for field in 0..fields { _ = heap.follow(parent, field) }
+  }
+
+  // 500 are expected, with a standard deviation of about 21.
+  for field in 0..fields { expect 420 <= heap.heat(parent, field) <= 580 }
+}

@@ -1,6 +1,6 @@
 // Moves objects from old memory to new, once each. Its caller chooses the order.
 
-import ./words { Address, Header, Link, Memory, word_size }
+import ./words { Address, Header, Memory, word_size }
 
 // The links of a copy still hold old addresses, until each is passed to `update_link`.
 pub type Copier { from: Memory, pub readonly to: Memory, pub readonly copied_objects: Int = 0 }
@@ -24,10 +24,12 @@ pub fn Copier.forward(edit self, object: Address) -> Address {
   address
 }
 
-// Points a link in the new memory at the copy of its target. The link mustn't be empty.
+// Points a link in the new memory at the copy of its target, and lets its heat fade. The link
+// mustn't be empty.
 pub fn Copier.update_link(edit self, at: Int) {
-  target = @forward(@to.link(at).target())
-  @to.set_link(at, Link.to(target))
+  link = @to.link(at)
+  target = @forward(link.target())
+  @to.set_link(at, link.aged(target))
 }
 
 pub fn Copier.finish(take self) -> Memory {

@@ -43,17 +43,41 @@ pub fn Header.forwarded_to(self) -> Address? {
   if (@bits & forwarded_flag) != 0 { u32.wrap(@bits) } else { none }
 }
 
-// Bits 0 to 31 are the target's address.
+// A link's count of samples.
+pub const max_heat = (1 << 31) - 1
+pub type Heat = Int where 0 <= it <= max_heat
+
+// Bits 0 to 31 are the target's address, and bits 33 to 63 are the heat. Keeping the heat here
+// means that a sample needs no lookup, moves with its object, and dies with it.
 pub data Link { bits: u64 }
 
+const heat_shift = 33
+
 pub fn Link.to(target: Address) -> Link {
-  claim result.target() == target
+  claim result.target() == target and result.heat() == 0
 
   Link { bits: u64(target) }
 }
 
 pub fn Link.target(self) -> Address { u32.wrap(@bits) }
 pub fn Link.is_empty(self) -> Bool { @target() == nowhere }
+pub fn Link.heat(self) -> Heat { Int(@bits >> heat_shift) }
+
+// The link after one more sample. Its heat stops at the top, so that it can't wrap round to cold.
+pub fn Link.sampled(self) -> Link {
+  claim result.target() == @target()
+  claim result.heat() == min(@heat() + 1, max_heat)
+
+  Link { bits: @bits + (u64(@heat() < max_heat) << heat_shift) }
+}
+
+// The link after a collection, which halves its heat.
+pub fn Link.aged(self, new_target: Address) -> Link {
+  claim result.target() == new_target
+  claim result.heat() == @heat() / 2
+
+  Link { bits: (u64(@heat() >> 1) << heat_shift) | u64(new_target) }
+}
 
 // Objects, one after another with no gaps. It holds bytes and not words, so that it can lend an
 // object's bytes without copying them.
