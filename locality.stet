@@ -1,9 +1,11 @@
-// A heap of linked objects, with a copying collector.
+// A heap of linked objects, with a copying collector that samples which links a program follows and
+// lays the survivors out along those paths.
 
 pub module
 
 import ./heap/breadth_first
 import ./heap/copier { Copier }
+import ./heap/hot_first
 import ./heap/sampler { Sampler }
 import ./heap/words { Address, Header, Link, Memory, nowhere, word_size }
 
@@ -11,6 +13,7 @@ pub type LinkCount = words.LinkCount
 pub type ByteCount = words.ByteCount
 pub type Heat = words.Heat
 pub type SampleInterval = sampler.Interval
+pub type HotThreshold = Int where 1 <= it <= words.max_heat
 
 // Addresses count words of 8 bytes in 32 bits, so a heap can hold just under 32 GiB.
 pub const max_capacity: Int = Int(nowhere) * word_size
@@ -22,6 +25,9 @@ pub data Options {
 
   // The same seed and the same calls give the same samples.
   seed: Int = 0,
+
+  // A link with at least this much heat is heavily used.
+  hot_threshold: HotThreshold = 2,
 
   // The most bytes that the objects may take, garbage included.
   capacity: Capacity = max_capacity,
@@ -35,8 +41,19 @@ Object is Equal
 
 pub type ObjectHeap { options: Options, memory: Memory, sampler: Sampler, collections: Int = 0 }
 
+// How a collection arranges the survivors. Breadth first ignores the samples, and is there to
+// compare with.
+pub type Order = hot_first | breadth_first
+
 // What a collection did.
-pub data Report { live_objects: Int, live_bytes: Int, freed_bytes: Int }
+pub data Report {
+  live_objects: Int,
+  live_bytes: Int,
+  freed_bytes: Int,
+
+  // The heavily used chains are in this many bytes at the front of the heap.
+  hot_bytes: Int,
+}
 
 pub data Full { capacity: Int }
 
@@ -129,19 +146,34 @@ pub fn ObjectHeap.set_link(edit self, object: Object, field: Int, target: Object
 
 // Keeps what the roots can reach, and frees the rest. Each root is changed to refer to its object's
 // new place, and every other Object goes out of date.
-pub fn ObjectHeap.collect(edit self, edit roots: [Object]) -> ignorable Report {
+pub fn ObjectHeap.collect(
+  edit self,
+  edit roots: [Object],
+  order: Order = :hot_first,
+) -> ignorable Report {
   // An outdated root has to be refused before anything moves.
   addresses = roots.map(root => @address(root))
   size_before = @used_bytes()
 
   var copier = Copier.new(replace(edit @memory, Memory {}))
-  breadth_first.copy_all(edit copier, addresses)
+  hot_size = match order {
+    :hot_first => hot_first.copy_all(edit copier, addresses, @options.hot_threshold)
+    :breadth_first => {
+      breadth_first.copy_all(edit copier, addresses)
+      0
+    }
+  }
 
   @collections += 1
   for index, address in addresses { roots[index] = @object_at(copier.forward(address)) }
   live_objects = copier.copied_objects
   @memory = copier.finish()
-  Report { live_objects, live_bytes: @used_bytes(), freed_bytes: size_before - @used_bytes() }
+  Report {
+    live_objects,
+    live_bytes: @used_bytes(),
+    freed_bytes: size_before - @used_bytes(),
+    hot_bytes: hot_size * word_size,
+  }
 }
 
 fn ObjectHeap.object_at(self, address: Address) -> Object {

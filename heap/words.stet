@@ -18,11 +18,12 @@ pub type ByteCount = Int where 0 <= it <= max_bytes
 // Once the object has been copied, its old header holds only the new address and `forwarded_flag`.
 pub data Header { bits: u64 }
 
+const marked_flag: u64 = 1 << 62
 const forwarded_flag: u64 = 1 << 63
 
 pub fn Header.new(links: LinkCount, bytes: ByteCount) -> Header {
   claim result.link_count() == links and result.byte_count() == bytes
-  claim result.forwarded_to() is none
+  claim result.forwarded_to() is none and not result.is_marked()
 
   Header { bits: (u64(links) << 32) | u64(bytes) }
 }
@@ -32,6 +33,12 @@ pub fn Header.byte_count(self) -> ByteCount { Int(@bits & max_bytes) }
 
 // The size of the whole object, in words.
 pub fn Header.size(self) -> Int { 1 + @link_count() + @byte_count().ceil_div(word_size) }
+
+pub fn Header.without_flags(self) -> Header { Header.new(@link_count(), @byte_count()) }
+
+// A collection marks the objects that it has found to be alive.
+pub fn Header.is_marked(self) -> Bool { (@bits & marked_flag) != 0 }
+pub fn Header.marked(self) -> Header { Header { bits: @bits | marked_flag } }
 
 pub fn Header.forwarding(address: Address) -> Header {
   claim result.forwarded_to() == address
