@@ -6,13 +6,15 @@ pub module
 import ./heap/breadth_first
 import ./heap/copier { Copier }
 import ./heap/hot_first
+import ./heap/lines
 import ./heap/sampler { Sampler }
-import ./heap/words { Address, Header, Link, Memory, nowhere, word_size }
+import ./heap/words { Address, Header, Memory, nowhere, word_size }
 
 pub type LinkCount = words.LinkCount
 pub type ByteCount = words.ByteCount
 pub type Heat = words.Heat
 pub type SampleInterval = sampler.Interval
+pub type LineSize = lines.LineSize
 pub type HotThreshold = Int where 1 <= it <= words.max_heat
 
 // Addresses count words of 8 bytes in 32 bits, so a heap can hold just under 32 GiB.
@@ -28,6 +30,9 @@ pub data Options {
 
   // A link with at least this much heat is heavily used.
   hot_threshold: HotThreshold = 2,
+
+  // The bytes in a line of memory, for the report. With 4096, it counts pages.
+  line_size: LineSize = 64,
 
   // The most bytes that the objects may take, garbage included.
   capacity: Capacity = max_capacity,
@@ -53,6 +58,11 @@ pub data Report {
 
   // The heavily used chains are in this many bytes at the front of the heap.
   hot_bytes: Int,
+
+  // The distinct lines that the visits recorded since the last collection touch, where the objects
+  // were and where they are now. Both leave out the objects that were freed.
+  lines_before: Int,
+  lines_after: Int,
 }
 
 pub data Full { capacity: Int }
@@ -112,7 +122,8 @@ pub fn ObjectHeap.offset(self, object: Object) -> Int { Int(@address(object)) * 
 // The bytes that the object takes, with its header, links and padding.
 pub fn ObjectHeap.size_of(self, object: Object) -> Int { @header(object).size() * word_size }
 
-// Returns what a link leads to, or none if it's empty, and now and then takes a sample.
+// Returns what a link leads to, or none if it's empty, and now and then takes a sample, which
+// heats the link and records the visit.
 pub fn ObjectHeap.follow(edit self, object: Object, field: Int) -> Object? {
   claim result == (old self).peek(object, field)
   claim never allocates
@@ -120,7 +131,7 @@ pub fn ObjectHeap.follow(edit self, object: Object, field: Int) -> Object? {
   at = @link_address(object, field)
   link = @memory.link(at)
   if link.is_empty() { return none }
-  if @sampler.is_due() { @memory.set_link(at, link.sampled()) }
+  if @sampler.is_due() { @memory.record_sample(at) }
   @object_at(link.target())
 }
 
@@ -141,7 +152,8 @@ pub fn ObjectHeap.heat(self, object: Object, field: Int) -> Heat {
 pub fn ObjectHeap.set_link(edit self, object: Object, field: Int, target: Object?) {
   address = if target is some(child) { @address(child) } else { nowhere }
   at = @link_address(object, field)
-  if @memory.link(at).target() != address { @memory.set_link(at, Link.to(address)) }
+  link = @memory.link(at)
+  if link.target() != address { @memory.set_link(at, link.redirected(address)) }
 }
 
 // Keeps what the roots can reach, and frees the rest. Each root is changed to refer to its object's
@@ -155,7 +167,7 @@ pub fn ObjectHeap.collect(
   addresses = roots.map(root => @address(root))
   size_before = @used_bytes()
 
-  var copier = Copier.new(replace(edit @memory, Memory {}))
+  var copier = Copier.new(replace(edit @memory, Memory {}), @options.line_size)
   hot_size = match order {
     :hot_first => hot_first.copy_all(edit copier, addresses, @options.hot_threshold)
     :breadth_first => {
@@ -166,14 +178,18 @@ pub fn ObjectHeap.collect(
 
   @collections += 1
   for index, address in addresses { roots[index] = @object_at(copier.forward(address)) }
-  live_objects = copier.copied_objects
-  @memory = copier.finish()
-  Report {
-    live_objects,
-    live_bytes: @used_bytes(),
-    freed_bytes: size_before - @used_bytes(),
+  live_bytes = copier.to.bytes.size
+  report = Report {
+    live_objects: copier.copied_objects,
+    live_bytes,
+    freed_bytes: size_before - live_bytes,
     hot_bytes: hot_size * word_size,
+    lines_before: copier.lines_before.count,
+    lines_after: copier.lines_after.count,
   }
+
+  @memory = copier.finish()
+  report
 }
 
 fn ObjectHeap.object_at(self, address: Address) -> Object {

@@ -259,3 +259,42 @@ test "a new favorite overtakes an old one as the old samples fade" {
     expect heap.layout().starts_with("catalog {favorite}")
   }
 }
+
+fn ObjectHeap.collect_lines(edit self, edit roots: [Object]) -> (Int, Int) {
+  report = @collect(edit roots)
+  (report.lines_before, report.lines_after)
+}
+
+test "the report counts the lines of a scattered chain, and of the same chain packed" {
+  var heap = heap_that_samples_all()
+  var chain = heap.allocate(links: 1, bytes: 0)
+  for _ in 1..8 {
+    _ = heap.allocate(links: 0, bytes: 104)
+    chain = heap.add("", [chain])
+  }
+
+  var roots = [chain]
+  while heap.follow(chain, 0) is some(next) { chain = next }
+  expect heap.collect_lines(edit roots) == (8, 2)
+  expect heap.collect_lines(edit roots) == (0, 0)  // No visit is reported twice.
+}
+
+test "a visit touches its own link and the target's bytes, but no other links" {
+  var heap = heap_that_samples_all()
+  index = heap.allocate(links: 63, bytes: 0)  // These are lines 0 to 7.
+
+  // Its header is in line 8, and its bytes in 10 and 11.
+  target = heap.allocate(links: 15, bytes: 65)
+  heap.set_link(index, 40, target)
+  heap.follow_times(index, 40, 3)
+  var roots = [index]
+  expect heap.collect_lines(edit roots) == (5, 5)
+}
+
+test "the report leaves out what was freed, and keeps a link that was emptied after its visit" {
+  var heap = ObjectHeap.new(Options { sample_interval: 1, line_size: 8 })
+  var roots = [heap.add_followed("parent", [(heap.add("dropped"), 1)])]
+  heap.set_link(roots[0], 0, none)
+  expect heap.collect_lines(edit roots) == (2, 2)
+  expect heap.collect_lines(edit roots) == (0, 0)
+}

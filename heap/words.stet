@@ -18,12 +18,13 @@ pub type ByteCount = Int where 0 <= it <= max_bytes
 // Once the object has been copied, its old header holds only the new address and `forwarded_flag`.
 pub data Header { bits: u64 }
 
+const visited_flag: u64 = 1 << 61
 const marked_flag: u64 = 1 << 62
 const forwarded_flag: u64 = 1 << 63
 
 pub fn Header.new(links: LinkCount, bytes: ByteCount) -> Header {
   claim result.link_count() == links and result.byte_count() == bytes
-  claim result.forwarded_to() is none and not result.is_marked()
+  claim result.forwarded_to() is none and not result.is_marked() and not result.is_visited()
 
   Header { bits: (u64(links) << 32) | u64(bytes) }
 }
@@ -35,6 +36,17 @@ pub fn Header.byte_count(self) -> ByteCount { Int(@bits & max_bytes) }
 pub fn Header.size(self) -> Int { 1 + @link_count() + @byte_count().ceil_div(word_size) }
 
 pub fn Header.without_flags(self) -> Header { Header.new(@link_count(), @byte_count()) }
+
+// Whether a recorded visit has arrived at the object since the last collection.
+pub fn Header.is_visited(self) -> Bool { (@bits & visited_flag) != 0 }
+
+pub fn Header.visited(self) -> Header {
+  claim result.is_visited() and result.without_flags() == @without_flags()
+  claim result.is_marked() == @is_marked()
+  claim (result.forwarded_to() is none) == (@forwarded_to() is none)
+
+  Header { bits: @bits | visited_flag }
+}
 
 // A collection marks the objects that it has found to be alive.
 pub fn Header.is_marked(self) -> Bool { (@bits & marked_flag) != 0 }
@@ -54,10 +66,11 @@ pub fn Header.forwarded_to(self) -> Address? {
 pub const max_heat = (1 << 31) - 1
 pub type Heat = Int where 0 <= it <= max_heat
 
-// Bits 0 to 31 are the target's address, and bits 33 to 63 are the heat. Keeping the heat here
-// means that a sample needs no lookup, moves with its object, and dies with it.
+// Bits 0 to 31 are the target's address, bit 32 is a flag, and bits 33 to 63 are the heat. Keeping
+// the heat here means that a sample needs no lookup, moves with its object, and dies with it.
 pub data Link { bits: u64 }
 
+const followed_flag: u64 = 1 << 32
 const heat_shift = 33
 
 pub fn Link.to(target: Address) -> Link {
@@ -70,17 +83,27 @@ pub fn Link.target(self) -> Address { u32.wrap(@bits) }
 pub fn Link.is_empty(self) -> Bool { @target() == nowhere }
 pub fn Link.heat(self) -> Heat { Int(@bits >> heat_shift) }
 
+// Whether a recorded visit has gone through the link since the last collection.
+pub fn Link.is_followed(self) -> Bool { (@bits & followed_flag) != 0 }
+
+// The link after it's pointed somewhere else. Its word was still touched, if it was followed.
+pub fn Link.redirected(self, target: Address) -> Link {
+  claim result.target() == target and result.heat() == 0 and result.is_followed() == @is_followed()
+
+  Link { bits: (@bits & followed_flag) | u64(target) }
+}
+
 // The link after one more sample. Its heat stops at the top, so that it can't wrap round to cold.
 pub fn Link.sampled(self) -> Link {
-  claim result.target() == @target()
+  claim result.target() == @target() and result.is_followed()
   claim result.heat() == min(@heat() + 1, max_heat)
 
-  Link { bits: @bits + (u64(@heat() < max_heat) << heat_shift) }
+  Link { bits: (@bits | followed_flag) + (u64(@heat() < max_heat) << heat_shift) }
 }
 
 // The link after a collection, which halves its heat.
 pub fn Link.aged(self, new_target: Address) -> Link {
-  claim result.target() == new_target
+  claim result.target() == new_target and not result.is_followed()
   claim result.heat() == @heat() / 2
 
   Link { bits: (u64(@heat() >> 1) << heat_shift) | u64(new_target) }
@@ -111,6 +134,14 @@ pub fn Memory.add_object(edit self, header: Header) -> Address {
   @set_header(address, header)
   for field in 0..header.link_count() { @set_link(link_address(address, field), Link.to(nowhere)) }
   address
+}
+
+// Notes a sample of the link at this address, and the visit to its target. All of that goes in
+// words that the visit reads anyway.
+pub fn Memory.record_sample(edit self, at: Int) {
+  link = @link(at)
+  @set_link(at, link.sampled())
+  @set_header(link.target(), @header(link.target()).visited())
 }
 
 pub fn link_address(object: Address, field: Int) -> Int { Int(object) + 1 + field }
