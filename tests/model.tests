@@ -1,0 +1,193 @@
+// Runs the same steps on a heap and on the plain version, and checks every rule at each collection.
+
+import locality { Object, ObjectHeap, Options, Order }
+import random
+import ./plain { Edge, Graph, Node }
+
+// A step picks objects and fields by remainder, so every number picks something.
+type Step =
+  | allocate(u8, u8)
+  | link(u8, u8, u8)
+  | unlink(u8, u8)
+  | follow(u8, u8, u8)
+  | collect(List<u8>, Order)
+
+// `objects` has the heap's object for each node that hasn't been freed.
+type Pair { options: Options, heap: ObjectHeap, graph: Graph, objects: Map<Int, Object> }
+
+fn Pair.pick(self, number: u8) -> Int? { @objects.keys().get(Int(number) % max(@objects.size, 1)) }
+fn Pair.object(self, id: Int) -> Object { @objects.get(id) else panic("{id} was freed") }
+
+fn Pair.pick_field(self, number: u8, field: u8) -> (Int, Int)? {
+  id = try @pick(number)
+  fields = @graph.nodes[id].edges.size
+  if fields == 0 { none } else { (id, Int(field) % fields) }
+}
+
+fn Pair.apply(edit self, step: Step) {
+  match step {
+    :allocate(links, size) => {
+      id = @graph.nodes.size
+      bytes = random.new(id).bytes(size)
+      @objects[id] = @heap.allocate_with(links, bytes)
+      @graph.nodes.push(Node { edges: List.filled(links, Edge {}), bytes })
+    }
+    :link(from, field, to) => @set_link(from, field, @pick(to))
+    :unlink(from, field) => @set_link(from, field, none)
+    :follow(from, field, times) => for _ in 0..=times % 4 { @follow(from, field) }
+    :collect(roots, order) => @collect(roots.filter_map(root => @pick(root)), order)
+  }
+}
+
+fn Pair.set_link(edit self, from: u8, any_field: u8, target: Int?) {
+  (id, field) = @pick_field(from, any_field) else return
+  @heap.set_link(@object(id), field, target.map(child => @object(child)))
+  edit edge = @graph.nodes[id].edges[field]
+  if edge.target != target { edge = Edge { target, is_followed: edge.is_followed } }
+}
+
+fn Pair.follow(edit self, from: u8, any_field: u8) {
+  (id, field) = @pick_field(from, any_field) else return
+  edge = @graph.nodes[id].edges[field]
+  expect @heap.follow(@object(id), field) == edge.target.map(child => @object(child))
+  child = edge.target else return
+
+  // With a longer interval, only the heap can tell which follows it sampled.
+  if @options.sample_interval == 1 or @heap.heat(@object(id), field) != edge.heat {
+    @graph.nodes[id].edges[field] = Edge { target: child, heat: edge.heat + 1, is_followed: true }
+    @graph.nodes[child].is_visited = true
+  }
+}
+
+fn Pair.offsets(self, ids: [Int]) -> Map<Int, Int> {
+  Map.of(ids, id => (id, @heap.offset(@object(id))))
+}
+
+fn Pair.collect(edit self, root_ids: [Int], order: Order) {
+  live = @graph.live(root_ids)
+  size_before = @heap.used_bytes()
+  lines_before = @graph.count_lines(@offsets(live), @options.line_size)
+
+  var roots = root_ids.map(id => @object(id))
+  report = @heap.collect(edit roots, order)
+  @objects.clear()
+  for index, id in root_ids { @expect_same_graph(id, roots[index]) }
+
+  (layout, hot_count) = match order {
+    :hot_first => @graph.hot_first(root_ids, @options.hot_threshold)
+    :breadth_first => (@graph.breadth_first(root_ids), 0)
+  }
+
+  // The objects lie end to end, so no two were merged and nothing else was kept.
+  var end = 0
+  for id in layout {
+    expect @heap.offset(@object(id)) == end
+    end += @graph.nodes[id].size()
+  }
+
+  expect @heap.used_bytes() == end
+  expect report == locality.Report {
+    live_objects: live.size,
+    live_bytes: live.sum(id => @graph.nodes[id].size()),
+    freed_bytes: size_before - end,
+    hot_bytes: layout[..hot_count].sum(id => @graph.nodes[id].size()),
+    lines_before,
+    lines_after: @graph.count_lines(@offsets(live), @options.line_size),
+  }
+
+  if order == :hot_first { @expect_promised_layout(report.hot_bytes) }
+  @graph.age()
+  for id, object in @objects {
+    for field, edge in @graph.nodes[id].edges { expect @heap.heat(object, field) == edge.heat }
+  }
+}
+
+// Walks both graphs together, and finds each node's new object on the way.
+fn Pair.expect_same_graph(edit self, id: Int, object: Object) {
+  if @objects.get(id) is some(known) {
+    expect known == object
+    return
+  }
+
+  @objects[id] = object
+  node = copy @graph.nodes[id]
+  expect @heap.bytes(object) == node.bytes and @heap.link_count(object) == node.edges.size
+  for field, edge in node.edges {
+    found = @heap.peek(object, field)
+    expect (found is none) == (edge.target is none)
+    if edge.target is some(child) and found is some(moved) { @expect_same_graph(child, moved) }
+  }
+}
+
+// Checks the promises themselves, in case the plain version's order shares a mistake.
+fn Pair.expect_promised_layout(self, hot_bytes: Int) {
+  offset = @offsets(@objects.keys())
+  var belongs_in_front = Set<Int>()
+  for id, start in offset {
+    node = @graph.nodes[id]
+    var hottest: Edge? = none
+    for edge in node.edges {
+      child = edge.target else continue
+      if edge.heat > (hottest?.heat else -1) { hottest = edge }
+      if edge.heat >= @options.hot_threshold { belongs_in_front.extend([id, child]) }
+    }
+
+    child = hottest?.target else continue
+    child_start = @heap.offset(@object(child))
+    expect child_start == start + node.size() or child_start <= start
+    if start < hot_bytes { belongs_in_front.add(child) }
+  }
+
+  for id, start in offset { expect (start < hot_bytes) == belongs_in_front.has(id) }
+}
+
+fn run(options: Options, steps: [Step]) {
+  var pair = Pair { options, heap: ObjectHeap.new(options), graph: Graph {}, objects: Map() }
+  for step in steps { pair.apply(step) }
+  pair.collect(pair.objects.keys(), :hot_first)
+}
+
+test "generated steps agree with the plain version" (steps: List<Step>) {
+  run(Options { sample_interval: 1 }, steps)
+}
+
+fn any_byte(edit rng: random.Rng) -> u8 { u8(rng.below(256)) }
+
+// Generated lists are too short to build much of a graph, so this grows one, links it densely and
+// browses it, several times over.
+fn busy_steps(edit rng: random.Rng) -> List<Step> {
+  var steps = List<Step>()
+  for _ in 0..4 {
+    count = rng.between(1, 25)
+    for _ in 0..count {
+      links = if rng.chance(0.05) { rng.below(60) } else { rng.below(5) }
+      steps.push(:allocate(u8(links), u8(rng.below(if rng.chance(0.1) { 200 } else { 20 }))))
+    }
+
+    for _ in 0..count * 8 {
+      (from, field, other) = (any_byte(edit rng), any_byte(edit rng), any_byte(edit rng))
+      steps.push(match rng.below(16) {
+        0 => :unlink(from, field)
+        1..=9 => :link(from, field, other)
+        else => :follow(from, field, other)
+      })
+    }
+
+    order: Order = if rng.chance(0.2) { :breadth_first } else { :hot_first }
+    steps.push(:collect(rng.bytes(rng.between(1, 6)), order))
+  }
+
+  steps
+}
+
+test "busy graphs agree with the plain version, whatever the options" (seed: Int) {
+  var rng = random.new(seed)
+  options = Options {
+    sample_interval: [1, 1, 3][rng.below(3)],
+    seed,
+    hot_threshold: rng.between(1, 5),
+    line_size: [1, 8, 24, 64, 4096][rng.below(5)],
+  }
+
+  run(options, busy_steps(edit rng))
+}
