@@ -70,8 +70,6 @@ pub fn Copier.update_link(edit self, at: Int) -> ignorable Address {
   target
 }
 
-pub fn Copier.finish(take self) -> Memory {
-  var memory = take @to
-  memory.bytes.shrink_to_fit()
-  memory
-}
+// The room that the garbage took stays reserved for new objects, since giving it back would copy
+// all the survivors a second time.
+pub fn Copier.finish(take self) -> Memory { take @to }

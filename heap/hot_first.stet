@@ -55,7 +55,9 @@ fn Walk.push_links(edit self, copier: Copier, object: Address) {
   for field in reverse 0..copier.to.header(object).link_count() {
     at = words.link_address(object, field)
     link = copier.to.link(at)
-    if not link.is_empty() { @stack.push(RankedLink.new(link.heat(), Address(at))) }
+    if link.is_empty() { continue }
+    copier.from.prefetch(link.target())
+    @stack.push(RankedLink.new(link.heat(), Address(at)))
   }
 
   if @stack.size - base < 2 { return }

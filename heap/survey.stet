@@ -23,6 +23,7 @@ pub fn find_hot_objects(
       link = memory.link(words.link_address(object, field))
       if link.is_empty() { continue }
       if link.heat() >= hot_threshold { is_hot = true }
+      memory.prefetch(link.target())
       stack.push(link.target())
     }
 
