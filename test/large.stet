@@ -1,0 +1,74 @@
+// Collects graphs of millions of objects, in the shapes that would break a collector that recursed
+// or took quadratic time.
+
+import locality { Object, ObjectHeap, Options, Order }
+import random
+
+const count = 2_000_000
+
+fn check(holds: Bool, rule: Str) {
+  if not holds { panic("broken: {rule}") }
+}
+
+fn add_numbered(edit heap: ObjectHeap, links: locality.LinkCount, number: Int) -> Object {
+  heap.allocate_with(links, u64(number).le_bytes())
+}
+
+fn number_of(heap: ObjectHeap, object: Object) -> Int { Int(heap.bytes(object).load_le64(0)) }
+
+fn child(heap: ObjectHeap, object: Object, field: Int) -> Object {
+  heap.peek(object, field) else panic("a link was lost")
+}
+
+// One ring through all the objects, in a random order, with garbage between them.
+fn check_ring(order: Order) {
+  var heap = ObjectHeap.new(), rng = random.new(1), ring = List<Object>()
+  for number in 0..count {
+    ring.push(add_numbered(edit heap, 1, number))
+    _ = heap.allocate(links: 0, bytes: 8)
+  }
+
+  rng.shuffle(edit ring)
+  numbers = ring.map(object => number_of(heap, object))
+  for index, object in ring { heap.set_link(object, 0, ring[(index + 1) % count]) }
+  for object in ring { _ = heap.follow(object, 0) }
+
+  var roots = [ring[0]]
+  report = heap.collect(edit roots, order)
+  check(report.live_objects == count and report.freed_bytes == count * 16, "only garbage is freed")
+  check(report.lines_after < report.lines_before, "the visits touch fewer lines")
+
+  var object = roots[0]
+  for number in numbers {
+    check(number_of(heap, object) == number, "values are kept")
+    object = child(heap, object, 0)
+  }
+
+  check(object == roots[0], "the ring closes")
+}
+
+// One object with a link to each of the others, and many ties in their heat.
+fn check_fan() {
+  var heap = ObjectHeap.new(Options { sample_interval: 1 }), rng = random.new(2)
+  var roots = [heap.allocate(links: count, bytes: 0)]
+  heats = List.filled_by(count, _ => rng.below(4))
+  for field, heat in heats {
+    leaf = add_numbered(edit heap, 0, field)
+    heap.set_link(roots[0], field, leaf)
+    for _ in 0..heat { _ = heap.follow(roots[0], field) }
+  }
+
+  heap.collect(edit roots)
+  var end = heap.size_of(roots[0])
+  for field in heats.sorted_indexes((a, b) => a > b) {
+    leaf = child(heap, roots[0], field)
+    check(number_of(heap, leaf) == field, "values are kept")
+    check(heap.offset(leaf) == end, "children lie by heat, and then in field order")
+    end += heap.size_of(leaf)
+  }
+}
+
+fn main() {
+  for order in Order.all { check_ring(order) }
+  check_fan()
+}
