@@ -1,6 +1,5 @@
 // Chooses which follows to sample.
 
-import hint
 import random
 
 pub type Interval = Int where 1 <= it <= 1 << 32
@@ -27,7 +26,6 @@ pub fn Sampler.is_due(edit self) -> Bool {
     return false
   }
 
-  hint.cold_path()
   @countdown = draw_gap(edit @rng, @interval)
   true
 }
