@@ -1,2 +1,95 @@
 # locality
-A copying collector that samples which links a program follows, and lays the survivors out along those paths. SPEC.md describes it.
+A heap of linked objects with a copying collector, as a Stet package. It samples the links that your program follows, and lets old samples fade. A collection lays the heavily used chains together at the front, sends seldom used branches to the far end, and reports how many lines of memory the recorded visits touch before and after.
+
+Add it to a project with `stet add PATH/TO/THIS/FOLDER gc/locality`, and then:
+
+```stet
+import gc/locality { ObjectHeap }
+
+fn main() {
+  var heap = ObjectHeap.new()
+  episode = heap.allocate_with(links: 2, bytes: "Ezel, 1. Bölüm")
+  subtitles = heap.allocate(links: 0, bytes: 4000)
+  next = heap.allocate_with(links: 0, bytes: "Ezel, 2. Bölüm")
+  heap.set_link(episode, 0, subtitles)
+  heap.set_link(episode, 1, next)
+
+  // Readers go on to the next episode, and skip the subtitles.
+  for _ in 0..1000 { _ = heap.follow(episode, 1) }
+
+  // Objects move, so from here on only the roots can be used, and what they lead to.
+  var roots = [episode]
+  report = heap.collect(edit roots)
+  moved = heap.follow(roots[0], 1) else panic("the link was set")
+  Console.print("{heap.bytes(moved).utf8_lossy()} is at byte {heap.offset(moved)}")
+  Console.print("lines: {report.lines_before} before, {report.lines_after} after")
+}
+```
+```text
+Ezel, 2. Bölüm is at byte 40
+lines: 2 before, 1 after
+```
+
+## Calls
+An object has a fixed number of links, whose fields are numbered from 0, and a fixed number of bytes of its own.
+
+| Call | What it does |
+|-|-|
+| `allocate(links, bytes)` | Adds an object with empty links and zero bytes, or fails with `Full`. `allocate_with` takes the bytes themselves. |
+| `bytes(object)` | Lends the object's bytes, to read or change. |
+| `set_link(object, field, target)` | Points a link at an object, or at `none`. |
+| `follow(object, field)` | Reads a link, and now and then samples it. |
+| `peek(object, field)` | Reads a link, and never samples it. |
+| `collect(edit roots)` | Keeps what the roots reach, updates the roots, and returns a `Report`. Pass `:breadth_first` as well to compare with ordinary copying. |
+| `heat`, `link_count`, `offset`, `size_of`, `used_bytes` | Show the samples and the layout. |
+
+| `Options` | Default | Meaning |
+|-|-|-|
+| `sample_interval` | 32 | On average, one follow in this many is sampled. The gaps are random. |
+| `seed` | 0 | Chooses those gaps. |
+| `hot_threshold` | 2 | A link with this much heat is heavily used. Raise it if `hot_bytes` grows to most of the heap. |
+| `line_size` | 64 | The bytes in a line, for the report. |
+| `capacity` | 32 GiB less 8 bytes | The most that the objects may take. |
+
+The heap only collects when you call `collect`, and then needs room for a second copy of the survivors. An `Object` from before a collection panics if it's used, and so does a field that the object doesn't have. Nothing ties an `Object` to its heap, and passing one to another heap can corrupt that heap. One object can have up to 2^29 - 1 links and 2^32 - 1 bytes.
+
+## The layout and the report
+- A link's **heat** is its count of samples. Each collection uses it and then halves it.
+- An object's **hottest child** goes directly after it, unless it was already placed. Equal heat is settled by field order, even when it's zero, so make your likeliest link the first.
+- The **front** has each live object that has a heavily used link, the targets of those links, and the hottest child of anything there. Everything else comes after `hot_bytes`. Both parts are laid out depth first, so a series that nobody has read stays in one piece too.
+- Each sample is a **recorded visit**. It touches the link, the header of the link's object, and the header and bytes of the target. The report counts the distinct lines that the visits since the last collection touch, in the old layout and the new, and leaves freed objects out of both.
+
+## The demo
+It gives the same readers to two catalogs of 500 series. One stays breadth first, and the other is collected by heat. On day 4, the readers' taste changes.
+```text
+$ stet build demo/main.stet -o tmp/demo && tmp/demo
+Lines of memory that each day's recorded visits touch
+day  breadth first  before  after  first in memory
+  1           7449    7449   5076  Çukur
+  2           7560    5228   5152  Çukur
+  3           7635    5260   5182  Çukur
+  4           7522    5219   5136  Şahsiyet
+  5           7610    5195   5146  Şahsiyet
+  6           7611    5195   5170  Şahsiyet
+```
+
+## Speed
+`stet build bench/main.stet -o tmp/bench && tmp/bench` times a catalog of 6 million objects in 555 MiB. These figures are from a noisy virtual machine:
+
+| | Breadth first | Hot first |
+|-|-|-|
+| Listing a series' 39 episodes | 2.2 to 3.2 µs | 0.8 to 1.0 µs |
+| A collection | 0.45 s | 0.6 to 0.7 s |
+
+Sampling adds about 1 ns or less to a follow when the heap is in the cache (`tmp/bench 100`). A hot-first collection goes over the survivors twice, first to find the hot ones, so on a randomly linked graph it takes about twice as long as a breadth-first one.
+
+## What's proved, and what's tested
+Proved:
+- `follow` returns what `peek` would, and never allocates. With an interval of 1, the sampler picks every follow that it's asked about.
+- One sample adds 1 to a link's heat, up to a limit of 2^31 - 1, and leaves its target alone. Fading a link halves its heat.
+- Of two links that are compared, the hotter one wins, and if they're equal, the one at the lower address, which is the earlier field. Placing objects in that order is only tested.
+- `allocate` fails exactly when the object wouldn't fit, and then changes nothing.
+
+Checked on every call: that an `Object` isn't from before a collection, and that a field exists.
+
+Only tested: the collection itself. That is, that the copy has the same values and sharing, that the hottest child comes next, that samples keep nothing alive, the split into front and far end, and the report. tests/model.tests checks those against a plain version on generated graphs. test/large.stet collects graphs of millions of objects, and slow/limits.stet, which is built and run by hand, collects the largest single objects. A heap near 32 GiB hasn't been tried.
