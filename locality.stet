@@ -4,9 +4,11 @@
 pub module
 
 import ./heap/breadth_first
-import ./heap/copier { Copier }
+import ./heap/grain { Grain }
 import ./heap/hot_first
 import ./heap/lines
+import ./heap/mover
+import ./heap/runs { Run }
 import ./heap/sampler { Sampler }
 import ./heap/words { Address, Header, Memory, nowhere, word_size }
 
@@ -163,33 +165,41 @@ pub fn ObjectHeap.collect(
   edit roots: [Object],
   order: Order = :hot_first,
 ) -> ignorable Report {
+  @collect_with(edit roots, order, Grain.for_heap(@memory.size()))
+}
+
+internal fn ObjectHeap.collect_with(
+  edit self,
+  edit roots: [Object],
+  order: Order,
+  grain: Grain,
+) -> Report {
   // An outdated root has to be refused before anything moves.
-  addresses = roots.map(root => @address(root))
+  var addresses = roots.map(root => @address(root))
   size_before = @used_bytes()
 
-  var copier = Copier.new(replace(edit @memory, Memory {}), @options.line_size)
-  hot_size = match order {
-    :hot_first => hot_first.copy_all(edit copier, addresses, @options.hot_threshold)
-    :breadth_first => {
-      breadth_first.copy_all(edit copier, addresses)
-      0
+  var hot_size = 0
+  plan: List<List<Run>> = match order {
+    :hot_first => {
+      hot_first.Plan { front, far_end } =
+        hot_first.plan(@memory, addresses, @options.hot_threshold, grain)
+      hot_size = front.sum(run => Int(run.size))
+      [front, far_end]
     }
+    :breadth_first => [breadth_first.plan(@memory, addresses, grain)]
   }
 
+  tally = mover.carry_out(edit @memory, edit addresses, plan, @options.line_size, grain)
   @collections += 1
-  for index, address in addresses { roots[index] = @object_at(copier.forward(address)) }
-  live_bytes = copier.to.bytes.size
-  report = Report {
-    live_objects: copier.copied_objects,
-    live_bytes,
-    freed_bytes: size_before - live_bytes,
+  for index, address in addresses { roots[index] = @object_at(address) }
+  Report {
+    live_objects: tally.objects,
+    live_bytes: @used_bytes(),
+    freed_bytes: size_before - @used_bytes(),
     hot_bytes: hot_size * word_size,
-    lines_before: copier.lines_before.count,
-    lines_after: copier.lines_after.count,
+    lines_before: tally.lines_before.count,
+    lines_after: tally.lines_after.count,
   }
-
-  @memory = copier.finish()
-  report
 }
 
 fn ObjectHeap.object_at(self, address: Address) -> Object {

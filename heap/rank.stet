@@ -1,6 +1,6 @@
 // Ranks the links of one object: hotter first, and equal heat in field order.
 
-import ./words { Address, Heat }
+import ./words { Address, Heat, Memory }
 
 // A link's heat and its address in one number, so that ranking two links is one comparison.
 pub data RankedLink { bits: u64 }
@@ -22,5 +22,18 @@ pub fn RankedLink.outranks(self, other: RankedLink) -> Bool {
   @bits > other.bits
 }
 
-// Puts the highest rank last, where a stack gives it back first.
-pub fn sort_for_stack(edit links: [RankedLink]) { links.sort_with((a, b) => b.outranks(a)) }
+// Fills `ranked` with the object's links that aren't empty, from the highest rank down.
+pub fn rank_links(memory: Memory, object: Address, edit ranked: List<RankedLink>) {
+  ranked.clear()
+  var is_in_order = true
+  for field in 0..memory.header(object).link_count() {
+    at = words.link_address(object, field)
+    link = memory.link(at)
+    if link.is_empty() { continue }
+    next = RankedLink.new(link.heat(), Address(at))
+    if ranked.last() is some(last) and next.outranks(last) { is_in_order = false }
+    ranked.push(next)
+  }
+
+  if not is_in_order { ranked.sort_with((a, b) => a.outranks(b)) }
+}

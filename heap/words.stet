@@ -14,17 +14,14 @@ pub const max_bytes = (1 << 32) - 1
 pub type LinkCount = Int where 0 <= it <= max_links
 pub type ByteCount = Int where 0 <= it <= max_bytes
 
-// Bits 0 to 31 count the object's bytes, bits 32 to 60 count its links, and the rest are flags.
-// Once the object has been copied, its old header holds only the new address and `forwarded_flag`.
+// Bits 0 to 31 count the object's bytes, bits 32 to 60 count its links, and bit 61 is a flag.
 pub data Header { bits: u64 }
 
 const visited_flag: u64 = 1 << 61
-const marked_flag: u64 = 1 << 62
-const forwarded_flag: u64 = 1 << 63
 
 pub fn Header.new(links: LinkCount, bytes: ByteCount) -> Header {
   claim result.link_count() == links and result.byte_count() == bytes
-  claim result.forwarded_to() is none and not result.is_marked() and not result.is_visited()
+  claim not result.is_visited()
 
   Header { bits: (u64(links) << 32) | u64(bytes) }
 }
@@ -42,24 +39,8 @@ pub fn Header.is_visited(self) -> Bool { (@bits & visited_flag) != 0 }
 
 pub fn Header.visited(self) -> Header {
   claim result.is_visited() and result.without_flags() == @without_flags()
-  claim result.is_marked() == @is_marked()
-  claim (result.forwarded_to() is none) == (@forwarded_to() is none)
 
   Header { bits: @bits | visited_flag }
-}
-
-// A collection marks the objects that it has found to be alive.
-pub fn Header.is_marked(self) -> Bool { (@bits & marked_flag) != 0 }
-pub fn Header.marked(self) -> Header { Header { bits: @bits | marked_flag } }
-
-pub fn Header.forwarding(address: Address) -> Header {
-  claim result.forwarded_to() == address
-
-  Header { bits: forwarded_flag | u64(address) }
-}
-
-pub fn Header.forwarded_to(self) -> Address? {
-  if (@bits & forwarded_flag) != 0 { u32.wrap(@bits) } else { none }
 }
 
 // A link's count of samples.
@@ -111,7 +92,7 @@ pub fn Link.aged(self, new_target: Address) -> Link {
 
 // Objects, one after another with no gaps. It holds bytes and not words, so that it can lend an
 // object's bytes without copying them.
-pub data Memory { bytes: List<u8> = [] }
+pub data Memory { bytes: List<u8> = [], largest_size: Size = 0 }
 
 // The number of words.
 pub fn Memory.size(self) -> Size { @bytes.size / word_size }
@@ -128,6 +109,17 @@ pub fn Memory.set_header(edit self, at: Int, header: Header) {
 
 pub fn Memory.set_link(edit self, at: Int, link: Link) {
   @bytes.store_le64(at * word_size, link.bits)
+}
+
+// Drops the words from `size` on. Their room is kept for new objects, unless that would leave over
+// half of it unused, since giving it back copies what's left.
+pub fn Memory.truncate(edit self, size: Size) {
+  @largest_size = max(@largest_size, @size())
+  @bytes.truncate(size * word_size)
+  if size < @largest_size / 2 {
+    @bytes.shrink_to_fit()
+    @largest_size = size
+  }
 }
 
 // Adds an object whose links are empty and whose bytes are zero.

@@ -1,7 +1,8 @@
 // Runs the same steps on a heap and on the plain version, and checks every rule at each collection.
 
-import locality { Object, ObjectHeap, Options, Order }
 import random
+import ../heap/grain { Grain }
+import ../locality { Object, ObjectHeap, Options, Order }
 import ./plain { Edge, Graph, Node }
 
 // A step picks objects and fields by remainder, so every number picks something.
@@ -13,7 +14,13 @@ type Step =
   | collect(List<u8>, Order)
 
 // `objects` has the heap's object for each node that hasn't been freed.
-type Pair { options: Options, heap: ObjectHeap, graph: Graph, objects: Map<Int, Object> }
+type Pair {
+  options: Options,
+  grain: Grain,
+  heap: ObjectHeap,
+  graph: Graph,
+  objects: Map<Int, Object>,
+}
 
 fn Pair.pick(self, number: u8) -> Int? { @objects.keys().get(Int(number) % max(@objects.size, 1)) }
 fn Pair.object(self, id: Int) -> Object { @objects.get(id) else panic("{id} was freed") }
@@ -69,7 +76,7 @@ fn Pair.collect(edit self, root_ids: [Int], order: Order) {
   lines_before = @graph.count_lines(@offsets(live), @options.line_size)
 
   var roots = root_ids.map(id => @object(id))
-  report = @heap.collect(edit roots, order)
+  report = @heap.collect_with(edit roots, order, @grain)
   @objects.clear()
   for index, id in root_ids { @expect_same_graph(id, roots[index]) }
 
@@ -141,14 +148,14 @@ fn Pair.expect_promised_layout(self, hot_bytes: Int) {
   for id, start in offset { expect (start < hot_bytes) == belongs_in_front.has(id) }
 }
 
-fn run(options: Options, steps: [Step]) {
-  var pair = Pair { options, heap: ObjectHeap.new(options), graph: Graph {}, objects: Map() }
+fn run(options: Options, grain: Grain, steps: [Step]) {
+  var pair = Pair { options, grain, heap: ObjectHeap.new(options), graph: Graph {}, objects: Map() }
   for step in steps { pair.apply(step) }
   pair.collect(pair.objects.keys(), :hot_first)
 }
 
 test "generated steps agree with the plain version" (steps: List<Step>) {
-  run(Options { sample_interval: 1 }, steps)
+  run(Options { sample_interval: 1 }, Grain.for_heap(0), steps)
 }
 
 fn any_byte(edit rng: random.Rng) -> u8 { u8(rng.below(256)) }
@@ -180,6 +187,11 @@ fn busy_steps(edit rng: random.Rng) -> List<Step> {
   steps
 }
 
+// Divides a heap of a few hundred words as finely as a large one is divided.
+fn fine_grain(edit rng: random.Rng) -> Grain {
+  Grain { piece_size: rng.between(1, 40), wave_size: rng.between(1, 100) }
+}
+
 test "busy graphs agree with the plain version, whatever the options" (seed: Int) {
   var rng = random.new(seed)
   options = Options {
@@ -189,5 +201,7 @@ test "busy graphs agree with the plain version, whatever the options" (seed: Int
     line_size: [1, 8, 24, 64, 4096][rng.below(5)],
   }
 
-  run(options, busy_steps(edit rng))
+  steps = busy_steps(edit rng)
+  run(options, Grain.for_heap(0), steps)
+  run(options, fine_grain(edit rng), steps)
 }
