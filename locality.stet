@@ -181,10 +181,9 @@ internal fn ObjectHeap.collect_with(
   var hot_size = 0
   plan: List<List<Run>> = match order {
     :hot_first => {
-      hot_first.Plan { front, far_end } =
-        hot_first.plan(@memory, addresses, @options.hot_threshold, grain)
-      hot_size = front.sum(run => Int(run.size))
-      [front, far_end]
+      lists = hot_first.plan(@memory, addresses, @options.hot_threshold, grain)
+      hot_size = lists[0].sum(run => Int(run.size))
+      lists
     }
     :breadth_first => [breadth_first.plan(@memory, addresses, grain)]
   }

@@ -25,5 +25,5 @@ pub fn plan(memory: Memory, roots: [Address], grain: Grain) -> List<Run> {
     }
   }
 
-  layout.take_all()
+  layout.finish()
 }

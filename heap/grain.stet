@@ -7,11 +7,27 @@ pub data Grain {
 
   // About this many words are overwritten at a time.
   wave_size: Int where it >= 1,
+
+  // A search goes this many words at a time, until its stack is tall enough to share out.
+  stretch_size: Int where it >= 1,
+  min_stack_to_share: Int where it >= 1,
+
+  // The stack is then cut into at most this many shares. If one leads to more than `max_share_size`
+  // words, the search goes on with one core.
+  max_shares: Int where it >= 1,
+  max_share_size: Int where it >= 1,
 }
 
 // A wave fits in the cores' own caches. In a very large heap it grows, because each wave has to
 // look at every piece.
 pub fn Grain.for_heap(size: Size) -> Grain {
   piece_size = max(32 * 1024, size / 4096)
-  Grain { piece_size, wave_size: 8 * piece_size }
+  Grain {
+    piece_size,
+    wave_size: 8 * piece_size,
+    stretch_size: 4 * piece_size,
+    min_stack_to_share: 64,
+    max_shares: 1024,
+    max_share_size: size / 16 + 1,
+  }
 }

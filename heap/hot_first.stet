@@ -7,51 +7,102 @@
 import ./grain { Grain }
 import ./marks { Marks }
 import ./rank { RankedLink }
+import ./repeats
 import ./runs { Run, Runs }
+import ./search { Search }
 import ./survey
 import ./words { Address, Heat, Memory }
 
-pub data Plan { front: List<Run>, far_end: List<Run> }
+// Returns lists of runs, to be laid end to end. The first list is the front.
+pub fn plan(
+  memory: Memory,
+  roots: [Address],
+  hot_threshold: Heat,
+  grain: Grain,
+) -> List<List<Run>> {
+  var stack = survey.find_hot_objects(memory, roots, hot_threshold, grain)
+  stack.reverse()
+  var placed = Marks.new(memory.size())
+  (front, deferred) = place_front(edit placed, edit stack, memory, hot_threshold, grain)
 
-pub fn plan(memory: Memory, roots: [Address], hot_threshold: Heat, grain: Grain) -> Plan {
-  stack = survey.find_hot_objects(memory, roots, hot_threshold).reversed()
-  var walk = Walk { placed: Marks.new(memory.size()), layout: Runs.new(grain.piece_size), stack }
-  front = walk.place_all(memory, hot_threshold)
+  stack = deferred.reversed()
+  stack.extend(roots.reversed())
+  var far_end = search.finish(Search { seen: placed, stack }, grain, (edit own, limit) => {
+    place_far(edit own.seen, edit own.stack, memory, grain, limit)
+  })
 
-  walk.stack = walk.deferred.reversed()
-  walk.stack.extend(roots.reversed())
-  Plan { front, far_end: walk.place_all(memory, 0) }
+  repeats.remove(edit far_end.shares, far_end.workers, memory)
+  var lists: List<List<Run>> = [front]
+  lists.append(far_end.stretches)
+  lists.append(far_end.shares)
+  lists
 }
 
-type Walk {
-  placed: Marks,
-  layout: Runs,
-  stack: List<Address>,
-  deferred: List<Address> = [],
+// Places what the stack leads to, by hot links and each object's hottest. Returns the runs, and the
+// children that were passed over.
+fn place_front(
+  edit placed: Marks,
+  edit stack: List<Address>,
+  memory: Memory,
+  hot_threshold: Heat,
+  grain: Grain,
+) -> (List<Run>, List<Address>) {
+  var layout = Runs.new(grain.piece_size), deferred = List<Address>(), ranked = List<RankedLink>()
+  while stack.pop() is some(object) {
+    if not placed.add(object) { continue }
+    layout.add(object, memory.header(object).size())
+    rank.rank_links(memory, object, edit ranked)
+    var kept = min(1, ranked.size)
+    while kept < ranked.size and ranked[kept].heat() >= hot_threshold { kept += 1 }
+    for link in ranked[kept..] { deferred.push(memory.link(link.address()).target()) }
+    push_children(edit stack, memory, ranked[..kept])
+  }
 
-  // Scratch space for ranking one object's links.
-  ranked: List<RankedLink> = [],
+  (layout.finish(), deferred)
 }
 
-// Places what the stack leads to. A link with less than `min_heat` is deferred, unless it's the
-// hottest of its object.
-fn Walk.place_all(edit self, memory: Memory, min_heat: Heat) -> List<Run> {
-  while @stack.pop() is some(object) {
-    if not @placed.add(object) { continue }
+// Places all that the stack leads to, or about `limit` words of it.
+fn place_far(
+  edit placed: Marks,
+  edit stack: List<Address>,
+  memory: Memory,
+  grain: Grain,
+  limit: Int,
+) -> List<Run> {
+  var layout = Runs.new(grain.piece_size), ranked = List<RankedLink>(), left = limit
+  while left > 0 and stack.pop() is some(object) {
+    if not placed.add(object) { continue }
     header = memory.header(object)
-    @layout.add(object, header.size())
-    if header.link_count() == 0 { continue }
+    layout.add(object, header.size())
+    left -= header.size()
 
-    rank.rank_links(memory, object, edit @ranked)
-    var kept = min(1, @ranked.size)
-    while kept < @ranked.size and @ranked[kept].heat() >= min_heat { kept += 1 }
-    for link in @ranked[kept..] { @deferred.push(memory.link(link.address()).target()) }
-    for link in reverse @ranked[..kept] {
-      child = memory.link(link.address()).target()
-      memory.prefetch(child)
-      @stack.push(child)
+    // Out here, field order is nearly always the order of rank, so that's tried first.
+    height = stack.size
+    var later_heat = 0
+    for field in reverse 0..header.link_count() {
+      link = memory.link(words.link_address(object, field))
+      if link.is_empty() { continue }
+      if link.heat() < later_heat {
+        stack.truncate(height)
+        rank.rank_links(memory, object, edit ranked)
+        push_children(edit stack, memory, ranked)
+        break
+      }
+
+      later_heat = link.heat()
+      memory.prefetch(link.target())
+      stack.push(link.target())
     }
   }
 
-  @layout.take_all()
+  layout.finish()
+}
+
+// Leaves the first link's target on top.
+fn push_children(edit stack: List<Address>, memory: Memory, links: [RankedLink]) {
+  for link in reverse links {
+    child = memory.link(link.address()).target()
+    memory.prefetch(child)
+    stack.push(child)
+  }
 }

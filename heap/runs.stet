@@ -25,12 +25,9 @@ fn Runs.close(edit self) {
   if @end > @start {
     @closed.push(Run { from: Address(@start), size: u32(@end - @start) })
   }
-
-  @start = @end
 }
 
-// Returns the runs since the last call.
-pub fn Runs.take_all(edit self) -> List<Run> {
+pub fn Runs.finish(take self) -> List<Run> {
   @close()
-  @closed.take()
+  take @closed
 }

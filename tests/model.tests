@@ -189,7 +189,14 @@ fn busy_steps(edit rng: random.Rng) -> List<Step> {
 
 // Divides a heap of a few hundred words as finely as a large one is divided.
 fn fine_grain(edit rng: random.Rng) -> Grain {
-  Grain { piece_size: rng.between(1, 40), wave_size: rng.between(1, 100) }
+  Grain {
+    piece_size: rng.between(1, 40),
+    wave_size: rng.between(1, 100),
+    stretch_size: rng.between(1, 20),
+    min_stack_to_share: rng.between(1, 4),
+    max_shares: rng.between(1, 12),
+    max_share_size: if rng.chance(0.2) { rng.between(1, 40) } else { 10_000 },
+  }
 }
 
 test "busy graphs agree with the plain version, whatever the options" (seed: Int) {
