@@ -8,6 +8,7 @@ import ./heap/grain { Grain }
 import ./heap/hot_first
 import ./heap/lines
 import ./heap/mover
+import ./heap/read_ahead { ReadAhead }
 import ./heap/runs { Run }
 import ./heap/sampler { Sampler }
 import ./heap/words { Address, Header, Memory, nowhere, word_size }
@@ -46,7 +47,13 @@ pub type Object { address: Address, collections: Int }
 
 Object is Equal
 
-pub type ObjectHeap { options: Options, memory: Memory, sampler: Sampler, collections: Int = 0 }
+pub type ObjectHeap {
+  options: Options,
+  memory: Memory,
+  sampler: Sampler,
+  read_ahead: ReadAhead = ReadAhead.new(),
+  collections: Int = 0,
+}
 
 // How a collection arranges the survivors. Breadth first ignores the samples, and is there to
 // compare with.
@@ -126,22 +133,29 @@ pub fn ObjectHeap.size_of(self, object: Object) -> Int { @header(object).size() 
 
 // Returns what a link leads to, or none if it's empty, and now and then takes a sample, which
 // heats the link and records the visit.
-pub fn ObjectHeap.follow(edit self, object: Object, field: Int) -> Object? {
+pub inline fn ObjectHeap.follow(edit self, object: Object, field: Int) -> Object? {
   claim result == (old self).peek(object, field)
   claim never allocates
 
   at = @link_address(object, field)
   link = @memory.link(at)
   if link.is_empty() { return none }
-  if @sampler.is_due() { @memory.record_sample(at) }
+  @read_ahead.load(@memory, object.address, link.target())
+  if @sampler.is_due() {
+    @memory.record_sample(at)
+    @read_ahead.note_sample(@memory, object.address, link.target())
+  }
+
   @object_at(link.target())
 }
 
 // Like `follow`, but never takes a sample. Use it for work that shouldn't shape the layout, such as
 // an export.
-pub fn ObjectHeap.peek(self, object: Object, field: Int) -> Object? {
+pub inline fn ObjectHeap.peek(self, object: Object, field: Int) -> Object? {
   link = @memory.link(@link_address(object, field))
-  if link.is_empty() { none } else { @object_at(link.target()) }
+  if link.is_empty() { return none }
+  @read_ahead.load(@memory, object.address, link.target())
+  @object_at(link.target())
 }
 
 // A link's samples, which each collection halves.

@@ -100,8 +100,8 @@ pub fn Memory.size(self) -> Size { @bytes.size / word_size }
 pub fn Memory.header(self, at: Int) -> Header { Header { bits: @bytes.load_le64(at * word_size) } }
 pub fn Memory.link(self, at: Int) -> Link { Link { bits: @bytes.load_le64(at * word_size) } }
 
-// Starts loading an object that will be needed soon.
-pub fn Memory.prefetch(self, object: Address) { @bytes.prefetch(Int(object) * word_size) }
+// Starts loading a word that will be needed soon. It may be past the end.
+pub fn Memory.prefetch(self, at: Int) { @bytes.prefetch(at * word_size) }
 
 pub fn Memory.set_header(edit self, at: Int, header: Header) {
   @bytes.store_le64(at * word_size, header.bits)
