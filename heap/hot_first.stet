@@ -9,6 +9,7 @@ import ./marks { Marks }
 import ./rank { RankedLink }
 import ./repeats
 import ./runs { Run, Runs }
+import ./scout { Scout }
 import ./search { Search }
 import ./survey
 import ./words { Address, Heat, Memory }
@@ -69,9 +70,17 @@ fn place_far(
   grain: Grain,
   limit: Int,
 ) -> List<Run> {
-  var layout = Runs.new(grain.piece_size), ranked = List<RankedLink>(), left = limit
+  var layout = Runs.new(grain.piece_size), ranked = List<RankedLink>()
+  var scout = Scout.new(), left = limit
   while left > 0 and stack.pop() is some(object) {
     if not placed.add(object) { continue }
+    if memory.outline.leaf_size(object) is some(size) {
+      layout.add(object, size)
+      left -= size
+      continue
+    }
+
+    scout.visit(memory, placed, object)
     header = memory.header(object)
     layout.add(object, header.size())
     left -= header.size()
@@ -90,7 +99,7 @@ fn place_far(
       }
 
       later_heat = link.heat()
-      memory.prefetch(link.target())
+      if memory.outline.may_have_links(link.target()) { memory.prefetch(link.target()) }
       stack.push(link.target())
     }
   }

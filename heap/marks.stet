@@ -7,6 +7,8 @@ pub type Marks { bits: List<u64> }
 
 pub fn Marks.new(heap_size: Size) -> Marks { Marks { bits: List.filled(heap_size / 64 + 1, 0) } }
 
+pub fn Marks.prefetch(self, at: Int) { @bits.prefetch(at >> 6) }
+
 // Marks an object, and returns false if it was already marked.
 pub fn Marks.add(edit self, object: Address) -> ignorable Bool {
   edit word = @bits[object >> 6]

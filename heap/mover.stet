@@ -8,6 +8,7 @@ import parallel
 import ./forwarding { Forwarding }
 import ./grain { Grain }
 import ./lines { LineSize, Lines }
+import ./outline { Outline }
 import ./pieces { Move, Piece }
 import ./runs { Run }
 import ./words { Address, Header, Link, Memory, nowhere, word_size }
@@ -43,6 +44,7 @@ pub fn carry_out(
   }
 
   var first = 0, end = 0
+  memory.outline.clear()
   while first < deliveries.size {
     var bounds: List<Int> = [end * word_size], count = 0
     start = end
@@ -60,7 +62,11 @@ pub fn carry_out(
       })
     })
 
-    for found in findings { tally.add(found) }
+    for index, found in findings {
+      tally.add(found)
+      memory.outline.append(wave[index].piece.start, found.outline)
+    }
+
     for edit delivery in deliveries[first..first + count] {
       delivery.parcels = []
       delivery.piece.moves = []
@@ -121,7 +127,8 @@ fn Delivery.fill(
   above_start: Int,
   table: Forwarding,
 ) -> Findings {
-  var found = Findings {}, parcel = 0, unpacked = 0
+  origin = @piece.start / 64 * 64
+  var found = Findings { outline: Outline.new(@piece.end - origin) }, parcel = 0, unpacked = 0
   moves = @piece.moves
   for index, move in moves {
     if moves.get(index + lookahead) is some(later) and later.from >= above_start {
@@ -137,7 +144,7 @@ fn Delivery.fill(
       run.copy_from(above[(Int(move.from) - above_start) * word_size..][..run.size])
     }
 
-    settle(edit run, move, table, edit found)
+    settle(edit run, move, Int(move.to) - origin, table, edit found)
   }
 
   found
@@ -146,11 +153,18 @@ fn Delivery.fill(
 // Points a copied run's links at the new addresses, lets their heat fade, and takes out the marks
 // of recorded visits. A visit reads the link that it follows and that object's header, and then the
 // header and the bytes of the target.
-inline fn settle(edit run: [u8], move: Move, table: Forwarding, edit found: Findings) {
+inline fn settle(
+  edit run: [u8],
+  move: Move,
+  outline_start: Size,
+  table: Forwarding,
+  edit found: Findings,
+) {
   shift = move.to -% move.from
   var at = 0, objects = 0
   while at < run.size {
     header = Header { bits: run.load_le64(at) }
+    found.outline.add_object(outline_start + at / word_size, header.link_count())
     links_end = at + (1 + header.link_count()) * word_size
     if header.is_visited() {
       run.store_le64(at, header.without_flags().bits)
@@ -183,8 +197,8 @@ inline fn settle(edit run: [u8], move: Move, table: Forwarding, edit found: Find
   found.objects += objects
 }
 
-// What one piece adds to the tally.
-data Findings { objects: Int = 0, touches: List<Touch> = [] }
+// What one piece adds to the outline and the tally.
+data Findings { outline: Outline, objects: Int = 0, touches: List<Touch> = [] }
 
 // Some bytes that a visit read, at their old and new addresses.
 data Touch { from: Address, to: Address, bytes: Int }

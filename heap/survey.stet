@@ -5,6 +5,7 @@
 
 import ./grain { Grain }
 import ./marks { Marks }
+import ./scout { Scout }
 import ./search { Search }
 import ./words { Address, Heat, Memory }
 
@@ -31,9 +32,10 @@ fn advance(
   hot_threshold: Heat,
   limit: Int,
 ) -> List<Address> {
-  var hot_objects = List<Address>(), left = limit
+  var hot_objects = List<Address>(), scout = Scout.new(), left = limit
   while left > 0 and stack.pop() is some(object) {
     if not seen.add(object) { continue }
+    scout.visit(memory, seen, object)
     header = memory.header(object)
     left -= header.size()
     var is_hot = false
@@ -41,6 +43,7 @@ fn advance(
       link = memory.link(words.link_address(object, field))
       if link.is_empty() { continue }
       if link.heat() >= hot_threshold { is_hot = true }
+      if not memory.outline.may_have_links(link.target()) { continue }
       memory.prefetch(link.target())
       stack.push(link.target())
     }

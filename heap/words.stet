@@ -1,6 +1,8 @@
 // How objects are laid out in memory. An object is a header word, then a word for each link, then
 // its bytes, padded to a whole word.
 
+import ./outline { Outline }
+
 pub const word_size = 8
 
 // A position in memory, in words.
@@ -92,7 +94,7 @@ pub fn Link.aged(self, new_target: Address) -> Link {
 
 // Objects, one after another with no gaps. It holds bytes and not words, so that it can lend an
 // object's bytes without copying them.
-pub data Memory { bytes: List<u8> = [], largest_size: Size = 0 }
+pub data Memory { bytes: List<u8> = [], outline: Outline = Outline.new(0), largest_size: Size = 0 }
 
 // The number of words.
 pub fn Memory.size(self) -> Size { @bytes.size / word_size }
@@ -118,6 +120,7 @@ pub fn Memory.truncate(edit self, size: Size) {
   @bytes.truncate(size * word_size)
   if size < @largest_size / 2 {
     @bytes.shrink_to_fit()
+    @outline.shrink_to_fit()
     @largest_size = size
   }
 }
@@ -126,6 +129,8 @@ pub fn Memory.truncate(edit self, size: Size) {
 pub fn Memory.add_object(edit self, header: Header) -> Address {
   address = Address(@size())
   @bytes.grow_by(header.size() * word_size, 0)
+  @outline.grow_to(@size())
+  @outline.add_object(address, header.link_count())
   @set_header(address, header)
   for field in 0..header.link_count() { @set_link(link_address(address, field), Link.to(nowhere)) }
   address
