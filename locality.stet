@@ -210,8 +210,8 @@ internal fn ObjectHeap.collect_with(
     live_bytes: @used_bytes(),
     freed_bytes: size_before - @used_bytes(),
     hot_bytes: hot_size * word_size,
-    lines_before: tally.lines_before.count,
-    lines_after: tally.lines_after.count,
+    lines_before: tally.lines_before,
+    lines_after: tally.lines_after,
   }
 }
 

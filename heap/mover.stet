@@ -14,7 +14,7 @@ import ./runs { Run }
 import ./words { Address, Header, Link, Memory, nowhere, word_size }
 
 // The survivors, and the lines that the recorded visits to them touch.
-pub data Tally { objects: Int, lines_before: Lines, lines_after: Lines }
+pub data Tally { objects: Int, lines_before: Int, lines_after: Int }
 
 // A piece that hasn't been filled. The parcels hold the runs of its first `saved` moves, in order,
 // and `next_from` is where the next move comes from.
@@ -30,6 +30,7 @@ pub fn carry_out(
 ) -> Tally {
   all = pieces.divide(plan, grain.piece_size)
   table = Forwarding.new(all, memory.size())
+  memory.outline = moved_outline(memory.outline, all)
   for edit root in roots { root = table.new_address(root) }
 
   var deliveries = List<Delivery>()
@@ -37,14 +38,8 @@ pub fn carry_out(
     deliveries.push(Delivery { next_from: piece.moves[0].from, piece })
   }
 
-  var tally = Tally {
-    objects: 0,
-    lines_before: Lines.new(line_size),
-    lines_after: Lines.new(line_size),
-  }
-
+  var objects = 0, before = List<Lines>(), after = List<Lines>()
   var first = 0, end = 0
-  memory.outline.clear()
   while first < deliveries.size {
     var bounds: List<Int> = [end * word_size], count = 0
     start = end
@@ -58,13 +53,14 @@ pub fn carry_out(
     wave = deliveries[first..first + count]
     findings = memory.bytes.edit_split(end * word_size, (edit below, edit above) => {
       parallel.map_parts(edit below, bounds, (index, edit part) => {
-        wave[index].fill(edit part, above, end, table)
+        wave[index].fill(edit part, above, end, table, line_size)
       })
     })
 
-    for index, found in findings {
-      tally.add(found)
-      memory.outline.append(wave[index].piece.start, found.outline)
+    for (filled, visits) in take findings {
+      objects += filled
+      before.push(visits.before)
+      after.push(visits.after)
     }
 
     for edit delivery in deliveries[first..first + count] {
@@ -76,7 +72,26 @@ pub fn carry_out(
   }
 
   memory.truncate(end)
-  tally
+  (lines_before, lines_after) =
+    parallel.both_complete(() => lines.count(before), () => lines.count(after))
+  Tally { objects, lines_before, lines_after }
+}
+
+fn moved_outline(old_outline: Outline, all: [Piece]) -> Outline {
+  parts = parallel.map(all, piece => {
+    origin = piece.start / 64 * 64
+    var part = Outline.new(piece.end - origin)
+    for index, move in piece.moves {
+      if piece.moves.get(index + lookahead) is some(later) { old_outline.prefetch(later.from) }
+      part.copy_bits(old_outline, move.from, move.to - origin, move.size)
+    }
+
+    part
+  })
+
+  var moved = Outline.new(0)
+  for index, part in parts { moved.append(all[index].start, part) }
+  moved
 }
 
 // Saves every run that starts below the limit and hasn't been saved.
@@ -126,9 +141,10 @@ fn Delivery.fill(
   above: [u8],
   above_start: Int,
   table: Forwarding,
-) -> Findings {
-  origin = @piece.start / 64 * 64
-  var found = Findings { outline: Outline.new(@piece.end - origin) }, parcel = 0, unpacked = 0
+  line_size: LineSize,
+) -> (Int, Visits) {
+  var visits = Visits { before: Lines.new(line_size), after: Lines.new(line_size) }
+  var objects = 0, parcel = 0, unpacked = 0
   moves = @piece.moves
   for index, move in moves {
     if moves.get(index + lookahead) is some(later) and later.from >= above_start {
@@ -144,75 +160,62 @@ fn Delivery.fill(
       run.copy_from(above[(Int(move.from) - above_start) * word_size..][..run.size])
     }
 
-    settle(edit run, move, Int(move.to) - origin, table, edit found)
+    objects += settle(edit run, move, table, edit visits)
   }
 
-  found
+  (objects, visits)
 }
 
 // Points a copied run's links at the new addresses, lets their heat fade, and takes out the marks
-// of recorded visits. A visit reads the link that it follows and that object's header, and then the
-// header and the bytes of the target.
-inline fn settle(
-  edit run: [u8],
-  move: Move,
-  outline_start: Size,
-  table: Forwarding,
-  edit found: Findings,
-) {
-  shift = move.to -% move.from
+// of recorded visits. Returns the number of objects.
+fn settle(edit run: [u8], move: Move, table: Forwarding, edit visits: Visits) -> Int {
   var at = 0, objects = 0
   while at < run.size {
     header = Header { bits: run.load_le64(at) }
-    found.outline.add_object(outline_start + at / word_size, header.link_count())
+    objects += 1
+    if header.is_unvisited_leaf() {
+      at += word_size + header.byte_count().round_up(word_size)
+      continue
+    }
+
     links_end = at + (1 + header.link_count()) * word_size
     if header.is_visited() {
       run.store_le64(at, header.without_flags().bits)
-      found.touch(move, at, word_size)
+      visits.touch(move, at, word_size)
     }
 
     for link_at in at + word_size..links_end by word_size {
       link = Link { bits: run.load_le64(link_at) }
+
+      // Most links have no samples, and lead to an object in the same run.
+      within = link.bits -% u64(move.from)
+      if within < move.size {
+        run.store_le64(link_at, within + move.to)
+        continue
+      }
+
       if link.is_followed() {
-        if not header.is_visited() { found.touch(move, at, word_size) }
-        found.touch(move, link_at, word_size)
+        if not header.is_visited() { visits.touch(move, at, word_size) }
+        visits.touch(move, link_at, word_size)
       }
 
-      target = if link.target() -% move.from < move.size {
-        link.target() +% shift
-      } else if link.is_empty() {
-        nowhere
-      } else {
-        table.new_address(link.target())
-      }
-
+      target = if link.is_empty() { nowhere } else { table.new_address(link.target()) }
       run.store_le64(link_at, link.aged(target).bits)
     }
 
-    if header.is_visited() { found.touch(move, links_end, header.byte_count()) }
-    at += header.size() * word_size
-    objects += 1
+    if header.is_visited() { visits.touch(move, links_end, header.byte_count()) }
+    at = links_end + header.byte_count().round_up(word_size)
   }
 
-  found.objects += objects
+  objects
 }
 
-// What one piece adds to the outline and the tally.
-data Findings { outline: Outline, objects: Int = 0, touches: List<Touch> = [] }
+// A visit reads the link that it follows and that object's header, and then the header and the
+// bytes of the target.
+data Visits { before: Lines, after: Lines }
 
-// Some bytes that a visit read, at their old and new addresses.
-data Touch { from: Address, to: Address, bytes: Int }
-
-// Notes bytes that start `at` bytes into a run.
-fn Findings.touch(edit self, move: Move, at: Int, bytes: Int) {
-  word = u32(at / word_size)
-  @touches.push(Touch { from: move.from + word, to: move.to + word, bytes })
-}
-
-fn Tally.add(edit self, found: Findings) {
-  @objects += found.objects
-  for touch in found.touches {
-    @lines_before.touch(touch.from, touch.bytes)
-    @lines_after.touch(touch.to, touch.bytes)
-  }
+// Touches the bytes that start `at` bytes into a run, at its old address and its new one.
+fn Visits.touch(edit self, move: Move, at: Int, bytes: Int) {
+  @before.touch(move.from + at / word_size, bytes)
+  @after.touch(move.to + at / word_size, bytes)
 }

@@ -54,10 +54,21 @@ pub fn Outline.append(edit self, start: Size, part: Outline) {
   @bytes.store_le64(at, @bytes.load_le64(at) | earlier)
 }
 
-// Empties it, and keeps its room.
-pub fn Outline.clear(edit self) {
-  @bytes.clear()
-  @grow_to(0)
+// Sets the bits of `count` words from `to` on, where they're set from `from` on in another outline.
+pub fn Outline.copy_bits(edit self, other: Outline, from: Size, to: Size, count: Size) {
+  var done = 0
+  while done < count {
+    (source, target) = (from + done, to + done)
+    width = min(count - done, 64 - (target & 63))
+    bits = other.bits_from(source) & (~u64(0) >> (64 - width))
+    block = (target >> 6) * block_bytes
+    @bytes.store_le64(block, @bytes.load_le64(block) | (bits <<% (target & 63)))
+    done += width
+  }
 }
 
-pub fn Outline.shrink_to_fit(edit self) { @bytes.shrink_to_fit() }
+inline fn Outline.bits_from(self, at: Size) -> u64 {
+  block = (at >> 6) * block_bytes
+  low = @bytes.load_le64(block) >> (at & 63)
+  low | ((@bytes.load_le64(block + block_bytes) <<% 1) <<% (63 - (at & 63)))
+}

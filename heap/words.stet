@@ -39,6 +39,8 @@ pub fn Header.without_flags(self) -> Header { Header.new(@link_count(), @byte_co
 // Whether a recorded visit has arrived at the object since the last collection.
 pub fn Header.is_visited(self) -> Bool { (@bits & visited_flag) != 0 }
 
+pub fn Header.is_unvisited_leaf(self) -> Bool { @bits <= max_bytes }
+
 pub fn Header.visited(self) -> Header {
   claim result.is_visited() and result.without_flags() == @without_flags()
 
@@ -120,7 +122,6 @@ pub fn Memory.truncate(edit self, size: Size) {
   @bytes.truncate(size * word_size)
   if size < @largest_size / 2 {
     @bytes.shrink_to_fit()
-    @outline.shrink_to_fit()
     @largest_size = size
   }
 }
