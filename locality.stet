@@ -91,7 +91,7 @@ pub fn ObjectHeap.new(options: Options = Options {}) -> ObjectHeap {
 }
 
 // The bytes that the objects take, garbage included.
-pub fn ObjectHeap.used_bytes(self) -> Size { @memory.bytes.size }
+pub fn ObjectHeap.used_bytes(self) -> Size { @memory.size() * word_size }
 
 // Adds an object whose links are empty and whose bytes are zero. It takes 8 bytes for a header and
 // 8 for each link, and its own bytes are padded to a multiple of 8.
@@ -119,7 +119,7 @@ pub fn ObjectHeap.allocate_with(edit self, links: LinkCount, bytes: [u8]) -> Obj
 // The object's own bytes, which can be changed in place.
 pub fn ObjectHeap.bytes(self, object: Object) -> edit [u8] {
   header = @header(object)
-  start = words.bytes_address(object.address, header) * word_size
+  start = @memory.position(words.bytes_address(object.address, header))
   @memory.bytes[start..start + header.byte_count()]
 }
 

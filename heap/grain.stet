@@ -8,6 +8,9 @@ pub data Grain {
   // About this many words are overwritten at a time.
   wave_size: Int where it >= 1,
 
+  // How many words the heap shifts by, to keep the waves clear of what they copy.
+  gap: Size,
+
   // A search goes this many words at a time, until its stack is tall enough to share out.
   stretch_size: Int where it >= 1,
   min_stack_to_share: Int where it >= 1,
@@ -18,13 +21,12 @@ pub data Grain {
   max_share_size: Int where it >= 1,
 }
 
-// A wave fits in the cores' own caches. In a very large heap it grows, because each wave has to
-// look at every piece.
 pub fn Grain.for_heap(size: Size) -> Grain {
   piece_size = max(32 * 1024, size / 4096)
   Grain {
     piece_size,
-    wave_size: 8 * piece_size,
+    wave_size: max(4 * piece_size, size / 64),
+    gap: if size < 16 * piece_size { 0 } else { max(8 * piece_size, size / 32) },
     stretch_size: 4 * piece_size,
     min_stack_to_share: 64,
     max_shares: 1024,

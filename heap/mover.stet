@@ -1,8 +1,7 @@
 // Copies the survivors to the places that a plan gives them, in the memory that they're in now.
 //
-// The new layout overwrites the old from the front, a wave at a time. Just before each wave, the
-// runs that are still in its way are saved in parcels, which are freed once they've been delivered.
-// So the only spare room that it needs is for runs on their way toward the far end.
+// The new layout overwrites the old, a wave at a time. Just before each wave, the runs that are
+// still in its way are saved in parcels, which are freed once they've been delivered.
 
 import parallel
 import ./forwarding { Forwarding }
@@ -11,14 +10,15 @@ import ./lines { LineSize, Lines }
 import ./outline { Outline }
 import ./pieces { Move, Piece }
 import ./runs { Run }
-import ./words { Address, Header, Link, Memory, nowhere, word_size }
+import ./settling { Visits }
+import ./sweep { Sweep }
+import ./words { Address, Memory, word_size }
+
+// How many moves ahead a run starts to load.
+const lookahead = 8
 
 // The survivors, and the lines that the recorded visits to them touch.
 pub data Tally { objects: Int, lines_before: Int, lines_after: Int }
-
-// A piece that hasn't been filled. The parcels hold the runs of its first `saved` moves, in order,
-// and `next_from` is where the next move comes from.
-type Delivery { piece: Piece, parcels: List<List<u8>> = [], saved: Size = 0, next_from: Address }
 
 // Moves the runs, which have to hold all that the roots reach, and updates the roots.
 pub fn carry_out(
@@ -29,49 +29,24 @@ pub fn carry_out(
   grain: Grain,
 ) -> Tally {
   all = pieces.divide(plan, grain.piece_size)
+  new_size = all.last()?.end else 0
   table = Forwarding.new(all, memory.size())
   memory.outline = moved_outline(memory.outline, all)
   for edit root in roots { root = table.new_address(root) }
 
-  var deliveries = List<Delivery>()
-  for piece in take all {
-    deliveries.push(Delivery { next_from: piece.moves[0].from, piece })
-  }
-
-  var objects = 0, before = List<Lines>(), after = List<Lines>()
-  var first = 0, end = 0
-  while first < deliveries.size {
-    var bounds: List<Int> = [end * word_size], count = 0
-    start = end
-    while first + count < deliveries.size and end - start < grain.wave_size {
-      end = deliveries[first + count].piece.end
-      bounds.push(end * word_size)
-      count += 1
-    }
-
-    save_below(edit deliveries[first..], memory, end)
-    wave = deliveries[first..first + count]
-    findings = memory.bytes.edit_split(end * word_size, (edit below, edit above) => {
-      parallel.map_parts(edit below, bounds, (index, edit part) => {
-        wave[index].fill(edit part, above, end, table, line_size)
-      })
-    })
-
-    for (filled, visits) in take findings {
+  mover = Mover { course: Sweep.choose(all, memory.start, grain), table, line_size }
+  var pending = mover.in_reverse_order(all), objects = 0
+  var before = List<Lines>(), after = List<Lines>()
+  memory.bytes.grow_to((mover.course.new_start + new_size) * word_size, 0)
+  while not pending.is_empty() {
+    for (filled, visits) in take mover.fill_wave(edit memory.bytes, edit pending, grain) {
       objects += filled
       before.push(visits.before)
       after.push(visits.after)
     }
-
-    for edit delivery in deliveries[first..first + count] {
-      delivery.parcels = []
-      delivery.piece.moves = []
-    }
-
-    first += count
   }
 
-  memory.truncate(end)
+  memory.set_extent(mover.course.new_start, new_size)
   (lines_before, lines_after) =
     parallel.both_complete(() => lines.count(before), () => lines.count(after))
   Tally { objects, lines_before, lines_after }
@@ -94,128 +69,137 @@ fn moved_outline(old_outline: Outline, all: [Piece]) -> Outline {
   moved
 }
 
-// Saves every run that starts below the limit and hasn't been saved.
-fn save_below(edit deliveries: [Delivery], memory: Memory, limit: Int) {
-  var due = List<Int>()
-  for index, delivery in deliveries {
-    if delivery.next_from < limit { due.push(index) }
+type Mover { course: Sweep, table: Forwarding, line_size: LineSize }
+
+// A piece that hasn't been filled, with its moves in the order in which the sweep reaches them. The
+// parcels hold the runs of the first `saved`, and the sweep reaches the next at `due_at`.
+type Delivery { piece: Piece, parcels: List<List<u8>> = [], saved: Size = 0, due_at: Int }
+
+// The piece that the sweep fills first comes last.
+fn Mover.in_reverse_order(self, take all: List<Piece>) -> List<Delivery> {
+  if @course.is_backward {
+    all.parallel_each((_, edit piece) => piece.moves.reverse())
+  } else {
+    all.reverse()
   }
 
-  parcels = parallel.map(due, index => deliveries[index].pack(memory, limit))
-  for position, (parcel, saved) in take parcels {
-    edit delivery = deliveries[due[position]]
-    delivery.parcels.push(parcel)
-    delivery.saved = saved
-    delivery.next_from = delivery.piece.moves.get(saved)?.from else nowhere
+  var pending = List<Delivery>()
+  for piece in take all {
+    pending.push(Delivery { due_at: @course.source_reach(piece.moves[0]), piece })
+  }
+
+  pending
+}
+
+// Fills the last few pending pieces, and removes them. Returns each one's objects and visits.
+fn Mover.fill_wave(
+  self,
+  edit room: [u8],
+  edit pending: List<Delivery>,
+  grain: Grain,
+) -> List<(Int, Visits)> {
+  var first = pending.size, size = 0
+  while first > 0 and size < grain.wave_size {
+    first -= 1
+    size += pending[first].piece.end - pending[first].piece.start
+  }
+
+  @save_before(@course.reach_after(pending[first].piece), room, edit pending)
+  var wave = pending.split_off(first)
+  if not @course.is_backward { wave.reverse() }
+  start = (@course.new_start + wave[0].piece.start) * word_size
+  end = start + size * word_size
+  if @course.is_backward {
+    room[..end].edit_split(start, (edit intact, edit target) => @fill(wave, edit target, intact, 0))
+  } else {
+    room[start..].edit_split(end - start, (edit target, edit intact) => {
+      @fill(wave, edit target, intact, end)
+    })
   }
 }
 
-// How many moves ahead a run starts to load.
-const lookahead = 8
+// Saves every run that the sweep reaches before the limit, unless it's saved already.
+fn Mover.save_before(self, limit: Int, room: [u8], edit pending: [Delivery]) {
+  var due = List<Int>()
+  for index, delivery in pending {
+    if delivery.due_at < limit { due.push(index) }
+  }
 
-// Returns a parcel of the unsaved runs below the limit, and how many runs are saved with it.
-fn Delivery.pack(self, memory: Memory, limit: Int) -> (List<u8>, Size) {
-  moves = @piece.moves
-  var saved = @saved, size = 0
-  while saved < moves.size and moves[saved].from < limit {
-    if saved - @saved < lookahead { memory.prefetch(moves[saved].from) }
-    size += moves[saved].size
-    saved += 1
+  parcels = parallel.map(due, index => @pack(pending[index], limit, room))
+  for position, (parcel, count) in take parcels {
+    edit delivery = pending[due[position]]
+    delivery.parcels.push(parcel)
+    delivery.saved += count
+    next = delivery.piece.moves.get(delivery.saved)
+    delivery.due_at = next.map(move => @course.source_reach(move)) else Int.max_value()
+  }
+}
+
+// Returns a parcel of one piece's runs that have to be saved, and their number.
+fn Mover.pack(self, delivery: Delivery, limit: Int, room: [u8]) -> (List<u8>, Size) {
+  unsaved = delivery.piece.moves[delivery.saved..]
+  var count = 0, size = 0
+  while unsaved.get(count) is some(move) and @course.source_reach(move) < limit {
+    if count < lookahead { room.prefetch(@source(move)) }
+    size += move.size
+    count += 1
   }
 
   var parcel = List<u8>()
   parcel.reserve_exact(size * word_size)
-  for index in @saved..saved {
-    if index + lookahead < saved { memory.prefetch(moves[index + lookahead].from) }
-    move = moves[index]
-    parcel.extend(memory.bytes[Int(move.from) * word_size..][..Int(move.size) * word_size])
+  for index, move in unsaved[..count] {
+    if index + lookahead < count { room.prefetch(@source(unsaved[index + lookahead])) }
+    parcel.extend(room[@source(move)..][..Int(move.size) * word_size])
   }
 
-  (parcel, saved)
+  (parcel, count)
 }
 
-// Fills a piece from its parcels and from the old layout, which is intact from `above_start` on.
-fn Delivery.fill(
+// Where a run is now, in bytes from the start of the room.
+fn Mover.source(self, move: Move) -> Int { (@course.old_start + move.from) * word_size }
+
+// Fills the target with a wave's pieces, from their parcels and from what's intact of the old
+// layout, which begins `intact_start` bytes into the room.
+fn Mover.fill(
   self,
+  wave: [Delivery],
+  edit target: [u8],
+  intact: [u8],
+  intact_start: Int,
+) -> List<(Int, Visits)> {
+  var bounds = wave.map(delivery => (delivery.piece.start - wave[0].piece.start) * word_size)
+  bounds.push(target.size)
+  parallel.map_parts(edit target, bounds, (index, edit part) => {
+    @fill_piece(wave[index], edit part, intact, intact_start)
+  })
+}
+
+fn Mover.fill_piece(
+  self,
+  delivery: Delivery,
   edit part: [u8],
-  above: [u8],
-  above_start: Int,
-  table: Forwarding,
-  line_size: LineSize,
+  intact: [u8],
+  intact_start: Int,
 ) -> (Int, Visits) {
-  var visits = Visits { before: Lines.new(line_size), after: Lines.new(line_size) }
+  var visits = Visits { before: Lines.new(@line_size), after: Lines.new(@line_size) }
   var objects = 0, parcel = 0, unpacked = 0
-  moves = @piece.moves
+  moves = delivery.piece.moves
   for index, move in moves {
-    if moves.get(index + lookahead) is some(later) and later.from >= above_start {
-      above.prefetch((Int(later.from) - above_start) * word_size)
+    if moves.get(index + lookahead) is some(later) {
+      intact.prefetch(@source(later) - intact_start)
     }
 
-    edit run = part[(Int(move.to) - @piece.start) * word_size..][..Int(move.size) * word_size]
-    if index < @saved {
-      run.copy_from(@parcels[parcel][unpacked..][..run.size])
+    edit run = part[(move.to - delivery.piece.start) * word_size..][..Int(move.size) * word_size]
+    if index < delivery.saved {
+      run.copy_from(delivery.parcels[parcel][unpacked..][..run.size])
       unpacked += run.size
-      if unpacked == @parcels[parcel].size { (parcel, unpacked) = (parcel + 1, 0) }
+      if unpacked == delivery.parcels[parcel].size { (parcel, unpacked) = (parcel + 1, 0) }
     } else {
-      run.copy_from(above[(Int(move.from) - above_start) * word_size..][..run.size])
+      run.copy_from(intact[@source(move) - intact_start..][..run.size])
     }
 
-    objects += settle(edit run, move, table, edit visits)
+    objects += settling.settle(edit run, move, @table, edit visits)
   }
 
   (objects, visits)
-}
-
-// Points a copied run's links at the new addresses, lets their heat fade, and takes out the marks
-// of recorded visits. Returns the number of objects.
-fn settle(edit run: [u8], move: Move, table: Forwarding, edit visits: Visits) -> Int {
-  var at = 0, objects = 0
-  while at < run.size {
-    header = Header { bits: run.load_le64(at) }
-    objects += 1
-    if header.is_unvisited_leaf() {
-      at += word_size + header.byte_count().round_up(word_size)
-      continue
-    }
-
-    links_end = at + (1 + header.link_count()) * word_size
-    if header.is_visited() {
-      run.store_le64(at, header.without_flags().bits)
-      visits.touch(move, at, word_size)
-    }
-
-    for link_at in at + word_size..links_end by word_size {
-      link = Link { bits: run.load_le64(link_at) }
-
-      // Most links have no samples, and lead to an object in the same run.
-      within = link.bits -% u64(move.from)
-      if within < move.size {
-        run.store_le64(link_at, within + move.to)
-        continue
-      }
-
-      if link.is_followed() {
-        if not header.is_visited() { visits.touch(move, at, word_size) }
-        visits.touch(move, link_at, word_size)
-      }
-
-      target = if link.is_empty() { nowhere } else { table.new_address(link.target()) }
-      run.store_le64(link_at, link.aged(target).bits)
-    }
-
-    if header.is_visited() { visits.touch(move, links_end, header.byte_count()) }
-    at = links_end + header.byte_count().round_up(word_size)
-  }
-
-  objects
-}
-
-// A visit reads the link that it follows and that object's header, and then the header and the
-// bytes of the target.
-data Visits { before: Lines, after: Lines }
-
-// Touches the bytes that start `at` bytes into a run, at its old address and its new one.
-fn Visits.touch(edit self, move: Move, at: Int, bytes: Int) {
-  @before.touch(move.from + at / word_size, bytes)
-  @after.touch(move.to + at / word_size, bytes)
 }

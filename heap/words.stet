@@ -96,30 +96,43 @@ pub fn Link.aged(self, new_target: Address) -> Link {
 
 // Objects, one after another with no gaps. It holds bytes and not words, so that it can lend an
 // object's bytes without copying them.
-pub data Memory { bytes: List<u8> = [], outline: Outline = Outline.new(0), largest_size: Size = 0 }
+pub data Memory {
+  bytes: List<u8> = [],
+
+  // The words of spare room before address 0. sweep.stet says what they're for.
+  start: Int where 0 <= it <= nowhere = 0,
+  outline: Outline = Outline.new(0),
+
+  // The most words that it has had since it last gave room back.
+  largest_size: Size = 0,
+}
 
 // The number of words.
-pub fn Memory.size(self) -> Size { @bytes.size / word_size }
+pub fn Memory.size(self) -> Size { @bytes.size / word_size - @start }
 
-pub fn Memory.header(self, at: Int) -> Header { Header { bits: @bytes.load_le64(at * word_size) } }
-pub fn Memory.link(self, at: Int) -> Link { Link { bits: @bytes.load_le64(at * word_size) } }
+// Where a word is in `bytes`.
+pub fn Memory.position(self, at: Int) -> Int { (@start + at) * word_size }
+
+pub fn Memory.header(self, at: Int) -> Header { Header { bits: @bytes.load_le64(@position(at)) } }
+pub fn Memory.link(self, at: Int) -> Link { Link { bits: @bytes.load_le64(@position(at)) } }
 
 // Starts loading a word that will be needed soon. It may be past the end.
-pub fn Memory.prefetch(self, at: Int) { @bytes.prefetch(at * word_size) }
+pub fn Memory.prefetch(self, at: Int) { @bytes.prefetch(@position(at)) }
 
 pub fn Memory.set_header(edit self, at: Int, header: Header) {
-  @bytes.store_le64(at * word_size, header.bits)
+  @bytes.store_le64(@position(at), header.bits)
 }
 
 pub fn Memory.set_link(edit self, at: Int, link: Link) {
-  @bytes.store_le64(at * word_size, link.bits)
+  @bytes.store_le64(@position(at), link.bits)
 }
 
-// Drops the words from `size` on. Their room is kept for new objects, unless that would leave over
-// half of it unused, since giving it back copies what's left.
-pub fn Memory.truncate(edit self, size: Size) {
+// Says where a collection has left the objects. The room after them is kept for new objects, unless
+// that would leave over half of it unused, since giving it back copies what's left.
+pub fn Memory.set_extent(edit self, start: Size, size: Size) {
   @largest_size = max(@largest_size, @size())
-  @bytes.truncate(size * word_size)
+  @start = start
+  @bytes.truncate(@position(size))
   if size < @largest_size / 2 {
     @bytes.shrink_to_fit()
     @largest_size = size

@@ -192,6 +192,7 @@ fn fine_grain(edit rng: random.Rng) -> Grain {
   Grain {
     piece_size: rng.between(1, 40),
     wave_size: rng.between(1, 100),
+    gap: rng.below(100),
     stretch_size: rng.between(1, 20),
     min_stack_to_share: rng.between(1, 4),
     max_shares: rng.between(1, 12),
