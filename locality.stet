@@ -99,21 +99,22 @@ pub fn ObjectHeap.allocate(edit self, links: LinkCount, bytes: ByteCount) -> Obj
   claim fails == (old @used_bytes() + 8 + 8 * links + bytes.round_up(8) > @options.capacity)
   claim if fails { identical(self, old self) }
 
-  header = Header.new(links, bytes)
-  if @used_bytes() + header.size() * word_size > @options.capacity {
-    fail Full { capacity: @options.capacity }
-  }
-
-  @object_at(@memory.add_object(header))
+  @add_object(Header.new(links, bytes), [])
 }
 
 // Adds an object whose links are empty, and which holds a copy of the bytes.
 pub fn ObjectHeap.allocate_with(edit self, links: LinkCount, bytes: [u8]) -> Object fails Full {
   require bytes.size <= words.max_bytes
 
-  object = @allocate(links, bytes.size)
-  @bytes(object).copy_from(bytes)
-  object
+  @add_object(Header.new(links, bytes.size), bytes)
+}
+
+inline fn ObjectHeap.add_object(edit self, header: Header, first_bytes: [u8]) -> Object fails Full {
+  if @used_bytes() + header.size() * word_size > @options.capacity {
+    fail Full { capacity: @options.capacity }
+  }
+
+  @object_at(@memory.add_object(header, first_bytes))
 }
 
 // The object's own bytes, which can be changed in place.

@@ -174,7 +174,7 @@ fn Mover.fill(
   })
 }
 
-fn Mover.fill_piece(
+simd fn Mover.fill_piece(
   self,
   delivery: Delivery,
   edit part: [u8],

@@ -13,7 +13,9 @@ pub fn Outline.new(heap_size: Size) -> Outline {
 
 fn bytes_for(heap_size: Size) -> Size { (heap_size / 64 + 2) * block_bytes }
 
-pub fn Outline.grow_to(edit self, heap_size: Size) { @bytes.grow_to(bytes_for(heap_size), 0) }
+pub inline fn Outline.grow_to(edit self, heap_size: Size) {
+  while @bytes.size < bytes_for(heap_size) { @bytes.put_le64(0) }
+}
 
 // The bits of words `64 * index` to `64 * index + 63`, or none past the end.
 pub fn Outline.block(self, index: Int) -> u64? { @bytes.le64(index * block_bytes) }

@@ -7,7 +7,7 @@ import ./words { Header, Link, nowhere, word_size }
 
 // Points a copied run's links at the new addresses, lets their heat fade, and takes out the marks
 // of recorded visits. Returns the number of objects.
-pub fn settle(edit run: [u8], move: Move, table: Forwarding, edit visits: Visits) -> Int {
+pub inline fn settle(edit run: [u8], move: Move, table: Forwarding, edit visits: Visits) -> Int {
   var at = 0, objects = 0
   while at < run.size {
     header = Header { bits: run.load_le64(at) }

@@ -139,14 +139,24 @@ pub fn Memory.set_extent(edit self, start: Size, size: Size) {
   }
 }
 
-// Adds an object whose links are empty and whose bytes are zero.
-pub fn Memory.add_object(edit self, header: Header) -> Address {
+// Adds an object whose links are empty, and whose bytes are the given ones and then zeros.
+pub inline fn Memory.add_object(edit self, header: Header, first_bytes: [u8]) -> Address {
   address = Address(@size())
-  @bytes.grow_by(header.size() * word_size, 0)
-  @outline.grow_to(@size())
+  @bytes.put_le64(header.bits)
+  for _ in 0..header.link_count() { @bytes.put_le64(Link.to(nowhere).bits) }
+  @bytes.extend(first_bytes)
+  end = Int(address) + header.size()
+  missing = @position(end) - @bytes.size
+  if missing < word_size {
+    // Storing a whole word and cutting it back is quicker than storing a few bytes.
+    @bytes.put_le64(0)
+    @bytes.truncate(@position(end))
+  } else {
+    @bytes.grow_by(missing, 0)
+  }
+
+  @outline.grow_to(end)
   @outline.add_object(address, header.link_count())
-  @set_header(address, header)
-  for field in 0..header.link_count() { @set_link(link_address(address, field), Link.to(nowhere)) }
   address
 }
 
