@@ -114,6 +114,7 @@ inline fn ObjectHeap.add_object(edit self, header: Header, first_bytes: [u8]) ->
     fail Full { capacity: @options.capacity }
   }
 
+  @read_ahead.note_heap_size(@memory.size())
   @object_at(@memory.add_object(header, first_bytes))
 }
 
@@ -141,12 +142,12 @@ pub inline fn ObjectHeap.follow(edit self, object: Object, field: Int) -> Object
   at = @link_address(object, field)
   link = @memory.link(at)
   if link.is_empty() { return none }
-  @read_ahead.load(@memory, object.address, link.target())
   if @sampler.is_due() {
     @memory.record_sample(at)
-    @read_ahead.note_sample(@memory, object.address, link.target())
+    @read_ahead.note_sample(object.address, link.target())
   }
 
+  @read_ahead.note_follow(@memory, object.address, link.target())
   @object_at(link.target())
 }
 
@@ -155,7 +156,7 @@ pub inline fn ObjectHeap.follow(edit self, object: Object, field: Int) -> Object
 pub inline fn ObjectHeap.peek(self, object: Object, field: Int) -> Object? {
   link = @memory.link(@link_address(object, field))
   if link.is_empty() { return none }
-  @read_ahead.load(@memory, object.address, link.target())
+  @read_ahead.load_chain(@memory, object.address, link.target())
   @object_at(link.target())
 }
 

@@ -2,10 +2,11 @@
 //
 // A collection puts each object's likeliest child directly after it, so a link that leads far away
 // usually leads to the start of a chain. Loading the chain all at once takes hardly longer than
-// loading its first object. That's wasted on a program that doesn't follow chains, so the samples
-// turn it on and off.
+// loading its first object. Where the objects are still scattered, trails do that job instead. Each
+// way is wasted on other programs, so the samples turn it on and off.
 
-import ./words { Address, Memory }
+import ./trails { Trails }
+import ./words { Address, Memory, nowhere }
 
 // A link that goes forward by fewer words than this is a step along a chain.
 const max_step = 32
@@ -14,27 +15,53 @@ const max_step = 32
 const chain_size = 96
 const cache_line = 8
 
-// A heap of fewer words than this stays in the cache.
-const min_heap_size = 1 << 17
+// A heap of fewer words than this mostly stays in the cache.
+const min_heap_size = 1 << 19
 
-// The score rises if more than three samples in four are steps.
-const max_score = 64
-const jump_penalty = 3
+// Tells whether more than three in four of the recent samples were of some kind.
+data Score { points: Int where 0 <= it <= 64 = 0 }
 
-pub type ReadAhead { score: Int where 0 <= it <= max_score }
-
-pub fn ReadAhead.new() -> ReadAhead { ReadAhead { score: 0 } }
-
-pub fn ReadAhead.note_sample(edit self, memory: Memory, from: Address, to: Address) {
-  @score = if is_step(from, to) and memory.size() >= min_heap_size {
-    min(@score + 1, max_score)
-  } else {
-    max(@score - jump_penalty, 0)
-  }
+fn Score.note(edit self, is_of_kind: Bool) {
+  @points = (@points + if is_of_kind { 1 } else { -3 }).clamp(0, 64)
 }
 
-pub inline fn ReadAhead.load(self, memory: Memory, from: Address, to: Address) {
-  if @score < max_score / 2 { return }
+fn Score.is_high(self) -> Bool { @points >= 32 }
+
+pub type ReadAhead {
+  // The samples that were steps, and those that went on from the last follow's target.
+  steps: Score = Score {},
+  walks: Score = Score {},
+  last_target: Address = nowhere,
+
+  // This is none until the heap is large enough to gain from reading ahead.
+  trails: Trails? = none,
+}
+
+pub fn ReadAhead.new() -> ReadAhead { ReadAhead {} }
+
+pub inline fn ReadAhead.note_heap_size(edit self, size: Size) {
+  if size >= min_heap_size and @trails is none { @trails = Trails.new() }
+}
+
+// This comes before the same follow's `note_follow`.
+pub fn ReadAhead.note_sample(edit self, from: Address, to: Address) {
+  if @trails is none { return }
+  @steps.note(is_step(from, to))
+  @walks.note(from == @last_target)
+}
+
+pub inline fn ReadAhead.note_follow(edit self, memory: Memory, from: Address, to: Address) {
+  if @steps.is_high() {
+    @load_chain(memory, from, to)
+  } else if @walks.is_high() and edit @trails is some(recent) {
+    recent.note(memory, to, is_new_walk: from != @last_target)
+  }
+
+  @last_target = to
+}
+
+pub inline fn ReadAhead.load_chain(self, memory: Memory, from: Address, to: Address) {
+  if not @steps.is_high() { return }
   if is_step(from, to) {
     memory.prefetch(Int(to) + chain_size)
   } else {
