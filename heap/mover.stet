@@ -34,7 +34,7 @@ pub fn carry_out(
   memory.outline = moved_outline(memory.outline, all)
   for edit root in roots { root = table.new_address(root) }
 
-  mover = Mover { course: Sweep.choose(all, memory.start, grain), table, line_size }
+  mover = Mover { course: Sweep.choose(all, memory.start / word_size, grain), table, line_size }
   var pending = mover.in_reverse_order(all), objects = 0
   var before = List<Lines>(), after = List<Lines>()
   memory.bytes.grow_to((mover.course.new_start + new_size) * word_size, 0)

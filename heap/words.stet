@@ -99,8 +99,8 @@ pub fn Link.aged(self, new_target: Address) -> Link {
 pub data Memory {
   bytes: List<u8> = [],
 
-  // The words of spare room before address 0. sweep.stet says what they're for.
-  start: Int where 0 <= it <= nowhere = 0,
+  // The bytes of spare room before address 0. sweep.stet says what they're for.
+  start: u32 = 0,
   outline: Outline = Outline.new(0),
 
   // The most words that it has had since it last gave room back.
@@ -108,16 +108,16 @@ pub data Memory {
 }
 
 // The number of words.
-pub fn Memory.size(self) -> Size { @bytes.size / word_size - @start }
+pub fn Memory.size(self) -> Size { (@bytes.size - @start) / word_size }
 
 // Where a word is in `bytes`.
-pub fn Memory.position(self, at: Int) -> Int { (@start + at) * word_size }
+pub inline fn Memory.position(self, at: Int) -> Int { Int(@start) + at * word_size }
 
 pub fn Memory.header(self, at: Int) -> Header { Header { bits: @bytes.load_le64(@position(at)) } }
 pub fn Memory.link(self, at: Int) -> Link { Link { bits: @bytes.load_le64(@position(at)) } }
 
 // Starts loading a word that will be needed soon. It may be past the end.
-pub fn Memory.prefetch(self, at: Int) { @bytes.prefetch(@position(at)) }
+pub inline fn Memory.prefetch(self, at: Int) { @bytes.prefetch(@position(at)) }
 
 pub fn Memory.set_header(edit self, at: Int, header: Header) {
   @bytes.store_le64(@position(at), header.bits)
@@ -131,7 +131,7 @@ pub fn Memory.set_link(edit self, at: Int, link: Link) {
 // that would leave over half of it unused, since giving it back copies what's left.
 pub fn Memory.set_extent(edit self, start: Size, size: Size) {
   @largest_size = max(@largest_size, @size())
-  @start = start
+  @start = u32(start * word_size)
   @bytes.truncate(@position(size))
   if size < @largest_size / 2 {
     @bytes.shrink_to_fit()
