@@ -12,12 +12,12 @@ pub type Forwarding { blocks: List<Block>, shifts: List<u32> }
 data Block { starts: u64, runs_before: Int }
 
 // The table is built in this many regions of the old layout at once.
-const region_count = 8
+const region_count = 4
 
 pub fn Forwarding.new(all: [Piece], heap_size: Size) -> Forwarding {
   region_blocks = heap_size / (64 * region_count) + 1
   var blocks = List.filled(region_count * region_blocks, Block { starts: 0, runs_before: 0 })
-  var bounds: List<Int> = List.filled_by(region_count + 1, region => {
+  bounds = parallel.filled_by(region_count + 1, region => {
     all.sum(piece => piece.count_below(region * region_blocks * 64))
   })
 

@@ -99,6 +99,7 @@ fn place_far(
       }
 
       later_heat = link.heat()
+      placed.prefetch(link.target())
       if memory.outline.may_have_links(link.target()) { memory.prefetch(link.target()) }
       stack.push(link.target())
     }

@@ -31,7 +31,7 @@ pub fn carry_out(
   all = pieces.divide(plan, grain.piece_size)
   new_size = all.last()?.end else 0
   table = Forwarding.new(all, memory.size())
-  memory.outline = moved_outline(memory.outline, all)
+  move_outline(edit memory.outline, all)
   for edit root in roots { root = table.new_address(root) }
 
   mover = Mover { course: Sweep.choose(all, memory.start / word_size, grain), table, line_size }
@@ -52,21 +52,20 @@ pub fn carry_out(
   Tally { objects, lines_before, lines_after }
 }
 
-fn moved_outline(old_outline: Outline, all: [Piece]) -> Outline {
+fn move_outline(edit bits: Outline, all: [Piece]) {
   parts = parallel.map(all, piece => {
     origin = piece.start / 64 * 64
     var part = Outline.new(piece.end - origin)
     for index, move in piece.moves {
-      if piece.moves.get(index + lookahead) is some(later) { old_outline.prefetch(later.from) }
-      part.copy_bits(old_outline, move.from, move.to - origin, move.size)
+      if piece.moves.get(index + lookahead) is some(later) { bits.prefetch(later.from) }
+      part.copy_bits(bits, move.from, move.to - origin, move.size)
     }
 
     part
   })
 
-  var moved = Outline.new(0)
-  for index, part in parts { moved.append(all[index].start, part) }
-  moved
+  bits.clear()
+  for index, part in parts { bits.append(all[index].start, part) }
 }
 
 type Mover { course: Sweep, table: Forwarding, line_size: LineSize }

@@ -46,6 +46,14 @@ pub inline fn Outline.leaf_size(self, object: u32) -> Int? {
   if (after & 1) != 0 or after == 0 { none } else { 1 + after.trailing_zeros() }
 }
 
+// Empties it, and keeps its room.
+pub fn Outline.clear(edit self) {
+  @bytes.clear()
+  @grow_to(0)
+}
+
+pub fn Outline.shrink_to_fit(edit self) { @bytes.shrink_to_fit() }
+
 // Adds the outline of the words from `start` on, where this one ends. The part's bits count from
 // the start of the block that `start` is in.
 pub fn Outline.append(edit self, start: Size, part: Outline) {

@@ -10,40 +10,41 @@ import ./words { Address, Memory }
 pub fn remove(edit plan: [List<Run>], take workers: List<Marks>, memory: Memory) {
   if workers.is_empty() { return }
   var repeated = marks.in_several(workers)
-  isolated = parallel.map(plan, list => isolate(list, repeated, memory))
+  var suspects = List.filled_by(plan.size, _ => List<Int>())
+  parallel.each_index(plan.size, index => {
+    suspects[index] = isolate(edit plan[index], repeated, memory)
+  })
 
   // Only this loop needs the order of the shares. A repeat's run is left in place, but empty.
-  for index, (list, suspects) in take isolated {
-    plan[index] = list
-    for position in suspects {
+  for index, positions in suspects {
+    for position in positions {
       edit run = plan[index][position]
       if not repeated.remove(run.from) { run.size = 0 }
     }
   }
 }
 
-// Gives each repeated object a run of its own. Returns the runs, and the positions of those ones.
-fn isolate(list: [Run], repeated: Marks, memory: Memory) -> (List<Run>, List<Int>) {
+// How many runs ahead the marks start to load.
+const lookahead = 8
+
+// Gives each repeated object a run of its own, and returns the positions of those runs.
+fn isolate(edit list: List<Run>, repeated: Marks, memory: Memory) -> List<Int> {
   var divided = List<Run>(), suspects = List<Int>()
-  divided.reserve(list.size)
-  for run in list {
+  divided.reserve(list.size + list.size / 8)
+  for index, run in list {
+    if list.get(index + lookahead) is some(later) { repeated.prefetch(later.from) }
     end = Int(run.from) + run.size
     var start: Int = run.from
     while repeated.first_in(start, end) is some(object) {
-      if object > start {
-        divided.push(Run { from: Address(start), size: u32(object - start) })
-      }
-
-      size = memory.header(object).size()
+      if object > start { divided.push(Run.between(start, object)) }
+      start = Int(object) + (memory.outline.leaf_size(object) else memory.header(object).size())
       suspects.push(divided.size)
-      divided.push(Run { from: object, size: u32(size) })
-      start = Int(object) + size
+      divided.push(Run.between(object, start))
     }
 
-    if end > start {
-      divided.push(Run { from: Address(start), size: u32(end - start) })
-    }
+    if end > start { divided.push(Run.between(start, end)) }
   }
 
-  (divided, suspects)
+  list = divided
+  suspects
 }

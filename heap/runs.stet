@@ -6,6 +6,10 @@ import ./words { Address }
 // Whole objects that lie side by side, and will stay so. The size is in words.
 pub data Run { from: Address, size: u32 }
 
+pub fn Run.between(start: Int, end: Int) -> Run {
+  Run { from: Address(start), size: u32(end - start) }
+}
+
 // A run stops growing once it has `full_size` words, so that the runs can be shared out evenly.
 pub type Runs { full_size: Int, closed: List<Run> = [], start: Int = 0, end: Int = 0 }
 
@@ -22,9 +26,7 @@ pub inline fn Runs.add(edit self, object: Address, size: Int) {
 }
 
 fn Runs.close(edit self) {
-  if @end > @start {
-    @closed.push(Run { from: Address(@start), size: u32(@end - @start) })
-  }
+  if @end > @start { @closed.push(Run.between(@start, @end)) }
 }
 
 pub fn Runs.finish(take self) -> List<Run> {

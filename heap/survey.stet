@@ -45,6 +45,7 @@ fn advance(
       if link.heat() >= hot_threshold { is_hot = true }
       if not memory.outline.may_have_links(link.target()) { continue }
       memory.prefetch(link.target())
+      seen.prefetch(link.target())
       stack.push(link.target())
     }
 

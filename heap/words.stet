@@ -135,6 +135,7 @@ pub fn Memory.set_extent(edit self, start: Size, size: Size) {
   @bytes.truncate(@position(size))
   if size < @largest_size / 2 {
     @bytes.shrink_to_fit()
+    @outline.shrink_to_fit()
     @largest_size = size
   }
 }
