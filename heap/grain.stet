@@ -22,7 +22,7 @@ pub data Grain {
 }
 
 pub fn Grain.for_heap(size: Size) -> Grain {
-  piece_size = max(32 * 1024, size / 4096)
+  piece_size = max(32 * 1024, size / 1024)
   Grain {
     piece_size,
     wave_size: max(4 * piece_size, size / 64),
