@@ -99,6 +99,16 @@ test "a collection with no roots makes room in a full heap" {
   expect heap.add("second") succeeds
 }
 
+test "a new object is blank, even where a freed one used to be" {
+  var heap = ObjectHeap.new()
+  var roots = [heap.allocate(links: 0, bytes: 200)]
+  _ = heap.allocate_with(links: 0, bytes: [255; 100])
+  heap.collect(edit roots)
+  size = each(0, 1, 7, 8, 9, 70)
+  object = heap.allocate(links: 1, bytes: size)
+  expect heap.peek(object, 0) is none and heap.bytes(object) == List.filled(size, u8(0))
+}
+
 type Use = bytes | link_count | offset | size_of | peek | link_from | link_to | collect
 
 test "an Object from before a collection is refused, even if its object didn't move" {

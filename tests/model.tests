@@ -5,9 +5,12 @@ import ../heap/grain { Grain }
 import ../locality { Object, ObjectHeap, Options, Order }
 import ./plain { Edge, Graph, Node }
 
+// Large enough that the outline doesn't show every object's size.
+type ByteCount = Int where 0 <= it < 600
+
 // A step picks objects and fields by remainder, so every number picks something.
 type Step =
-  | allocate(u8, u8)
+  | allocate(u8, ByteCount)
   | link(u8, u8, u8)
   | unlink(u8, u8)
   | follow(u8, u8, u8)
@@ -33,28 +36,38 @@ fn Pair.pick_field(self, number: u8, field: u8) -> (Int, Int)? {
 
 fn Pair.apply(edit self, step: Step) {
   match step {
-    :allocate(links, size) => {
-      id = @graph.nodes.size
-      bytes = random.new(id).bytes(size)
-      @objects[id] = @heap.allocate_with(links, bytes)
-      @graph.nodes.push(Node { edges: List.filled(links, Edge {}), bytes })
+    :allocate(links, size) => _ = @allocate(links, size)
+    :link(from, any_field, to) => {
+      (id, field) = @pick_field(from, any_field) else return
+      @set_link(id, field, @pick(to))
     }
-    :link(from, field, to) => @set_link(from, field, @pick(to))
-    :unlink(from, field) => @set_link(from, field, none)
-    :follow(from, field, times) => for _ in 0..=times % 4 { @follow(from, field) }
+    :unlink(from, any_field) => {
+      (id, field) = @pick_field(from, any_field) else return
+      @set_link(id, field, none)
+    }
+    :follow(from, any_field, times) => {
+      (id, field) = @pick_field(from, any_field) else return
+      for _ in 0..=times % 4 { @follow(id, field) }
+    }
     :collect(roots, order) => @collect(roots.filter_map(root => @pick(root)), order)
   }
 }
 
-fn Pair.set_link(edit self, from: u8, any_field: u8, target: Int?) {
-  (id, field) = @pick_field(from, any_field) else return
+fn Pair.allocate(edit self, links: Size, size: Size) -> Int {
+  id = @graph.nodes.size
+  bytes = random.new(id).bytes(size)
+  @objects[id] = @heap.allocate_with(links, bytes)
+  @graph.nodes.push(Node { edges: List.filled(links, Edge {}), bytes })
+  id
+}
+
+fn Pair.set_link(edit self, id: Int, field: Int, target: Int?) {
   @heap.set_link(@object(id), field, target.map(child => @object(child)))
   edit edge = @graph.nodes[id].edges[field]
   if edge.target != target { edge = Edge { target, is_followed: edge.is_followed } }
 }
 
-fn Pair.follow(edit self, from: u8, any_field: u8) {
-  (id, field) = @pick_field(from, any_field) else return
+fn Pair.follow(edit self, id: Int, field: Int) {
   edge = @graph.nodes[id].edges[field]
   expect @heap.follow(@object(id), field) == edge.target.map(child => @object(child))
   child = edge.target else return
@@ -148,8 +161,12 @@ fn Pair.expect_promised_layout(self, hot_bytes: Int) {
   for id, start in offset { expect (start < hot_bytes) == belongs_in_front.has(id) }
 }
 
+fn Pair.new(options: Options, grain: Grain) -> Pair {
+  Pair { options, grain, heap: ObjectHeap.new(options), graph: Graph {}, objects: Map() }
+}
+
 fn run(options: Options, grain: Grain, steps: [Step]) {
-  var pair = Pair { options, grain, heap: ObjectHeap.new(options), graph: Graph {}, objects: Map() }
+  var pair = Pair.new(options, grain)
   for step in steps { pair.apply(step) }
   pair.collect(pair.objects.keys(), :hot_first)
 }
@@ -168,7 +185,7 @@ fn busy_steps(edit rng: random.Rng) -> List<Step> {
     count = rng.between(1, 25)
     for _ in 0..count {
       links = if rng.chance(0.05) { rng.below(60) } else { rng.below(5) }
-      steps.push(:allocate(u8(links), u8(rng.below(if rng.chance(0.1) { 200 } else { 20 }))))
+      steps.push(:allocate(u8(links), rng.below(if rng.chance(0.1) { 600 } else { 20 })))
     }
 
     for _ in 0..count * 8 {
@@ -212,4 +229,42 @@ test "busy graphs agree with the plain version, whatever the options" (seed: Int
   steps = busy_steps(edit rng)
   run(options, Grain.for_heap(0), steps)
   run(options, fine_grain(edit rng), steps)
+}
+
+fn Pair.add_child(edit self, parent: Int, field: Int, links: Size, size: Size) -> Int {
+  child = @allocate(links, size)
+  @set_link(parent, field, child)
+  child
+}
+
+// A series links to its first episode and to an actor. An episode links to the next, to its
+// subtitles, and back to its series.
+test "a catalog that's browsed and corrected agrees with the plain version" (seed: Int) {
+  var rng = random.new(seed)
+  var pair = Pair.new(Options { sample_interval: 2, seed }, fine_grain(edit rng))
+  catalog = pair.allocate(10, 0)
+  actors = List.filled_by(4, _ => pair.allocate(0, 8))
+  all_series = List.filled_by(10, field => pair.add_child(catalog, field, 2, 8))
+  for series in all_series { pair.set_link(series, 1, rng.choice(actors)) }
+  var latest = copy all_series, episodes = List<Int>()
+  for _ in 0..3 {
+    for number, series in all_series {
+      latest[number] = pair.add_child(latest[number], 0, 3, 4)
+      _ = pair.add_child(latest[number], 1, 0, rng.below(40))
+      pair.set_link(latest[number], 2, series)
+      episodes.push(latest[number])
+    }
+  }
+
+  for round in 0..4 {
+    for _ in 0..12 {
+      number = if rng.chance(0.7) { round } else { rng.below(10) }
+      pair.follow(catalog, number)
+      pair.follow(all_series[number], if rng.chance(0.2) { 1 } else { 0 })
+      for week in 0..rng.below(4) { pair.follow(episodes[10 * week + number], rng.below(5) / 4) }
+    }
+
+    for episode in rng.sample(episodes, 2) { _ = pair.add_child(episode, 1, 0, rng.below(40)) }
+    pair.collect([catalog], :hot_first)
+  }
 }
