@@ -105,6 +105,8 @@ pub fn ObjectHeap.allocate(edit self, links: LinkCount, bytes: ByteCount) -> Obj
 // Adds an object whose links are empty, and which holds a copy of the bytes.
 pub fn ObjectHeap.allocate_with(edit self, links: LinkCount, bytes: [u8]) -> Object fails Full {
   require bytes.size <= words.max_bytes
+  claim fails == (old @used_bytes() + 8 + 8 * links + bytes.size.round_up(8) > @options.capacity)
+  claim if fails { identical(self, old self) }
 
   @add_object(Header.new(links, bytes.size), bytes)
 }
@@ -184,6 +186,7 @@ pub fn ObjectHeap.collect(
   @collect_with(edit roots, order, Grain.for_heap(@memory.size()))
 }
 
+// Tests call this with a fine grain.
 internal fn ObjectHeap.collect_with(
   edit self,
   edit roots: [Object],

@@ -23,10 +23,13 @@ pub data Grain {
 
 pub fn Grain.for_heap(size: Size) -> Grain {
   piece_size = max(32 * 1024, size / 1024)
+
+  // Shifting by whole pages of 4 KiB leaves the report's lines where they are in real memory.
+  gap = max(8 * piece_size, size / 32).round_up(512)
   Grain {
     piece_size,
     wave_size: max(4 * piece_size, size / 64),
-    gap: if size < 16 * piece_size { 0 } else { max(8 * piece_size, size / 32) },
+    gap: if size < 16 * piece_size { 0 } else { gap },
     stretch_size: 4 * piece_size,
     min_stack_to_share: 64,
     max_shares: 1024,

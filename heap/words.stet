@@ -103,7 +103,7 @@ pub data Memory {
   start: u32 = 0,
   outline: Outline = Outline.new(0),
 
-  // The most words that it has had since it last gave room back.
+  // The most that `bytes` has held since it last gave room back.
   largest_size: Size = 0,
 }
 
@@ -130,13 +130,13 @@ pub fn Memory.set_link(edit self, at: Int, link: Link) {
 // Says where a collection has left the objects. The room after them is kept for new objects, unless
 // that would leave over half of it unused, since giving it back copies what's left.
 pub fn Memory.set_extent(edit self, start: Size, size: Size) {
-  @largest_size = max(@largest_size, @size())
+  @largest_size = max(@largest_size, @bytes.size)
   @start = u32(start * word_size)
   @bytes.truncate(@position(size))
-  if size < @largest_size / 2 {
+  if @bytes.size < @largest_size / 2 {
     @bytes.shrink_to_fit()
     @outline.shrink_to_fit()
-    @largest_size = size
+    @largest_size = @bytes.size
   }
 }
 
