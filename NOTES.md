@@ -20,6 +20,7 @@
    what I stop using stops counting as used.
 6. The report's two counts of lines are exact, and are about the same visits.
 7. A reference from before a collection never reads or changes some other object.
+8. The layout and the report are the same on any number of cores.
 
 ## Other rules
 - Heat belongs to a field. Two fields that lead to the same child don't add up.

@@ -51,7 +51,9 @@ An object has a fixed number of links, whose fields are numbered from 0, and a f
 | `line_size` | 64 | The bytes in a line, for the report. |
 | `capacity` | 32 GiB less 8 bytes | The most that the objects may take. |
 
-The heap only collects when you call `collect`, and then needs room for a second copy of the survivors. An `Object` from before a collection panics if it's used, and so does a field that the object doesn't have. Nothing ties an `Object` to its heap, and passing one to another heap can corrupt that heap. One object can have up to 2^29 - 1 links and 2^32 - 1 bytes.
+The heap only collects when you call `collect`. That uses several cores if they're free, and no answer depends on how many. It copies within the heap's own memory, and needs spare room for its tables and for what it sets aside. That came to just over half the heap's size when a whole catalog was rearranged, and can pass the heap's size if the objects are tiny or one of them is most of it.
+
+An `Object` from before a collection panics if it's used, and so does a field that the object doesn't have. Nothing ties an `Object` to its heap, and passing one to another heap can corrupt that heap. One object can have up to 2^29 - 1 links and 2^32 - 1 bytes.
 
 ## The layout and the report
 - A link's **heat** is its count of samples. Each collection uses it and then halves it.
@@ -74,22 +76,32 @@ day  breadth first  before  after  first in memory
 ```
 
 ## Speed
-`stet build bench/main.stet -o tmp/bench && tmp/bench` times a catalog of 6 million objects in 555 MiB. These figures are from a noisy virtual machine:
+These figures are from a virtual machine with four cores, at a quiet time. When its neighbors were busy, they were up to three times as large.
 
-| | Breadth first | Hot first |
+`stet build bench/broadcast.stet -o tmp/broadcast && tmp/broadcast` builds a catalog of 6 million objects in 605 MiB, and then runs ten rounds of browsing, replacing subtitles and collecting. That takes 4.1 s, or 6.9 s on one core, and peaks at 940 MiB.
+
+| | The first round | A later round |
 |-|-|-|
-| Listing a series' 39 episodes | 2.2 to 3.2 µs | 0.8 to 1.0 µs |
-| A collection | 0.45 s | 0.6 to 0.7 s |
+| 500,000 readers | 0.5 s | 0.18 s |
+| A hot-first collection | 0.3 s | 0.12 s |
 
-Sampling adds about 1 ns or less to a follow when the heap is in the cache (`tmp/bench 100`). A hot-first collection goes over the survivors twice, first to find the hot ones, so on a randomly linked graph it takes about twice as long as a breadth-first one.
+bench/main.stet compares the two orders on a similar catalog. Listing a series' 39 episodes takes 1.4 µs after breadth-first copying, and 0.3 µs after hot-first. Sampling adds about 1 ns to a follow.
+
+bench/unusual.stet times tiny heaps and random graphs. Collecting ten objects takes 2 µs. A random graph of 3 million objects takes 0.7 s hot first and 0.1 s breadth first, because its depth-first searches can't be shared among cores.
+
+### How it gets there
+- **A collection plans, and then copies.** The plan is a list of runs of objects that stay neighbors, so a layout that changes little is quick to copy (heap/runs.stet).
+- **The searches run on four cores** where the graph fans out, as a catalog does, and give exactly the order of one search (heap/search.stet). They don't load objects that have no links (heap/outline.stet).
+- **The copy overwrites the old layout in waves,** on all cores, and sets aside only what's in its way (heap/mover.stet and heap/sweep.stet).
+- **`follow` loads ahead** along a chain, or along a recent walk if the objects are still scattered (heap/read_ahead.stet). That makes it about half a nanosecond slower in a heap that fits in the cache.
 
 ## What's proved, and what's tested
 Proved:
 - `follow` returns what `peek` would, and never allocates. With an interval of 1, the sampler picks every follow that it's asked about.
 - One sample adds 1 to a link's heat, up to a limit of 2^31 - 1, and leaves its target alone. Fading a link halves its heat.
 - Of two links that are compared, the hotter one wins, and if they're equal, the one at the lower address, which is the earlier field. Placing objects in that order is only tested.
-- `allocate` fails exactly when the object wouldn't fit, and then changes nothing.
+- `allocate` and `allocate_with` fail exactly when the object wouldn't fit, and then change nothing.
 
 Checked on every call: that an `Object` isn't from before a collection, and that a field exists.
 
-Only tested: the collection itself. That is, that the copy has the same values and sharing, that the hottest child comes next, that samples keep nothing alive, the split into front and far end, and the report. tests/model.tests checks those against a plain version on generated graphs. test/large.stet collects graphs of millions of objects, and slow/limits.stet, which is built and run by hand, collects the largest single objects. A heap near 32 GiB hasn't been tried.
+Only tested: the collection itself. That is, that the copy has the same values and sharing, that the hottest child comes next, that samples keep nothing alive, that every link is faded, the split into front and far end, and the report. tests/model.tests checks those against a plain version on generated graphs and catalogs, with the work divided as finely as in a large heap. test/broadcast.sh checks a catalog's answers on one core and on four. test/large.stet collects graphs of millions of objects, and slow/limits.stet, which is built and run by hand, collects the largest single objects. A heap of 16.6 GiB was tried once by hand, and one near 32 GiB hasn't been.
