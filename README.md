@@ -87,7 +87,7 @@ These figures are from a virtual machine with four cores, at a quiet time. When 
 
 bench/main.stet compares the two orders on a similar catalog. Listing a series' 39 episodes takes 1.4 µs after breadth-first copying, and 0.3 µs after hot-first. Sampling adds about 1 ns to a follow.
 
-bench/unusual.stet times tiny heaps and random graphs. Collecting ten objects takes 2 µs. A random graph of 3 million objects takes 0.7 s hot first and 0.1 s breadth first, because its depth-first searches can't be shared among cores.
+bench/unusual.stet times tiny heaps and random graphs. Collecting ten objects takes 2 µs. A random graph of 3 million objects takes 0.7 s hot first and 0.1 s breadth first, because its depth-first searches can't be shared among cores. An object that's larger than about 1/32 of the heap is usually copied twice.
 
 ### How it gets there
 - **A collection plans, and then copies.** The plan is a list of runs of objects that stay neighbors, so a layout that changes little is quick to copy (heap/runs.stet).
