@@ -19,7 +19,8 @@
 5. Heavily used chains lie together at the front, seldom used branches lie at the far end, and
    what I stop using stops counting as used.
 6. The report's two counts of lines are exact, and are about the same visits.
-7. A reference from before a collection never reads or changes some other object.
+7. A reference from another heap, or from before a collection, never reads or changes some other
+   object.
 8. The layout and the report are the same on any number of cores.
 
 ## Other rules

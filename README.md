@@ -1,7 +1,7 @@
 # locality
 A heap of linked objects with a copying collector, as a Stet package. It samples the links that your program follows, and lets old samples fade. A collection lays the heavily used chains together at the front, sends seldom used branches to the far end, and reports how many lines of memory the recorded visits touch before and after.
 
-Add it to a project with `stet add PATH/TO/THIS/FOLDER gc/locality`, and then:
+Add it to a project with `stet add PATH/TO/THIS/FOLDER gc/locality`, put `may use Random` below its entry in package.stet, and then:
 
 ```stet
 import gc/locality { ObjectHeap }
@@ -53,7 +53,7 @@ An object has a fixed number of links, whose fields are numbered from 0, and a f
 
 The heap only collects when you call `collect`. That uses several cores if they're free, and no answer depends on how many. It copies within the heap's own memory, and needs spare room for its tables and for what it sets aside. That came to just over half the heap's size when a whole catalog was rearranged, and can pass the heap's size if the objects are tiny or one of them is most of it.
 
-An `Object` from before a collection panics if it's used, and so does a field that the object doesn't have. Nothing ties an `Object` to its heap, and passing one to another heap can corrupt that heap. One object can have up to 2^29 - 1 links and 2^32 - 1 bytes.
+An `Object` from another heap or from before a collection panics if it's used, and so does a field that the object doesn't have. To tell its own, each heap draws a random stamp of 62 bits, on which no other answer depends. A heap can be moved but not copied, since the copy would share that stamp. One object can have up to 2^29 - 1 links and 2^32 - 1 bytes.
 
 ## The layout and the report
 - A link's **heat** is its count of samples. Each collection uses it and then halves it.
@@ -102,6 +102,6 @@ Proved:
 - Of two links that are compared, the hotter one wins, and if they're equal, the one at the lower address, which is the earlier field. Placing objects in that order is only tested.
 - `allocate` and `allocate_with` fail exactly when the object wouldn't fit, and then change nothing.
 
-Checked on every call: that an `Object` isn't from before a collection, and that a field exists.
+Checked on every call: that an `Object` isn't from another heap or from before a collection, and that a field exists.
 
 Only tested: the collection itself. That is, that the copy has the same values and sharing, that the hottest child comes next, that samples keep nothing alive, that every link is faded, the split into front and far end, and the report. tests/model.tests checks those against a plain version on generated graphs and catalogs, with the work divided as finely as in a large heap. test/broadcast.sh checks a catalog's answers on one core and on four. test/large.stet collects graphs of millions of objects, and slow/limits.stet, which is built and run by hand, collects the largest single objects. A heap of 16.6 GiB was tried once by hand, and one near 32 GiB hasn't been.

@@ -41,18 +41,21 @@ pub data Options {
   capacity: Capacity = max_capacity,
 }
 
-// Refers to an object until the next collection, and using it after that is a panic. Nothing ties
-// it to one heap, so use it only with the heap that it came from.
-pub type Object { address: Address, collections: Int }
+// Refers to an object of one heap until that heap's next collection. Using it after that, or with
+// another heap, is a panic.
+pub type Object { address: Address, stamp: Int }
 
 Object is Equal
 
-pub type ObjectHeap {
+// It's unique because a copy would share its stamp, and so accept Objects that it doesn't have.
+pub unique type ObjectHeap {
   options: Options,
   memory: Memory,
   sampler: Sampler,
   read_ahead: ReadAhead = ReadAhead.new(),
-  collections: Int = 0,
+
+  // What its current Objects carry. It starts at random, and each collection adds 1.
+  stamp: Int,
 }
 
 // How a collection arranges the survivors. Breadth first ignores the samples, and is there to
@@ -82,11 +85,12 @@ Full is Shown {
   }
 }
 
-pub fn ObjectHeap.new(options: Options = Options {}) -> ObjectHeap {
+pub fn ObjectHeap.new(options: Options = Options {}) -> ObjectHeap uses Random {
   ObjectHeap {
     options,
     memory: Memory {},
     sampler: Sampler.new(options.sample_interval, options.seed),
+    stamp: Random.below(1 << 62),
   }
 }
 
@@ -193,7 +197,7 @@ internal fn ObjectHeap.collect_with(
   order: Order,
   grain: Grain,
 ) -> Report {
-  // An outdated root has to be refused before anything moves.
+  // An outdated or foreign root has to be refused before anything moves.
   var addresses = roots.map(root => @address(root))
   size_before = @used_bytes()
 
@@ -208,7 +212,7 @@ internal fn ObjectHeap.collect_with(
   }
 
   tally = mover.carry_out(edit @memory, edit addresses, plan, @options.line_size, grain)
-  @collections += 1
+  @stamp += 1
   for index, address in addresses { roots[index] = @object_at(address) }
   Report {
     live_objects: tally.objects,
@@ -220,14 +224,15 @@ internal fn ObjectHeap.collect_with(
   }
 }
 
-fn ObjectHeap.object_at(self, address: Address) -> Object {
-  Object { address, collections: @collections }
-}
+fn ObjectHeap.object_at(self, address: Address) -> Object { Object { address, stamp: @stamp } }
 
 fn ObjectHeap.address(self, object: Object) -> Address {
-  claim object.collections == @collections
+  claim object.stamp == @stamp
 
-  if object.collections != @collections { panic("the Object is from before a collection") }
+  if object.stamp != @stamp {
+    panic("the Object is from another heap, or from before a collection")
+  }
+
   object.address
 }
 

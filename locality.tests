@@ -39,14 +39,13 @@ test "a heap can be filled to its capacity and no further" {
 }
 
 test "a field that isn't one of the object's links is refused" {
-  var heap = ObjectHeap.new()
-  object = heap.allocate(links: 2, bytes: 8)
   field = each(-1, 2)
-  sim.allow_panics(2)
-  expect panics(() => { _ = heap.peek(object, field) })
+  use = each(Use.peek, :follow, :heat, :link_from)
+  sim.allow_panics(1)
   expect panics(() => {
-    var changed = copy heap
-    changed.set_link(object, field, none)
+    var heap = ObjectHeap.new()
+    object = heap.allocate(links: 2, bytes: 8)
+    heap.try_use(use, object, field)
   })
 }
 
@@ -109,27 +108,67 @@ test "a new object is blank, even where a freed one used to be" {
   expect heap.peek(object, 0) is none and heap.bytes(object) == List.filled(size, u8(0))
 }
 
-type Use = bytes | link_count | offset | size_of | peek | link_from | link_to | collect
+type Use =
+  | bytes
+  | link_count
+  | offset
+  | size_of
+  | peek
+  | follow
+  | heat
+  | link_from
+  | link_to
+  | collect
+
+// Gives an Object to one of the calls that take one.
+fn ObjectHeap.try_use(edit self, use: Use, object: Object, field: Int = 0) {
+  match use {
+    :bytes => _ = @bytes(object)
+    :link_count => _ = @link_count(object)
+    :offset => _ = @offset(object)
+    :size_of => _ = @size_of(object)
+    :peek => _ = @peek(object, field)
+    :follow => _ = @follow(object, field)
+    :heat => _ = @heat(object, field)
+    :link_from => @set_link(object, field, none)
+    :link_to => {
+      parent = @allocate(links: 1, bytes: 0)
+      @set_link(parent, field, object)
+    }
+    :collect => {
+      var roots = [object]
+      @collect(edit roots)
+    }
+  }
+}
 
 test "an Object from before a collection is refused, even if its object didn't move" {
-  var heap = ObjectHeap.new()
-  outdated = heap.allocate(links: 1, bytes: 1)
-  var roots = [outdated]
-  heap.collect(edit roots)
   use = each(Use.all)
+  is_outdated = each(false, true)
   sim.allow_panics(1)
-  expect panics(() => {
-    var changed = copy heap, outdated_roots = [outdated]
-    match use {
-      :bytes => _ = heap.bytes(outdated)
-      :link_count => _ = heap.link_count(outdated)
-      :offset => _ = heap.offset(outdated)
-      :size_of => _ = heap.size_of(outdated)
-      :peek => _ = heap.peek(outdated, 0)
-      :link_from => changed.set_link(outdated, 0, none)
-      :link_to => changed.set_link(roots[0], 0, outdated)
-      :collect => _ = changed.collect(edit outdated_roots)
+  expect is_outdated == panics(() => {
+    var heap = ObjectHeap.new()
+    outdated = heap.allocate(links: 1, bytes: 1)
+    var roots = [outdated]
+    heap.collect(edit roots)
+    heap.try_use(use, if is_outdated { outdated } else { roots[0] })
+  })
+}
+
+test "another heap's Object is refused, even if the two heaps have had the same calls" {
+  use = each(Use.all)
+  collections = each(0, 1)
+  is_foreign = each(false, true)
+  sim.allow_panics(1)
+  expect is_foreign == panics(() => {
+    var heap = ObjectHeap.new(), other = ObjectHeap.new()
+    var own = [heap.allocate(links: 1, bytes: 1)], foreign = [other.allocate(links: 1, bytes: 1)]
+    for _ in 0..collections {
+      heap.collect(edit own)
+      other.collect(edit foreign)
     }
+
+    heap.try_use(use, if is_foreign { foreign[0] } else { own[0] })
   })
 }
 
