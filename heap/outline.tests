@@ -13,7 +13,7 @@ fn outline_of(shapes: [Shape]) -> (Outline, Size) {
   (outline, end)
 }
 
-fn Outline.has(self, at: Int) -> Bool { ((@bytes[at / 8] >> (at % 8)) & 1) == 1 }
+fn Outline.is_set(self, at: Int) -> Bool { ((@bytes[at / 8] >> (at % 8)) & 1) == 1 }
 
 test "exactly the headers and links are set" (shapes: List<Shape>) {
   (outline, _) = outline_of(shapes)
@@ -21,7 +21,7 @@ test "exactly the headers and links are set" (shapes: List<Shape>) {
     List.filled(1 + Int(shape.links), true) + List.filled(shape.byte_words, false)
   })
 
-  for at in 0..outline.bytes.size * 8 { expect outline.has(at) == (expected.get(at) == true) }
+  for at in 0..outline.bytes.size * 8 { expect outline.is_set(at) == (expected.get(at) == true) }
 }
 
 test "a small leaf's size is shown, and no size that's shown is wrong" {

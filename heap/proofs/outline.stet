@@ -1,0 +1,78 @@
+// What loads, stores, masks and shifts do to single bits.
+
+part of outline
+
+spec fn has_bit_at(bytes: [u8], at: Int) -> Bool {
+  0 <= at < 8 * bytes.size and has_bit(u64(bytes[at / 8]), at % 8)
+}
+
+proof fn bit_of_byte(word: u64, k: Int) {
+  require 0 <= k < 64
+  claim has_bit(word, k) == has_bit(u64(byte_of(word, k / 8)), k % 8) by bits
+}
+
+proof fn loaded_bits(bytes: [u8], byte: Int) {
+  require 0 <= byte, byte + 8 <= bytes.size
+  claim every k in 0..64 {
+    has_bit(bytes.load_le64(byte), k) == has_bit_at(bytes, 8 * byte + k)
+  } by {
+    loaded_word_has_bytes(bytes, byte)
+    bit_of_byte(bytes.load_le64(byte), k)
+  }
+
+  claim every at in 8 * byte..8 * byte + 64 {
+    has_bit_at(bytes, at) == has_bit(bytes.load_le64(byte), at - 8 * byte)
+  }
+}
+
+proof fn either_bit(a: u64, b: u64) {
+  claim every k in 0..64 { has_bit(a | b, k) == (has_bit(a, k) or has_bit(b, k)) } by bits
+}
+
+proof fn stored_bits(before: [u8], after: [u8], byte: Int, bits: u64) {
+  require 0 <= byte, byte + 8 <= before.size, after.size == before.size
+  require after.load_le64(byte) == before.load_le64(byte) | bits
+  require every i in 0..before.size { byte <= i < byte + 8 or after[i] == before[i] }
+  claim every at: Int {
+    has_bit_at(after, at) == (has_bit_at(before, at) or has_bit(bits, at - 8 * byte))
+  }
+
+  loaded_bits(before, byte)
+  loaded_bits(after, byte)
+  either_bit(before.load_le64(byte), bits)
+}
+
+proof fn high_mask(shift: Int) {
+  require 0 <= shift < 64
+  claim every k in 0..64 { has_bit(~u64(0) <<% shift, k) == (k >= shift) } by bits
+}
+
+proof fn low_mask(word: u64, shift: Int) {
+  require 0 <= shift < 64
+  claim every k in 0..64 {
+    has_bit(word & (~u64(0) >> shift), k) == (has_bit(word, k) and k < 64 - shift)
+  } by bits
+}
+
+proof fn shifted_up(word: u64, shift: Int) {
+  require 0 <= shift < 64
+  claim every k in 0..64 { has_bit(word <<% shift, k) == has_bit(word, k - shift) } by bits
+}
+
+proof fn shifted_down(word: u64, shift: Int) {
+  require 0 <= shift < 64
+  claim every k in 0..64 { has_bit(word >> shift, k) == has_bit(word, k + shift) } by bits
+}
+
+proof fn joined_bits(low: u64, high: u64, shift: Int) {
+  require 0 <= shift < 64
+  claim every k in 0..64 {
+    has_bit((low >> shift) | ((high <<% 1) <<% (63 - shift)), k)
+      == (has_bit(low, k + shift) or has_bit(high, k + shift - 64))
+  } by bits
+}
+
+proof fn lowest_bit(word: u64) {
+  claim word == 0 or has_bit(word, word.trailing_zeros()) by bits
+  claim every k in 0..64 { k >= word.trailing_zeros() or not has_bit(word, k) } by bits
+}
