@@ -1,6 +1,8 @@
 // How objects are laid out in memory. An object is a header word, then a word for each link, then
 // its bytes, padded to a whole word.
 
+part validity, proofs/words
+
 import ./outline { Outline }
 
 pub const word_size = 8
@@ -39,7 +41,11 @@ pub fn Header.without_flags(self) -> Header { Header.new(@link_count(), @byte_co
 // Whether a recorded visit has arrived at the object since the last collection.
 pub fn Header.is_visited(self) -> Bool { (@bits & visited_flag) != 0 }
 
-pub fn Header.is_unvisited_leaf(self) -> Bool { @bits <= max_bytes }
+pub fn Header.is_unvisited_leaf(self) -> Bool {
+  claim if result { @link_count() == 0 and not @is_visited() }
+
+  @bits <= max_bytes
+}
 
 pub fn Header.visited(self) -> Header {
   claim result.is_visited() and result.without_flags() == @without_flags()
@@ -105,6 +111,9 @@ pub data Memory {
 
   // The most that `bytes` has held since it last gave room back.
   largest_size: Size = 0,
+
+  // What each word is for.
+  roles: ProofOnly<List<Role>> = proof_only([]),
 }
 
 // The number of words.
@@ -113,18 +122,47 @@ pub fn Memory.size(self) -> Size { (@bytes.size - @start) / word_size }
 // Where a word is in `bytes`.
 pub inline fn Memory.position(self, at: Int) -> Int { Int(@start) + at * word_size }
 
-pub fn Memory.header(self, at: Int) -> Header { Header { bits: @bytes.load_le64(@position(at)) } }
-pub fn Memory.link(self, at: Int) -> Link { Link { bits: @bytes.load_le64(@position(at)) } }
+pub fn Memory.header(self, at: Int) -> Header {
+  claim result == @header_at(at)
+
+  Header { bits: @bytes.load_le64(@position(at)) }
+}
+
+pub fn Memory.link(self, at: Int) -> Link {
+  claim result == @link_at(at)
+
+  Link { bits: @bytes.load_le64(@position(at)) }
+}
 
 // Starts loading a word that will be needed soon. It may be past the end.
 pub inline fn Memory.prefetch(self, at: Int) { @bytes.prefetch(@position(at)) }
 
-pub fn Memory.set_header(edit self, at: Int, header: Header) {
-  @bytes.store_le64(@position(at), header.bits)
+fn Memory.set_word(edit self, at: Int, bits: u64) {
+  claim @differs_only_at(old self, at) and @word(at) == bits
+
+  @bytes.store_le64(@position(at), bits)
 }
 
 pub fn Memory.set_link(edit self, at: Int, link: Link) {
-  @bytes.store_le64(@position(at), link.bits)
+  claim @differs_only_at(old self, at) and @link_at(at) == link
+  claim if (old self).is_valid()
+      and (old self).is_link(at)
+      and (old self).can_lead_to(link.target()) {
+    @is_valid() and @has_objects_of(old self)
+  }
+
+  @set_word(at, link.bits)
+  proof link_was_set(old self, self, at)
+}
+
+fn Memory.mark_visited(edit self, object: Address) {
+  claim @differs_only_at(old self, object) and @header_at(object).is_visited()
+  claim if (old self).is_valid() and (old self).is_object(object) {
+    @is_valid() and @has_objects_of(old self)
+  }
+
+  @set_word(object, @header(object).visited().bits)
+  proof header_was_set(old self, self, object)
 }
 
 // Says where a collection has left the objects. The room after them is kept for new objects, unless
@@ -142,9 +180,33 @@ pub fn Memory.set_extent(edit self, start: Size, size: Size) {
 
 // Adds an object whose links are empty, and whose bytes are the given ones and then zeros.
 pub inline fn Memory.add_object(edit self, header: Header, first_bytes: [u8]) -> Address {
+  proved require first_bytes.size <= header.byte_count()
+  claim @roles == old @roles + roles_in(header)
+  claim if (old self).is_valid() and @roles.size <= nowhere {
+    result == old @roles.size
+      and @is_valid()
+      and @has_objects_of(old self)
+      and (every at in 0..result { @word(at) == (old self).word(at) })
+      and @header_at(result) == header
+      and (every at in result + 1..result + 1 + header.link_count() { @word(at) == nowhere })
+      and @bytes_of(result)
+        == first_bytes + repeated_byte(0, header.byte_count() - first_bytes.size)
+  }
+
   address = Address(@size())
   @bytes.put_le64(header.bits)
-  for _ in 0..header.link_count() { @bytes.put_le64(Link.to(nowhere).bits) }
+  spec first_link = @bytes.size
+  spec with_header = @bytes
+  for field in 0..header.link_count() {
+    invariant @bytes.size == first_link + 8 * field and @bytes[..first_link] == with_header
+    invariant every earlier in 0..field { word_at(@bytes, first_link + 8 * earlier) == nowhere }
+
+    spec shorter = @bytes
+    @bytes.put_le64(Link.to(nowhere).bits)
+    proof prefix_has_words(shorter, @bytes)
+  }
+
+  spec with_links = @bytes
   @bytes.extend(first_bytes)
   end = Int(address) + header.size()
   missing = @position(end) - @bytes.size
@@ -158,15 +220,41 @@ pub inline fn Memory.add_object(edit self, header: Header, first_bytes: [u8]) ->
 
   @outline.grow_to(end)
   @outline.add_object(address, header.link_count())
+  @roles = proof_only(@roles + roles_in(header))
+  proof if (old self).is_valid() and @roles.size <= nowhere {
+    size_facts(old self)
+    prove @bytes == with_links + first_bytes + repeated_byte(0, missing)
+    prefix_has_words(with_links, @bytes)
+    prefix_has_words(with_header, @bytes)
+    prefix_has_words(old @bytes, @bytes)
+    prove every at in address + 1..address + 1 + header.link_count() { @word(at) == nowhere } by {
+      prove word_at(with_links, first_link + 8 * (at - address - 1)) == nowhere
+    }
+
+    object_was_added(old self, self, header)
+  }
+
   address
 }
 
 // Notes a sample of the link at this address, and the visit to its target. All of that goes in
 // words that the visit reads anyway.
 pub fn Memory.record_sample(edit self, at: Int) {
+  spec was = (old self).link_at(at)
+  claim if (old self).is_valid() and (old self).is_link(at) and not was.is_empty() {
+    @is_valid()
+      and @has_objects_of(old self)
+      and @roles == old @roles
+      and @link_at(at) == was.sampled()
+      and every other in 0..@roles.size {
+        other == at or not @is_link(other) or @word(other) == (old self).word(other)
+      }
+  }
+
+  proof link_facts(self, at)
   link = @link(at)
   @set_link(at, link.sampled())
-  @set_header(link.target(), @header(link.target()).visited())
+  @mark_visited(link.target())
 }
 
 pub fn link_address(object: Address, field: Int) -> Int { Int(object) + 1 + field }
