@@ -3,6 +3,8 @@
 
 pub module
 
+part views, proofs/locality
+
 import ./heap/breadth_first
 import ./heap/grain { Grain }
 import ./heap/hot_first
@@ -102,6 +104,9 @@ pub fn ObjectHeap.used_bytes(self) -> Size { @memory.size() * word_size }
 pub fn ObjectHeap.allocate(edit self, links: LinkCount, bytes: ByteCount) -> Object fails Full {
   claim fails == (old @used_bytes() + 8 + 8 * links + bytes.round_up(8) > @options.capacity)
   claim if fails { identical(self, old self) }
+  claim if succeeds and (old self).is_valid() {
+    @has_added(old self, result, links, repeated_byte(0, bytes))
+  }
 
   @add_object(Header.new(links, bytes), [])
 }
@@ -111,17 +116,36 @@ pub fn ObjectHeap.allocate_with(edit self, links: LinkCount, bytes: [u8]) -> Obj
   require bytes.size <= words.max_bytes
   claim fails == (old @used_bytes() + 8 + 8 * links + bytes.size.round_up(8) > @options.capacity)
   claim if fails { identical(self, old self) }
+  claim if succeeds and (old self).is_valid() { @has_added(old self, result, links, bytes) }
 
   @add_object(Header.new(links, bytes.size), bytes)
 }
 
 inline fn ObjectHeap.add_object(edit self, header: Header, first_bytes: [u8]) -> Object fails Full {
+  proved require first_bytes.size <= header.byte_count()
+  spec bytes = first_bytes + repeated_byte(0, header.byte_count() - first_bytes.size)
+  claim if succeeds and (old self).is_valid() {
+    @has_added(old self, result, header.link_count(), bytes)
+  }
+
+  proof words.size_facts(@memory)
   if @used_bytes() + header.size() * word_size > @options.capacity {
     fail Full { capacity: @options.capacity }
   }
 
   @read_ahead.note_heap_size(@memory.size())
-  @object_at(@memory.add_object(header, first_bytes))
+  object = @object_at(@memory.add_object(header, first_bytes))
+  proof if (old self).is_valid() {
+    words.size_facts(@memory)
+    prove every other: Object {
+      if (old self).has(other) { @view(other) == (old self).view(other) }
+    } by {
+      words.object_facts(old @memory, other.address)
+      same_links(old self, self, other)
+    }
+  }
+
+  object
 }
 
 // The object's own bytes, which can be changed in place.
@@ -131,7 +155,11 @@ pub fn ObjectHeap.bytes(self, object: Object) -> edit [u8] {
   @memory.bytes[start..start + header.byte_count()]
 }
 
-pub fn ObjectHeap.link_count(self, object: Object) -> LinkCount { @header(object).link_count() }
+pub fn ObjectHeap.link_count(self, object: Object) -> LinkCount {
+  claim result == @view(object).links.size
+
+  @header(object).link_count()
+}
 
 // How far the object is from the start of the heap, in bytes.
 pub fn ObjectHeap.offset(self, object: Object) -> Int { Int(@address(object)) * word_size }
@@ -145,7 +173,17 @@ pub inline fn ObjectHeap.follow(edit self, object: Object, field: Int) -> Object
   claim result == (old self).peek(object, field)
   claim never allocates
 
+  // Every object keeps its bytes and its links, and only this link's heat can change.
+  claim if (old self).is_valid() and (old self).has(object) {
+    was = (old self).view(object)
+    heat = @view(object).heats[field]
+    @has_changed(old self, object, View { ..was, heats: was.heats.with_item_at(field, heat) })
+      and (heat == was.heats[field] or heat == was.heats[field] + 1)
+      and if result is some(target) { @has(target) }
+  }
+
   at = @link_address(object, field)
+  proof words.field_facts(@memory, object.address, field)
   link = @memory.link(at)
   if link.is_empty() { return none }
   if @sampler.is_due() {
@@ -154,12 +192,17 @@ pub inline fn ObjectHeap.follow(edit self, object: Object, field: Int) -> Object
   }
 
   @read_ahead.note_follow(@memory, object.address, link.target())
+  proof one_link_changed(old self, self, object, field)
   @object_at(link.target())
 }
 
 // Like `follow`, but never takes a sample. Use it for work that shouldn't shape the layout, such as
 // an export.
 pub inline fn ObjectHeap.peek(self, object: Object, field: Int) -> Object? {
+  claim 0 <= field < @view(object).links.size and result == @view(object).links[field]
+  claim if @is_valid() and @has(object) and result is some(target) { @has(target) }
+
+  proof words.field_facts(@memory, object.address, field)
   link = @memory.link(@link_address(object, field))
   if link.is_empty() { return none }
   @read_ahead.load_chain(@memory, object.address, link.target())
@@ -168,16 +211,33 @@ pub inline fn ObjectHeap.peek(self, object: Object, field: Int) -> Object? {
 
 // A link's samples, which each collection halves.
 pub fn ObjectHeap.heat(self, object: Object, field: Int) -> Heat {
+  claim @view(object).heats.get(field) == result
+
   @memory.link(@link_address(object, field)).heat()
 }
 
 // Points a link at an object, or empties it. A link that changes starts again with no heat, since
 // its samples were about the old target.
 pub fn ObjectHeap.set_link(edit self, object: Object, field: Int, target: Object?) {
+  claim if (old self).is_valid()
+      and (old self).has(object)
+      and (target is not some(child) or (old self).has(child)) {
+    was = (old self).view(object)
+    heat = if was.links[field] == target { was.heats[field] } else { 0 }
+    @has_changed(old self, object, View {
+      bytes: was.bytes,
+      links: was.links.with_item_at(field, target),
+      heats: was.heats.with_item_at(field, heat),
+    })
+  }
+
   address = if target is some(child) { @address(child) } else { nowhere }
   at = @link_address(object, field)
+  proof words.field_facts(@memory, object.address, field)
+  proof words.size_facts(@memory)
   link = @memory.link(at)
   if link.target() != address { @memory.set_link(at, link.redirected(address)) }
+  proof one_link_changed(old self, self, object, field)
 }
 
 // Keeps what the roots can reach, and frees the rest. Each root is changed to refer to its object's

@@ -116,6 +116,14 @@ pub data Memory {
   roles: ProofOnly<List<Role>> = proof_only([]),
 }
 
+pub fn Memory.new() -> Memory {
+  claim result.is_valid() and result.size() == 0
+
+  memory = Memory {}
+  proof unfold memory.is_valid()
+  memory
+}
+
 // The number of words.
 pub fn Memory.size(self) -> Size { (@bytes.size - @start) / word_size }
 
