@@ -3,6 +3,8 @@
 
 part proofs/outline
 
+import ./proofs/masks
+
 // The bits are kept in bytes so that they can be read from any position. They're set in aligned
 // blocks of 64, and there's always a spare block after the last one that's in use.
 pub type Outline { bytes: List<u8> }
@@ -48,7 +50,7 @@ pub inline fn Outline.add_object(edit self, object: Size, links: Size) {
 
   var block = (object >> 6) * block_bytes, bits = ~u64(0) <<% (object & 63)
   var last = (object & 63) + links
-  proof high_mask(object & 63)
+  proof masks.high_mask(object & 63)
   while last >= 64 {
     invariant 8 * block + last == object + links and last >= 0 and object < 8 * block + 64
     invariant every k in 0..64 { has_bit(bits, k) == (8 * block + k >= object) }
@@ -56,10 +58,10 @@ pub inline fn Outline.add_object(edit self, object: Size, links: Size) {
 
     @set_bits(block, bits)
     (block, bits, last) = (block + block_bytes, ~u64(0), last - 64)
-    proof high_mask(0)
+    proof masks.high_mask(0)
   }
 
-  proof low_mask(bits, 63 - last)
+  proof masks.low_mask(bits, 63 - last)
   @set_bits(block, bits & (~u64(0) >> (63 - last)))
 }
 
@@ -81,8 +83,8 @@ pub inline fn Outline.leaf_size(self, object: u32) -> Int? {
   after = @bytes.load_le64(object >> 3) >> ((object & 7) + 1)
   proof {
     loaded_bits(@bytes, object >> 3)
-    shifted_down(@bytes.load_le64(object >> 3), (object & 7) + 1)
-    lowest_bit(after)
+    masks.shifted_down(@bytes.load_le64(object >> 3), (object & 7) + 1)
+    masks.lowest_bit(after)
   }
 
   if (after & 1) != 0 or after == 0 { none } else { 1 + after.trailing_zeros() }
@@ -135,8 +137,8 @@ pub fn Outline.copy_bits(edit self, other: Outline, from: Size, to: Size, count:
     width = min(count - done, 64 - (target & 63))
     read = other.bits_from(source)
     bits = read & (~u64(0) >> (64 - width))
-    proof low_mask(read, 64 - width)
-    proof shifted_up(bits, target & 63)
+    proof masks.low_mask(read, 64 - width)
+    proof masks.shifted_up(bits, target & 63)
     @set_bits((target >> 6) * block_bytes, bits <<% (target & 63))
     done += width
   }
@@ -150,7 +152,7 @@ inline fn Outline.bits_from(self, at: Size) -> u64 {
   proof {
     loaded_bits(@bytes, block)
     loaded_bits(@bytes, block + block_bytes)
-    joined_bits(low, high, at & 63)
+    masks.joined_bits(low, high, at & 63)
   }
 
   (low >> (at & 63)) | ((high <<% 1) <<% (63 - (at & 63)))

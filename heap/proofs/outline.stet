@@ -1,4 +1,4 @@
-// What loads, stores, masks and shifts do to single bits.
+// What loads and stores do to the single bits of some bytes.
 
 part of outline
 
@@ -25,10 +25,6 @@ proof fn loaded_bits(bytes: [u8], byte: Int) {
   }
 }
 
-proof fn either_bit(a: u64, b: u64) {
-  claim every k in 0..64 { has_bit(a | b, k) == (has_bit(a, k) or has_bit(b, k)) } by bits
-}
-
 proof fn stored_bits(before: [u8], after: [u8], byte: Int, bits: u64) {
   require 0 <= byte, byte + 8 <= before.size, after.size == before.size
   require after.load_le64(byte) == before.load_le64(byte) | bits
@@ -39,40 +35,5 @@ proof fn stored_bits(before: [u8], after: [u8], byte: Int, bits: u64) {
 
   loaded_bits(before, byte)
   loaded_bits(after, byte)
-  either_bit(before.load_le64(byte), bits)
-}
-
-proof fn high_mask(shift: Int) {
-  require 0 <= shift < 64
-  claim every k in 0..64 { has_bit(~u64(0) <<% shift, k) == (k >= shift) } by bits
-}
-
-proof fn low_mask(word: u64, shift: Int) {
-  require 0 <= shift < 64
-  claim every k in 0..64 {
-    has_bit(word & (~u64(0) >> shift), k) == (has_bit(word, k) and k < 64 - shift)
-  } by bits
-}
-
-proof fn shifted_up(word: u64, shift: Int) {
-  require 0 <= shift < 64
-  claim every k in 0..64 { has_bit(word <<% shift, k) == has_bit(word, k - shift) } by bits
-}
-
-proof fn shifted_down(word: u64, shift: Int) {
-  require 0 <= shift < 64
-  claim every k in 0..64 { has_bit(word >> shift, k) == has_bit(word, k + shift) } by bits
-}
-
-proof fn joined_bits(low: u64, high: u64, shift: Int) {
-  require 0 <= shift < 64
-  claim every k in 0..64 {
-    has_bit((low >> shift) | ((high <<% 1) <<% (63 - shift)), k)
-      == (has_bit(low, k + shift) or has_bit(high, k + shift - 64))
-  } by bits
-}
-
-proof fn lowest_bit(word: u64) {
-  claim word == 0 or has_bit(word, word.trailing_zeros()) by bits
-  claim every k in 0..64 { k >= word.trailing_zeros() or not has_bit(word, k) } by bits
+  masks.either_bit(before.load_le64(byte), bits)
 }
