@@ -5,6 +5,7 @@
 // isn't hot, and leaves that branch for the second.
 
 import ./grain { Grain }
+import ./graph { Graph }
 import ./marks { Marks }
 import ./rank { RankedLink }
 import ./repeats
@@ -23,13 +24,14 @@ pub fn plan(
 ) -> List<List<Run>> {
   var stack = survey.find_hot_objects(memory, roots, hot_threshold, grain)
   stack.reverse()
+  heap: ProofOnly<Graph> = proof_only(Graph { memory, roots })
   var placed = Marks.new(memory.size())
-  (front, deferred) = place_front(edit placed, edit stack, memory, hot_threshold, grain)
+  (front, deferred) = place_front(edit placed, edit stack, memory, hot_threshold, grain, heap)
 
   stack = deferred.reversed()
   stack.extend(roots.reversed())
   var far_end = search.finish(Search { seen: placed, stack }, grain, (edit own, limit) => {
-    place_far(edit own.seen, edit own.stack, memory, grain, limit)
+    place_far(edit own.seen, edit own.stack, memory, grain, limit, heap)
   })
 
   repeats.remove(edit far_end.shares, far_end.workers, memory)
@@ -47,8 +49,11 @@ fn place_front(
   memory: Memory,
   hot_threshold: Heat,
   grain: Grain,
+  heap: ProofOnly<Graph>,
 ) -> (List<Run>, List<Address>) {
-  var layout = Runs.new(grain.piece_size), deferred = List<Address>(), ranked = List<RankedLink>()
+  var layout = Runs.new(grain.piece_size, heap)
+  var deferred = List<Address>()
+  var ranked = List<RankedLink>()
   while stack.pop() is some(object) {
     if not placed.add(object) { continue }
     layout.add(object, memory.header(object).size())
@@ -69,8 +74,9 @@ fn place_far(
   memory: Memory,
   grain: Grain,
   limit: Int,
+  heap: ProofOnly<Graph>,
 ) -> List<Run> {
-  var layout = Runs.new(grain.piece_size), ranked = List<RankedLink>()
+  var layout = Runs.new(grain.piece_size, heap), ranked = List<RankedLink>()
   var scout = Scout.new(), left = limit
   while left > 0 and stack.pop() is some(object) {
     if not placed.add(object) { continue }

@@ -1,0 +1,97 @@
+// What claims mean by a live object. None of this is compiled.
+
+import ./words { Memory, nowhere }
+
+// A heap as a collection finds it.
+pub spec data Graph { memory: Memory, roots: List<Int> }
+
+pub spec fn Graph.child(self, object: Int, field: Int) -> Int {
+  @memory.link_at(object + 1 + field).target()
+}
+
+spec data Steps { count: Int }
+
+// Whether a root leads to the object by just this many links. Heat and flags play no part.
+spec fn Graph.reaches(self, object: Int, steps: Int) -> Bool {
+  decreases steps
+
+  if steps <= 0 { return @roots.has(object) }
+  any parent in 0..@memory.roles.size {
+    @memory.is_object(parent)
+      and @reaches(parent, steps - 1)
+      and any field in 0..@memory.links_of(parent) { @child(parent, field) == object }
+  }
+}
+
+pub spec fn Graph.is_live(self, object: Int) -> Bool {
+  opaque
+
+  claim if result { @memory.is_valid() and @memory.is_object(object) }
+
+  @memory.is_valid()
+    and @memory.is_object(object)
+    and any steps: Steps { @reaches(object, steps.count) }
+}
+
+pub spec fn Graph.are_live(self, objects: [Int]) -> Bool {
+  every object in objects { @is_live(object) }
+}
+
+// What a collection needs to start from.
+pub spec fn Graph.is_valid(self) -> Bool {
+  @memory.is_valid() and every root in @roots { @memory.is_object(root) }
+}
+
+// Each of the object's children is in the list.
+pub spec fn Graph.has_children_in(self, object: Int, list: [Int]) -> Bool {
+  every field in 0..@memory.links_of(object) {
+    @child(object, field) == nowhere or list.has(@child(object, field))
+  }
+}
+
+pub spec fn are_distinct(objects: [Int]) -> Bool { objects.all_distinct(object => object) }
+
+// The list has each object that the roots reach, just once, and nothing else.
+pub spec fn Graph.has_survivors(self, objects: [Int]) -> Bool {
+  @are_live(objects)
+    and are_distinct(objects)
+    and (every root in @roots { objects.has(root) })
+    and every object in objects { @has_children_in(object, objects) }
+}
+
+pub proof fn roots_are_live(graph: Graph) {
+  claim if graph.is_valid() { graph.are_live(graph.roots) }
+
+  prove every root in graph.roots {
+    if graph.is_valid() { graph.is_live(root) }
+  } by {
+    reached_is_live(graph, root, Steps { count: 0 })
+  }
+}
+
+pub proof fn child_is_live(graph: Graph, object: Int, field: Int) {
+  spec child = graph.child(object, field)
+  claim if graph.is_live(object)
+      and 0 <= field < graph.memory.links_of(object)
+      and child != nowhere {
+    graph.is_live(child)
+  } by {
+    words.field_facts(graph.memory, object, field)
+    unfold graph.is_live(object)
+    prove every steps: Steps {
+      if graph.reaches(object, steps.count) { graph.is_live(child) }
+    } by {
+      prove graph.reaches(object, max(steps.count, 0))
+      reached_is_live(graph, child, Steps { count: max(steps.count, 0) + 1 })
+    }
+  }
+}
+
+proof fn reached_is_live(graph: Graph, object: Int, steps: Steps) {
+  require graph.memory.is_valid(),
+    graph.memory.is_object(object),
+    graph.reaches(object, steps.count)
+  claim graph.is_live(object)
+
+  unfold graph.is_live(object)
+}
