@@ -1,4 +1,4 @@
-// What claims mean by a live object. None of this is compiled.
+// What claims mean by a live object, and by its hottest child. None of this is compiled.
 
 import ./words { Memory, nowhere }
 
@@ -57,6 +57,47 @@ pub spec fn Graph.has_survivors(self, objects: [Int]) -> Bool {
     and are_distinct(objects)
     and (every root in @roots { objects.has(root) })
     and every object in objects { @has_children_in(object, objects) }
+}
+
+// Whether one link comes before another by heat, and then by address, which is by field.
+pub spec fn is_preferred(memory: Memory, link: Int, other: Int) -> Bool {
+  (heat, other_heat) = (memory.link_at(link).heat(), memory.link_at(other).heat())
+  heat > other_heat or (heat == other_heat and link < other)
+}
+
+pub spec fn Graph.is_hottest(self, object: Int, field: Int) -> Bool {
+  0 <= field < @memory.links_of(object)
+    and @child(object, field) != nowhere
+    and every other in 0..@memory.links_of(object) {
+      other == field
+        or @child(object, other) == nowhere
+        or is_preferred(@memory, object + 1 + field, object + 1 + other)
+    }
+}
+
+// This is `nowhere` if all of the object's links are empty.
+pub spec fn Graph.hottest_child(self, object: Int) -> Int {
+  opaque
+
+  field = range_list(0, @memory.links_of(object)).find_where(field => @is_hottest(object, field))
+  if field is some(found) { @child(object, found) } else { nowhere }
+}
+
+pub proof fn hottest_is(graph: Graph, object: Int, field: Int) {
+  require graph.is_hottest(object, field)
+  claim graph.hottest_child(object) == graph.child(object, field)
+
+  unfold graph.hottest_child(object)
+  fields = range_list(0, graph.memory.links_of(object))
+  prove fields[field] == field
+  prove every other in fields { other == field or not graph.is_hottest(object, other) }
+}
+
+pub proof fn none_is_hottest(graph: Graph, object: Int) {
+  require every field in 0..graph.memory.links_of(object) { graph.child(object, field) == nowhere }
+  claim graph.hottest_child(object) == nowhere
+
+  unfold graph.hottest_child(object)
 }
 
 pub proof fn roots_are_live(graph: Graph) {

@@ -13,7 +13,7 @@ import ./runs { Run, Runs }
 import ./scout { Scout }
 import ./search { Search }
 import ./survey
-import ./words { Address, Heat, Memory }
+import ./words { Address, Header, Heat, Memory }
 
 // Returns lists of runs, to be laid end to end. The first list is the front.
 pub fn plan(
@@ -90,33 +90,66 @@ fn place_far(
     header = memory.header(object)
     layout.add(object, header.size())
     left -= header.size()
-
-    // Out here, field order is nearly always the order of rank, so that's tried first.
-    height = stack.size
-    var later_heat = 0
-    for field in reverse 0..header.link_count() {
-      link = memory.link(words.link_address(object, field))
-      if link.is_empty() { continue }
-      if link.heat() < later_heat {
-        stack.truncate(height)
-        rank.rank_links(memory, object, edit ranked)
-        push_children(edit stack, memory, ranked)
-        break
-      }
-
-      later_heat = link.heat()
-      placed.prefetch(link.target())
-      if memory.outline.may_have_links(link.target()) { memory.prefetch(link.target()) }
-      stack.push(link.target())
-    }
+    _ = push_by_rank(edit stack, memory, object, header, placed, edit ranked)
   }
 
   layout.finish()
 }
 
+// Pushes all of an object's children, and leaves the hottest on top. At the far end, field order is
+// nearly always the order of rank, so that's tried first.
+inline fn push_by_rank(
+  edit stack: List<Address>,
+  memory: Memory,
+  object: Address,
+  header: Header,
+  placed: Marks,
+  edit ranked: List<RankedLink>,
+) -> ProofOnly<List<Int>> {
+  proved require header == memory.header_at(object)
+  claim rank.is_ranking(memory, object, result)
+  claim stack == old stack + rank.targets(memory, result).reversed()
+
+  height = stack.size
+  var later_heat = 0
+  spec var links: [Int] = []
+  for field in reverse 0..header.link_count() {
+    invariant rank.ranks_between(
+      memory,
+      object + 1 + field,
+      object + 1 + header.link_count(),
+      links,
+    )
+    invariant every at in links { memory.link_at(at).heat() <= later_heat }
+    invariant stack == old stack + rank.targets(memory, links).reversed()
+
+    link = memory.link(words.link_address(object, field))
+    if link.is_empty() { continue }
+    if link.heat() < later_heat {
+      stack.truncate(height)
+      rank.rank_links(memory, object, edit ranked)
+      push_children(edit stack, memory, ranked)
+      return proof_only(rank.addresses(ranked))
+    }
+
+    later_heat = link.heat()
+    placed.prefetch(link.target())
+    if memory.outline.may_have_links(link.target()) { memory.prefetch(link.target()) }
+    stack.push(link.target())
+    spec links = [object + 1 + field] + links
+  }
+
+  proof unfold rank.is_ranking(memory, object, links)
+  proof_only(links)
+}
+
 // Leaves the first link's target on top.
 fn push_children(edit stack: List<Address>, memory: Memory, links: [RankedLink]) {
-  for link in reverse links {
+  claim stack == old stack + rank.targets(memory, rank.addresses(links)).reversed()
+
+  for done, link in reverse links {
+    invariant stack == old stack + rank.targets(memory, rank.addresses(links[done..])).reversed()
+
     child = memory.link(link.address()).target()
     memory.prefetch(child)
     stack.push(child)

@@ -1,6 +1,7 @@
 // Ranks the links of one object: hotter first, and equal heat in field order.
 
-import ./words { Address, Heat, Memory }
+import ./graph { Graph }
+import ./words { Address, Heat, Memory, nowhere }
 
 // A link's heat and its address in one number, so that ranking two links is one comparison.
 pub data RankedLink { bits: u64 }
@@ -22,11 +23,44 @@ pub fn RankedLink.outranks(self, other: RankedLink) -> Bool {
   @bits > other.bits
 }
 
+// The list has the addresses of the object's links that aren't empty, from the highest rank down.
+pub spec fn is_ranking(memory: Memory, object: Int, links: [Int]) -> Bool {
+  opaque
+
+  ranks_between(memory, object + 1, object + 1 + memory.links_of(object), links)
+}
+
+// The same, of the links from `start` up to `end`.
+pub spec fn ranks_between(memory: Memory, start: Int, end: Int, links: [Int]) -> Bool {
+  (every at in links { start <= at < end and not memory.link_at(at).is_empty() })
+    and (every at in start..end { memory.link_at(at).is_empty() or links.has(at) })
+    and every j in 0..links.size {
+      every i in 0..j { graph.is_preferred(memory, links[i], links[j]) }
+    }
+}
+
+pub spec fn addresses(ranked: [RankedLink]) -> [Int] { ranked.map(link => Int(link.address())) }
+
+pub spec fn targets(memory: Memory, links: [Int]) -> [Int] {
+  links.map(at => Int(memory.link_at(at).target()))
+}
+
 // Fills `ranked` with the object's links that aren't empty, from the highest rank down.
 pub fn rank_links(memory: Memory, object: Address, edit ranked: List<RankedLink>) {
+  claim is_ranking(memory, object, addresses(ranked))
+  claim every link in ranked { link.heat() == memory.link_at(link.address()).heat() }
+
   ranked.clear()
   var is_in_order = true
   for field in 0..memory.header(object).link_count() {
+    invariant has_links_up_to(memory, object, field, ranked)
+    invariant ranked.all_distinct(link => link.address())
+    invariant if is_in_order {
+      every j in 0..ranked.size {
+        every i in 0..j { ranked[i].bits >= ranked[j].bits }
+      }
+    }
+
     at = words.link_address(object, field)
     link = memory.link(at)
     if link.is_empty() { continue }
@@ -35,5 +69,65 @@ pub fn rank_links(memory: Memory, object: Address, edit ranked: List<RankedLink>
     ranked.push(next)
   }
 
+  spec unsorted = ranked
   if not is_in_order { ranked.sort_with((a, b) => a.outranks(b)) }
+  proof {
+    permutation_distinct(ranked, unsorted, link => link.address())
+    sorted_is_ranking(memory, object, ranked)
+  }
+}
+
+spec fn has_links_up_to(memory: Memory, object: Int, fields: Int, ranked: [RankedLink]) -> Bool {
+  (every link in ranked {
+    object < link.address() <= object + fields
+      and not memory.link_at(link.address()).is_empty()
+      and link.heat() == memory.link_at(link.address()).heat()
+  })
+    and every at in object + 1..object + 1 + fields {
+      memory.link_at(at).is_empty() or any link in ranked { link.address() == at }
+    }
+}
+
+proof fn sorted_is_ranking(memory: Memory, object: Int, ranked: [RankedLink]) {
+  require has_links_up_to(memory, object, memory.links_of(object), ranked)
+  require ranked.all_distinct(link => link.address())
+  require every j in 0..ranked.size {
+    every i in 0..j { ranked[i].bits >= ranked[j].bits }
+  }
+
+  claim is_ranking(memory, object, addresses(ranked))
+
+  links = addresses(ranked)
+  prove every j in 0..links.size {
+    every i in 0..j { graph.is_preferred(memory, links[i], links[j]) }
+  } by {
+    prove not ranked[j].outranks(ranked[i])
+  }
+
+  unfold is_ranking(memory, object, links)
+}
+
+// A ranking leads to all of an object's children and no others, and to the hottest first.
+pub proof fn ranking_has_children(heap: Graph, object: Int, links: [Int]) {
+  spec children = targets(heap.memory, links)
+
+  require is_ranking(heap.memory, object, links), heap.is_live(object)
+
+  claim heap.are_live(children) and heap.has_children_in(object, children)
+  claim heap.hottest_child(object) == (children.first() else nowhere)
+
+  unfold is_ranking(heap.memory, object, links)
+  prove every i in 0..links.size { heap.is_live(children[i]) } by {
+    graph.child_is_live(heap, object, links[i] - object - 1)
+  }
+
+  prove every field in 0..heap.memory.links_of(object) {
+    heap.child(object, field) == nowhere or links.has(object + 1 + field)
+  }
+
+  if links.size == 0 {
+    graph.none_is_hottest(heap, object)
+  } else {
+    graph.hottest_is(heap, object, links[0] - object - 1)
+  }
 }
