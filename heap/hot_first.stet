@@ -13,6 +13,7 @@ import ./runs { Run, Runs }
 import ./scout { Scout }
 import ./search { Search }
 import ./survey
+import ./walks { Walk }
 import ./words { Address, Header, Heat, Memory }
 
 // Returns lists of runs, to be laid end to end. The first list is the front.
@@ -51,17 +52,55 @@ fn place_front(
   grain: Grain,
   heap: ProofOnly<Graph>,
 ) -> (List<Run>, List<Address>) {
+  spec walk = Walk { heap, seen: old placed, stack: old stack }
+  proved require identical(heap.memory, memory)
+  claim if heap.are_live(old stack) {
+    found = runs.objects_in(heap, result.0)
+    runs.are_live(heap, result.0)
+      and walk.has_placed(found, [], result.1)
+      and walk.is_shown_by(found, placed)
+  }
+
+  spec is_sound = heap.are_live(stack)
+  proof walks.begun(walk)
   var layout = Runs.new(grain.piece_size, heap)
   var deferred = List<Address>()
   var ranked = List<RankedLink>()
   while stack.pop() is some(object) {
-    if not placed.add(object) { continue }
+    invariant identical(layout.graph, heap)
+    invariant if is_sound {
+      layout.is_live()
+        and walk.has_placed(layout.objects(), stack, deferred)
+        and walk.is_shown_by(layout.objects(), placed)
+    }
+
+    spec (found, rest, aside) = (layout.objects(), stack, deferred)
+    prove if is_sound {
+      walk.has_placed(found, rest + [object], aside) and heap.is_live(object)
+    }
+
+    if not placed.add(object) {
+      proof if is_sound { walks.skipped(walk, found, rest, aside, object) }
+      continue
+    }
+
     layout.add(object, memory.header(object).size())
     rank.rank_links(memory, object, edit ranked)
     var kept = min(1, ranked.size)
     while kept < ranked.size and ranked[kept].heat() >= hot_threshold { kept += 1 }
-    for link in ranked[kept..] { deferred.push(memory.link(link.address()).target()) }
+    spec children = rank.targets(memory, rank.addresses(ranked))
+    for index, link in ranked[kept..] {
+      invariant deferred == aside + children[kept..kept + index]
+
+      deferred.push(memory.link(link.address()).target())
+    }
+
     push_children(edit stack, memory, ranked[..kept])
+    proof if is_sound {
+      prove rank.targets(memory, rank.addresses(ranked[..kept])) == children[..kept]
+      rank.ranking_has_children(heap, object, rank.addresses(ranked))
+      walks.placed(walk, found, rest, aside, object, children, kept)
+    }
   }
 
   (layout.finish(), deferred)
@@ -76,13 +115,44 @@ fn place_far(
   limit: Int,
   heap: ProofOnly<Graph>,
 ) -> List<Run> {
+  spec walk = Walk { heap, seen: old placed, stack: old stack }
+  spec is_sound = identical(heap.memory, memory) and heap.are_live(old stack)
+  claim if is_sound {
+    found = runs.objects_in(heap, result)
+    runs.are_live(heap, result)
+      and walk.has_placed(found, stack, [])
+      and walk.is_shown_by(found, placed)
+  }
+
+  proof walks.begun(walk)
   var layout = Runs.new(grain.piece_size, heap), ranked = List<RankedLink>()
   var scout = Scout.new(), left = limit
   while left > 0 and stack.pop() is some(object) {
-    if not placed.add(object) { continue }
-    if memory.outline.leaf_size(object) is some(size) {
+    invariant identical(layout.graph, heap)
+    invariant if is_sound {
+      layout.is_live()
+        and walk.has_placed(layout.objects(), stack, [])
+        and walk.is_shown_by(layout.objects(), placed)
+    }
+
+    spec (found, rest) = (layout.objects(), stack)
+    prove if is_sound {
+      walk.has_placed(found, rest + [object], []) and heap.is_live(object)
+    }
+
+    if not placed.add(object) {
+      proof if is_sound { walks.skipped(walk, found, rest, [], object) }
+      continue
+    }
+
+    if memory.leaf_size(object) is some(size) {
       layout.add(object, size)
       left -= size
+      proof if is_sound {
+        graph.none_is_hottest(heap, object)
+        walks.placed(walk, found, rest, [], object, [], 0)
+      }
+
       continue
     }
 
@@ -90,7 +160,11 @@ fn place_far(
     header = memory.header(object)
     layout.add(object, header.size())
     left -= header.size()
-    _ = push_by_rank(edit stack, memory, object, header, placed, edit ranked)
+    _ranking = push_by_rank(edit stack, memory, object, header, placed, edit ranked)
+    proof if is_sound {
+      rank.ranking_has_children(heap, object, _ranking)
+      walks.placed(walk, found, rest, [], object, rank.targets(memory, _ranking), _ranking.size)
+    }
   }
 
   layout.finish()

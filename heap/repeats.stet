@@ -37,7 +37,7 @@ fn isolate(edit list: List<Run>, repeated: Marks, memory: Memory) -> List<Int> {
     var start: Int = run.from
     while repeated.first_in(start, end) is some(object) {
       if object > start { divided.push(Run.between(start, object)) }
-      start = Int(object) + (memory.outline.leaf_size(object) else memory.header(object).size())
+      start = Int(object) + (memory.leaf_size(object) else memory.header(object).size())
       suspects.push(divided.size)
       divided.push(Run.between(object, start))
     }

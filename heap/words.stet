@@ -142,6 +142,17 @@ pub fn Memory.link(self, at: Int) -> Link {
   Link { bits: @bytes.load_le64(@position(at)) }
 }
 
+// An object's size in words, if the outline alone shows it and that the object has no links.
+pub inline fn Memory.leaf_size(self, object: Address) -> Int? {
+  claim if @is_valid() and @is_object(object) and result is some(size) {
+    size == @size_of(object) and @links_of(object) == 0
+  }
+
+  size = try @outline.leaf_size(object)
+  proof if @is_valid() and @is_object(object) { leaf_is_outlined(self, object, size) }
+  size
+}
+
 // Starts loading a word that will be needed soon. It may be past the end.
 pub inline fn Memory.prefetch(self, at: Int) { @bytes.prefetch(@position(at)) }
 

@@ -61,6 +61,20 @@ pub proof fn ends_by(memory: Memory, object: Int, boundary: Int) {
   object_facts(memory, object)
 }
 
+proof fn leaf_is_outlined(memory: Memory, object: Int, size: Int) {
+  require memory.is_valid(), memory.is_object(object), size >= 2, memory.outline.has(object + size)
+  require every at in object + 1..object + size { not memory.outline.has(at) }
+  claim size == memory.size_of(object) and memory.links_of(object) == 0
+
+  object_facts(memory, object)
+  outline_facts(memory)
+  field_facts(memory, object, 0)
+  prove not memory.outline.has(object + 1)
+  end = object + memory.size_of(object)
+  prove end == memory.roles.size or memory.outline.has(end)
+  prove memory.is_object(object + size) or memory.is_link(object + size)
+}
+
 pub proof fn prefix_has_words(shorter: [u8], longer: [u8]) {
   require shorter.size <= longer.size, longer[..shorter.size] == shorter
   claim every position in 0..shorter.size - 7 {
