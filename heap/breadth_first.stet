@@ -26,7 +26,7 @@ pub fn plan(memory: Memory, roots: [Address], grain: Grain) -> List<Run> {
 
   var layout = Runs.new(grain.piece_size, proof_only(heap))
   while queue.next() is some(object) {
-    invariant identical(layout.graph, heap)
+    invariant identical(layout.heap, heap)
     invariant every root in roots { queue.all().has(root) }
     invariant if heap.is_valid() {
       heap.are_live(queue.all()) and layout.is_live() and layout.objects() == queue.done

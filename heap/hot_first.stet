@@ -35,7 +35,7 @@ pub fn plan(
     place_far(edit own.seen, edit own.stack, memory, grain, limit, heap)
   })
 
-  repeats.remove(edit far_end.shares, far_end.workers, memory)
+  repeats.remove(edit far_end.shares, far_end.workers, memory, heap)
   var lists: List<List<Run>> = [front]
   lists.append(far_end.stretches)
   lists.append(far_end.shares)
@@ -67,7 +67,7 @@ fn place_front(
   var deferred = List<Address>()
   var ranked = List<RankedLink>()
   while stack.pop() is some(object) {
-    invariant identical(layout.graph, heap)
+    invariant identical(layout.heap, heap)
     invariant if is_sound {
       layout.is_live()
         and walk.has_placed(layout.objects(), stack, deferred)
@@ -128,7 +128,7 @@ fn place_far(
   var layout = Runs.new(grain.piece_size, heap), ranked = List<RankedLink>()
   var scout = Scout.new(), left = limit
   while left > 0 and stack.pop() is some(object) {
-    invariant identical(layout.graph, heap)
+    invariant identical(layout.heap, heap)
     invariant if is_sound {
       layout.is_live()
         and walk.has_placed(layout.objects(), stack, [])

@@ -12,12 +12,8 @@ pub spec fn Marks.has(self, at: Int) -> Bool {
   0 <= at < 64 * @bits.size and has_bit(@bits[at / 64], at % 64)
 }
 
-// No address from here on is marked.
-pub spec fn Marks.limit(self) -> Int { 64 * @bits.size }
-
 pub fn Marks.new(heap_size: Size) -> Marks {
   claim every at: Int { not result.has(at) }
-  claim result.limit() > heap_size
 
   Marks { bits: List.filled(heap_size / 64 + 1, 0) }
 }
@@ -52,8 +48,8 @@ pub fn Marks.remove(edit self, object: Address) -> Bool {
 
 // The objects that at least two of the sets have.
 pub fn in_several(sets: [Marks]) -> Marks {
-  claim every at in 0..sets[0].limit() { result.has(at) == (sets.count(set => set.has(at)) >= 2) }
-  claim result.limit() == sets[0].limit()
+  require every index in 0..sets.size { sets[index].bits.size == sets[0].bits.size }
+  claim every at: Int { result.has(at) == (sets.count(set => set.has(at)) >= 2) }
 
   var bits = List.filled(sets[0].bits.size, u64(0))
   bits.parallel_chunks(8192, (first, edit chunk) => {
@@ -63,6 +59,10 @@ pub fn in_several(sets: [Marks]) -> Marks {
 
     find_several(sets, first, edit chunk)
   })
+
+  prove every at: Int {
+    0 <= at < 64 * bits.size or sets.count(set => set.has(at)) == 0
+  }
 
   Marks { bits }
 }

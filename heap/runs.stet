@@ -13,43 +13,47 @@ pub fn Run.between(start: Int, end: Int) -> Run {
   Run { from: Address(start), size: u32(end - start) }
 }
 
-pub spec fn objects_between(graph: Graph, start: Int, end: Int) -> [Int] {
+pub spec fn objects_between(heap: Graph, start: Int, end: Int) -> [Int] {
   opaque
 
   decreases end - start
-  claim every at in result { start <= at < end and graph.memory.is_object(at) }
+  claim every at in result { start <= at < end and heap.memory.is_object(at) }
   claim every at in start..end {
-    if graph.memory.is_object(at) { result.has(at) }
+    if heap.memory.is_object(at) { result.has(at) }
   }
 
   if end <= start { return [] }
-  objects_between(graph, start, end - 1)
-    + if graph.memory.is_object(end - 1) { [end - 1] } else { [] }
+  objects_between(heap, start, end - 1)
+    + if heap.memory.is_object(end - 1) { [end - 1] } else { [] }
 }
 
-pub spec fn Run.objects(self, graph: Graph) -> [Int] {
-  objects_between(graph, @from, @from + @size)
-}
+pub spec fn Run.objects(self, heap: Graph) -> [Int] { objects_between(heap, @from, @from + @size) }
 
 // The objects that some runs hold, in order.
-pub spec fn objects_in(graph: Graph, runs: [Run]) -> [Int] {
-  runs.flat_map(run => run.objects(graph))
+pub spec fn objects_in(heap: Graph, runs: [Run]) -> [Int] {
+  runs.flat_map(run => run.objects(heap))
 }
 
 // The words from `start` up to `end` are those of whole live objects.
-pub spec fn is_live_span(graph: Graph, start: Int, end: Int) -> Bool {
-  graph.is_live(start)
-    and start <= end
-    and graph.memory.is_boundary(end)
-    and every at in start..end {
-      if graph.memory.is_object(at) { graph.is_live(at) }
-    }
+pub spec fn is_live_span(heap: Graph, start: Int, end: Int) -> Bool {
+  heap.is_live(start) and start <= end and heap.memory.is_boundary(end) and every at in start..end {
+    if heap.memory.is_object(at) { heap.is_live(at) }
+  }
 }
 
-pub spec fn Run.is_live(self, graph: Graph) -> Bool { is_live_span(graph, @from, @from + @size) }
+pub spec fn Run.is_live(self, heap: Graph) -> Bool { is_live_span(heap, @from, @from + @size) }
 
-pub spec fn are_live(graph: Graph, runs: [Run]) -> Bool {
-  every run in runs { run.is_live(graph) }
+pub spec fn are_live(heap: Graph, runs: [Run]) -> Bool {
+  every run in runs { run.is_live(heap) }
+}
+
+// The same two, of several lists that are laid end to end.
+pub spec fn all_objects(heap: Graph, lists: [List<Run>]) -> [Int] {
+  lists.flat_map(runs => objects_in(heap, runs))
+}
+
+pub spec fn are_all_live(heap: Graph, lists: [List<Run>]) -> Bool {
+  every runs in lists { are_live(heap, runs) }
 }
 
 // A run stops growing once it has `full_size` words, so that the runs can be shared out evenly.
@@ -58,35 +62,33 @@ pub type Runs {
   closed: List<Run> = [],
   start: Int = 0,
   end: Int = 0,
-  pub readonly graph: ProofOnly<Graph>,
+  pub readonly heap: ProofOnly<Graph>,
 }
 
 // The objects that have been added.
 pub spec fn Runs.objects(self) -> [Int] {
   opaque
 
-  objects_in(@graph, @closed) + objects_between(@graph, @start, @end)
+  objects_in(@heap, @closed) + objects_between(@heap, @start, @end)
 }
 
 // They were all live, and were added with their true sizes.
 pub spec fn Runs.is_live(self) -> Bool {
   opaque
 
-  are_live(@graph, @closed) and (@start == @end or is_live_span(@graph, @start, @end))
+  are_live(@heap, @closed) and (@start == @end or is_live_span(@heap, @start, @end))
 }
 
-pub fn Runs.new(full_size: Int, graph: ProofOnly<Graph>) -> Runs {
-  claim identical(result.graph, graph) and result.is_live() and result.objects() == []
+pub fn Runs.new(full_size: Int, heap: ProofOnly<Graph>) -> Runs {
+  claim identical(result.heap, heap) and result.is_live() and result.objects() == []
 
-  Runs { full_size, graph }
+  Runs { full_size, heap }
 }
 
 // Puts an object next.
 pub inline fn Runs.add(edit self, object: Address, size: Int) {
-  claim identical(@graph, old @graph)
-  claim if (old self).is_live()
-      and @graph.is_live(object)
-      and size == @graph.memory.size_of(object) {
+  claim identical(@heap, old @heap)
+  claim if (old self).is_live() and @heap.is_live(object) and size == @heap.memory.size_of(object) {
     @is_live() and @objects() == (old self).objects() + [object]
   }
 
@@ -101,11 +103,9 @@ pub inline fn Runs.add(edit self, object: Address, size: Int) {
   }
 
   @end = Int(object) + size
-  proof if (old self).is_live()
-      and @graph.is_live(object)
-      and size == @graph.memory.size_of(object) {
-    one_object(@graph, object)
-    spans_join(@graph, @start, object, @end)
+  proof if (old self).is_live() and @heap.is_live(object) and size == @heap.memory.size_of(object) {
+    one_object(@heap, object)
+    spans_join(@heap, @start, object, @end)
     unfold @is_live()
     unfold @objects()
   }
@@ -114,7 +114,7 @@ pub inline fn Runs.add(edit self, object: Address, size: Int) {
 fn Runs.close(edit self) {
   claim identical(self, Runs { ..old self, closed: @closed })
   claim if (old self).is_live() {
-    are_live(@graph, @closed) and objects_in(@graph, @closed) == (old self).objects()
+    are_live(@heap, @closed) and objects_in(@heap, @closed) == (old self).objects()
   }
 
   proof {
@@ -127,7 +127,7 @@ fn Runs.close(edit self) {
 
 pub fn Runs.finish(take self) -> List<Run> {
   claim if @is_live() {
-    are_live(@graph, result) and objects_in(@graph, result) == @objects()
+    are_live(@heap, result) and objects_in(@heap, result) == @objects()
   }
 
   @close()
