@@ -11,7 +11,7 @@ import ./rank { RankedLink }
 import ./repeats
 import ./runs { Run, Runs }
 import ./scout { Scout }
-import ./search { Search }
+import ./search { Search, Visitor }
 import ./survey
 import ./walks { Walk }
 import ./words { Address, Header, Heat, Memory }
@@ -31,10 +31,7 @@ pub fn plan(
 
   stack = deferred.reversed()
   stack.extend(roots.reversed())
-  var far_end = search.finish(Search { seen: placed, stack }, grain, (edit own, limit) => {
-    place_far(edit own.seen, edit own.stack, memory, grain, limit, heap)
-  })
-
+  var far_end = search.finish(Search { seen: placed, stack }, FarEnd { grain }, memory, grain, heap)
   repeats.remove(edit far_end.shares, far_end.workers, memory, heap)
   var lists: List<List<Run>> = [front]
   lists.append(far_end.stretches)
@@ -104,6 +101,22 @@ fn place_front(
   }
 
   (layout.finish(), deferred)
+}
+
+data FarEnd { grain: Grain }
+
+FarEnd is Visitor {
+  spec fn is_placing(self) -> Bool { true }
+
+  fn advance(
+    self,
+    edit own: Search,
+    memory: Memory,
+    limit: Int,
+    heap: ProofOnly<Graph>,
+  ) -> List<Run> {
+    place_far(edit own.seen, edit own.stack, memory, @grain, limit, heap)
+  }
 }
 
 // Places all that the stack leads to, or about `limit` words of it.

@@ -6,72 +6,264 @@
 // all that such an object leads to belongs to earlier shares too, so the detour changes nothing
 // else. Dropping every visit to an object but the first leaves the order of a plain search.
 
+part proofs/search
+
 import parallel
 import ./grain { Grain }
+import ./graph { Graph }
 import ./marks { Marks }
-import ./words { Address }
+import ./repeats
+import ./runs { Run }
+import ./walks { Walk }
+import ./words { Address, Memory }
 
 pub data Search { seen: Marks, stack: List<Address> }
 
+// What a search does at each object.
+pub trait Visitor {
+  // Whether it finds every object that it visits, in the order of a layout.
+  spec is_placing(self) -> Bool
+
+  // Visits objects until the stack is empty or they add up to `limit` words.
+  pure advance(
+    self,
+    edit search: Search,
+    memory: Memory,
+    limit: Int,
+    heap: ProofOnly<Graph>,
+  ) -> List<Run>
+    claim if can_search(heap, memory, old search) {
+      runs.are_live(heap, result)
+        and has_advanced(heap, @is_placing(), old search, runs.objects_in(heap, result), search)
+    }
+}
+
+pub spec fn can_search(heap: Graph, memory: Memory, search: Search) -> Bool {
+  identical(heap.memory, memory) and heap.are_live(search.stack)
+}
+
+pub spec fn Search.walk(self, heap: Graph) -> Walk { Walk { heap, seen: @seen, stack: @stack } }
+
+pub spec fn has_advanced(
+  heap: Graph,
+  is_placing: Bool,
+  before: Search,
+  found: [Int],
+  after: Search,
+) -> Bool {
+  heap.are_live(after.stack)
+    and if is_placing {
+      before.walk(heap).has_placed(found, after.stack, [])
+        and before.walk(heap).is_shown_by(found, after.seen)
+    }
+}
+
 // What a search found, in order: first in stretches on one core, and then in shares. An object is
 // in two shares only if two of the workers marked it.
-pub data Outcome<Found> {
-  stretches: List<Found> = [],
-  shares: List<Found> = [],
+pub data Outcome {
+  stretches: List<List<Run>> = [],
+  shares: List<List<Run>> = [],
   workers: List<Marks> = [],
+}
+
+pub spec fn Outcome.is_live(self, heap: Graph) -> Bool {
+  runs.are_all_live(heap, @stretches) and runs.are_all_live(heap, @shares)
+}
+
+// Without its repeats, it's a whole walk from the start.
+pub spec fn Outcome.has_placed(self, heap: Graph, start: Search) -> Bool {
+  found = runs.all_objects(heap, @stretches) + repeats.firsts(runs.all_objects(heap, @shares))
+  start.walk(heap).has_placed(found, [], []) and repeats.are_marked(heap, @shares, @workers)
 }
 
 // Each worker costs a bit for each word of the heap.
 const worker_count = 4
 
-// Runs a search to its end. `advance` visits objects until the stack is empty or they add up to the
-// given number of words, and returns what it found.
-pub fn finish<Found: Owned>(
+// Runs a search to its end.
+pub fn finish<V: Visitor>(
   take search: Search,
+  visitor: V,
+  memory: Memory,
   grain: Grain,
-  advance: pure fn(edit Search, Int) -> Found,
-) -> Outcome<Found> {
-  var stretches = List<Found>()
+  heap: ProofOnly<Graph>,
+) -> Outcome {
+  spec start = old search
+  spec is_sound = can_search(heap, memory, start)
+  claim if is_sound { result.is_live(heap) }
+  claim if is_sound and visitor.is_placing() and repeats.marks_objects(heap, start.seen) {
+    result.has_placed(heap, start)
+  }
+
+  proof walks.begun(start.walk(heap))
+  var stretches = List<List<Run>>(), limit = grain.stretch_size
   while not search.stack.is_empty() {
-    stretches.push(advance(edit search, grain.stretch_size))
+    invariant if is_sound {
+      runs.are_all_live(heap, stretches)
+        and has_advanced(
+          heap,
+          visitor.is_placing(),
+          start,
+          runs.all_objects(heap, stretches),
+          search,
+        )
+    }
+
+    spec (middle, earlier) = (search, runs.all_objects(heap, stretches))
+    stretch = visitor.advance(edit search, memory, limit, heap)
+    proof if is_sound and visitor.is_placing() {
+      walks.joined(
+        start.walk(heap),
+        earlier,
+        middle.walk(heap),
+        runs.objects_in(heap, stretch),
+        search.stack,
+      )
+    }
+
+    stretches.push(stretch)
     if search.stack.size < grain.min_stack_to_share { continue }
-    match take share_out(search, grain, advance) {
-      some(rest) => return Outcome { ..rest, stretches }
-      none => stretches.push(advance(edit search, Int.max_value()))
+    match take share_out(search, visitor, memory, grain, heap) {
+      some(rest) => {
+        proof if is_sound and visitor.is_placing() and repeats.marks_objects(heap, start.seen) {
+          found = runs.all_objects(heap, stretches)
+          prove repeats.marks_objects(heap, search.seen)
+          walks.joined(
+            start.walk(heap),
+            found,
+            search.walk(heap),
+            repeats.firsts(runs.all_objects(heap, rest.shares)),
+            [],
+          )
+        }
+
+        return Outcome { ..rest, stretches }
+      }
+      none => limit = Int.max_value()
     }
   }
 
+  proof unfold repeats.firsts([])
   Outcome { stretches }
 }
 
 // Returns none if a share turns out to be large. Most objects then lead to most others, or lie
 // below one link, and the workers would only repeat or wait for each other.
-fn share_out<Found: Owned>(
+fn share_out<V: Visitor>(
   search: Search,
+  visitor: V,
+  memory: Memory,
   grain: Grain,
-  advance: pure fn(edit Search, Int) -> Found,
-) -> Outcome<Found>? {
-  height = search.stack.size
-  share_count = min(height, grain.max_shares)
-  var results = parallel.filled_by(worker_count, worker => {
-    var own = Search { seen: copy search.seen, stack: [] }, found = List<Found>()
-    for share in worker..share_count by worker_count {
-      top = height - height * share / share_count
-      own.stack.extend(search.stack[height - height * (share + 1) / share_count..top])
-      found.push(advance(edit own, grain.max_share_size))
-      if not own.stack.is_empty() { break }
+  heap: ProofOnly<Graph>,
+) -> Outcome? {
+  proved require search.stack.size > 0
+  spec is_sound = can_search(heap, memory, search)
+  claim if is_sound and result is some(outcome) {
+    outcome.stretches.size == 0
+      and outcome.is_live(heap)
+      and if visitor.is_placing() and repeats.marks_objects(heap, search.seen) {
+        outcome.has_placed(heap, search)
+      }
+  }
+
+  count = min(search.stack.size, grain.max_shares)
+  var workers = parallel.filled_by(worker_count, number => {
+    search_shares(search, visitor, memory, number, count, grain.max_share_size, heap)
+  })
+
+  if workers.any(worker => not worker.is_finished) { return none }
+  spec done = workers
+  prove if is_sound {
+    every number in 0..worker_count {
+      done[number].has_finished(heap, visitor.is_placing(), search, number, count)
+    }
+  }
+
+  var shares = List<List<Run>>()
+  for share in 0..count {
+    invariant shares.size == share and workers.size == worker_count
+    invariant every earlier in 0..share { shares[earlier] == share_of(done, earlier) }
+    invariant every later in share..count { share_of(workers, later) == share_of(done, later) }
+    invariant every number in 0..worker_count { identical(workers[number].seen, done[number].seen) }
+
+    shares.push(replace(edit workers[share % worker_count].shares[share / worker_count], []))
+  }
+
+  var marked = List<Marks>()
+  for number, worker in take workers {
+    invariant marked.size == number
+      and every earlier in 0..number { identical(marked[earlier], done[earlier].seen) }
+
+    marked.push(worker.seen)
+  }
+
+  proof if is_sound {
+    shares_are_a_walk(heap, visitor.is_placing(), search, done, shares, marked)
+  }
+
+  Outcome { shares, workers: marked }
+}
+
+// What one worker found in each of its shares, and the marks that it began each with.
+data Worker {
+  seen: Marks,
+  shares: List<List<Run>>,
+  starts: ProofOnly<List<Marks>>,
+  is_finished: Bool,
+}
+
+// Searches every fourth share, and gives up at one that leads to more than `limit` words.
+fn search_shares<V: Visitor>(
+  search: Search,
+  visitor: V,
+  memory: Memory,
+  number: Size,
+  count: Int,
+  limit: Int,
+  heap: ProofOnly<Graph>,
+) -> Worker {
+  proved require 0 < count <= search.stack.size and number < worker_count
+  spec is_sound = can_search(heap, memory, search)
+  claim if is_sound and result.is_finished {
+    result.has_finished(heap, visitor.is_placing(), search, number, count)
+  }
+
+  var own = Search { seen: copy search.seen, stack: [] }, shares = List<List<Run>>()
+  spec var starts: [Marks] = []
+  var share = number
+  while share < count and own.stack.is_empty() {
+    invariant share == number + worker_count * shares.size
+    invariant if is_sound and own.stack.is_empty() {
+      has_searched(heap, visitor.is_placing(), search, number, count, shares, starts, own.seen)
     }
 
-    found.reverse()
-    (own, found)
-  })
+    own.stack.extend(
+      search.stack[cut(search.stack.size, count, share + 1)..cut(search.stack.size, count, share)]
+    )
+    spec (start, earlier) = (own, shares)
+    prove start.stack == part_of(search.stack, count, share)
+    prove if is_sound { heap.are_live(start.stack) }
+    shares.push(visitor.advance(edit own, memory, limit, heap))
+    proof if is_sound and own.stack.is_empty() {
+      one_more_share(
+        heap,
+        visitor.is_placing(),
+        search,
+        number,
+        count,
+        earlier,
+        starts,
+        start,
+        shares[earlier.size],
+        own,
+      )
+    }
 
-  if results.any(((own, _)) => not own.stack.is_empty()) { return none }
-  shares = List.filled_by(share_count, share => {
-    results[share % worker_count].1.pop() else panic("each share was searched")
-  })
+    spec starts = starts + [start.seen]
+    share += worker_count
+  }
 
-  var workers = List<Marks>()
-  for (own, _) in take results { workers.push(own.seen) }
-  Outcome { shares, workers }
+  Worker { is_finished: own.stack.is_empty(), seen: own.seen, shares, starts: proof_only(starts) }
 }
+
+// Where a share ends in the stack. The first share is on top, and each begins where the next ends.
+fn cut(height: Size, count: Int, share: Int) -> Int { height - height * share / count }

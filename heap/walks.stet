@@ -4,6 +4,7 @@ part proofs/walks
 
 import ./graph { Graph }
 import ./marks { Marks }
+import ./repeats
 import ./words { nowhere }
 
 // Where a walk starts: the objects that were placed before it, and its stack.

@@ -32,6 +32,15 @@ pub proof fn objects_are_live(heap: Graph, runs: [Run]) {
   claim heap.are_live(objects_in(heap, runs))
 }
 
+pub proof fn all_objects_are_live(heap: Graph, lists: [List<Run>]) {
+  require are_all_live(heap, lists)
+  claim heap.are_live(all_objects(heap, lists))
+
+  prove every runs in lists { heap.are_live(objects_in(heap, runs)) } by {
+    objects_are_live(heap, runs)
+  }
+}
+
 pub proof fn objects_are_addresses(heap: Graph, runs: [Run]) {
   claim every object in objects_in(heap, runs) { 0 <= object < 1 << 33 }
 }

@@ -62,3 +62,62 @@ pub proof fn placed(
   prove walk.is_fresh(found + [object])
   unfold walk.has_placed(found + [object], now_rest, now_aside)
 }
+
+// One chain goes on where another stops.
+pub proof fn chains_join(first: Walk, found: [Int], second: Walk, more: [Int], next: Int) {
+  require identical(second.heap, first.heap)
+  require every at: Int {
+    if second.seen.has(at) { first.is_placed(found, at) }
+  }
+
+  require first.is_chained(found, top(second.stack)), second.is_chained(more, next)
+  decreases more.size
+  claim first.is_chained(found + more, next)
+
+  unfold second.is_chained(more, next)
+  unfold first.is_chained(found + more, next)
+  if more.last() is some(last) {
+    earlier = more[..more.size - 1]
+    chains_join(first, found, second, earlier, last)
+    prove (found + more)[..found.size + earlier.size] == found + earlier
+  } else {
+    prove found + more == found
+    unfold first.is_chained(found, top(second.stack))
+  }
+}
+
+// One walk goes on where another stops.
+pub proof fn joined(first: Walk, found: [Int], second: Walk, more: [Int], rest: [Int]) {
+  require identical(second.heap, first.heap), first.is_shown_by(found, second.seen)
+  require first.has_placed(found, second.stack, []), second.has_placed(more, rest, [])
+  claim first.has_placed(found + more, rest, [])
+
+  unfold first.has_placed(found, second.stack, [])
+  unfold second.has_placed(more, rest, [])
+  chains_join(first, found, second, more, top(rest))
+  prove every object in found { second.seen.has(object) }
+  prove first.is_fresh(found + more)
+  prove first.loses_no_child(found + more, rest)
+  unfold first.has_placed(found + more, rest, [])
+}
+
+// Dropping all but each object's first place doesn't break a chain.
+pub proof fn firsts_are_chained(walk: Walk, found: [Int], next: Int) {
+  require walk.is_chained(found, next)
+  decreases found.size
+  claim walk.is_chained(repeats.firsts(found), next)
+
+  unfold repeats.firsts(found)
+  unfold walk.is_chained(found, next)
+  if found.last() is some(last) {
+    earlier = found[..found.size - 1]
+    kept = repeats.firsts(earlier)
+    firsts_are_chained(walk, earlier, last)
+    if earlier.has(last) {
+      chain_is_free(walk, kept, last, next)
+    } else {
+      prove (kept + [last])[..kept.size] == kept
+      unfold walk.is_chained(kept + [last], next)
+    }
+  }
+}

@@ -1,0 +1,326 @@
+// Why the workers' shares, without their repeats, add up to one walk.
+
+part of search
+
+spec fn cut_at(height: Int, count: Int, share: Int) -> Int {
+  claim 0 <= result <= max(height, 0)
+
+  if height >= 0 and 0 <= share <= count and count > 0 {
+    height - height * share / count
+  } else {
+    0
+  }
+}
+
+// One share's part of the stack.
+spec fn part_of(stack: [Int], count: Int, share: Int) -> [Int] {
+  (start, end) = (cut_at(stack.size, count, share + 1), cut_at(stack.size, count, share))
+  if start <= end { stack[start..end] } else { [] }
+}
+
+spec fn share_of(workers: [Worker], share: Int) -> [Run] {
+  worker = workers.get(share % worker_count) else return []
+  worker.shares.get(share / worker_count) else []
+}
+
+// The marks are the search's own, and what was found in the first few of some shares.
+spec fn shows(heap: Graph, search: Search, shares: [List<Run>], count: Int, marked: Marks) -> Bool {
+  0 <= count <= shares.size
+    and search.walk(heap).is_shown_by(runs.all_objects(heap, shares[..count]), marked)
+}
+
+spec fn share_walk(heap: Graph, search: Search, count: Int, share: Int, seen: Marks) -> Walk {
+  Walk { heap, seen, stack: part_of(search.stack, count, share) }
+}
+
+// Each of a worker's shares is a whole walk, which passes over what the worker found earlier.
+spec fn has_searched(
+  heap: Graph,
+  is_placing: Bool,
+  search: Search,
+  number: Int,
+  count: Int,
+  shares: [List<Run>],
+  starts: [Marks],
+  seen: Marks,
+) -> Bool {
+  starts.size == shares.size
+    and runs.are_all_live(heap, shares)
+    and if is_placing {
+      shows(heap, search, shares, shares.size, seen) and every turn in 0..shares.size {
+        walk = share_walk(heap, search, count, number + worker_count * turn, starts[turn])
+        shows(heap, search, shares, turn, starts[turn])
+          and walk.has_placed(runs.objects_in(heap, shares[turn]), [], [])
+      }
+    }
+}
+
+spec fn Worker.has_finished(
+  self,
+  heap: Graph,
+  is_placing: Bool,
+  search: Search,
+  number: Int,
+  count: Int,
+) -> Bool {
+  count <= number + worker_count * @shares.size < count + worker_count
+    and has_searched(heap, is_placing, search, number, count, @shares, @starts, @seen)
+}
+
+proof fn one_more_share(
+  heap: Graph,
+  is_placing: Bool,
+  search: Search,
+  number: Int,
+  count: Int,
+  shares: [List<Run>],
+  starts: [Marks],
+  start: Search,
+  found: [Run],
+  end: Search,
+) {
+  require has_searched(heap, is_placing, search, number, count, shares, starts, start.seen)
+  require start.stack == part_of(search.stack, count, number + worker_count * shares.size)
+  require runs.are_live(heap, found), end.stack.size == 0
+  require has_advanced(heap, is_placing, start, runs.objects_in(heap, found), end)
+  claim has_searched(
+    heap,
+    is_placing,
+    search,
+    number,
+    count,
+    shares + [found],
+    starts + [start.seen],
+    end.seen,
+  )
+
+  prove every turn in 0..shares.size + 1 { (shares + [found])[..turn] == shares[..turn] }
+}
+
+// A share is a whole walk, which passes over nothing but what earlier shares found.
+spec fn is_share(
+  heap: Graph,
+  search: Search,
+  shares: [List<Run>],
+  share: Int,
+  seen: Marks,
+) -> Bool {
+  0 <= share < shares.size
+    and share_walk(heap, search, shares.size, share, seen)
+      .has_placed(runs.objects_in(heap, shares[share]), [], [])
+    and (every at: Int {
+      if search.seen.has(at) { seen.has(at) }
+    })
+    and every at: Int {
+      if seen.has(at) {
+        search.walk(heap).is_placed(runs.all_objects(heap, shares[..share]), at)
+      }
+    }
+}
+
+spec fn start_of(workers: [Worker], share: Int, otherwise: Marks) -> Marks {
+  worker = workers.get(share % worker_count) else return otherwise
+  worker.starts.get(share / worker_count) else otherwise
+}
+
+spec fn are_done(heap: Graph, search: Search, workers: [Worker], shares: [List<Run>]) -> Bool {
+  0 < shares.size <= search.stack.size
+    and workers.size == worker_count
+    and (every number in 0..worker_count {
+      workers[number].has_finished(heap, true, search, number, shares.size)
+    })
+    and every share in 0..shares.size { shares[share] == share_of(workers, share) }
+}
+
+proof fn share_facts(
+  heap: Graph,
+  search: Search,
+  workers: [Worker],
+  shares: [List<Run>],
+  share: Int,
+) {
+  require are_done(heap, search, workers, shares), 0 <= share < shares.size
+
+  spec seen = start_of(workers, share, search.seen)
+  spec objects = runs.objects_in(heap, shares[share])
+  claim is_share(heap, search, shares, share, seen)
+  claim graph.are_distinct(objects)
+  claim every object in objects {
+    workers[share % worker_count].seen.has(object) and not seen.has(object)
+  }
+
+  claim every earlier in 0..share {
+    if earlier % worker_count == share % worker_count {
+      every object in runs.objects_in(heap, shares[earlier]) { seen.has(object) }
+    }
+  }
+
+  (number, turn) = (share % worker_count, share / worker_count)
+  own = workers[number].shares
+  prove workers[number].has_finished(heap, true, search, number, shares.size)
+  prove turn < own.size
+    and shares[share] == own[turn]
+    and identical(seen, workers[number].starts[turn])
+  prove shows(heap, search, own, turn, seen)
+  unfold share_walk(heap, search, shares.size, share, seen).has_placed(objects, [], [])
+  runs.members_of_all(heap, own, turn)
+  runs.members_of_all(heap, own, own.size)
+  runs.members_of_all(heap, shares, share)
+  runs.objects_are_addresses(heap, shares[share])
+  prove every earlier in 0..turn { own[earlier] == shares[number + worker_count * earlier] }
+  prove every earlier in 0..share {
+    if earlier % worker_count == number {
+      every object in runs.objects_in(heap, shares[earlier]) { seen.has(object) }
+    }
+  } by {
+    prove shares[earlier] == own[earlier / worker_count]
+    runs.objects_are_addresses(heap, shares[earlier])
+  }
+}
+
+// The first few shares are a walk, except that they may repeat objects.
+spec fn have_walked(heap: Graph, search: Search, shares: [List<Run>], count: Int) -> Bool {
+  if not 0 <= count <= shares.size { return false }
+  (walk, found) = (search.walk(heap), runs.all_objects(heap, shares[..count]))
+  (every object in found { heap.is_live(object) and not search.seen.has(object) })
+    and (every at in cut_at(search.stack.size, shares.size, count)..search.stack.size {
+      walk.is_placed(found, search.stack[at])
+    })
+    and walk.loses_no_child(found, [])
+    and walk.is_chained(found, if count == 0 { walks.top(search.stack) } else { words.nowhere })
+}
+
+proof fn walk_goes_on(heap: Graph, search: Search, shares: [List<Run>], share: Int, seen: Marks) {
+  require shares.size <= search.stack.size,
+    is_share(heap, search, shares, share, seen),
+    have_walked(heap, search, shares, share)
+  claim have_walked(heap, search, shares, share + 1)
+
+  (walk, next) = (search.walk(heap), share_walk(heap, search, shares.size, share, seen))
+  (found, more) = (runs.all_objects(heap, shares[..share]), runs.objects_in(heap, shares[share]))
+  prove shares[..share + 1] == shares[..share] + [shares[share]]
+  prove runs.all_objects(heap, shares[..share + 1]) == found + more
+  unfold next.has_placed(more, [], [])
+  (low, high) = (
+    cut_at(search.stack.size, shares.size, share + 1),
+    cut_at(search.stack.size, shares.size, share),
+  )
+  prove low < high
+  if share == 0 {
+    prove high == search.stack.size and walks.top(next.stack) == walks.top(search.stack)
+  } else {
+    walks.chain_is_free(walk, found, words.nowhere, walks.top(next.stack))
+  }
+
+  walks.chains_join(walk, found, next, more, words.nowhere)
+  prove every at in low..high { walk.is_placed(found + more, search.stack[at]) } by {
+    prove next.stack[at - low] == search.stack[at]
+  }
+
+  prove walk.loses_no_child(found + more, [])
+}
+
+proof fn shares_have_walked(
+  heap: Graph,
+  search: Search,
+  workers: [Worker],
+  shares: [List<Run>],
+  count: Int,
+) {
+  require are_done(heap, search, workers, shares), 0 <= count <= shares.size
+  decreases count
+  claim have_walked(heap, search, shares, count)
+
+  if count == 0 {
+    unfold search.walk(heap).is_chained([], walks.top(search.stack))
+  } else {
+    shares_have_walked(heap, search, workers, shares, count - 1)
+    share_facts(heap, search, workers, shares, count - 1)
+    walk_goes_on(heap, search, shares, count - 1, start_of(workers, count - 1, search.seen))
+  }
+}
+
+proof fn repeats_are_marked(
+  heap: Graph,
+  search: Search,
+  workers: [Worker],
+  shares: [List<Run>],
+  marked: [Marks],
+) {
+  require are_done(heap, search, workers, shares), repeats.marks_objects(heap, search.seen)
+  require marked.size == worker_count,
+    every number in 0..worker_count { identical(marked[number], workers[number].seen) }
+  claim repeats.are_marked(heap, shares, marked)
+
+  prove every share in 0..shares.size {
+    graph.are_distinct(runs.objects_in(heap, shares[share]))
+  } by {
+    share_facts(heap, search, workers, shares, share)
+  }
+
+  prove every number in 0..worker_count { repeats.marks_objects(heap, marked[number]) } by {
+    prove workers[number].has_finished(heap, true, search, number, shares.size)
+    own = workers[number].shares
+    prove own[..own.size] == own
+    runs.all_objects_are_live(heap, own)
+  }
+
+  prove every later in 0..shares.size {
+    every earlier in 0..later {
+      every object in runs.objects_in(heap, shares[earlier]) {
+        if runs.objects_in(heap, shares[later]).has(object) {
+          marked.count(worker => worker.has(object)) >= 2
+        }
+      }
+    }
+  } by {
+    share_facts(heap, search, workers, shares, earlier)
+    share_facts(heap, search, workers, shares, later)
+    two_have(marked, earlier % worker_count, later % worker_count, object)
+  }
+}
+
+proof fn two_have(marked: [Marks], one: Int, other: Int, object: Int) {
+  require marked.size == worker_count,
+    0 <= one < worker_count,
+    0 <= other < worker_count,
+    one != other
+  require marked[one].has(object), marked[other].has(object)
+  claim marked.count(worker => worker.has(object)) >= 2
+
+  prove marked == [marked[0], marked[1], marked[2], marked[3]]
+}
+
+proof fn shares_are_a_walk(
+  heap: Graph,
+  is_placing: Bool,
+  search: Search,
+  workers: [Worker],
+  shares: [List<Run>],
+  marked: [Marks],
+) {
+  require 0 < shares.size <= search.stack.size,
+    workers.size == worker_count,
+    marked.size == worker_count
+  require every number in 0..worker_count {
+    workers[number].has_finished(heap, is_placing, search, number, shares.size)
+      and identical(marked[number], workers[number].seen)
+  }
+
+  require every share in 0..shares.size { shares[share] == share_of(workers, share) }
+
+  spec found = runs.all_objects(heap, shares)
+  claim runs.are_all_live(heap, shares)
+  claim if is_placing and repeats.marks_objects(heap, search.seen) {
+    search.walk(heap).has_placed(repeats.firsts(found), [], [])
+      and repeats.are_marked(heap, shares, marked)
+  } by {
+    repeats_are_marked(heap, search, workers, shares, marked)
+    shares_have_walked(heap, search, workers, shares, shares.size)
+    prove shares[..shares.size] == shares
+      and cut_at(search.stack.size, shares.size, shares.size) == 0
+    walks.firsts_are_chained(search.walk(heap), found, words.nowhere)
+    prove search.walk(heap).loses_no_child(repeats.firsts(found), [])
+    unfold search.walk(heap).has_placed(repeats.firsts(found), [], [])
+  }
+}
