@@ -83,6 +83,14 @@ pub spec fn Graph.hottest_child(self, object: Int) -> Int {
   if field is some(found) { @child(object, found) } else { nowhere }
 }
 
+// Each object's hottest child comes directly after it in the list, unless it comes earlier.
+pub spec fn Graph.has_hottest_next(self, objects: [Int]) -> Bool {
+  every at in 0..objects.size {
+    child = @hottest_child(objects[at])
+    child == nowhere or objects[..at + 1].has(child) or objects.get(at + 1) == child
+  }
+}
+
 pub proof fn hottest_is(graph: Graph, object: Int, field: Int) {
   require graph.is_hottest(object, field)
   claim graph.hottest_child(object) == graph.child(object, field)

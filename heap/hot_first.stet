@@ -23,19 +23,43 @@ pub fn plan(
   hot_threshold: Heat,
   grain: Grain,
 ) -> List<List<Run>> {
+  spec before = Graph { memory, roots }
+  claim if before.is_valid() {
+    objects = runs.all_objects(before, result)
+    runs.are_all_live(before, result)
+      and before.has_survivors(objects)
+      and before.has_hottest_next(objects)
+  }
+
+  heap: ProofOnly<Graph> = proof_only(before)
+  proof graph.roots_are_live(heap)
   var stack = survey.find_hot_objects(memory, roots, hot_threshold, grain)
   stack.reverse()
-  heap: ProofOnly<Graph> = proof_only(Graph { memory, roots })
   var placed = Marks.new(memory.size())
+  spec first_walk = Walk { heap, seen: placed, stack }
   (front, deferred) = place_front(edit placed, edit stack, memory, hot_threshold, grain, heap)
 
   stack = deferred.reversed()
   stack.extend(roots.reversed())
-  var far_end = search.finish(Search { seen: placed, stack }, FarEnd { grain }, memory, grain, heap)
+  start = Search { seen: placed, stack }
+  spec second_walk = start.walk(heap)
+  prove if heap.is_valid() {
+    heap.are_live(start.stack) and repeats.marks_objects(heap, start.seen)
+  }
+
+  prove every object in deferred + roots { start.stack.has(object) }
+  var far_end = search.finish(start, FarEnd { grain }, memory, grain, heap)
   repeats.remove(edit far_end.shares, far_end.workers, memory, heap)
+  spec far = runs.all_objects(heap, far_end.stretches) + runs.all_objects(heap, far_end.shares)
+  proof if heap.is_valid() {
+    walks.make_a_layout(first_walk, runs.objects_in(heap, front), deferred, second_walk, far)
+  }
+
+  spec near = runs.objects_in(heap, front)
   var lists: List<List<Run>> = [front]
   lists.append(far_end.stretches)
   lists.append(far_end.shares)
+  prove runs.all_objects(heap, lists) == near + far
   lists
 }
 

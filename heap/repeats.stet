@@ -45,15 +45,10 @@ pub spec fn marks_objects(heap: Graph, marked: Marks) -> Bool {
 }
 
 // Keeps only the first place of each object.
-pub fn remove(
-  edit plan: [List<Run>],
-  take workers: List<Marks>,
-  memory: Memory,
-  heap: ProofOnly<Graph>,
-) {
+pub fn remove(edit plan: [List<Run>], workers: [Marks], memory: Memory, heap: ProofOnly<Graph>) {
   spec is_sound = identical(heap.memory, memory)
     and runs.are_all_live(heap, old plan)
-    and are_marked(heap, old plan, old workers)
+    and are_marked(heap, old plan, workers)
   claim if is_sound {
     runs.are_all_live(heap, plan)
       and runs.all_objects(heap, plan) == firsts(runs.all_objects(heap, old plan))

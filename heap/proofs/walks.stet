@@ -121,3 +121,49 @@ pub proof fn firsts_are_chained(walk: Walk, found: [Int], next: Int) {
     }
   }
 }
+
+proof fn chain_has_prefix(walk: Walk, found: [Int], next: Int, size: Int) {
+  require walk.is_chained(found, next), 0 <= size <= found.size
+  decreases found.size
+  claim walk.is_chained(found[..size], found.get(size) else next)
+
+  unfold walk.is_chained(found, next)
+  if size < found.size {
+    chain_has_prefix(walk, found[..found.size - 1], found[found.size - 1], size)
+    prove found[..found.size - 1][..size] == found[..size]
+  } else {
+    prove found[..size] == found
+  }
+}
+
+// The front's walk, and then one from the roots and what that set aside, place all the survivors.
+pub proof fn make_a_layout(front: Walk, found: [Int], aside: [Int], far_end: Walk, more: [Int]) {
+  spec heap = front.heap
+
+  require identical(far_end.heap, heap), every at: Int { not front.seen.has(at) }
+  require front.has_placed(found, [], aside), front.is_shown_by(found, far_end.seen)
+  require far_end.has_placed(more, [], []), heap.are_live(far_end.stack)
+  require every object in aside + heap.roots { far_end.stack.has(object) }
+
+  claim heap.has_survivors(found + more) and heap.has_hottest_next(found + more)
+
+  unfold front.has_placed(found, [], aside)
+  chain_is_free(front, found, nowhere, top(far_end.stack))
+  prove front.has_placed(found, far_end.stack, []) by {
+    unfold front.has_placed(found, far_end.stack, [])
+  }
+
+  joined(front, found, far_end, more, [])
+  all = found + more
+  unfold front.has_placed(all, [], [])
+  unfold far_end.has_placed(more, [], [])
+  prove every root in heap.roots { all.has(root) }
+  prove every object in all { heap.has_children_in(object, all) }
+  prove every at in 0..all.size {
+    child = heap.hottest_child(all[at])
+    child == nowhere or all[..at + 1].has(child) or all.get(at + 1) == child
+  } by {
+    chain_has_prefix(front, all, nowhere, at + 1)
+    unfold front.is_chained(all[..at + 1], all.get(at + 1) else nowhere)
+  }
+}
