@@ -7,12 +7,14 @@ part views, proofs/locality
 
 import ./heap/breadth_first
 import ./heap/grain { Grain }
+import ./heap/graph { Graph }
 import ./heap/hot_first
 import ./heap/lines
 import ./heap/mover
 import ./heap/read_ahead { ReadAhead }
 import ./heap/runs { Run }
 import ./heap/sampler { Sampler }
+import ./heap/transfer { Transfer }
 import ./heap/words { Address, Header, Memory, nowhere, word_size }
 
 pub type LinkCount = words.LinkCount
@@ -271,7 +273,9 @@ internal fn ObjectHeap.collect_with(
     :breadth_first => [breadth_first.plan(@memory, addresses, grain)]
   }
 
-  tally = mover.carry_out(edit @memory, edit addresses, plan, @options.line_size, grain)
+  spec heap = Graph { memory: @memory, roots: addresses }
+  job: ProofOnly<Transfer> = proof_only(Transfer { heap, survivors: runs.all_objects(heap, plan) })
+  tally = mover.carry_out(edit @memory, edit addresses, plan, @options.line_size, grain, job)
   @stamp += 1
   for index, address in addresses { roots[index] = @object_at(address) }
   Report {

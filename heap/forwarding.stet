@@ -46,7 +46,7 @@ pub fn Forwarding.new(all: [Piece], heap_size: Size) -> Forwarding {
 // Visits the moves that come from a range of addresses.
 fn each_move(all: [Piece], start: Int, end: Int, visit: fn(Move)) {
   for piece in all {
-    for move in piece.moves[piece.count_below(start)..piece.count_below(end)] { visit(move) }
+    for move in piece.moves_from(start, end) { visit(move) }
   }
 }
 

@@ -12,6 +12,7 @@ import ./pieces { Move, Piece }
 import ./runs { Run }
 import ./settling { Visits }
 import ./sweep { Sweep }
+import ./transfer { Transfer }
 import ./words { Address, Memory, word_size }
 
 // How many moves ahead a run starts to load.
@@ -27,8 +28,9 @@ pub fn carry_out(
   take plan: List<List<Run>>,
   line_size: LineSize,
   grain: Grain,
+  job: ProofOnly<Transfer>,
 ) -> Tally {
-  all = pieces.divide(plan, grain.piece_size)
+  all = pieces.divide(plan, grain.piece_size, job)
   new_size = all.last()?.end else 0
   table = Forwarding.new(all, memory.size())
   move_outline(edit memory.outline, all)
