@@ -32,11 +32,17 @@ pub fn carry_out(
 ) -> Tally {
   all = pieces.divide(plan, grain.piece_size, job)
   new_size = all.last()?.end else 0
-  table = Forwarding.new(all, memory.size())
+  table = Forwarding.new(all, memory.size(), job)
   move_outline(edit memory.outline, all)
-  for edit root in roots { root = table.new_address(root) }
+  for edit root in roots { root = table.new_address(root, job) }
 
-  mover = Mover { course: Sweep.choose(all, memory.start / word_size, grain), table, line_size }
+  mover = Mover {
+    course: Sweep.choose(all, memory.start / word_size, grain),
+    table,
+    line_size,
+    job,
+  }
+
   var pending = mover.in_reverse_order(all), objects = 0
   var before = List<Lines>(), after = List<Lines>()
   memory.bytes.grow_to((mover.course.new_start + new_size) * word_size, 0)
@@ -70,7 +76,7 @@ fn move_outline(edit bits: Outline, all: [Piece]) {
   for index, part in parts { bits.append(all[index].start, part) }
 }
 
-type Mover { course: Sweep, table: Forwarding, line_size: LineSize }
+type Mover { course: Sweep, table: Forwarding, line_size: LineSize, job: ProofOnly<Transfer> }
 
 // A piece that hasn't been filled, with its moves in the order in which the sweep reaches them. The
 // parcels hold the runs of the first `saved`, and the sweep reaches the next at `due_at`.
@@ -199,7 +205,7 @@ simd fn Mover.fill_piece(
       run.copy_from(intact[@source(move) - intact_start..][..run.size])
     }
 
-    objects += settling.settle(edit run, move, @table, edit visits)
+    objects += settling.settle(edit run, move, @table, edit visits, @job)
   }
 
   (objects, visits)

@@ -3,11 +3,18 @@
 import ./forwarding { Forwarding }
 import ./lines { Lines }
 import ./pieces { Move }
+import ./transfer { Transfer }
 import ./words { Header, Link, nowhere, word_size }
 
 // Points a copied run's links at the new addresses, lets their heat fade, and takes out the marks
 // of recorded visits. Returns the number of objects.
-pub inline fn settle(edit run: [u8], move: Move, table: Forwarding, edit visits: Visits) -> Int {
+pub inline fn settle(
+  edit run: [u8],
+  move: Move,
+  table: Forwarding,
+  edit visits: Visits,
+  job: ProofOnly<Transfer>,
+) -> Int {
   var at = 0, objects = 0
   while at < run.size {
     header = Header { bits: run.load_le64(at) }
@@ -38,7 +45,7 @@ pub inline fn settle(edit run: [u8], move: Move, table: Forwarding, edit visits:
         visits.touch(move, link_at, word_size)
       }
 
-      target = if link.is_empty() { nowhere } else { table.new_address(link.target()) }
+      target = if link.is_empty() { nowhere } else { table.new_address(link.target(), job) }
       run.store_le64(link_at, link.aged(target).bits)
     }
 

@@ -51,3 +51,20 @@ pub proof fn one_bit(word: u64, at: Int) {
   claim every k in 0..64 { has_bit(word | bit, k) == (has_bit(word, k) or k == at) } by bits
   claim every k in 0..64 { has_bit(word ^ bit, k) == (has_bit(word, k) != (k == at)) } by bits
 }
+
+// Shifting a word up drops the bits above `at`, so counting what's left counts those up to it.
+pub proof fn ones_up_to(word: u64, at: Int) {
+  require 0 <= at < 64
+
+  spec below = if at == 0 { 0 } else { (word <<% (64 - at)).count_ones() }
+  claim (word <<% (63 - at)).count_ones() == below + Int(has_bit(word, at))
+
+  kept = word <<% (63 - at)
+  top_bit_is_dropped(kept)
+  prove has_bit(kept, 63) == has_bit(word, at) by bits
+  prove kept <<% 1 == if at == 0 { 0 } else { word <<% (64 - at) } by bits
+}
+
+proof fn top_bit_is_dropped(word: u64) {
+  claim word.count_ones() == (word <<% 1).count_ones() + Int(has_bit(word, 63))
+}
