@@ -3,6 +3,7 @@
 part proofs/transfer
 
 import ./graph { Graph }
+import ./proofs/masks
 import ./runs { Run }
 import ./words { Address, Memory, nowhere }
 
@@ -50,4 +51,35 @@ pub spec fn Transfer.start_of(self, index: Int) -> Int {
 
   if index <= 0 or index > @survivors.size { return 0 }
   @start_of(index - 1) + @heap.memory.size_of(@survivors[index - 1])
+}
+
+// A word of the new layout. A header loses the mark of a visit, a link is aged and leads to its
+// target's new address, and an object's own bytes are as they were.
+pub spec fn Transfer.new_word(self, at: Int) -> u64 {
+  opaque
+
+  source = @sources().get(at) else return 0
+  (header, link) = (@heap.memory.header_at(source), @heap.memory.link_at(source))
+  if @heap.memory.is_object(source) and header.is_visited() { return header.without_flags().bits }
+  if not @heap.memory.is_link(source) { return @heap.memory.word(source) }
+  link.aged(if link.is_empty() { nowhere } else { @new_address(link.target()) }).bits
+}
+
+// The bytes of the new layout.
+pub spec fn Transfer.image(self) -> [u8] {
+  opaque
+
+  claim result.size == 8 * @size()
+
+  range_list(0, 8 * @size()).map(position => u8(byte_of(@new_word(position / 8), position % 8)))
+}
+
+// The bytes that some words of the old layout had.
+pub spec fn Transfer.old_bytes(self, from: Int, size: Size) -> [u8] {
+  start = @heap.memory.start + 8 * from
+  if 0 <= start and start + 8 * size <= @heap.memory.bytes.size {
+    @heap.memory.bytes[start..start + 8 * size]
+  } else {
+    []
+  }
 }

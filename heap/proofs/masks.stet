@@ -68,3 +68,7 @@ pub proof fn ones_up_to(word: u64, at: Int) {
 proof fn top_bit_is_dropped(word: u64) {
   claim word.count_ones() == (word <<% 1).count_ones() + Int(has_bit(word, 63))
 }
+
+pub proof fn same_bytes(a: u64, b: u64) {
+  claim if every k in 0..8 { byte_of(a, k) == byte_of(b, k) } { a == b } by bits
+}

@@ -211,3 +211,43 @@ pub proof fn survivor_has_source(transfer: Transfer, object: Int) {
 
   if transfer.survivors.find(object) is some(index) { survivor_goes_there(transfer, index) }
 }
+
+// Some bytes are those of the image just if they have its words.
+pub proof fn image_has_words(transfer: Transfer, bytes: [u8], start: Int, size: Int) {
+  require 0 <= start, 0 <= size, start + size <= transfer.size(), bytes.size == 8 * size
+
+  spec part = transfer.image()[8 * start..8 * (start + size)]
+  spec has_words = every at in 0..size {
+    words.word_at(bytes, 8 * at) == transfer.new_word(start + at)
+  }
+
+  claim if has_words { bytes == part } by {
+    prove every position in 0..bytes.size { bytes[position] == part[position] } by {
+      image_has_byte(transfer, 8 * start + position)
+      loaded_word_has_bytes(bytes, position / 8 * 8)
+      prove words.word_at(bytes, 8 * (position / 8)) == transfer.new_word(start + position / 8)
+    }
+  }
+
+  claim if bytes == part { has_words } by {
+    prove every at in 0..size {
+      words.word_at(bytes, 8 * at) == transfer.new_word(start + at)
+    } by {
+      loaded_word_has_bytes(bytes, 8 * at)
+      prove every k in 0..8 {
+        byte_of(bytes.load_le64(8 * at), k) == byte_of(transfer.new_word(start + at), k)
+      } by {
+        image_has_byte(transfer, 8 * (start + at) + k)
+      }
+
+      masks.same_bytes(bytes.load_le64(8 * at), transfer.new_word(start + at))
+    }
+  }
+}
+
+proof fn image_has_byte(transfer: Transfer, position: Int) {
+  require 0 <= position < 8 * transfer.size()
+  claim transfer.image()[position] == byte_of(transfer.new_word(position / 8), position % 8)
+
+  unfold transfer.image()
+}
