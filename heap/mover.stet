@@ -3,6 +3,8 @@
 // The new layout overwrites the old, a wave at a time. Just before each wave, the runs that are
 // still in its way are saved in parcels, which are freed once they've been delivered.
 
+part proofs/mover
+
 import parallel
 import ./forwarding { Forwarding }
 import ./grain { Grain }
@@ -33,7 +35,7 @@ pub fn carry_out(
   all = pieces.divide(plan, grain.piece_size, job)
   new_size = all.last()?.end else 0
   table = Forwarding.new(all, memory.size(), job)
-  move_outline(edit memory.outline, all)
+  move_outline(edit memory.outline, all, job)
   for edit root in roots { root = table.new_address(root, job) }
 
   mover = Mover {
@@ -60,20 +62,50 @@ pub fn carry_out(
   Tally { objects, lines_before, lines_after }
 }
 
-fn move_outline(edit bits: Outline, all: [Piece]) {
-  parts = parallel.map(all, piece => {
-    origin = piece.start / 64 * 64
-    var part = Outline.new(piece.end - origin)
-    for index, move in piece.moves {
-      if piece.moves.get(index + lookahead) is some(later) { bits.prefetch(later.from) }
-      part.copy_bits(bits, move.from, move.to - origin, move.size)
+fn move_outline(edit bits: Outline, all: [Piece], job: ProofOnly<Transfer>) {
+  spec is_sound = pieces.make_up(job, all) and identical(old bits, job.heap.memory.outline)
+  claim if is_sound {
+    every at: Int { bits.has(at) == job.is_outlined(at) }
+  }
+
+  parts = parallel.map(all, piece => outline_of(piece, bits, job))
+  bits.clear()
+  for index, part in parts {
+    invariant if is_sound {
+      end = if index == 0 { 0 } else { all[index - 1].end }
+      every at: Int { bits.has(at) == (at < end and job.is_outlined(at)) }
     }
 
-    part
-  })
+    prove if is_sound {
+      all[index].is_part_of(job) and is_outline_of(job, all[index], part)
+    }
 
-  bits.clear()
-  for index, part in parts { bits.append(all[index].start, part) }
+    bits.append(all[index].start, part)
+  }
+}
+
+// A piece's part of the new outline, from the start of the block that the piece starts in.
+fn outline_of(piece: Piece, bits: Outline, job: ProofOnly<Transfer>) -> Outline {
+  spec is_sound = piece.is_part_of(job) and identical(bits, job.heap.memory.outline)
+  claim if is_sound { is_outline_of(job, piece, result) }
+
+  origin = piece.start / 64 * 64
+  var part = Outline.new(piece.end - origin)
+  for index, move in piece.moves {
+    invariant if is_sound {
+      every at: Int {
+        part.has(at)
+          == (job.is_outlined(at + origin)
+            and any done in piece.moves[..index] { done.to <= at + origin < done.to + done.size })
+      }
+    }
+
+    if piece.moves.get(index + lookahead) is some(later) { bits.prefetch(later.from) }
+    proof if is_sound { pieces.move_facts(job, move) }
+    part.copy_bits(bits, move.from, move.to - origin, move.size)
+  }
+
+  part
 }
 
 type Mover { course: Sweep, table: Forwarding, line_size: LineSize, job: ProofOnly<Transfer> }
@@ -174,9 +206,25 @@ fn Mover.fill(
   intact: [u8],
   intact_start: Int,
 ) -> List<(Int, Visits)> {
+  spec is_sound = @can_fill(wave, intact, intact_start)
+    and (old target).size == 8 * (wave[wave.size - 1].piece.end - wave[0].piece.start)
+  claim if is_sound {
+    target == @image(wave[0].piece.start, wave[wave.size - 1].piece.end)
+  }
+
   var bounds = wave.map(delivery => (delivery.piece.start - wave[0].piece.start) * word_size)
   bounds.push(target.size)
+  prove if is_sound {
+    every index in 0..wave.size {
+      bounds[index + 1] == 8 * (wave[index].piece.end - wave[0].piece.start)
+    }
+  }
+
   parallel.map_parts(edit target, bounds, (index, edit part) => {
+    invariant if is_sound and index > 0 {
+      target[..bounds[index]] == @image(wave[0].piece.start, wave[index - 1].piece.end)
+    }
+
     @fill_piece(wave[index], edit part, intact, intact_start)
   })
 }
@@ -188,10 +236,28 @@ simd fn Mover.fill_piece(
   intact: [u8],
   intact_start: Int,
 ) -> (Int, Visits) {
+  spec start = delivery.piece.start
+  spec end = delivery.piece.end
+  spec is_sound =
+    @can_deliver(delivery, intact, intact_start) and (old part).size == 8 * (end - start)
+  claim if is_sound { part == @image(start, end) }
+
   var visits = Visits { before: Lines.new(@line_size), after: Lines.new(@line_size) }
   var objects = 0, parcel = 0, unpacked = 0
   moves = delivery.piece.moves
   for index, move in moves {
+    invariant if is_sound {
+      every done in 0..index { @has_delivered(part, start, moves[done]) }
+    }
+
+    invariant if is_sound and index <= delivery.saved {
+      0 <= parcel <= delivery.parcels.size
+        and 0 <= unpacked
+        and joined(delivery.parcels[..parcel]).size + unpacked == packed(@job, moves[..index]).size
+    }
+
+    spec before = part
+    proof if is_sound { move_is_ready(self, delivery, index) }
     if moves.get(index + lookahead) is some(later) {
       intact.prefetch(@source(later) - intact_start)
     }
@@ -199,13 +265,23 @@ simd fn Mover.fill_piece(
     edit run = part[(move.to - delivery.piece.start) * word_size..][..Int(move.size) * word_size]
     if index < delivery.saved {
       run.copy_from(delivery.parcels[parcel][unpacked..][..run.size])
+      proof if is_sound { parcel_has_run(self, delivery, index, parcel, unpacked) }
       unpacked += run.size
       if unpacked == delivery.parcels[parcel].size { (parcel, unpacked) = (parcel + 1, 0) }
     } else {
       run.copy_from(intact[@source(move) - intact_start..][..run.size])
     }
 
+    prove if is_sound { run == @job.old_bytes(move.from, move.size) }
     objects += settling.settle(edit run, move, @table, edit visits, @job)
+    proof if is_sound {
+      one_more_delivered(self, delivery.piece, index, before, part)
+    }
+  }
+
+  proof if is_sound {
+    unfold @is_ready(delivery)
+    piece_is_filled(self, delivery.piece, part)
   }
 
   (objects, visits)

@@ -83,3 +83,8 @@ pub spec fn Transfer.old_bytes(self, from: Int, size: Size) -> [u8] {
     []
   }
 }
+
+// Whether a word of the new layout is a header or a link, by the old outline.
+pub spec fn Transfer.is_outlined(self, at: Int) -> Bool {
+  0 <= at < @size() and @heap.memory.outline.has(@sources()[at])
+}
