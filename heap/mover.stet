@@ -3,11 +3,12 @@
 // The new layout overwrites the old, a wave at a time. Just before each wave, the runs that are
 // still in its way are saved in parcels, which are freed once they've been delivered.
 
-part proofs/mover
+part proofs/mover, proofs/waves
 
 import parallel
 import ./forwarding { Forwarding }
 import ./grain { Grain }
+import ./graph
 import ./lines { LineSize, Lines }
 import ./outline { Outline }
 import ./pieces { Move, Piece }
@@ -32,11 +33,27 @@ pub fn carry_out(
   grain: Grain,
   job: ProofOnly<Transfer>,
 ) -> Tally {
+  spec is_sound = pieces.is_plan_for(job, old plan)
+    and identical(job.heap.memory, old memory)
+    and every root in old roots { job.survivors.has(root) }
+  claim if is_sound {
+    job.is_done_in(memory)
+      and every index in 0..roots.size { roots[index] == job.new_address((old roots)[index]) }
+  }
+
+  proof words.size_facts(memory)
   all = pieces.divide(plan, grain.piece_size, job)
   new_size = all.last()?.end else 0
   table = Forwarding.new(all, memory.size(), job)
   move_outline(edit memory.outline, all, job)
-  for edit root in roots { root = table.new_address(root, job) }
+  for index, edit root in roots {
+    invariant every later in index..roots.size { roots[later] == (old roots)[later] }
+    invariant if is_sound {
+      every done in 0..index { roots[done] == job.new_address((old roots)[done]) }
+    }
+
+    root = table.new_address(root, job)
+  }
 
   mover = Mover {
     course: Sweep.choose(all, memory.start / word_size, grain),
@@ -48,7 +65,12 @@ pub fn carry_out(
   var pending = mover.in_reverse_order(all), objects = 0
   var before = List<Lines>(), after = List<Lines>()
   memory.bytes.grow_to((mover.course.new_start + new_size) * word_size, 0)
+  proof if is_sound { sweep_begins(mover, memory.bytes, pending) }
+  spec outlined = memory.outline
   while not pending.is_empty() {
+    invariant identical(memory.outline, outlined)
+    invariant if is_sound { mover.is_under_way(memory.bytes, pending) }
+
     for (filled, visits) in take mover.fill_wave(edit memory.bytes, edit pending, grain) {
       objects += filled
       before.push(visits.before)
@@ -56,7 +78,9 @@ pub fn carry_out(
     }
   }
 
+  proof unfold mover.is_under_way(memory.bytes, pending)
   memory.set_extent(mover.course.new_start, new_size)
+  memory.roles = proof_only(job.new_roles())
   (lines_before, lines_after) =
     parallel.both_complete(() => lines.count(before), () => lines.count(after))
   Tally { objects, lines_before, lines_after }
@@ -116,15 +140,42 @@ type Delivery { piece: Piece, parcels: List<List<u8>> = [], saved: Size = 0, due
 
 // The piece that the sweep fills first comes last.
 fn Mover.in_reverse_order(self, take all: List<Piece>) -> List<Delivery> {
+  spec is_sound = pieces.make_up(@job, old all) and @table.is_for(@job)
+  claim if is_sound {
+    @are_in_turn(result)
+      and @unfilled(result) == (0, @job.size())
+      and every delivery in result { @is_ready(delivery) and delivery.saved == 0 }
+  }
+
   if @course.is_backward {
     all.parallel_each((_, edit piece) => piece.moves.reverse())
   } else {
     all.reverse()
   }
 
+  spec turned = all
+  prove turned.size == (old all).size and every index in 0..turned.size {
+    piece = (old all)[if @course.is_backward { index } else { turned.size - 1 - index }]
+    turned[index]
+      == if @course.is_backward { Piece { ..piece, moves: piece.moves.reversed() } } else { piece }
+  }
+
   var pending = List<Delivery>()
-  for piece in take all {
+  for index, piece in take all {
+    invariant pending.size == index
+      and every done in 0..index { pending[done].piece == turned[done] }
+    invariant if is_sound {
+      every delivery in pending { @is_ready(delivery) and delivery.saved == 0 }
+    }
+
     pending.push(Delivery { due_at: @course.source_reach(piece.moves[0]), piece })
+    proof if is_sound {
+      starts_ready(
+        self,
+        (old all)[if @course.is_backward { index } else { turned.size - 1 - index }],
+        pending[index],
+      )
+    }
   }
 
   pending
@@ -137,17 +188,53 @@ fn Mover.fill_wave(
   edit pending: List<Delivery>,
   grain: Grain,
 ) -> List<(Int, Visits)> {
+  spec is_sound = @is_under_way(old room, old pending)
+  claim if is_sound { @is_under_way(room, pending) }
+
+  proof unfold @is_under_way(room, pending)
   var first = pending.size, size = 0
   while first > 0 and size < grain.wave_size {
+    invariant 0 <= first <= pending.size and (first < pending.size or size == 0)
+    invariant if is_sound and first < pending.size { @wave_size(pending, first) == size }
+
     first -= 1
     size += pending[first].piece.end - pending[first].piece.start
   }
 
-  @save_before(@course.reach_after(pending[first].piece), room, edit pending)
+  limit = @course.reach_after(pending[first].piece)
+  @save_before(limit, room, edit pending)
+  spec saved = pending
   var wave = pending.split_off(first)
   if not @course.is_backward { wave.reverse() }
   start = (@course.new_start + wave[0].piece.start) * word_size
   end = start + size * word_size
+  proof if is_sound {
+    wave_can_be_filled(self, room, old pending, saved, first, wave, limit, start, end)
+  }
+
+  filled = @overwrite(edit room, start, end, wave)
+  proof if is_sound {
+    wave_was_filled(self, old room, room, old pending, saved, first, limit, start, end)
+  }
+
+  filled
+}
+
+// Fills a range of the room with a wave, and reads only the side that the sweep hasn't reached.
+fn Mover.overwrite(
+  self,
+  edit room: [u8],
+  start: Int,
+  end: Int,
+  wave: [Delivery],
+) -> List<(Int, Visits)> {
+  claim 0 <= start <= end <= room.size
+    and room[..start] == (old room)[..start]
+    and room[end..] == (old room)[end..]
+  claim if @can_overwrite(old room, start, end, wave) {
+    room[start..end] == @image(wave[0].piece.start, wave[wave.size - 1].piece.end)
+  }
+
   if @course.is_backward {
     room[..end].edit_split(start, (edit intact, edit target) => @fill(wave, edit target, intact, 0))
   } else {
@@ -159,23 +246,65 @@ fn Mover.fill_wave(
 
 // Saves every run that the sweep reaches before the limit, unless it's saved already.
 fn Mover.save_before(self, limit: Int, room: [u8], edit pending: [Delivery]) {
+  spec is_sound = every delivery in old pending { @can_deliver(delivery, room, 0) }
+  claim if is_sound { @are_saved(limit, room, old pending, pending) }
+
   var due = List<Int>()
   for index, delivery in pending {
+    invariant every earlier in due { 0 <= earlier < index }
+    invariant graph.are_distinct(due)
+      and every earlier in 0..index { due.has(earlier) == (pending[earlier].due_at < limit) }
+
     if delivery.due_at < limit { due.push(index) }
   }
 
   parcels = parallel.map(due, index => @pack(pending[index], limit, room))
+  spec packs = parcels
+  prove if is_sound {
+    every position in 0..due.size {
+      @is_parcel(pending[due[position]], limit, packs[position].0, packs[position].1)
+    }
+  }
+
+  proof if is_sound {
+    prove every index in 0..pending.size {
+      due.has(index) or @is_saved(limit, room, pending[index], pending[index])
+    } by {
+      nothing_is_due(self, limit, room, pending[index])
+    }
+  }
+
   for position, (parcel, count) in take parcels {
+    invariant every later in position..due.size { pending[due[later]] == (old pending)[due[later]] }
+    invariant if is_sound {
+      every index in 0..pending.size {
+        due[position..].has(index) or @is_saved(limit, room, (old pending)[index], pending[index])
+      }
+    }
+
     edit delivery = pending[due[position]]
     delivery.parcels.push(parcel)
     delivery.saved += count
     next = delivery.piece.moves.get(delivery.saved)
     delivery.due_at = next.map(move => @course.source_reach(move)) else Int.max_value()
+    proof if is_sound {
+      parcel_was_added(
+        self,
+        limit,
+        room,
+        (old pending)[due[position]],
+        delivery,
+        packs[position].0,
+        count,
+      )
+    }
   }
 }
 
 // Returns a parcel of one piece's runs that have to be saved, and their number.
 fn Mover.pack(self, delivery: Delivery, limit: Int, room: [u8]) -> (List<u8>, Size) {
+  claim if @can_deliver(delivery, room, 0) { @is_parcel(delivery, limit, result.0, result.1) }
+
   unsaved = delivery.piece.moves[delivery.saved..]
   var count = 0, size = 0
   while unsaved.get(count) is some(move) and @course.source_reach(move) < limit {
@@ -187,7 +316,11 @@ fn Mover.pack(self, delivery: Delivery, limit: Int, room: [u8]) -> (List<u8>, Si
   var parcel = List<u8>()
   parcel.reserve_exact(size * word_size)
   for index, move in unsaved[..count] {
+    invariant if @can_deliver(delivery, room, 0) { parcel == packed(@job, unsaved[..index]) }
+
     if index + lookahead < count { room.prefetch(@source(unsaved[index + lookahead])) }
+    prove unsaved[..index + 1] == unsaved[..index] + [move]
+      and move == delivery.piece.moves[delivery.saved + index]
     parcel.extend(room[@source(move)..][..Int(move.size) * word_size])
   }
 

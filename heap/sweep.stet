@@ -13,6 +13,8 @@ import ./pieces { Move, Piece }
 pub data Sweep { is_backward: Bool, old_start: Size, new_start: Size }
 
 pub fn Sweep.choose(all: [Piece], old_start: Size, grain: Grain) -> Sweep {
+  claim result.old_start == old_start
+
   forward = Sweep { is_backward: false, old_start, new_start: 0 }
   if old_start > 0 or grain.gap == 0 { return forward }
 

@@ -88,3 +88,16 @@ pub spec fn Transfer.old_bytes(self, from: Int, size: Size) -> [u8] {
 pub spec fn Transfer.is_outlined(self, at: Int) -> Bool {
   0 <= at < @size() and @heap.memory.outline.has(@sources()[at])
 }
+
+pub spec fn Transfer.new_roles(self) -> [words.Role] {
+  @sources().map(source => @heap.memory.roles.get(source) else :bytes)
+}
+
+// The memory holds the new layout, and nothing else.
+pub spec fn Transfer.is_done_in(self, memory: Memory) -> Bool {
+  memory.start % 8 == 0
+    and memory.bytes.size == memory.start + 8 * @size()
+    and memory.bytes[memory.start..] == @image()
+    and memory.roles == @new_roles()
+    and every at: Int { memory.outline.has(at) == @is_outlined(at) }
+}

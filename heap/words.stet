@@ -187,6 +187,9 @@ fn Memory.mark_visited(edit self, object: Address) {
 // Says where a collection has left the objects. The room after them is kept for new objects, unless
 // that would leave over half of it unused, since giving it back copies what's left.
 pub fn Memory.set_extent(edit self, start: Size, size: Size) {
+  claim @start == 8 * start and @bytes == (old @bytes).first_items(8 * (start + size))
+  claim identical(@outline, old @outline)
+
   @largest_size = max(@largest_size, @bytes.size)
   @start = u32(start * word_size)
   @bytes.truncate(@position(size))
