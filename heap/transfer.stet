@@ -1,6 +1,6 @@
 // What claims say that a collection should leave in memory, word by word. None of this is compiled.
 
-part proofs/transfer
+part proofs/transfer, proofs/outcome
 
 import ./graph { Graph }
 import ./proofs/masks
