@@ -3,7 +3,7 @@
 
 pub module
 
-part views, proofs/locality
+part views, proofs/locality, proofs/collection
 
 import ./heap/breadth_first
 import ./heap/grain { Grain }
@@ -60,6 +60,9 @@ pub unique type ObjectHeap {
 
   // What its current Objects carry. It starts at random, and each collection adds 1.
   stamp: Int,
+
+  // Where the last collection moved each survivor.
+  last_transfer: ProofOnly<Transfer>,
 }
 
 // How a collection arranges the survivors. Breadth first ignores the samples, and is there to
@@ -95,6 +98,9 @@ pub fn ObjectHeap.new(options: Options = Options {}) -> ObjectHeap uses Random {
     memory: Memory {},
     sampler: Sampler.new(options.sample_interval, options.seed),
     stamp: Random.below(1 << 62),
+    last_transfer: proof_only(
+      Transfer { heap: Graph { memory: Memory {}, roots: [] }, survivors: [] }
+    ),
   }
 }
 
@@ -249,6 +255,15 @@ pub fn ObjectHeap.collect(
   edit roots: [Object],
   order: Order = :hot_first,
 ) -> ignorable Report {
+  claim if (old self).is_valid() and every root in old roots { (old self).has(root) } {
+    @is_collection_of(old self, old roots, roots, order)
+  }
+
+  // No earlier Object is accepted any more.
+  claim @stamp == old @stamp + 1
+  claim result.live_bytes == @used_bytes()
+    and result.freed_bytes == (old self).used_bytes() - @used_bytes()
+
   @collect_with(edit roots, order, Grain.for_heap(@memory.size()))
 }
 
@@ -259,9 +274,20 @@ internal fn ObjectHeap.collect_with(
   order: Order,
   grain: Grain,
 ) -> Report {
+  claim if (old self).is_valid() and every root in old roots { (old self).has(root) } {
+    @is_collection_of(old self, old roots, roots, order)
+  }
+
+  claim @stamp == old @stamp + 1
+  claim result.live_bytes == @used_bytes()
+    and result.freed_bytes == (old self).used_bytes() - @used_bytes()
+
   // An outdated or foreign root has to be refused before anything moves.
   var addresses = roots.map(root => @address(root))
   size_before = @used_bytes()
+  spec is_sound = @can_collect(roots)
+  spec heap = Graph { memory: @memory, roots: addresses }
+  prove identical(heap, @graph(roots)) and if is_sound { heap.is_valid() }
 
   var hot_size = 0
   plan: List<List<Run>> = match order {
@@ -273,11 +299,13 @@ internal fn ObjectHeap.collect_with(
     :breadth_first => [breadth_first.plan(@memory, addresses, grain)]
   }
 
-  spec heap = Graph { memory: @memory, roots: addresses }
   job: ProofOnly<Transfer> = proof_only(Transfer { heap, survivors: runs.all_objects(heap, plan) })
+  proof unfold job.is_valid()
   tally = mover.carry_out(edit @memory, edit addresses, plan, @options.line_size, grain, job)
   @stamp += 1
+  @last_transfer = job
   for index, address in addresses { roots[index] = @object_at(address) }
+  proof if is_sound { collection_is_right(old self, self, old roots, roots, order) }
   Report {
     live_objects: tally.objects,
     live_bytes: @used_bytes(),

@@ -65,3 +65,104 @@ pub proof fn bytes_are_in_view(heap: ObjectHeap, object: Object) {
   words.size_facts(heap.memory)
   words.object_facts(heap.memory, object.address)
 }
+
+// Whether just this many links lead from a root to the object. Heat and samples play no part.
+spec fn ObjectHeap.leads_to(self, roots: [Object], object: Object, steps: Int) -> Bool {
+  decreases steps
+
+  if steps <= 0 { return roots.has(object) }
+  any parent: Object {
+    @leads_to(roots, parent, steps - 1) and @view(parent).links.has(object)
+  }
+}
+
+pub spec fn ObjectHeap.reaches(self, roots: [Object], object: Object) -> Bool {
+  any steps: graph.Steps { @leads_to(roots, object, steps.count) }
+}
+
+// What an Object from just before the last collection has become, if it survived.
+pub spec fn ObjectHeap.moved(self, object: Object) -> Object {
+  Object { address: @last_transfer.new_address(object.address), stamp: @stamp }
+}
+
+// Each object that the roots reached has the same bytes, and the same links with half their heat.
+pub spec fn ObjectHeap.keeps_values(self, before: ObjectHeap, roots: [Object]) -> Bool {
+  every object: Object {
+    if before.reaches(roots, object) {
+      was = before.view(object)
+      @has(@moved(object))
+        and @view(@moved(object)) == View {
+          bytes: was.bytes,
+          links: was.links.map(link => if link is some(child) {
+            some(@moved(child))
+          } else {
+            none
+          }),
+          heats: was.heats.map(heat => heat / 2),
+        }
+    }
+  }
+}
+
+// No two of them have been merged. None was split either, since each has one `moved`.
+pub spec fn ObjectHeap.keeps_sharing(self, before: ObjectHeap, roots: [Object]) -> Bool {
+  every one: Object {
+    every other: Object {
+      if before.reaches(roots, one) and before.reaches(roots, other) and one != other {
+        @moved(one) != @moved(other)
+      }
+    }
+  }
+}
+
+// It has no object but those.
+pub spec fn ObjectHeap.keeps_nothing_else(self, before: ObjectHeap, roots: [Object]) -> Bool {
+  every object: Object {
+    if @has(object) {
+      any was: Object { before.reaches(roots, was) and @moved(was) == object }
+    }
+  }
+}
+
+// Whether a field has the most heat of those that aren't empty, and is the first of any that tie.
+pub spec fn View.is_hottest(self, field: Int) -> Bool {
+  @heats.size == @links.size
+    and 0 <= field < @links.size
+    and @links[field] is not none
+    and every other in 0..@links.size {
+      @links[other] is none
+        or @heats[other] < @heats[field]
+        or (@heats[other] == @heats[field] and field <= other)
+    }
+}
+
+// Each one's hottest child lies directly after it, or else was already placed.
+pub spec fn ObjectHeap.has_hottest_next(self, before: ObjectHeap, roots: [Object]) -> Bool {
+  every object: Object {
+    was = before.view(object)
+    every field in 0..was.links.size {
+      if before.reaches(roots, object)
+          and was.is_hottest(field)
+          and was.links[field] is some(child) {
+        (start, child_start) = (@moved(object).address, @moved(child).address)
+        child_start == start + @memory.size_of(start) or child_start <= start
+      }
+    }
+  }
+}
+
+// The spec's rules for a collection, from the heap and the roots as they were to how they are now.
+pub spec fn ObjectHeap.is_collection_of(
+  self,
+  before: ObjectHeap,
+  old_roots: [Object],
+  roots: [Object],
+  order: Order,
+) -> Bool {
+  @is_valid()
+    and roots == old_roots.map(root => @moved(root))
+    and @keeps_values(before, old_roots)
+    and @keeps_sharing(before, old_roots)
+    and @keeps_nothing_else(before, old_roots)
+    and (order != :hot_first or @has_hottest_next(before, old_roots))
+}

@@ -9,10 +9,10 @@ pub spec fn Graph.child(self, object: Int, field: Int) -> Int {
   @memory.link_at(object + 1 + field).target()
 }
 
-spec data Steps { count: Int }
+pub spec data Steps { count: Int }
 
 // Whether a root leads to the object by just this many links. Heat and flags play no part.
-spec fn Graph.reaches(self, object: Int, steps: Int) -> Bool {
+pub spec fn Graph.reaches(self, object: Int, steps: Int) -> Bool {
   decreases steps
 
   if steps <= 0 { return @roots.has(object) }

@@ -1,0 +1,229 @@
+// Carries what's proved of a collection's words over to the views of its objects.
+
+part of locality
+
+spec fn ObjectHeap.can_collect(self, roots: [Object]) -> Bool {
+  @is_valid() and every root in roots { @has(root) }
+}
+
+spec fn ObjectHeap.graph(self, roots: [Object]) -> Graph {
+  Graph { memory: @memory, roots: roots.map(root => Int(root.address)) }
+}
+
+// The heap's last transfer began from this heap and these roots, and is done.
+spec fn ObjectHeap.has_transferred(self, before: ObjectHeap, roots: [Object]) -> Bool {
+  before.can_collect(roots)
+    and identical(@last_transfer.heap, before.graph(roots))
+    and @last_transfer.is_valid()
+    and @last_transfer.is_done_in(@memory)
+}
+
+proof fn path_survives(
+  before: ObjectHeap,
+  after: ObjectHeap,
+  roots: [Object],
+  object: Object,
+  steps: Int,
+) {
+  require after.has_transferred(before, roots), before.leads_to(roots, object, steps)
+  decreases steps
+  claim object.stamp == before.stamp and after.last_transfer.survivors.has(object.address)
+
+  job = after.last_transfer
+  unfold job.is_valid()
+  if steps > 0 {
+    prove every parent: Object {
+      if before.leads_to(roots, parent, steps - 1) and before.view(parent).links.has(object) {
+        object.stamp == before.stamp and job.survivors.has(object.address)
+      }
+    } by {
+      path_survives(before, after, roots, parent, steps - 1)
+      prove job.heap.has_children_in(parent.address, job.survivors)
+      if before.view(parent).links.find(object) is some(field) {
+        prove job.heap.child(parent.address, field) == object.address
+      }
+    }
+  }
+}
+
+proof fn reached_survives(before: ObjectHeap, after: ObjectHeap, roots: [Object], object: Object) {
+  require after.has_transferred(before, roots), before.reaches(roots, object)
+
+  spec survives = object.stamp == before.stamp and after.last_transfer.survivors.has(object.address)
+  claim survives
+
+  prove every steps: graph.Steps {
+    if before.leads_to(roots, object, steps.count) { survives }
+  } by {
+    path_survives(before, after, roots, object, steps.count)
+  }
+}
+
+proof fn path_is_in_view(heap: ObjectHeap, roots: [Object], at: Address, steps: Int) {
+  require heap.can_collect(roots), heap.memory.is_object(at), heap.graph(roots).reaches(at, steps)
+  decreases steps
+  claim heap.leads_to(roots, heap.object_at(at), steps)
+
+  (links, memory) = (heap.graph(roots), heap.memory)
+  words.size_facts(memory)
+  if steps > 0 {
+    prove every parent in 0..memory.roles.size {
+      every field in 0..memory.links_of(parent) {
+        if memory.is_object(parent)
+            and links.reaches(parent, steps - 1)
+            and links.child(parent, field) == at {
+          heap.leads_to(roots, heap.object_at(at), steps)
+        }
+      }
+    } by {
+      path_is_in_view(heap, roots, Address(parent), steps - 1)
+      prove heap.view(heap.object_at(Address(parent))).links[field] == heap.object_at(at)
+    }
+  }
+}
+
+proof fn live_is_reached(heap: ObjectHeap, roots: [Object], at: Address) {
+  require heap.can_collect(roots), heap.graph(roots).is_live(at)
+  claim heap.reaches(roots, heap.object_at(at))
+
+  unfold heap.graph(roots).is_live(at)
+  prove every steps: graph.Steps {
+    if heap.graph(roots).reaches(at, steps.count) { heap.reaches(roots, heap.object_at(at)) }
+  } by {
+    path_is_in_view(heap, roots, at, steps.count)
+  }
+}
+
+proof fn values_are_kept(before: ObjectHeap, after: ObjectHeap, roots: [Object]) {
+  require after.has_transferred(before, roots)
+  claim after.keeps_values(before, roots)
+
+  job = after.last_transfer
+  prove every object: Object {
+    if before.reaches(roots, object) {
+      (was, now) = (before.view(object), after.view(after.moved(object)))
+      after.has(after.moved(object))
+        and now.bytes == was.bytes
+        and now.heats == was.heats.map(heat => heat / 2)
+        and now.links == was.links.map(link => if link is some(child) {
+          some(after.moved(child))
+        } else {
+          none
+        })
+    }
+  } by {
+    reached_survives(before, after, roots, object)
+    if job.survivors.find(object.address) is some(index) {
+      transfer.survivor_is_kept(job, after.memory, index)
+    }
+  }
+}
+
+proof fn sharing_is_kept(before: ObjectHeap, after: ObjectHeap, roots: [Object]) {
+  require after.has_transferred(before, roots)
+  claim after.keeps_sharing(before, roots)
+
+  job = after.last_transfer
+  prove every object: Object {
+    if before.reaches(roots, object) {
+      object.stamp == before.stamp
+        and job.sources().get(job.new_address(object.address)) == Int(object.address)
+    }
+  } by {
+    reached_survives(before, after, roots, object)
+    transfer.survivor_has_source(job, object.address)
+  }
+}
+
+proof fn nothing_else_is_kept(before: ObjectHeap, after: ObjectHeap, roots: [Object]) {
+  require after.has_transferred(before, roots)
+  claim after.keeps_nothing_else(before, roots)
+
+  job = after.last_transfer
+  unfold job.is_valid()
+  words.size_facts(before.memory)
+  prove every object: Object {
+    if after.has(object) {
+      any was: Object { before.reaches(roots, was) and after.moved(was) == object }
+    }
+  } by {
+    transfer.object_is_survivor(job, after.memory, object.address)
+    transfer.survivor_goes_there(job, job.owner(object.address))
+    at = Address(job.survivors[job.owner(object.address)])
+    live_is_reached(before, roots, at)
+    prove after.moved(before.object_at(at)) == object
+  }
+}
+
+proof fn hottest_child_is_next(
+  before: ObjectHeap,
+  after: ObjectHeap,
+  roots: [Object],
+  object: Object,
+  field: Int,
+) {
+  spec (job, was) = (after.last_transfer, before.view(object))
+
+  require after.has_transferred(before, roots), job.heap.has_hottest_next(job.survivors)
+  require before.reaches(roots, object), was.is_hottest(field)
+
+  spec (start, child_start) =
+    (job.new_address(object.address), job.new_address(job.heap.child(object.address, field)))
+  claim child_start == start + after.memory.size_of(start) or child_start <= start
+
+  reached_survives(before, after, roots, object)
+  prove every other in 0..was.links.size {
+    was.heats[other] == before.memory.link_at(object.address + 1 + other).heat()
+      and (was.links[other] is none) == (job.heap.child(object.address, other) == nowhere)
+  }
+
+  graph.hottest_is(job.heap, object.address, field)
+  child = job.heap.child(object.address, field)
+  if job.survivors.find(object.address) is some(index) {
+    transfer.survivor_is_kept(job, after.memory, index)
+    if job.survivors[..index + 1].find(child) is some(earlier) {
+      transfer.survivor_goes_there(job, earlier)
+      transfer.starts_rise(job, earlier, index)
+    } else {
+      transfer.survivor_goes_there(job, index + 1)
+    }
+  }
+}
+
+proof fn collection_is_right(
+  before: ObjectHeap,
+  after: ObjectHeap,
+  old_roots: [Object],
+  roots: [Object],
+  order: Order,
+) {
+  spec job = after.last_transfer
+
+  require after.has_transferred(before, old_roots),
+    roots == old_roots.map(root => after.moved(root))
+  require order != :hot_first or job.heap.has_hottest_next(job.survivors)
+
+  claim after.is_collection_of(before, old_roots, roots, order)
+
+  transfer.outcome_is_valid(job, after.memory)
+  values_are_kept(before, after, old_roots)
+  sharing_is_kept(before, after, old_roots)
+  nothing_else_is_kept(before, after, old_roots)
+  if order == :hot_first {
+    prove every object: Object {
+      every field in 0..before.view(object).links.size {
+        if before.reaches(old_roots, object) and before.view(object).is_hottest(field) {
+          (start, child_start) = (
+            job.new_address(object.address),
+            job.new_address(job.heap.child(object.address, field)),
+          )
+          child_start == start + after.memory.size_of(start) or child_start <= start
+        }
+      }
+    } by {
+      hottest_child_is_next(before, after, old_roots, object, field)
+    }
+
+    prove after.has_hottest_next(before, old_roots)
+  }
+}
