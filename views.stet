@@ -67,7 +67,7 @@ pub proof fn bytes_are_in_view(heap: ObjectHeap, object: Object) {
 }
 
 // Whether just this many links lead from a root to the object. Heat and samples play no part.
-spec fn ObjectHeap.leads_to(self, roots: [Object], object: Object, steps: Int) -> Bool {
+pub spec fn ObjectHeap.leads_to(self, roots: [Object], object: Object, steps: Int) -> Bool {
   decreases steps
 
   if steps <= 0 { return roots.has(object) }
@@ -78,6 +78,21 @@ spec fn ObjectHeap.leads_to(self, roots: [Object], object: Object, steps: Int) -
 
 pub spec fn ObjectHeap.reaches(self, roots: [Object], object: Object) -> Bool {
   any steps: graph.Steps { @leads_to(roots, object, steps.count) }
+}
+
+pub proof fn path_reaches(heap: ObjectHeap, roots: [Object], object: Object, steps: Int) {
+  require heap.leads_to(roots, object, steps)
+  claim heap.reaches(roots, object)
+
+  prove heap.leads_to(roots, object, (graph.Steps { count: steps }).count)
+}
+
+// No link dangles.
+pub proof fn has_children(heap: ObjectHeap, object: Object, field: Int) {
+  require heap.is_valid(), heap.has(object), 0 <= field < heap.view(object).links.size
+  claim if heap.view(object).links[field] is some(child) { heap.has(child) }
+
+  words.field_facts(heap.memory, object.address, field)
 }
 
 // What an Object from just before the last collection has become, if it survived.
