@@ -108,6 +108,26 @@ test "a new object is blank, even where a freed one used to be" {
   expect heap.peek(object, 0) is none and heap.bytes(object) == List.filled(size, u8(0))
 }
 
+test "a heap gives its room back once most of it is garbage" {
+  var heap = ObjectHeap.new()
+  var roots = [heap.add("kept")]
+  _ = heap.allocate(links: 0, bytes: 100_000)
+  heap.collect(edit roots)
+  expect heap.memory.largest_size == heap.used_bytes()
+}
+
+test "a layout that stays the same is shifted up and down by turns" {
+  var heap = ObjectHeap.new()
+  var roots = [heap.add("parent", [heap.add("child")])]
+  grain = Grain { ..Grain.for_heap(0), piece_size: 1, wave_size: 2, gap: 16 }
+  starts = List.filled_by(4, _ => {
+    _ = heap.collect_with(edit roots, :hot_first, grain)
+    Int(heap.memory.start)
+  })
+
+  expect starts == [128, 0, 128, 0]
+}
+
 type Use =
   | bytes
   | link_count
@@ -230,6 +250,21 @@ test "fields that are followed in turn each get their share of the samples" {
 
   // 500 are expected, with a standard deviation of about 21.
   for field in 0..fields { expect 420 <= heap.heat(parent, field) <= 580 }
+}
+
+// The heat of a link after each of many follows.
+fn heats_with_seed(seed: Int) -> List<Int> {
+  var heap = ObjectHeap.new(Options { sample_interval: 8, seed })
+  parent = heap.add("parent", [heap.add("child")])
+  List.filled_by(200, _ => {
+    _ = heap.follow(parent, 0)
+    heap.heat(parent, 0)
+  })
+}
+
+test "the seed chooses the samples, and the heap's random stamp doesn't" {
+  expect heats_with_seed(1) == heats_with_seed(1)
+  expect heats_with_seed(1) != heats_with_seed(2)
 }
 
 // Adds an object with a link to each child, and follows each link that many times.
