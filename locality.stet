@@ -144,12 +144,10 @@ inline fn ObjectHeap.add_object(edit self, header: Header, first_bytes: [u8]) ->
   @read_ahead.note_heap_size(@memory.size())
   object = @object_at(@memory.add_object(header, first_bytes))
   proof if (old self).is_valid() {
-    words.size_facts(@memory)
     prove every other: Object {
       if (old self).has(other) { @view(other) == (old self).view(other) }
     } by {
       words.object_facts(old @memory, other.address)
-      same_links(old self, self, other)
     }
   }
 
@@ -210,7 +208,6 @@ pub inline fn ObjectHeap.peek(self, object: Object, field: Int) -> Object? {
   claim 0 <= field < @view(object).links.size and result == @view(object).links[field]
   claim if @is_valid() and @has(object) and result is some(target) { @has(target) }
 
-  proof words.field_facts(@memory, object.address, field)
   link = @memory.link(@link_address(object, field))
   if link.is_empty() { return none }
   @read_ahead.load_chain(@memory, object.address, link.target())

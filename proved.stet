@@ -21,14 +21,7 @@ pub fn path_reads_the_same(
   was = end_of_path(heap, roots[root], fields)
   bytes = if was is some(object) { some(copy heap.bytes(object)) } else { none }
   heap.collect(edit roots, order)
-  proof {
-    prove before.leads_to(old_roots, old_roots[root], 0)
-    path_is_kept(before, heap, old_roots, old_roots[root], 0, fields)
-    if was is some(object) {
-      locality.bytes_are_in_view(before, object)
-      locality.bytes_are_in_view(heap, heap.moved(object))
-    }
-  }
+  proof path_is_kept(before, heap, old_roots, old_roots[root], 0, fields)
 
   now = end_of_path(heap, roots[root], fields) else return bytes is none
   bytes is some(known) and heap.bytes(now) == known
@@ -99,7 +92,6 @@ proof fn path_is_kept(
   links = before.view(start).links
   if fields.first() is some(field) and 0 <= field < links.size and links[field] is some(next) {
     locality.has_children(before, start, field)
-    prove before.leads_to(roots, next, steps + 1)
     path_is_kept(before, after, roots, next, steps + 1, fields[1..])
   }
 }

@@ -61,9 +61,6 @@ pub spec fn ObjectHeap.has_changed(self, before: ObjectHeap, object: Object, vie
 // proofs/locality.stet says what a write there does.
 pub proof fn bytes_are_in_view(heap: ObjectHeap, object: Object) {
   claim if heap.is_valid() and heap.has(object) { heap.bytes(object) == heap.view(object).bytes }
-
-  words.size_facts(heap.memory)
-  words.object_facts(heap.memory, object.address)
 }
 
 // Whether just this many links lead from a root to the object. Heat and samples play no part.
@@ -83,8 +80,6 @@ pub spec fn ObjectHeap.reaches(self, roots: [Object], object: Object) -> Bool {
 pub proof fn path_reaches(heap: ObjectHeap, roots: [Object], object: Object, steps: Int) {
   require heap.leads_to(roots, object, steps)
   claim heap.reaches(roots, object)
-
-  prove heap.leads_to(roots, object, (graph.Steps { count: steps }).count)
 }
 
 // No link dangles.

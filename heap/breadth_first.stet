@@ -26,7 +26,6 @@ pub fn plan(memory: Memory, roots: [Address], grain: Grain) -> List<Run> {
 
   var layout = Runs.new(grain.piece_size, proof_only(heap))
   while queue.next() is some(object) {
-    invariant identical(layout.heap, heap)
     invariant every root in roots { queue.all().has(root) }
     invariant if heap.is_valid() {
       heap.are_live(queue.all()) and layout.is_live() and layout.objects() == queue.done
@@ -36,7 +35,6 @@ pub fn plan(memory: Memory, roots: [Address], grain: Grain) -> List<Run> {
 
     if queue.waiting.get(lookahead) is some(later) { memory.prefetch(later) }
     header = memory.header(object)
-    prove queue.all().has(object)
     layout.add(object, header.size())
     spec before = queue
     for field in 0..header.link_count() {

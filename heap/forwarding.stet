@@ -37,7 +37,6 @@ pub fn Forwarding.new(all: [Piece], heap_size: Size, job: ProofOnly<Transfer>) -
   blocks = find_starts(all, region_blocks, bounds)
   var shifts = List.filled(bounds[region_count], u32(0))
   parallel.parts(edit shifts, bounds, (region, edit part) => {
-    invariant shifts.size == bounds[region_count]
     invariant if is_sound and region > 0 {
       has_shifts(all, blocks, 0, region * region_blocks * 64, shifts[..bounds[region]], 0)
     }
@@ -59,7 +58,6 @@ fn find_starts(all: [Piece], region_blocks: Size, bounds: [Int]) -> List<Block> 
 
   var blocks = List.filled(region_count * region_blocks, Block { starts: 0, runs_before: 0 })
   parallel.each_index(region_count, number => {
-    invariant blocks.size == region_count * region_blocks
     invariant every index in number * region_blocks..blocks.size { blocks[index].starts == 0 }
     invariant if are_sorted(all) { has_starts(all, blocks[..number * region_blocks], 0) }
     invariant are_counted(blocks[..number * region_blocks])
@@ -81,7 +79,6 @@ fn mark_starts(all: [Piece], edit region: [Block], first: Int) {
   spec is_sound = are_sorted(all) and every block in old region { block.starts == 0 }
   claim if is_sound { has_starts(all, region, first) }
 
-  proof zero_has_no_bits()
   for done, piece in all {
     invariant if is_sound { has_starts(all[..done], region, first) }
 
@@ -95,11 +92,8 @@ fn mark_starts(all: [Piece], edit region: [Block], first: Int) {
       }
 
       edit block = region[Int(move.from >> 6) - first]
-      proof masks.one_bit(block.starts, move.from & 63)
       block.starts |= u64(1) << (move.from & 63)
     }
-
-    prove all[..done + 1] == all[..done] + [piece]
   }
 }
 
@@ -113,8 +107,6 @@ fn count_runs(edit region: [Block], runs_before: Int) -> Int {
 
   var count = runs_before
   for index, edit block in region {
-    invariant every other in 0..region.size { region[other].starts == (old region)[other].starts }
-    invariant are_counted(region[..index])
     invariant if index == 0 {
       count == runs_before
     } else {
@@ -142,8 +134,6 @@ fn set_shifts(
   claim if is_sound { has_shifts(all, blocks, start, end, part, first) }
 
   for done, piece in all {
-    invariant if is_sound { has_shifts(all[..done], blocks, start, end, part, first) }
-
     moves = piece.moves_from(start, end)
     for index, move in moves {
       invariant if is_sound {
@@ -161,7 +151,6 @@ inline fn run_index(blocks: [Block], object: Address) -> Int {
   claim result == index_at(blocks, object)
 
   block = blocks[object >> 6]
-  proof unfold index_at(blocks, object)
   block.runs_before + (block.starts <<% (63 - (object & 63))).count_ones() - 1
 }
 
@@ -170,10 +159,7 @@ pub inline fn Forwarding.new_address(self, object: Address, job: ProofOnly<Trans
   spec is_sound = job.is_valid() and @is_for(job) and job.survivors.has(object)
   claim if is_sound { result == job.new_address(object) }
 
-  proof if is_sound {
-    transfer.survivor_has_source(job, object)
-    unfold @is_for(job)
-  }
+  proof if is_sound { transfer.survivor_has_source(job, object) }
 
   object +% @shifts[run_index(@blocks, object)]
 }

@@ -95,17 +95,13 @@ pub proof fn hottest_is(graph: Graph, object: Int, field: Int) {
   require graph.is_hottest(object, field)
   claim graph.hottest_child(object) == graph.child(object, field)
 
-  unfold graph.hottest_child(object)
   fields = range_list(0, graph.memory.links_of(object))
   prove fields[field] == field
-  prove every other in fields { other == field or not graph.is_hottest(object, other) }
 }
 
 pub proof fn none_is_hottest(graph: Graph, object: Int) {
   require every field in 0..graph.memory.links_of(object) { graph.child(object, field) == nowhere }
   claim graph.hottest_child(object) == nowhere
-
-  unfold graph.hottest_child(object)
 }
 
 pub proof fn roots_are_live(graph: Graph) {
@@ -113,8 +109,6 @@ pub proof fn roots_are_live(graph: Graph) {
 
   prove every root in graph.roots {
     if graph.is_valid() { graph.is_live(root) }
-  } by {
-    reached_is_live(graph, root, Steps { count: 0 })
   }
 }
 
@@ -141,6 +135,4 @@ proof fn reached_is_live(graph: Graph, object: Int, steps: Steps) {
     graph.memory.is_object(object),
     graph.reaches(object, steps.count)
   claim graph.is_live(object)
-
-  unfold graph.is_live(object)
 }

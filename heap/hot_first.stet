@@ -47,7 +47,6 @@ pub fn plan(
     heap.are_live(start.stack) and repeats.marks_objects(heap, start.seen)
   }
 
-  prove every object in deferred + roots { start.stack.has(object) }
   var far_end = search.finish(start, FarEnd { grain }, memory, grain, heap)
   repeats.remove(edit far_end.shares, far_end.workers, memory, heap)
   spec far = runs.all_objects(heap, far_end.stretches) + runs.all_objects(heap, far_end.shares)
@@ -55,11 +54,9 @@ pub fn plan(
     walks.make_a_layout(first_walk, runs.objects_in(heap, front), deferred, second_walk, far)
   }
 
-  spec near = runs.objects_in(heap, front)
   var lists: List<List<Run>> = [front]
   lists.append(far_end.stretches)
   lists.append(far_end.shares)
-  prove runs.all_objects(heap, lists) == near + far
   lists
 }
 
@@ -83,12 +80,10 @@ fn place_front(
   }
 
   spec is_sound = heap.are_live(stack)
-  proof walks.begun(walk)
   var layout = Runs.new(grain.piece_size, heap)
   var deferred = List<Address>()
   var ranked = List<RankedLink>()
   while stack.pop() is some(object) {
-    invariant identical(layout.heap, heap)
     invariant if is_sound {
       layout.is_live()
         and walk.has_placed(layout.objects(), stack, deferred)
@@ -161,11 +156,9 @@ fn place_far(
       and walk.is_shown_by(found, placed)
   }
 
-  proof walks.begun(walk)
   var layout = Runs.new(grain.piece_size, heap), ranked = List<RankedLink>()
   var scout = Scout.new(), left = limit
   while left > 0 and stack.pop() is some(object) {
-    invariant identical(layout.heap, heap)
     invariant if is_sound {
       layout.is_live()
         and walk.has_placed(layout.objects(), stack, [])
@@ -232,7 +225,6 @@ inline fn push_by_rank(
       links,
     )
     invariant every at in links { memory.link_at(at).heat() <= later_heat }
-    invariant stack == old stack + rank.targets(memory, links).reversed()
 
     link = memory.link(words.link_address(object, field))
     if link.is_empty() { continue }
@@ -250,7 +242,6 @@ inline fn push_by_rank(
     spec links = [object + 1 + field] + links
   }
 
-  proof unfold rank.is_ranking(memory, object, links)
   proof_only(links)
 }
 
@@ -258,9 +249,7 @@ inline fn push_by_rank(
 fn push_children(edit stack: List<Address>, memory: Memory, links: [RankedLink]) {
   claim stack == old stack + rank.targets(memory, rank.addresses(links)).reversed()
 
-  for done, link in reverse links {
-    invariant stack == old stack + rank.targets(memory, rank.addresses(links[done..])).reversed()
-
+  for link in reverse links {
     child = memory.link(link.address()).target()
     memory.prefetch(child)
     stack.push(child)

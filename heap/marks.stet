@@ -26,7 +26,6 @@ pub fn Marks.add(edit self, object: Address) -> ignorable Bool {
   claim every at: Int { @has(at) == ((old self).has(at) or at == object) }
 
   edit word = @bits[object >> 6]
-  proof masks.one_bit(word, object & 63)
   bit = u64(1) << (object & 63)
   if (word & bit) != 0 { return false }
   word |= bit
@@ -39,7 +38,6 @@ pub fn Marks.remove(edit self, object: Address) -> Bool {
   claim every at: Int { @has(at) == ((old self).has(at) and at != object) }
 
   edit word = @bits[object >> 6]
-  proof masks.one_bit(word, object & 63)
   bit = u64(1) << (object & 63)
   if (word & bit) == 0 { return false }
   word ^= bit
@@ -53,16 +51,11 @@ pub fn in_several(sets: [Marks]) -> Marks {
 
   var bits = List.filled(sets[0].bits.size, u64(0))
   bits.parallel_chunks(8192, (first, edit chunk) => {
-    invariant bits.size == sets[0].bits.size
     invariant every word in first..bits.size { bits[word] == 0 }
     invariant every word in 0..min(first, bits.size) { is_in_at_least(2, sets, word, bits[word]) }
 
     find_several(sets, first, edit chunk)
   })
-
-  prove every at: Int {
-    0 <= at < 64 * bits.size or sets.count(set => set.has(at)) == 0
-  }
 
   Marks { bits }
 }
@@ -75,7 +68,6 @@ inline fn find_several(sets: [Marks], first: Int, edit chunk: [u64]) {
   spec was_clear = every bits in chunk { bits == 0 }
   var once = List.filled(chunk.size, u64(0))
   for done, set in sets {
-    invariant once.size == chunk.size
     invariant if was_clear {
       every index in 0..chunk.size {
         has_counts(sets[..done], first + index, once[index], chunk[index])
@@ -84,13 +76,8 @@ inline fn find_several(sets: [Marks], first: Int, edit chunk: [u64]) {
 
     part = set.bits[first..first + chunk.size]
     for index in 0..chunk.size {
-      invariant once.size == chunk.size
       invariant if was_clear {
         every i in 0..index { has_counts(sets[..done + 1], first + i, once[i], chunk[i]) }
-      }
-
-      invariant if was_clear {
-        every i in index..chunk.size { has_counts(sets[..done], first + i, once[i], chunk[i]) }
       }
 
       proof one_more_set(sets, done, first + index, once[index], chunk[index])
@@ -113,15 +100,12 @@ pub fn Marks.first_in(self, start: Int, end: Int) -> Address? {
 
     rest = @bits[at >> 6] >> (at & 63)
     proof masks.shifted_down(@bits[at >> 6], at & 63)
-    proof masks.lowest_bit(rest)
-    prove every later in at..at / 64 * 64 + 64 { @has(later) == has_bit(rest, later - at) }
     if rest != 0 {
       found = at + rest.trailing_zeros()
       return if found < end { Address(found) } else { none }
     }
 
     prove (at | 63) + 1 == at / 64 * 64 + 64
-    prove every k in 0..64 { not has_bit(rest, k) }
     at = (at | 63) + 1
   }
 

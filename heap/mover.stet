@@ -65,6 +65,8 @@ pub fn carry_out(
   var pending = mover.in_reverse_order(all), objects = 0
   var before = List<Lines>(), after = List<Lines>()
   memory.bytes.grow_to((mover.course.new_start + new_size) * word_size, 0)
+
+  // From here on, each run that's still to be copied is either saved or intact.
   proof if is_sound { sweep_begins(mover, memory.bytes, pending) }
   spec outlined = memory.outline
   while not pending.is_empty() {
@@ -100,10 +102,6 @@ fn move_outline(edit bits: Outline, all: [Piece], job: ProofOnly<Transfer>) {
       every at: Int { bits.has(at) == (at < end and job.is_outlined(at)) }
     }
 
-    prove if is_sound {
-      all[index].is_part_of(job) and is_outline_of(job, all[index], part)
-    }
-
     bits.append(all[index].start, part)
   }
 }
@@ -125,7 +123,6 @@ fn outline_of(piece: Piece, bits: Outline, job: ProofOnly<Transfer>) -> Outline 
     }
 
     if piece.moves.get(index + lookahead) is some(later) { bits.prefetch(later.from) }
-    proof if is_sound { pieces.move_facts(job, move) }
     part.copy_bits(bits, move.from, move.to - origin, move.size)
   }
 
@@ -164,9 +161,6 @@ fn Mover.in_reverse_order(self, take all: List<Piece>) -> List<Delivery> {
   for index, piece in take all {
     invariant pending.size == index
       and every done in 0..index { pending[done].piece == turned[done] }
-    invariant if is_sound {
-      every delivery in pending { @is_ready(delivery) and delivery.saved == 0 }
-    }
 
     pending.push(Delivery { due_at: @course.source_reach(piece.moves[0]), piece })
     proof if is_sound {
@@ -191,7 +185,6 @@ fn Mover.fill_wave(
   spec is_sound = @is_under_way(old room, old pending)
   claim if is_sound { @is_under_way(room, pending) }
 
-  proof unfold @is_under_way(room, pending)
   var first = pending.size, size = 0
   while first > 0 and size < grain.wave_size {
     invariant 0 <= first <= pending.size and (first < pending.size or size == 0)
@@ -259,21 +252,6 @@ fn Mover.save_before(self, limit: Int, room: [u8], edit pending: [Delivery]) {
   }
 
   parcels = parallel.map(due, index => @pack(pending[index], limit, room))
-  spec packs = parcels
-  prove if is_sound {
-    every position in 0..due.size {
-      @is_parcel(pending[due[position]], limit, packs[position].0, packs[position].1)
-    }
-  }
-
-  proof if is_sound {
-    prove every index in 0..pending.size {
-      due.has(index) or @is_saved(limit, room, pending[index], pending[index])
-    } by {
-      nothing_is_due(self, limit, room, pending[index])
-    }
-  }
-
   for position, (parcel, count) in take parcels {
     invariant every later in position..due.size { pending[due[later]] == (old pending)[due[later]] }
     invariant if is_sound {
@@ -287,17 +265,6 @@ fn Mover.save_before(self, limit: Int, room: [u8], edit pending: [Delivery]) {
     delivery.saved += count
     next = delivery.piece.moves.get(delivery.saved)
     delivery.due_at = next.map(move => @course.source_reach(move)) else Int.max_value()
-    proof if is_sound {
-      parcel_was_added(
-        self,
-        limit,
-        room,
-        (old pending)[due[position]],
-        delivery,
-        packs[position].0,
-        count,
-      )
-    }
   }
 }
 
@@ -319,8 +286,6 @@ fn Mover.pack(self, delivery: Delivery, limit: Int, room: [u8]) -> (List<u8>, Si
     invariant if @can_deliver(delivery, room, 0) { parcel == packed(@job, unsaved[..index]) }
 
     if index + lookahead < count { room.prefetch(@source(unsaved[index + lookahead])) }
-    prove unsaved[..index + 1] == unsaved[..index] + [move]
-      and move == delivery.piece.moves[delivery.saved + index]
     parcel.extend(room[@source(move)..][..Int(move.size) * word_size])
   }
 
@@ -347,12 +312,6 @@ fn Mover.fill(
 
   var bounds = wave.map(delivery => (delivery.piece.start - wave[0].piece.start) * word_size)
   bounds.push(target.size)
-  prove if is_sound {
-    every index in 0..wave.size {
-      bounds[index + 1] == 8 * (wave[index].piece.end - wave[0].piece.start)
-    }
-  }
-
   parallel.map_parts(edit target, bounds, (index, edit part) => {
     invariant if is_sound and index > 0 {
       target[..bounds[index]] == @image(wave[0].piece.start, wave[index - 1].piece.end)
@@ -379,10 +338,6 @@ simd fn Mover.fill_piece(
   var objects = 0, parcel = 0, unpacked = 0
   moves = delivery.piece.moves
   for index, move in moves {
-    invariant if is_sound {
-      every done in 0..index { @has_delivered(part, start, moves[done]) }
-    }
-
     invariant if is_sound and index <= delivery.saved {
       0 <= parcel <= delivery.parcels.size
         and 0 <= unpacked
@@ -390,7 +345,6 @@ simd fn Mover.fill_piece(
     }
 
     spec before = part
-    proof if is_sound { move_is_ready(self, delivery, index) }
     if moves.get(index + lookahead) is some(later) {
       intact.prefetch(@source(later) - intact_start)
     }
@@ -405,17 +359,13 @@ simd fn Mover.fill_piece(
       run.copy_from(intact[@source(move) - intact_start..][..run.size])
     }
 
-    prove if is_sound { run == @job.old_bytes(move.from, move.size) }
     objects += settling.settle(edit run, move, @table, edit visits, @job)
     proof if is_sound {
       one_more_delivered(self, delivery.piece, index, before, part)
     }
   }
 
-  proof if is_sound {
-    unfold @is_ready(delivery)
-    piece_is_filled(self, delivery.piece, part)
-  }
+  proof if is_sound { piece_is_filled(self, delivery.piece, part) }
 
   (objects, visits)
 }

@@ -50,18 +50,14 @@ pub inline fn Outline.add_object(edit self, object: Size, links: Size) {
 
   var block = (object >> 6) * block_bytes, bits = ~u64(0) <<% (object & 63)
   var last = (object & 63) + links
-  proof masks.high_mask(object & 63)
   while last >= 64 {
-    invariant 8 * block + last == object + links and last >= 0 and object < 8 * block + 64
     invariant every k in 0..64 { has_bit(bits, k) == (8 * block + k >= object) }
     invariant every at: Int { @has(at) == ((old self).has(at) or object <= at < 8 * block) }
 
     @set_bits(block, bits)
     (block, bits, last) = (block + block_bytes, ~u64(0), last - 64)
-    proof masks.high_mask(0)
   }
 
-  proof masks.low_mask(bits, 63 - last)
   @set_bits(block, bits & (~u64(0) >> (63 - last)))
 }
 
@@ -113,9 +109,6 @@ pub fn Outline.append(edit self, start: Size, part: Outline) {
   proof loaded_bits(@bytes, block)
   @bytes.truncate(block)
   @bytes.extend(part.bytes)
-  prove every at: Int {
-    @has(at) == if at < origin { (old self).has(at) } else { part.has(at - origin) }
-  }
 
   @set_bits(block, earlier)
 }
@@ -129,16 +122,11 @@ pub fn Outline.copy_bits(edit self, other: Outline, from: Size, to: Size, count:
   var done = 0
   while done < count {
     invariant 0 <= done <= count
-    invariant every at: Int {
-      @has(at) == ((old self).has(at) or to <= at < to + done and other.has(at - to + from))
-    }
 
     (source, target) = (from + done, to + done)
     width = min(count - done, 64 - (target & 63))
     read = other.bits_from(source)
     bits = read & (~u64(0) >> (64 - width))
-    proof masks.low_mask(read, 64 - width)
-    proof masks.shifted_up(bits, target & 63)
     @set_bits((target >> 6) * block_bytes, bits <<% (target & 63))
     done += width
   }

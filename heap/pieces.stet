@@ -105,13 +105,10 @@ fn share_out(plan: [List<Run>], piece_size: Int) -> List<Share> {
       invariant are_shares(plan, shares, start)
 
       end += run.size
-      prove runs_in_list[..index + 1] == runs_in_list[..index] + [run]
       if end == start or (end - start < piece_size and index < runs_in_list.size - 1) { continue }
       shares.push(Share { list, first, count: index + 1 - first, start, end })
       (first, start) = (index + 1, end)
     }
-
-    prove plan[..list + 1] == plan[..list] + [runs_in_list]
   }
 
   shares
@@ -128,10 +125,8 @@ fn Piece.of(list: [Run], start: Int, end: Int, job: ProofOnly<Transfer>) -> Piec
     invariant to == start + transfer.words_in(list[..index]).size
     invariant if is_sound { fill(job, moves, start, to) }
 
-    prove list[..index + 1] == list[..index] + [run]
     if run.size == 0 { continue }
     move = Move { from: run.from, to: Address(to), size: run.size }
-    proof if is_sound { run_is_moved(job, list, start, end, index, move) }
     moves.push(move)
     to += run.size
   }

@@ -96,15 +96,6 @@ proof fn sorted_is_ranking(memory: Memory, object: Int, ranked: [RankedLink]) {
   }
 
   claim is_ranking(memory, object, addresses(ranked))
-
-  links = addresses(ranked)
-  prove every j in 0..links.size {
-    every i in 0..j { graph.is_preferred(memory, links[i], links[j]) }
-  } by {
-    prove not ranked[j].outranks(ranked[i])
-  }
-
-  unfold is_ranking(memory, object, links)
 }
 
 // A ranking leads to all of an object's children and no others, and to the hottest first.
@@ -116,7 +107,6 @@ pub proof fn ranking_has_children(heap: Graph, object: Int, links: [Int]) {
   claim heap.are_live(children) and heap.has_children_in(object, children)
   claim heap.hottest_child(object) == (children.first() else nowhere)
 
-  unfold is_ranking(heap.memory, object, links)
   prove every i in 0..links.size { heap.is_live(children[i]) } by {
     graph.child_is_live(heap, object, links[i] - object - 1)
   }
@@ -125,9 +115,5 @@ pub proof fn ranking_has_children(heap: Graph, object: Int, links: [Int]) {
     heap.child(object, field) == nowhere or links.has(object + 1 + field)
   }
 
-  if links.size == 0 {
-    graph.none_is_hottest(heap, object)
-  } else {
-    graph.hottest_is(heap, object, links[0] - object - 1)
-  }
+  if links.size > 0 { graph.hottest_is(heap, object, links[0] - object - 1) }
 }

@@ -54,28 +54,18 @@ pub fn remove(edit plan: [List<Run>], workers: [Marks], memory: Memory, heap: Pr
       and runs.all_objects(heap, plan) == firsts(runs.all_objects(heap, old plan))
   }
 
-  proof unfold firsts([])
   if workers.is_empty() { return }
   var repeated = marks.in_several(workers)
   spec several = repeated
   prove if is_sound { marks_objects(heap, several) }
   var suspects = List.filled_by(plan.size, _ => List<Int>())
   parallel.each_index(plan.size, index => {
-    invariant suspects.size == plan.size
-      and every later in index..plan.size { plan[later] == (old plan)[later] }
-    invariant if is_sound {
-      every done in 0..index {
-        is_division(heap, (old plan)[done], plan[done], several, suspects[done])
-      }
-    }
-
     suspects[index] = isolate(edit plan[index], repeated, memory, heap)
   })
 
   // Only this loop needs the order of the shares.
   spec divided = plan
   for index, positions in suspects {
-    invariant every later in index..plan.size { plan[later] == divided[later] }
     invariant if is_sound {
       has_kept_firsts(heap, (old plan)[..index], plan[..index], several, repeated)
     }
@@ -96,8 +86,6 @@ pub fn remove(edit plan: [List<Run>], workers: [Marks], memory: Memory, heap: Pr
         unmet,
         repeated,
       )
-      prove (old plan)[..index + 1] == (old plan)[..index] + [(old plan)[index]]
-      prove plan[..index + 1] == before[..index] + [plan[index]]
     }
   }
 }
@@ -108,11 +96,7 @@ inline fn drop_repeats(edit list: [Run], positions: [Int], edit unmet: Marks) {
     has_dropped(old list, list, positions, old unmet, unmet)
   }
 
-  for index, position in positions {
-    invariant if have_different_starts(old list, positions) {
-      has_dropped(old list, list, positions[..index], old unmet, unmet)
-    }
-
+  for position in positions {
     edit run = list[position]
     if not unmet.remove(run.from) { run.size = 0 }
   }
@@ -144,7 +128,6 @@ fn isolate(
     if list.get(index + lookahead) is some(later) { repeated.prefetch(later.from) }
     end = Int(run.from) + run.size
     var start: Int = run.from
-    proof unfold runs.objects_between(heap, start, start)
     while repeated.first_in(start, end) is some(object) {
       invariant if is_sound {
         is_isolated(heap, divided, repeated, suspects)
@@ -155,12 +138,10 @@ fn isolate(
       }
 
       proof if is_sound {
-        prove run.is_live(heap) and heap.is_live(object)
         runs.spans_join(heap, run.from, start, object)
         runs.spans_join(heap, run.from, object, object + memory.size_of(object))
         runs.one_object(heap, object)
         words.ends_by(memory, object, end)
-        unfold runs.objects_between(heap, start, start)
         if object > start {
           unmarked_span(heap, divided, repeated, suspects, run, start, object)
         }
@@ -174,7 +155,6 @@ fn isolate(
       }
 
       start = Int(object) + (memory.leaf_size(object) else memory.header(object).size())
-      proof if is_sound { marked_object(heap, divided, repeated, suspects, object) }
       suspects.push(divided.size)
       divided.push(Run.between(object, start))
     }
@@ -182,7 +162,6 @@ fn isolate(
     proof if is_sound {
       prove run.is_live(heap)
       runs.spans_join(heap, run.from, start, end)
-      unfold runs.objects_between(heap, end, end)
       if end > start {
         unmarked_span(heap, divided, repeated, suspects, run, start, end)
       }

@@ -92,11 +92,6 @@ pub inline fn Runs.add(edit self, object: Address, size: Int) {
     @is_live() and @objects() == (old self).objects() + [object]
   }
 
-  proof {
-    unfold @is_live()
-    unfold @objects()
-  }
-
   if object != @end or @end - @start >= @full_size {
     @close()
     @start = object
@@ -106,8 +101,6 @@ pub inline fn Runs.add(edit self, object: Address, size: Int) {
   proof if (old self).is_live() and @heap.is_live(object) and size == @heap.memory.size_of(object) {
     one_object(@heap, object)
     spans_join(@heap, @start, object, @end)
-    unfold @is_live()
-    unfold @objects()
   }
 }
 
@@ -115,11 +108,6 @@ fn Runs.close(edit self) {
   claim identical(self, Runs { ..old self, closed: @closed })
   claim if (old self).is_live() {
     are_live(@heap, @closed) and objects_in(@heap, @closed) == (old self).objects()
-  }
-
-  proof {
-    unfold @is_live()
-    unfold @objects()
   }
 
   if @end > @start { @closed.push(Run.between(@start, @end)) }

@@ -94,7 +94,6 @@ pub fn finish<V: Visitor>(
     result.has_placed(heap, start)
   }
 
-  proof walks.begun(start.walk(heap))
   var stretches = List<List<Run>>(), limit = grain.stretch_size
   while not search.stack.is_empty() {
     invariant if is_sound {
@@ -142,7 +141,6 @@ pub fn finish<V: Visitor>(
     }
   }
 
-  proof unfold repeats.firsts([])
   Outcome { stretches }
 }
 
@@ -172,18 +170,10 @@ fn share_out<V: Visitor>(
 
   if workers.any(worker => not worker.is_finished) { return none }
   spec done = workers
-  prove if is_sound {
-    every number in 0..worker_count {
-      done[number].has_finished(heap, visitor.is_placing(), search, number, count)
-    }
-  }
 
   var shares = List<List<Run>>()
   for share in 0..count {
-    invariant shares.size == share and workers.size == worker_count
-    invariant every earlier in 0..share { shares[earlier] == share_of(done, earlier) }
     invariant every later in share..count { share_of(workers, later) == share_of(done, later) }
-    invariant every number in 0..worker_count { identical(workers[number].seen, done[number].seen) }
 
     shares.push(replace(edit workers[share % worker_count].shares[share / worker_count], []))
   }
@@ -240,8 +230,6 @@ fn search_shares<V: Visitor>(
       search.stack[cut(search.stack.size, count, share + 1)..cut(search.stack.size, count, share)]
     )
     spec (start, earlier) = (own, shares)
-    prove start.stack == part_of(search.stack, count, share)
-    prove if is_sound { heap.are_live(start.stack) }
     shares.push(visitor.advance(edit own, memory, limit, heap))
     proof if is_sound and own.stack.is_empty() {
       one_more_share(

@@ -33,10 +33,7 @@ pub inline fn settle(
     proof if is_sound { at_header(job, move, run, at / 8) }
     objects += 1
     if header.is_unvisited_leaf() {
-      proof if is_sound {
-        word_is_kept(job, move, run, at / 8)
-        bytes_are_kept(job, move, run, at / 8)
-      }
+      proof if is_sound { bytes_are_kept(job, move, run, at / 8) }
 
       at += word_size + header.byte_count().round_up(word_size)
       continue

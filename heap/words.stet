@@ -120,7 +120,6 @@ pub fn Memory.new() -> Memory {
   claim result.is_valid() and result.size() == 0
 
   memory = Memory {}
-  proof unfold memory.is_valid()
   memory
 }
 
@@ -221,11 +220,8 @@ pub inline fn Memory.add_object(edit self, header: Header, first_bytes: [u8]) ->
   spec with_header = @bytes
   for field in 0..header.link_count() {
     invariant @bytes.size == first_link + 8 * field and @bytes[..first_link] == with_header
-    invariant every earlier in 0..field { word_at(@bytes, first_link + 8 * earlier) == nowhere }
 
-    spec shorter = @bytes
     @bytes.put_le64(Link.to(nowhere).bits)
-    proof prefix_has_words(shorter, @bytes)
   }
 
   spec with_links = @bytes
@@ -249,9 +245,7 @@ pub inline fn Memory.add_object(edit self, header: Header, first_bytes: [u8]) ->
     prefix_has_words(with_links, @bytes)
     prefix_has_words(with_header, @bytes)
     prefix_has_words(old @bytes, @bytes)
-    prove every at in address + 1..address + 1 + header.link_count() { @word(at) == nowhere } by {
-      prove word_at(with_links, first_link + 8 * (at - address - 1)) == nowhere
-    }
+    prove every at in address + 1..address + 1 + header.link_count() { @word(at) == nowhere }
 
     object_was_added(old self, self, header)
   }

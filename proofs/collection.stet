@@ -38,10 +38,6 @@ proof fn path_survives(
       }
     } by {
       path_survives(before, after, roots, parent, steps - 1)
-      prove job.heap.has_children_in(parent.address, job.survivors)
-      if before.view(parent).links.find(object) is some(field) {
-        prove job.heap.child(parent.address, field) == object.address
-      }
     }
   }
 }
@@ -65,7 +61,6 @@ proof fn path_is_in_view(heap: ObjectHeap, roots: [Object], at: Address, steps: 
   claim heap.leads_to(roots, heap.object_at(at), steps)
 
   (links, memory) = (heap.graph(roots), heap.memory)
-  words.size_facts(memory)
   if steps > 0 {
     prove every parent in 0..memory.roles.size {
       every field in 0..memory.links_of(parent) {
@@ -86,7 +81,6 @@ proof fn live_is_reached(heap: ObjectHeap, roots: [Object], at: Address) {
   require heap.can_collect(roots), heap.graph(roots).is_live(at)
   claim heap.reaches(roots, heap.object_at(at))
 
-  unfold heap.graph(roots).is_live(at)
   prove every steps: graph.Steps {
     if heap.graph(roots).reaches(at, steps.count) { heap.reaches(roots, heap.object_at(at)) }
   } by {
@@ -140,8 +134,6 @@ proof fn nothing_else_is_kept(before: ObjectHeap, after: ObjectHeap, roots: [Obj
   claim after.keeps_nothing_else(before, roots)
 
   job = after.last_transfer
-  unfold job.is_valid()
-  words.size_facts(before.memory)
   prove every object: Object {
     if after.has(object) {
       any was: Object { before.reaches(roots, was) and after.moved(was) == object }
@@ -151,7 +143,6 @@ proof fn nothing_else_is_kept(before: ObjectHeap, after: ObjectHeap, roots: [Obj
     transfer.survivor_goes_there(job, job.owner(object.address))
     at = Address(job.survivors[job.owner(object.address)])
     live_is_reached(before, roots, at)
-    prove after.moved(before.object_at(at)) == object
   }
 }
 

@@ -9,8 +9,6 @@ proof fn same_links(before: ObjectHeap, after: ObjectHeap, object: Object) {
   require every link in at + 1..at + 1 + was.links_of(at) { now.word(link) == was.word(link) }
 
   claim after.view(object) == View { ..before.view(object), bytes: now.bytes_of(at) }
-
-  prove every field in 0..was.links_of(at) { now.word(at + 1 + field) == was.word(at + 1 + field) }
 }
 
 proof fn one_link_changed(before: ObjectHeap, after: ObjectHeap, object: Object, field: Int) {
@@ -35,12 +33,10 @@ proof fn one_link_changed(before: ObjectHeap, after: ObjectHeap, object: Object,
       heats: was.heats.with_item_at(field, link.heat()),
     })
   } by {
-    words.object_facts(before.memory, object.address)
     prove every other: Object {
       if before.has(other) and other != object { after.view(other) == before.view(other) }
     } by {
       words.object_facts(before.memory, other.address)
-      words.ends_by(before.memory, other.address, object.address)
       words.ends_by(before.memory, object.address, other.address)
       same_links(before, after, other)
     }
@@ -64,17 +60,8 @@ internal fn ObjectHeap.overwrite(edit self, object: Object, bytes: [u8]) {
     @has_changed(old self, object, View { ..(old self).view(object), bytes })
   }
 
-  spec before = @memory
   @bytes(object).copy_from(bytes)
   proof if (old self).is_valid() and (old self).has(object) {
-    at = object.address
-    words.size_facts(before)
-    words.object_facts(before, at)
-    prove every word in 0..before.roles.size {
-      at + before.links_of(at) < word < at + before.size_of(at)
-        or @memory.word(word) == before.word(word)
-    }
-
     bytes_were_written(old self, self, object)
   }
 }
@@ -93,14 +80,9 @@ proof fn bytes_were_written(before: ObjectHeap, after: ObjectHeap, object: Objec
   claim after.has_changed(before, object, View { ..before.view(object), bytes: now.bytes_of(at) })
 
   words.object_facts(was, at)
-  prove every word in 0..was.roles.size {
-    was.roles[word] == :bytes or now.word(word) == was.word(word)
-  }
 
   prove every word in 0..was.roles.size {
     if was.is_link(word) { was.can_lead_to(now.link_at(word).target()) }
-  } by {
-    words.link_facts(was, word)
   }
 
   words.stays_valid(was, now)
@@ -109,9 +91,7 @@ proof fn bytes_were_written(before: ObjectHeap, after: ObjectHeap, object: Objec
     if before.has(other) and other != object { after.view(other) == before.view(other) }
   } by {
     words.object_facts(was, other.address)
-    words.ends_by(was, other.address, at)
     words.ends_by(was, at, other.address)
     words.same_bytes(was, other.address, now, other.address)
-    same_links(before, after, other)
   }
 }

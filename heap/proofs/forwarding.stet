@@ -76,7 +76,6 @@ proof fn index_counts_starts(blocks: [Block], at: Int) {
   unfold index_at(blocks, at)
   unfold index_at(blocks, at - 1)
   masks.ones_up_to(blocks[at / 64].starts, at % 64)
-  cases at % 64 == 0
 }
 
 proof fn index_rises(blocks: [Block], low: Int, high: Int) {
@@ -103,7 +102,6 @@ proof fn has_own_index(job: Transfer, all: [Piece], blocks: [Block], index: Int,
   } by {
     prove all[index].is_part_of(job) and all[number].is_part_of(job)
     pieces.move_facts(job, move)
-    pieces.move_facts(job, other)
     pieces.moves_are_apart(job, all, index, move, number, other)
     prove starts_run(all, move.from) and starts_run(all, other.from)
     index_rises(blocks, min(move.from, other.from), max(move.from, other.from))
@@ -124,14 +122,12 @@ proof fn run_has_one_index(
 
   prove all[index].is_part_of(job)
 
-  pieces.move_facts(job, move)
   prove every number in 0..all.size {
     every other in all[number].moves { not move.from < other.from <= at }
   } by {
     pieces.moves_are_apart(job, all, index, move, number, other)
   }
 
-  prove every later in move.from + 1..at + 1 { not starts_run(all, later) }
   index_rises(blocks, move.from, at)
 }
 
@@ -148,10 +144,8 @@ proof fn table_is_right(job: Transfer, all: [Piece], table: Forwarding) {
       }
     }
   } by {
-    prove all[index].is_part_of(job)
     pieces.move_facts(job, move)
     run_has_one_index(job, all, table.blocks, index, move, move.from + at - move.to)
-    prove has_shift(move, table.blocks, table.shifts, 0)
   }
 
   prove every at in 0..job.size() {
@@ -159,6 +153,4 @@ proof fn table_is_right(job: Transfer, all: [Piece], table: Forwarding) {
   } by {
     pieces.word_has_piece(job, all, all.size, at)
   }
-
-  unfold table.is_for(job)
 }

@@ -20,12 +20,4 @@ proof fn one_more_set(sets: [Marks], done: Int, word: Int, once: u64, twice: u64
   claim if has_counts(sets[..done], word, once, twice) {
     has_counts(sets[..done + 1], word, once | bits, twice | (once & bits))
   }
-
-  masks.both_bits(once, bits)
-  masks.either_bit(once, bits)
-  masks.either_bit(twice, once & bits)
-  prove every k in 0..64 {
-    sets[..done + 1].count(set => set.has(64 * word + k))
-      == sets[..done].count(set => set.has(64 * word + k)) + Int(has_bit(bits, k))
-  }
 }

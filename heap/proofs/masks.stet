@@ -1,26 +1,5 @@
 // What masks and shifts do to the single bits of a word.
 
-pub proof fn either_bit(a: u64, b: u64) {
-  claim every k in 0..64 { has_bit(a | b, k) == (has_bit(a, k) or has_bit(b, k)) } by bits
-}
-
-pub proof fn high_mask(shift: Int) {
-  require 0 <= shift < 64
-  claim every k in 0..64 { has_bit(~u64(0) <<% shift, k) == (k >= shift) } by bits
-}
-
-pub proof fn low_mask(word: u64, shift: Int) {
-  require 0 <= shift < 64
-  claim every k in 0..64 {
-    has_bit(word & (~u64(0) >> shift), k) == (has_bit(word, k) and k < 64 - shift)
-  } by bits
-}
-
-pub proof fn shifted_up(word: u64, shift: Int) {
-  require 0 <= shift < 64
-  claim every k in 0..64 { has_bit(word <<% shift, k) == has_bit(word, k - shift) } by bits
-}
-
 pub proof fn shifted_down(word: u64, shift: Int) {
   require 0 <= shift < 64
   claim every k in 0..64 { has_bit(word >> shift, k) == has_bit(word, k + shift) } by bits
@@ -37,19 +16,6 @@ pub proof fn joined_bits(low: u64, high: u64, shift: Int) {
 pub proof fn lowest_bit(word: u64) {
   claim word == 0 or has_bit(word, word.trailing_zeros()) by bits
   claim every k in 0..64 { k >= word.trailing_zeros() or not has_bit(word, k) } by bits
-}
-
-pub proof fn both_bits(a: u64, b: u64) {
-  claim every k in 0..64 { has_bit(a & b, k) == (has_bit(a, k) and has_bit(b, k)) } by bits
-}
-
-pub proof fn one_bit(word: u64, at: Int) {
-  require 0 <= at < 64
-
-  spec bit = u64(1) <<% at
-  claim ((word & bit) != 0) == has_bit(word, at) by bits
-  claim every k in 0..64 { has_bit(word | bit, k) == (has_bit(word, k) or k == at) } by bits
-  claim every k in 0..64 { has_bit(word ^ bit, k) == (has_bit(word, k) != (k == at)) } by bits
 }
 
 // Shifting a word up drops the bits above `at`, so counting what's left counts those up to it.

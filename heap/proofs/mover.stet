@@ -80,10 +80,6 @@ proof fn move_is_ready(mover: Mover, delivery: Delivery, index: Int) {
   spec move = delivery.piece.moves[index]
   claim settling.can_settle(mover.job, move, mover.table) and delivery.piece.is_part_of(mover.job)
   claim mover.job.old_bytes(move.from, move.size).size == 8 * move.size
-
-  unfold mover.is_ready(delivery)
-  pieces.move_facts(mover.job, move)
-  words.size_facts(mover.job.heap.memory)
 }
 
 proof fn parcel_has_run(mover: Mover, delivery: Delivery, index: Int, parcel: Int, unpacked: Int) {
@@ -102,19 +98,9 @@ proof fn parcel_has_run(mover: Mover, delivery: Delivery, index: Int, parcel: In
   claim joined(parcels[..parcel + 1]).size == joined(parcels[..parcel]).size + parcels[parcel].size
 
   move_is_ready(mover, delivery, index)
-  unfold mover.is_ready(delivery)
-  run = mover.job.old_bytes(moves[index].from, moves[index].size)
   prove moves[..index + 1] == moves[..index] + [moves[index]]
     and parcels[..parcel + 1] == parcels[..parcel] + [parcels[parcel]]
-  prove moves[..delivery.saved]
-    == moves[..index] + [moves[index]] + moves[index + 1..delivery.saved]
   prove parcels == parcels[..parcel] + [parcels[parcel]] + parcels[parcel + 1..]
-  prove joined(parcels)
-    == joined(parcels[..parcel]) + parcels[parcel] + joined(parcels[parcel + 1..])
-  prove joined(parcels)
-    == packed(mover.job, moves[..index]) + run + packed(mover.job, moves[index + 1..delivery.saved])
-  at = packed(mover.job, moves[..index]).size
-  prove joined(parcels)[at..at + size] == run
 }
 
 proof fn one_more_delivered(mover: Mover, piece: Piece, index: Int, before: [u8], after: [u8]) {
@@ -130,13 +116,7 @@ proof fn one_more_delivered(mover: Mover, piece: Piece, index: Int, before: [u8]
     start <= position < end or after[position] == before[position]
   }
 
-  claim every done in 0..index + 1 {
-    mover.has_delivered(after, piece.start, piece.moves[done])
-  } by {
-    unfold mover.has_delivered(before, piece.start, piece.moves[done])
-    unfold mover.has_delivered(after, piece.start, piece.moves[done])
-    prove done == index or pieces.land_apart(piece.moves[done], move)
-  }
+  claim every done in 0..index + 1 { mover.has_delivered(after, piece.start, piece.moves[done]) }
 }
 
 proof fn piece_is_filled(mover: Mover, piece: Piece, part: [u8]) {

@@ -6,7 +6,6 @@ proof fn has_new_words(transfer: Transfer, memory: Memory) {
   require transfer.is_done_in(memory)
   claim every at in 0..transfer.size() { memory.word(at) == transfer.new_word(at) } by {
     image_has_words(transfer, memory.bytes[memory.start..], 0, transfer.size())
-    prove words.word_at(memory.bytes[memory.start..], 8 * at) == memory.word(at)
   }
 }
 
@@ -25,14 +24,10 @@ proof fn survivor_is_laid_out(transfer: Transfer, memory: Memory, index: Int) {
   survivor_has_words(transfer, index)
   survivor_goes_there(transfer, index)
   words.object_facts(before, object)
-  unfold transfer.new_word(start)
   prove memory.links_of(start) == before.links_of(object)
     and memory.size_of(start) == before.size_of(object)
   ends_with_last(transfer)
   if index + 1 < transfer.survivors.size { survivor_goes_there(transfer, index + 1) }
-  prove every at in start..start + before.size_of(object) {
-    memory.roles[at] == before.roles[object + at - start]
-  }
 }
 
 // Each object of the new layout is a survivor.
@@ -50,7 +45,6 @@ pub proof fn outcome_is_valid(transfer: Transfer, memory: Memory) {
 
   before = transfer.heap.memory
   never_grows(transfer)
-  ends_with_last(transfer)
   if transfer.survivors.size > 0 { survivor_is_laid_out(transfer, memory, 0) }
   prove every at in 0..memory.roles.size {
     if memory.is_object(at) { memory.is_laid_out(at) }
@@ -66,18 +60,9 @@ pub proof fn outcome_is_valid(transfer: Transfer, memory: Memory) {
     word_has_owner(transfer, at)
     target_survives(transfer, at)
     unfold transfer.new_word(at)
-    target = before.link_at(transfer.sources()[at]).target()
-    if target != nowhere { survivor_has_source(transfer, target) }
   }
 
   words.outline_facts(before)
-  prove every at in 0..memory.roles.size {
-    transfer.is_outlined(at) == (memory.is_object(at) or memory.is_link(at))
-  } by {
-    word_has_owner(transfer, at)
-  }
-
-  unfold memory.is_valid()
 }
 
 pub proof fn survivor_is_kept(transfer: Transfer, memory: Memory, index: Int) {
@@ -102,14 +87,12 @@ pub proof fn survivor_is_kept(transfer: Transfer, memory: Memory, index: Int) {
   outcome_is_valid(transfer, memory)
   survivor_has_words(transfer, index)
   survivor_goes_there(transfer, index)
-  survivor_is_laid_out(transfer, memory, index)
   words.object_facts(before, object)
   prove every offset in 1 + before.links_of(object)..before.size_of(object) {
     memory.word(start + offset) == before.word(object + offset)
   } by {
     prove transfer.sources()[start + offset] == object + offset
       and before.roles[object + offset] == :bytes
-    unfold transfer.new_word(start + offset)
   }
 
   words.same_bytes(before, object, memory, start)
@@ -142,8 +125,5 @@ pub proof fn starts_rise(transfer: Transfer, earlier: Int, later: Int) {
   decreases later
   claim transfer.start_of(earlier) + (later - earlier) <= transfer.start_of(later)
 
-  if earlier < later {
-    starts_rise(transfer, earlier, later - 1)
-    survivor_has_words(transfer, later - 1)
-  }
+  if earlier < later { starts_rise(transfer, earlier, later - 1) }
 }

@@ -6,18 +6,10 @@ spec fn has_bit_at(bytes: [u8], at: Int) -> Bool {
   0 <= at < 8 * bytes.size and has_bit(u64(bytes[at / 8]), at % 8)
 }
 
-proof fn bit_of_byte(word: u64, k: Int) {
-  require 0 <= k < 64
-  claim has_bit(word, k) == has_bit(u64(byte_of(word, k / 8)), k % 8) by bits
-}
-
 proof fn loaded_bits(bytes: [u8], byte: Int) {
   require 0 <= byte, byte + 8 <= bytes.size
   claim every k in 0..64 {
     has_bit(bytes.load_le64(byte), k) == has_bit_at(bytes, 8 * byte + k)
-  } by {
-    loaded_word_has_bytes(bytes, byte)
-    bit_of_byte(bytes.load_le64(byte), k)
   }
 
   claim every at in 8 * byte..8 * byte + 64 {
@@ -35,5 +27,4 @@ proof fn stored_bits(before: [u8], after: [u8], byte: Int, bits: u64) {
 
   loaded_bits(before, byte)
   loaded_bits(after, byte)
-  masks.either_bit(before.load_le64(byte), bits)
 }

@@ -44,29 +44,6 @@ proof fn share_has_words(plan: [List<Run>], share: Share) {
   prove plan == plan[..share.list] + [list] + plan[share.list + 1..]
   prove list[..last] == list[..share.first] + own
   prove list == list[..share.first] + own + list[last..]
-  prove transfer.words_in(list)
-    == transfer.words_in(list[..share.first])
-      + transfer.words_in(own)
-      + transfer.words_in(list[last..])
-  prove all
-    == transfer.all_words(plan[..share.list])
-      + transfer.words_in(list)
-      + transfer.all_words(plan[share.list + 1..])
-}
-
-proof fn run_is_moved(job: Transfer, list: [Run], start: Int, end: Int, index: Int, move: Move) {
-  require has_sources(job, list, start, end), 0 <= index < list.size
-  require move.from == list[index].from, move.size == list[index].size, move.size > 0
-  require move.to == start + transfer.words_in(list[..index]).size
-  claim move.is_part_of(job)
-
-  prove list == list[..index] + [list[index]] + list[index + 1..]
-  prove transfer.words_in(list)
-    == transfer.words_in(list[..index])
-      + range_list(move.from, move.from + move.size)
-      + transfer.words_in(list[index + 1..])
-
-  unfold move.is_part_of(job)
 }
 
 pub proof fn any_order_fills(
@@ -78,13 +55,6 @@ pub proof fn any_order_fills(
 ) {
   require fill(job, moves, start, end), is_permutation(reordered, moves)
   claim fill(job, reordered, start, end)
-
-  permutation_distinct(reordered, moves, move => move.to)
-  prove every move in reordered { moves.has(move) }
-  prove every move in moves { reordered.has(move) }
-  prove every a in moves {
-    every b in moves { a.to == b.to or land_apart(a, b) }
-  }
 }
 
 pub proof fn move_facts(job: Transfer, move: Move) {
@@ -92,11 +62,6 @@ pub proof fn move_facts(job: Transfer, move: Move) {
   claim runs.is_live_span(job.heap, move.from, move.from + move.size)
   claim move.from + move.size <= job.heap.memory.roles.size
   claim every at in move.to..move.to + move.size { job.sources()[at] == move.from + at - move.to }
-
-  unfold move.is_part_of(job)
-  prove every at in move.to..move.to + move.size {
-    job.sources()[at] == job.sources()[move.to..move.to + move.size][at - move.to]
-  }
 }
 
 // If one move starts within another, it also lands within it.
@@ -104,8 +69,6 @@ pub proof fn overlaps_stay(job: Transfer, a: Move, b: Move) {
   require job.is_valid(), a.is_part_of(job), b.is_part_of(job)
   claim if a.from <= b.from < a.from + a.size { b.to - a.to == b.from - a.from }
 
-  move_facts(job, a)
-  move_facts(job, b)
   if a.from <= b.from < a.from + a.size {
     transfer.sources_differ(job, b.to, a.to + b.from - a.from)
   }
@@ -124,8 +87,6 @@ pub proof fn moves_are_apart(job: Transfer, all: [Piece], one: Int, a: Move, oth
   require make_up(job, all), 0 <= one < all.size, 0 <= other < all.size
   require all[one].moves.has(a), all[other].moves.has(b)
   claim if a.from <= b.from < a.from + a.size { a == b }
-
-  prove all[one].is_part_of(job) and all[other].is_part_of(job)
 
   overlaps_stay(job, a, b)
   if one != other {

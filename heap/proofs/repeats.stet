@@ -48,27 +48,6 @@ proof fn unmarked_span(
     repeated,
     positions,
   )
-
-  words.size_facts(heap.memory)
-  prove runs.is_live_span(heap, start, end)
-}
-
-proof fn marked_object(
-  heap: Graph,
-  list: [Run],
-  repeated: Marks,
-  positions: [Int],
-  object: Address,
-) {
-  require is_isolated(heap, list, repeated, positions), heap.is_live(object), repeated.has(object)
-  claim is_isolated(
-    heap,
-    list + [Run { from: object, size: u32(heap.memory.size_of(object)) }],
-    repeated,
-    positions + [list.size],
-  )
-
-  runs.one_object(heap, object)
 }
 
 spec fn have_different_starts(list: [Run], positions: [Int]) -> Bool {
@@ -131,7 +110,6 @@ proof fn repeats_are_marked(
   }
 
   runs.members_of_all(heap, shares, index)
-  runs.objects_are_addresses(heap, shares[index])
 }
 
 spec fn without(objects: [Int], met: [Int]) -> [Int] {
@@ -146,9 +124,6 @@ proof fn firsts_of_joined(met: [Int], more: [Int]) {
   if more.last() is some(last) {
     earlier = more[..more.size - 1]
     firsts_of_joined(met, earlier)
-    prove (met + more)[..met.size + earlier.size] == met + earlier
-    prove more == earlier + [last] and not earlier.has(last)
-    unfold firsts(met + more)
   }
 }
 
@@ -164,12 +139,6 @@ proof fn runs_without(heap: Graph, before: [Run], after: [Run], met: [Int]) {
   if before.size > 0 {
     last = before.size - 1
     runs_without(heap, before[..last], after[..last], met)
-    prove before == before[..last] + [before[last]] and after == after[..last] + [after[last]]
-    filter_join(
-      runs.objects_in(heap, before[..last]),
-      before[last].objects(heap),
-      object => not met.has(object),
-    )
   }
 }
 
@@ -223,7 +192,6 @@ proof fn one_more_share(
   prove every at in 0..divided.size {
     kept[at].objects(heap) == without(divided[at].objects(heap), met)
   } by {
-    unfold runs.objects_between(heap, divided[at].from, divided[at].from)
     if not positions.has(at) {
       filter_all(divided[at].objects(heap), object => not met.has(object))
     }
@@ -232,7 +200,6 @@ proof fn one_more_share(
   runs_without(heap, divided, kept, met)
   firsts_of_joined(met, objects)
   prove every at in 0..kept.size { kept[at].is_live(heap) }
-  prove runs.all_objects(heap, before + [whole]) == met + objects
   prove every object: Int {
     if repeated.has(object) {
       objects.has(object) == any at in positions { divided[at].from == object }

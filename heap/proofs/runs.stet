@@ -8,8 +8,6 @@ pub proof fn spans_join(heap: Graph, start: Int, middle: Int, end: Int) {
   claim objects_between(heap, start, end)
     == objects_between(heap, start, middle) + objects_between(heap, middle, end)
 
-  unfold objects_between(heap, start, end)
-  unfold objects_between(heap, middle, end)
   if middle < end { spans_join(heap, start, middle, end - 1) }
 }
 
@@ -22,23 +20,15 @@ pub proof fn one_object(heap: Graph, object: Int) {
 
   words.object_facts(heap.memory, object)
   spans_join(heap, object, object + 1, end)
-  unfold objects_between(heap, object, object + 1) 2
   rest = objects_between(heap, object + 1, end)
   if rest.size > 0 { prove heap.memory.is_object(rest[0]) }
-}
-
-pub proof fn objects_are_live(heap: Graph, runs: [Run]) {
-  require are_live(heap, runs)
-  claim heap.are_live(objects_in(heap, runs))
 }
 
 pub proof fn all_objects_are_live(heap: Graph, lists: [List<Run>]) {
   require are_all_live(heap, lists)
   claim heap.are_live(all_objects(heap, lists))
 
-  prove every runs in lists { heap.are_live(objects_in(heap, runs)) } by {
-    objects_are_live(heap, runs)
-  }
+  prove every runs in lists { heap.are_live(objects_in(heap, runs)) }
 }
 
 pub proof fn objects_are_addresses(heap: Graph, runs: [Run]) {
@@ -74,10 +64,5 @@ pub proof fn runs_are_apart(heap: Graph, runs: [Run], earlier: Int, later: Int, 
   claim not (runs[earlier].objects(heap).has(object) and runs[later].objects(heap).has(object))
 
   (front, back) = (runs[..later], runs[later..])
-  prove runs == front + back
   prove objects_in(heap, runs) == objects_in(heap, front) + objects_in(heap, back)
-  members_of(heap, front)
-  members_of(heap, back)
-  prove front[earlier] == runs[earlier] and back[0] == runs[later]
-  prove not (objects_in(heap, front).has(object) and objects_in(heap, back).has(object))
 }

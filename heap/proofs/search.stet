@@ -168,14 +168,6 @@ proof fn share_facts(
   runs.members_of_all(heap, shares, share)
   runs.objects_are_addresses(heap, shares[share])
   prove every earlier in 0..turn { own[earlier] == shares[number + worker_count * earlier] }
-  prove every earlier in 0..share {
-    if earlier % worker_count == number {
-      every object in runs.objects_in(heap, shares[earlier]) { seen.has(object) }
-    }
-  } by {
-    prove shares[earlier] == own[earlier / worker_count]
-    runs.objects_are_addresses(heap, shares[earlier])
-  }
 }
 
 // The first few shares are a walk, except that they may repeat objects.
@@ -198,24 +190,9 @@ proof fn walk_goes_on(heap: Graph, search: Search, shares: [List<Run>], share: I
 
   (walk, next) = (search.walk(heap), share_walk(heap, search, shares.size, share, seen))
   (found, more) = (runs.all_objects(heap, shares[..share]), runs.objects_in(heap, shares[share]))
-  prove shares[..share + 1] == shares[..share] + [shares[share]]
   prove runs.all_objects(heap, shares[..share + 1]) == found + more
-  unfold next.has_placed(more, [], [])
-  (low, high) = (
-    cut_at(search.stack.size, shares.size, share + 1),
-    cut_at(search.stack.size, shares.size, share),
-  )
-  prove low < high
-  if share == 0 {
-    prove high == search.stack.size and walks.top(next.stack) == walks.top(search.stack)
-  } else {
-    walks.chain_is_free(walk, found, words.nowhere, walks.top(next.stack))
-  }
 
   walks.chains_join(walk, found, next, more, words.nowhere)
-  prove every at in low..high { walk.is_placed(found + more, search.stack[at]) } by {
-    prove next.stack[at - low] == search.stack[at]
-  }
 
   prove walk.loses_no_child(found + more, [])
 }
@@ -231,9 +208,7 @@ proof fn shares_have_walked(
   decreases count
   claim have_walked(heap, search, shares, count)
 
-  if count == 0 {
-    unfold search.walk(heap).is_chained([], walks.top(search.stack))
-  } else {
+  if count > 0 {
     shares_have_walked(heap, search, workers, shares, count - 1)
     share_facts(heap, search, workers, shares, count - 1)
     walk_goes_on(heap, search, shares, count - 1, start_of(workers, count - 1, search.seen))
@@ -261,7 +236,6 @@ proof fn repeats_are_marked(
   prove every number in 0..worker_count { repeats.marks_objects(heap, marked[number]) } by {
     prove workers[number].has_finished(heap, true, search, number, shares.size)
     own = workers[number].shares
-    prove own[..own.size] == own
     runs.all_objects_are_live(heap, own)
   }
 
@@ -276,19 +250,7 @@ proof fn repeats_are_marked(
   } by {
     share_facts(heap, search, workers, shares, earlier)
     share_facts(heap, search, workers, shares, later)
-    two_have(marked, earlier % worker_count, later % worker_count, object)
   }
-}
-
-proof fn two_have(marked: [Marks], one: Int, other: Int, object: Int) {
-  require marked.size == worker_count,
-    0 <= one < worker_count,
-    0 <= other < worker_count,
-    one != other
-  require marked[one].has(object), marked[other].has(object)
-  claim marked.count(worker => worker.has(object)) >= 2
-
-  prove marked == [marked[0], marked[1], marked[2], marked[3]]
 }
 
 proof fn shares_are_a_walk(

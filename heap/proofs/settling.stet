@@ -21,10 +21,6 @@ spec fn is_settled_up_to(job: Transfer, move: Move, run: [u8], done: Int) -> Boo
 proof fn begun(job: Transfer, move: Move, run: [u8]) {
   require job.is_valid(), move.is_part_of(job), run == job.old_bytes(move.from, move.size)
   claim is_settled_up_to(job, move, run, 0) and job.heap.memory.is_object(move.from)
-
-  pieces.move_facts(job, move)
-  words.size_facts(job.heap.memory)
-  unfold is_settled_up_to(job, move, run, 0)
 }
 
 proof fn ended(job: Transfer, move: Move, run: [u8], done: Int) {
@@ -32,7 +28,6 @@ proof fn ended(job: Transfer, move: Move, run: [u8], done: Int) {
   claim move.to + move.size <= job.size()
     and run == job.image()[8 * move.to..8 * (move.to + move.size)]
 
-  unfold is_settled_up_to(job, move, run, done)
   transfer.image_has_words(job, run, move.to, move.size)
 }
 
@@ -46,12 +41,6 @@ proof fn at_header(job: Transfer, move: Move, run: [u8], at: Int) {
   claim at + header.size() <= move.size and memory.is_boundary(object + header.size())
   claim job.new_word(move.to + at)
     == if header.is_visited() { header.without_flags().bits } else { header.bits }
-
-  unfold is_settled_up_to(job, move, run, at)
-  pieces.move_facts(job, move)
-  words.ends_by(memory, object, move.from + move.size)
-  words.object_facts(memory, object)
-  unfold job.new_word(move.to + at)
 }
 
 proof fn at_link(job: Transfer, move: Move, run: [u8], at: Int) {
@@ -65,10 +54,7 @@ proof fn at_link(job: Transfer, move: Move, run: [u8], at: Int) {
   claim job.new_word(move.to + at)
     == link.aged(if link.is_empty() { nowhere } else { job.new_address(link.target()) }).bits
 
-  unfold is_settled_up_to(job, move, run, at)
-  pieces.move_facts(job, move)
   transfer.target_survives(job, move.to + at)
-  unfold job.new_word(move.to + at)
 }
 
 // A link that takes the quick path gets just what `Link.aged` would give it.
@@ -80,10 +66,6 @@ proof fn quick_path_ages(job: Transfer, move: Move, link: Link) {
   claim not link.is_empty() and not link.is_followed()
   claim link.aged(job.new_address(link.target())).bits == within + move.to
 
-  pieces.move_facts(job, move)
-  words.size_facts(job.heap.memory)
-  prove link.bits == move.from + within and link.bits < nowhere
-  prove link.target() == link.bits and link.heat() == 0
   transfer.source_goes_there(job, move.to + within)
 }
 
@@ -92,9 +74,6 @@ proof fn word_is_kept(job: Transfer, move: Move, run: [u8], at: Int) {
     at < move.size,
     run.load_le64(8 * at) == job.new_word(move.to + at)
   claim is_settled_up_to(job, move, run, at + 1)
-
-  unfold is_settled_up_to(job, move, run, at)
-  unfold is_settled_up_to(job, move, run, at + 1)
 }
 
 proof fn word_is_stored(job: Transfer, move: Move, before: [u8], after: [u8], at: Int) {
@@ -105,13 +84,6 @@ proof fn word_is_stored(job: Transfer, move: Move, before: [u8], after: [u8], at
   }
 
   claim is_settled_up_to(job, move, after, at + 1)
-
-  unfold is_settled_up_to(job, move, before, at)
-  prove every other in 0..move.size {
-    other == at or words.word_at(after, 8 * other) == words.word_at(before, 8 * other)
-  }
-
-  unfold is_settled_up_to(job, move, after, at + 1)
 }
 
 proof fn bytes_are_kept(job: Transfer, move: Move, run: [u8], at: Int) {
@@ -124,14 +96,10 @@ proof fn bytes_are_kept(job: Transfer, move: Move, run: [u8], at: Int) {
 
   unfold is_settled_up_to(job, move, run, first)
   pieces.move_facts(job, move)
-  words.object_facts(memory, object)
   prove every word in first..end {
     job.new_word(move.to + word) == memory.word(move.from + word)
   } by {
     prove memory.roles[move.from + word] == :bytes
       and job.sources()[move.to + word] == move.from + word
-    unfold job.new_word(move.to + word)
   }
-
-  unfold is_settled_up_to(job, move, run, end)
 }

@@ -7,15 +7,11 @@ proof fn span_has_words(heap: Graph, start: Int, end: Int) {
   decreases end - start
   claim words_of(heap, runs.objects_between(heap, start, end)) == range_list(start, end)
 
-  if start == end {
-    unfold runs.objects_between(heap, start, end)
-  } else {
+  if start < end {
     next = start + heap.memory.size_of(start)
     runs.one_object(heap, start)
-    words.ends_by(heap.memory, start, end)
     runs.spans_join(heap, start, next, end)
     span_has_words(heap, next, end)
-    prove range_list(start, end) == range_list(start, next) + range_list(next, end)
   }
 }
 
@@ -28,7 +24,6 @@ proof fn runs_have_words(heap: Graph, list: [Run]) {
     earlier = list[..list.size - 1]
     runs_have_words(heap, earlier)
     span_has_words(heap, last.from, last.from + last.size)
-    prove list == earlier + [last]
   }
 }
 
@@ -41,7 +36,6 @@ proof fn lists_have_words(heap: Graph, lists: [List<Run>]) {
     earlier = lists[..lists.size - 1]
     lists_have_words(heap, earlier)
     runs_have_words(heap, last)
-    prove lists == earlier + [last]
   }
 }
 
@@ -51,7 +45,6 @@ pub proof fn plan_has_sources(transfer: Transfer, plan: [List<Run>]) {
   claim transfer.sources() == all_words(plan)
 
   lists_have_words(transfer.heap, plan)
-  unfold transfer.sources()
 }
 
 proof fn start_counts_words(transfer: Transfer, index: Int) {
@@ -59,20 +52,13 @@ proof fn start_counts_words(transfer: Transfer, index: Int) {
   decreases index
   claim transfer.start_of(index) == words_of(transfer.heap, transfer.survivors[..index]).size
 
-  unfold transfer.start_of(index)
-  if index > 0 {
-    start_counts_words(transfer, index - 1)
-    prove transfer.survivors[..index]
-      == transfer.survivors[..index - 1] + [transfer.survivors[index - 1]]
-  }
+  if index > 0 { start_counts_words(transfer, index - 1) }
 }
 
 pub proof fn ends_with_last(transfer: Transfer) {
   claim transfer.size() == transfer.start_of(transfer.survivors.size) and transfer.start_of(0) == 0
 
   start_counts_words(transfer, transfer.survivors.size)
-  unfold transfer.start_of(0)
-  unfold transfer.sources()
 }
 
 // A survivor's words stay together.
@@ -86,13 +72,8 @@ pub proof fn survivor_has_words(transfer: Transfer, index: Int) {
 
   (heap, all) = (transfer.heap, transfer.survivors)
   start_counts_words(transfer, index)
-  unfold transfer.start_of(index + 1)
   unfold transfer.sources()
   prove all == all[..index] + [object] + all[index + 1..]
-  prove transfer.sources()
-    == words_of(heap, all[..index])
-      + range_list(object, object + end - start)
-      + words_of(heap, all[index + 1..])
 }
 
 // Which of the first few survivors a word of the new layout belongs to.
@@ -124,11 +105,7 @@ pub proof fn word_has_owner(transfer: Transfer, at: Int) {
   claim memory.roles[transfer.sources()[at]]
     == words.role_in(memory.header_at(transfer.survivors[index]), offset)
 
-  ends_with_last(transfer)
-  unfold transfer.owner(at)
-  unfold transfer.is_valid()
   survivor_has_words(transfer, index)
-  words.object_facts(memory, transfer.survivors[index])
 }
 
 // No word is copied twice.
@@ -142,7 +119,6 @@ pub proof fn sources_differ(transfer: Transfer, at: Int, other: Int) {
     (transfer.survivors[transfer.owner(at)], transfer.survivors[transfer.owner(other)])
   words.ends_by(transfer.heap.memory, one, another)
   words.ends_by(transfer.heap.memory, another, one)
-  unfold transfer.is_valid()
 }
 
 pub proof fn never_grows(transfer: Transfer) {
@@ -150,9 +126,6 @@ pub proof fn never_grows(transfer: Transfer) {
   claim transfer.size() <= transfer.heap.memory.roles.size <= nowhere
 
   sources = transfer.sources()
-  prove every at in 0..sources.size { 0 <= sources[at] < transfer.heap.memory.roles.size } by {
-    word_has_owner(transfer, at)
-  }
 
   prove every at in 0..sources.size {
     every other in 0..at { sources[at] != sources[other] }
@@ -161,7 +134,6 @@ pub proof fn never_grows(transfer: Transfer) {
   }
 
   pigeonhole_in_range(sources, source => source, 0, transfer.heap.memory.roles.size)
-  words.size_facts(transfer.heap.memory)
 }
 
 pub proof fn source_goes_there(transfer: Transfer, at: Int) {
@@ -170,7 +142,6 @@ pub proof fn source_goes_there(transfer: Transfer, at: Int) {
 
   never_grows(transfer)
   source = transfer.sources()[at]
-  unfold transfer.new_address(source)
   if transfer.sources().find(source) is some(found) { sources_differ(transfer, at, found) }
 }
 
@@ -183,7 +154,6 @@ pub proof fn survivor_goes_there(transfer: Transfer, index: Int) {
 
   survivor_has_words(transfer, index)
   source_goes_there(transfer, start)
-  unfold transfer.is_valid()
 }
 
 // A link that survives leads to a survivor.
@@ -196,10 +166,7 @@ pub proof fn target_survives(transfer: Transfer, at: Int) {
   claim target == nowhere or transfer.survivors.has(target)
 
   word_has_owner(transfer, at)
-  object = transfer.survivors[transfer.owner(at)]
   unfold transfer.is_valid()
-  prove transfer.heap.has_children_in(object, transfer.survivors)
-  prove target == transfer.heap.child(object, transfer.sources()[at] - object - 1)
 }
 
 pub proof fn survivor_has_source(transfer: Transfer, object: Int) {
@@ -225,7 +192,6 @@ pub proof fn image_has_words(transfer: Transfer, bytes: [u8], start: Int, size: 
     prove every position in 0..bytes.size { bytes[position] == part[position] } by {
       image_has_byte(transfer, 8 * start + position)
       loaded_word_has_bytes(bytes, position / 8 * 8)
-      prove words.word_at(bytes, 8 * (position / 8)) == transfer.new_word(start + position / 8)
     }
   }
 
@@ -239,8 +205,6 @@ pub proof fn image_has_words(transfer: Transfer, bytes: [u8], start: Int, size: 
       } by {
         image_has_byte(transfer, 8 * (start + at) + k)
       }
-
-      masks.same_bytes(bytes.load_le64(8 * at), transfer.new_word(start + at))
     }
   }
 }
@@ -248,6 +212,4 @@ pub proof fn image_has_words(transfer: Transfer, bytes: [u8], start: Int, size: 
 proof fn image_has_byte(transfer: Transfer, position: Int) {
   require 0 <= position < 8 * transfer.size()
   claim transfer.image()[position] == byte_of(transfer.new_word(position / 8), position % 8)
-
-  unfold transfer.image()
 }

@@ -4,27 +4,11 @@ part of walks
 
 pub proof fn begun(walk: Walk) {
   claim if walk.heap.are_live(walk.stack) { walk.has_placed([], walk.stack, []) }
-
-  unfold walk.has_placed([], walk.stack, [])
-  unfold walk.is_chained([], top(walk.stack))
-}
-
-// If what was to come next is already placed, then anything may come next.
-pub proof fn chain_is_free(walk: Walk, found: [Int], next: Int, other: Int) {
-  require walk.is_chained(found, next), next == nowhere or walk.is_placed(found, next)
-  claim walk.is_chained(found, other)
-
-  unfold walk.is_chained(found, next)
-  unfold walk.is_chained(found, other)
 }
 
 pub proof fn skipped(walk: Walk, found: [Int], rest: [Int], aside: [Int], object: Int) {
   require walk.has_placed(found, rest + [object], aside), walk.is_placed(found, object)
   claim walk.has_placed(found, rest, aside)
-
-  unfold walk.has_placed(found, rest + [object], aside)
-  chain_is_free(walk, found, object, top(rest))
-  unfold walk.has_placed(found, rest, aside)
 }
 
 // An object is placed. The first `kept` of its children go on the stack, and the others aside.
@@ -46,21 +30,9 @@ pub proof fn placed(
   spec now_aside = aside + children[kept..]
   claim walk.has_placed(found + [object], now_rest, now_aside)
 
-  unfold walk.has_placed(found, rest + [object], aside)
-  prove walk.is_chained(found + [object], top(now_rest)) by {
-    prove (found + [object])[..found.size] == found
-    unfold walk.is_chained(found + [object], top(now_rest))
-  }
-
-  prove (rest + [object]).has(object)
   prove every child in children { (now_rest + now_aside).has(child) }
-  prove every other in rest + [object] + aside {
-    other == object or (now_rest + now_aside).has(other)
-  }
 
   prove walk.loses_no_child(found + [object], now_rest + now_aside)
-  prove walk.is_fresh(found + [object])
-  unfold walk.has_placed(found + [object], now_rest, now_aside)
 }
 
 // One chain goes on where another stops.
@@ -74,15 +46,9 @@ pub proof fn chains_join(first: Walk, found: [Int], second: Walk, more: [Int], n
   decreases more.size
   claim first.is_chained(found + more, next)
 
-  unfold second.is_chained(more, next)
-  unfold first.is_chained(found + more, next)
   if more.last() is some(last) {
     earlier = more[..more.size - 1]
     chains_join(first, found, second, earlier, last)
-    prove (found + more)[..found.size + earlier.size] == found + earlier
-  } else {
-    prove found + more == found
-    unfold first.is_chained(found, top(second.stack))
   }
 }
 
@@ -93,12 +59,9 @@ pub proof fn joined(first: Walk, found: [Int], second: Walk, more: [Int], rest: 
   claim first.has_placed(found + more, rest, [])
 
   unfold first.has_placed(found, second.stack, [])
-  unfold second.has_placed(more, rest, [])
   chains_join(first, found, second, more, top(rest))
   prove every object in found { second.seen.has(object) }
-  prove first.is_fresh(found + more)
   prove first.loses_no_child(found + more, rest)
-  unfold first.has_placed(found + more, rest, [])
 }
 
 // Dropping all but each object's first place doesn't break a chain.
@@ -107,18 +70,9 @@ pub proof fn firsts_are_chained(walk: Walk, found: [Int], next: Int) {
   decreases found.size
   claim walk.is_chained(repeats.firsts(found), next)
 
-  unfold repeats.firsts(found)
-  unfold walk.is_chained(found, next)
   if found.last() is some(last) {
     earlier = found[..found.size - 1]
-    kept = repeats.firsts(earlier)
     firsts_are_chained(walk, earlier, last)
-    if earlier.has(last) {
-      chain_is_free(walk, kept, last, next)
-    } else {
-      prove (kept + [last])[..kept.size] == kept
-      unfold walk.is_chained(kept + [last], next)
-    }
   }
 }
 
@@ -127,12 +81,8 @@ proof fn chain_has_prefix(walk: Walk, found: [Int], next: Int, size: Int) {
   decreases found.size
   claim walk.is_chained(found[..size], found.get(size) else next)
 
-  unfold walk.is_chained(found, next)
   if size < found.size {
     chain_has_prefix(walk, found[..found.size - 1], found[found.size - 1], size)
-    prove found[..found.size - 1][..size] == found[..size]
-  } else {
-    prove found[..size] == found
   }
 }
 
@@ -147,23 +97,14 @@ pub proof fn make_a_layout(front: Walk, found: [Int], aside: [Int], far_end: Wal
 
   claim heap.has_survivors(found + more) and heap.has_hottest_next(found + more)
 
-  unfold front.has_placed(found, [], aside)
-  chain_is_free(front, found, nowhere, top(far_end.stack))
-  prove front.has_placed(found, far_end.stack, []) by {
-    unfold front.has_placed(found, far_end.stack, [])
-  }
-
   joined(front, found, far_end, more, [])
   all = found + more
   unfold front.has_placed(all, [], [])
-  unfold far_end.has_placed(more, [], [])
   prove every root in heap.roots { all.has(root) }
-  prove every object in all { heap.has_children_in(object, all) }
   prove every at in 0..all.size {
     child = heap.hottest_child(all[at])
     child == nowhere or all[..at + 1].has(child) or all.get(at + 1) == child
   } by {
     chain_has_prefix(front, all, nowhere, at + 1)
-    unfold front.is_chained(all[..at + 1], all.get(at + 1) else nowhere)
   }
 }

@@ -56,10 +56,6 @@ proof fn starts_ready(mover: Mover, piece: Piece, delivery: Delivery) {
 
   claim mover.is_ready(delivery)
 
-  if mover.course.is_backward {
-    pieces.any_order_fills(mover.job, piece.moves, moves, piece.start, piece.end)
-  }
-
   prove every j in 0..piece.moves.size {
     every i in 0..j {
       piece.moves[i].from + piece.moves[i].size <= piece.moves[j].from
@@ -67,14 +63,6 @@ proof fn starts_ready(mover: Mover, piece: Piece, delivery: Delivery) {
   } by {
     pieces.overlaps_stay(mover.job, piece.moves[i], piece.moves[j])
   }
-
-  prove every j in 0..moves.size {
-    every i in 0..j {
-      mover.course.source_reach(moves[i]) <= mover.course.source_reach(moves[j])
-    }
-  }
-
-  unfold mover.is_ready(delivery)
 }
 
 proof fn sweep_begins(mover: Mover, room: [u8], pending: [Delivery]) {
@@ -87,16 +75,6 @@ proof fn sweep_begins(mover: Mover, room: [u8], pending: [Delivery]) {
   require memory.bytes.size <= room.size, room[..memory.bytes.size] == memory.bytes
 
   claim mover.is_under_way(room, pending)
-
-  prove every delivery in pending {
-    every index in 0..delivery.piece.moves.size {
-      mover.has_run(room, 0, delivery.piece.moves[index])
-    }
-  } by {
-    move_is_ready(mover, delivery, index)
-  }
-
-  unfold mover.is_under_way(room, pending)
 }
 
 // The parcel has the piece's next few runs, and the sweep doesn't reach the one after them in time.
@@ -134,39 +112,6 @@ spec fn Mover.are_saved(
 ) -> Bool {
   after.size == before.size
     and every index in 0..after.size { @is_saved(limit, room, before[index], after[index]) }
-}
-
-proof fn nothing_is_due(mover: Mover, limit: Int, room: [u8], delivery: Delivery) {
-  require mover.can_deliver(delivery, room, 0)
-  claim if delivery.due_at >= limit { mover.is_saved(limit, room, delivery, delivery) }
-
-  unfold mover.is_ready(delivery)
-  unfold mover.is_saved(limit, room, delivery, delivery)
-}
-
-proof fn parcel_was_added(
-  mover: Mover,
-  limit: Int,
-  room: [u8],
-  before: Delivery,
-  after: Delivery,
-  parcel: [u8],
-  count: Int,
-) {
-  spec moves = before.piece.moves
-
-  require mover.can_deliver(before, room, 0), mover.is_parcel(before, limit, parcel, count)
-  require after.piece == before.piece,
-    after.parcels == before.parcels + [parcel],
-    after.saved == before.saved + count
-  require after.saved == moves.size or after.due_at == mover.course.source_reach(moves[after.saved])
-
-  claim mover.is_saved(limit, room, before, after)
-
-  unfold mover.is_ready(before)
-  prove moves[..after.saved] == moves[..before.saved] + moves[before.saved..after.saved]
-  prove mover.is_ready(after) by { unfold mover.is_ready(after) }
-  unfold mover.is_saved(limit, room, before, after)
 }
 
 // The range of the new layout that the pieces from `first` on fill.
@@ -236,8 +181,6 @@ proof fn unsaved_is_clear(
   } else {
     mover.can_deliver(after, room[edge..], edge)
   }
-
-  unfold mover.is_saved(limit, room, before, after)
 }
 
 proof fn wave_can_be_filled(
@@ -256,10 +199,7 @@ proof fn wave_can_be_filled(
   claim mover.can_overwrite(room, start, end, wave)
   claim mover.wave_range(pending, first) == (wave[0].piece.start, wave[wave.size - 1].piece.end)
 
-  unfold mover.is_under_way(room, pending)
   turns_are_in_order(mover, pending, first)
-  prove 0 <= start <= end <= room.size
-  prove mover.are_in_turn(saved)
   prove every index in first..saved.size {
     if mover.course.is_backward {
       mover.can_deliver(saved[index], room[..start], 0)
@@ -276,8 +216,6 @@ proof fn wave_can_be_filled(
       if mover.course.is_backward { start } else { end },
     )
   }
-
-  cases mover.course.is_backward
 }
 
 proof fn wave_was_filled(
@@ -302,8 +240,6 @@ proof fn wave_was_filled(
 
   claim mover.is_under_way(after, saved[..first])
 
-  unfold mover.is_under_way(before, pending)
-  prove mover.are_in_turn(saved)
   prove every index in 0..first { mover.can_deliver(saved[index], after, 0) } by {
     unsaved_is_clear(
       mover,
@@ -315,13 +251,5 @@ proof fn wave_was_filled(
     )
   }
 
-  if mover.course.is_backward {
-    prove mover.unfilled(saved[..first]) == (0, low)
-    prove mover.has_filled(after, low, mover.job.size())
-  } else {
-    prove mover.unfilled(saved[..first]) == (high, mover.job.size())
-    prove mover.has_filled(after, 0, high)
-  }
-
-  unfold mover.is_under_way(after, saved[..first])
+  if mover.course.is_backward { prove mover.unfilled(saved[..first]) == (0, low) }
 }

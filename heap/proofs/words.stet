@@ -9,24 +9,18 @@ pub proof fn size_facts(memory: Memory) {
       and memory.roles.size <= nowhere
       and memory.is_boundary(0)
   }
-
-  unfold memory.is_valid()
 }
 
 pub proof fn object_facts(memory: Memory, object: Int) {
   claim if memory.is_valid() and memory.is_object(object) {
     memory.is_laid_out(object) and object + memory.size_of(object) <= memory.roles.size <= nowhere
   }
-
-  unfold memory.is_valid()
 }
 
 pub proof fn link_facts(memory: Memory, at: Int) {
   claim if memory.is_valid() and memory.is_link(at) {
     memory.can_lead_to(memory.link_at(at).target())
   }
-
-  unfold memory.is_valid()
 }
 
 pub proof fn outline_facts(memory: Memory) {
@@ -35,8 +29,6 @@ pub proof fn outline_facts(memory: Memory) {
       memory.outline.has(at) == (memory.is_object(at) or memory.is_link(at))
     }
   }
-
-  unfold memory.is_valid()
 }
 
 pub proof fn field_facts(memory: Memory, object: Int, field: Int) {
@@ -44,9 +36,6 @@ pub proof fn field_facts(memory: Memory, object: Int, field: Int) {
   claim if memory.is_valid() and memory.is_object(object) and 0 <= field < memory.links_of(object) {
     memory.is_link(at) and memory.can_lead_to(memory.link_at(at).target())
   }
-
-  object_facts(memory, object)
-  link_facts(memory, at)
 }
 
 // An object that starts before a boundary ends by it.
@@ -57,8 +46,6 @@ pub proof fn ends_by(memory: Memory, object: Int, boundary: Int) {
       and object < boundary {
     object + memory.size_of(object) <= boundary
   }
-
-  object_facts(memory, object)
 }
 
 proof fn leaf_is_outlined(memory: Memory, object: Int, size: Int) {
@@ -66,13 +53,7 @@ proof fn leaf_is_outlined(memory: Memory, object: Int, size: Int) {
   require every at in object + 1..object + size { not memory.outline.has(at) }
   claim size == memory.size_of(object) and memory.links_of(object) == 0
 
-  object_facts(memory, object)
-  outline_facts(memory)
   field_facts(memory, object, 0)
-  prove not memory.outline.has(object + 1)
-  end = object + memory.size_of(object)
-  prove end == memory.roles.size or memory.outline.has(end)
-  prove memory.is_object(object + size) or memory.is_link(object + size)
 }
 
 pub proof fn prefix_has_words(shorter: [u8], longer: [u8]) {
@@ -96,14 +77,12 @@ pub proof fn same_bytes(a: Memory, from: Int, b: Memory, to: Int) {
   size_facts(a)
   size_facts(b)
   object_facts(a, from)
-  object_facts(b, to)
   first = 1 + a.links_of(from)
   prove every i in 0..a.header_at(from).byte_count() {
     b.bytes[b.start + 8 * (to + first) + i] == a.bytes[a.start + 8 * (from + first) + i]
   } by {
     offset = first + i / 8
     prove b.word(to + offset) == a.word(from + offset)
-    loads_same(b.bytes, b.start + 8 * (to + offset), a.bytes, a.start + 8 * (from + offset))
   }
 }
 
@@ -124,15 +103,9 @@ pub proof fn stays_valid(before: Memory, after: Memory) {
 
   claim after.is_valid()
 
-  size_facts(before)
-  outline_facts(before)
   prove every at in 0..after.roles.size {
     if after.is_object(at) { after.is_laid_out(at) }
-  } by {
-    object_facts(before, at)
   }
-
-  unfold after.is_valid()
 }
 
 proof fn objects_are_kept(before: Memory, after: Memory) {
@@ -166,8 +139,6 @@ proof fn link_was_set(before: Memory, after: Memory, at: Int) {
       and before.can_lead_to(after.link_at(at).target()) {
     after.is_valid() and after.has_objects_of(before)
   } by {
-    unfold before.is_valid()
-    stays_valid(before, after)
     objects_are_kept(before, after)
   }
 }
@@ -177,7 +148,6 @@ proof fn header_was_set(before: Memory, after: Memory, at: Int) {
   claim if before.is_valid() and before.is_object(at) {
     after.is_valid() and after.has_objects_of(before)
   } by {
-    unfold before.is_valid()
     stays_valid(before, after)
     objects_are_kept(before, after)
   }
@@ -200,21 +170,9 @@ proof fn object_was_added(before: Memory, after: Memory, header: Header) {
 
   claim after.is_valid() and after.has_objects_of(before)
 
-  size_facts(before)
-  outline_facts(before)
   prove every at in 0..after.roles.size {
     if after.is_object(at) { after.is_laid_out(at) }
-  } by {
-    object_facts(before, at)
-    cases at < object
   }
 
-  prove every at in 0..after.roles.size {
-    if after.is_link(at) { after.can_lead_to(after.link_at(at).target()) }
-  } by {
-    link_facts(before, at)
-  }
-
-  prove after.is_valid() by { unfold after.is_valid() }
   objects_are_kept(before, after)
 }
