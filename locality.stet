@@ -93,9 +93,12 @@ Full is Shown {
 }
 
 pub fn ObjectHeap.new(options: Options = Options {}) -> ObjectHeap uses Random {
+  claim result.is_valid() and result.used_bytes() == 0
+  claim every object: Object { not result.has(object) }
+
   ObjectHeap {
     options,
-    memory: Memory {},
+    memory: Memory.new(),
     sampler: Sampler.new(options.sample_interval, options.seed),
     stamp: Random.below(1 << 62),
     last_transfer: proof_only(
@@ -168,10 +171,22 @@ pub fn ObjectHeap.link_count(self, object: Object) -> LinkCount {
 }
 
 // How far the object is from the start of the heap, in bytes.
-pub fn ObjectHeap.offset(self, object: Object) -> Int { Int(@address(object)) * word_size }
+pub fn ObjectHeap.offset(self, object: Object) -> Int {
+  claim result == 8 * object.address
+
+  Int(@address(object)) * word_size
+}
 
 // The bytes that the object takes, with its header, links and padding.
-pub fn ObjectHeap.size_of(self, object: Object) -> Int { @header(object).size() * word_size }
+pub fn ObjectHeap.size_of(self, object: Object) -> Int {
+  claim result == 8 * @memory.size_of(object.address)
+  claim if @is_valid() and @has(object) {
+    result == 8 + 8 * @view(object).links.size + (@view(object).bytes.size + 7) / 8 * 8
+  }
+
+  proof words.object_facts(@memory, object.address)
+  @header(object).size() * word_size
+}
 
 // Returns what a link leads to, or none if it's empty, and now and then takes a sample, which
 // heats the link and records the visit.

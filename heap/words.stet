@@ -117,7 +117,7 @@ pub data Memory {
 }
 
 pub fn Memory.new() -> Memory {
-  claim result.is_valid() and result.size() == 0
+  claim result.is_valid() and result.size() == 0 and result.roles == []
 
   memory = Memory {}
   memory
