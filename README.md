@@ -96,12 +96,32 @@ bench/unusual.stet times tiny heaps and random graphs. Collecting ten objects ta
 - **`follow` loads ahead** along a chain, or along a recent walk if the objects are still scattered (heap/read_ahead.stet). That makes it about half a nanosecond slower in a heap that fits in the cache.
 
 ## What's proved, and what's tested
-Proved:
-- `follow` returns what `peek` would, and never allocates. With an interval of 1, the sampler picks every follow that it's asked about.
-- One sample adds 1 to a link's heat, up to a limit of 2^31 - 1, and leaves its target alone. Fading a link halves its heat.
-- Of two links that are compared, the hotter one wins, and if they're equal, the one at the lower address, which is the earlier field. Placing objects in that order is only tested.
-- `allocate` and `allocate_with` fail exactly when the object wouldn't fit, and then change nothing.
+### Proved
+Of a collection, in either order and however its work is divided among cores:
+- **Values and sharing are kept.** Each object that the roots reach has the same bytes and the same links afterward, no two are merged, and each root refers to its own object's new place. So every path from a root reads the same as before.
+- **Nothing else is kept.** Only links count toward reaching an object, so samples keep nothing alive.
+- Every link's heat is halved, and `live_bytes` and `freed_bytes` are right.
+- In the hot-first order, **each object's hottest child lies directly after it,** unless it lies earlier or is the object itself. Of links with **equal heat, the earliest field** counts as the hottest.
 
-Checked on every call: that an `Object` isn't from another heap or from before a collection, and that a field exists.
+Of the other calls:
+- `allocate` and `allocate_with` fail exactly when the object wouldn't fit, and then change nothing. Otherwise they add one object with empty links and the right bytes, and every other object stays as it was.
+- `set_link` changes that one link, and resets its heat only if the target differs. A write to what `bytes` lends changes only those bytes.
+- `follow` returns what `peek` would, and never allocates. It may add 1 to that link's heat, and changes no other heat, no link's target and no object's bytes.
+- No link dangles.
 
-Only tested: the collection itself. That is, that the copy has the same values and sharing, that the hottest child comes next, that samples keep nothing alive, that every link is faded, the split into front and far end, and the report. tests/model.tests checks those against a plain version on generated graphs and catalogs, with the work divided as finely as in a large heap. test/broadcast.sh checks a catalog's answers on one core and on four. test/large.stet collects graphs of millions of objects, and slow/limits.stet, which is built and run by hand, collects the largest single objects. A heap of 16.6 GiB was tried once by hand, and one near 32 GiB hasn't been.
+views.stet defines the terms of these claims, and proved.stet has the one about paths. They rest on claims about each stage: that each survivor is planned exactly once (heap/hot_first.stet and heap/breadth_first.stet), that the outline gives a leaf's true size (heap/words.stet), that the forwarding table gives back each new address (heap/forwarding.stet), and that a run is saved before it's overwritten (heap/mover.stet). In that code, `is_sound` names what a claim takes for granted, and the lemmas are in the proofs/ folders.
+
+### Where the proofs stop
+- They cover the calls that return. That a collection ends, and doesn't panic, is only tested.
+- They suppose that each `Object` was returned by this heap since its last collection. The stamp enforces that, unless two heaps' stamps happen to meet, for which the chance is about one in 2^62 for each collection that they've had.
+- They say nothing about time or memory.
+
+### Checked at run time
+Every call checks that an `Object` has the heap's stamp, and that a field exists. Every collection checks that its forwarding table counted as many starts as there are runs, before it overwrites any object. The table's proof relies on that check.
+
+### Only tested
+- The rest of the order: which objects go to the front and which to the far end, and where the children other than the hottest lie. So is the breadth-first order, and that the layout is the same on any number of cores.
+- The report's `live_objects`, `hot_bytes` and counts of lines.
+- Which follows are sampled, and how often.
+
+tests/model.tests checks the order and the report, along with the proved rules, against a plain version on generated graphs and catalogs, with the work divided as finely as in a large heap. test/broadcast.sh checks a catalog's answers on one core and on four. test/large.stet collects graphs of millions of objects, and slow/limits.stet, which is built and run by hand, collects the largest single objects. A heap of 16.6 GiB was tried once by hand, and one near 32 GiB hasn't been.

@@ -119,8 +119,7 @@ pub data Memory {
 pub fn Memory.new() -> Memory {
   claim result.is_valid() and result.size() == 0 and result.roles == []
 
-  memory = Memory {}
-  memory
+  Memory {}
 }
 
 // The number of words.
