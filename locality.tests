@@ -315,6 +315,18 @@ test "a hot chain below a link that was never sampled still goes to the front" {
     == "series season root about"
 }
 
+test "an index that nobody reads doesn't scatter the hot chains that it lists" {
+  var heap = heap_that_samples_all()
+  (a3, b3) = (heap.add("a3"), heap.add("b3"))
+  (a2, b2) = (heap.add_followed("a2", [(a3, 9)]), heap.add_followed("b2", [(b3, 9)]))
+  (a1, b1) = (heap.add_followed("a1", [(a2, 9)]), heap.add_followed("b1", [(b2, 9)]))
+  newest_first = heap.add("index", [b3, a3, b2, a2, b1, a1])
+  catalog = heap.add_followed("catalog", [(a1, 9), (b1, 9)])
+  var roots = if each(false, true) { [newest_first, catalog] } else { [catalog, newest_first] }
+  heap.collect(edit roots)
+  expect heap.layout() == "catalog a1 a2 a3 b1 b2 b3 index"
+}
+
 test "a shared child goes after the parent that uses it, and not one that only links to it" {
   var heap = heap_that_samples_all()
   subtitle = heap.add("subtitle")
