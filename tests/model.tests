@@ -142,23 +142,52 @@ fn Pair.expect_same_graph(edit self, id: Int, object: Object) {
 // Checks the promises themselves, in case the plain version's order shares a mistake.
 fn Pair.expect_promised_layout(self, hot_bytes: Int) {
   offset = @offsets(@objects.keys())
-  var belongs_in_front = Set<Int>()
+  var belongs_in_front = Set<Int>(), next_in_chains = Map<Int, List<Int>>()
   for id, start in offset {
     node = @graph.nodes[id]
+    edit next = next_in_chains.get_or_insert(id, [])
     var hottest: Edge? = none
     for edge in node.edges {
       child = edge.target else continue
       if edge.heat > (hottest?.heat else -1) { hottest = edge }
-      if edge.heat >= @options.hot_threshold { belongs_in_front.extend([id, child]) }
+      if edge.heat >= @options.hot_threshold {
+        belongs_in_front.extend([id, child])
+        next.push(child)
+      }
     }
 
     child = hottest?.target else continue
+    next.push(child)
     child_start = @heap.offset(@object(child))
     expect child_start == start + node.size() or child_start <= start
     if start < hot_bytes { belongs_in_front.add(child) }
   }
 
   for id, start in offset { expect (start < hot_bytes) == belongs_in_front.has(id) }
+  expect_chains_from_their_starts(
+    belongs_in_front.keys().sorted_by(id => offset[id]),
+    next_in_chains,
+  )
+}
+
+// An object that nothing before it leads to begins a chain. If a later chain then led to it, it was
+// really the middle of that one, and has been torn off.
+fn expect_chains_from_their_starts(front: [Int], next_in_chains: Map<Int, List<Int>>) {
+  var led_to = Set<Int>(), starts = List<Int>()
+  for id in front {
+    if led_to.has(id) { continue }
+    var chain = Set<Int>(), waiting: List<Int> = [id]
+    while waiting.pop() is some(next) {
+      if chain.has(next) { continue }
+      chain.add(next)
+      waiting.extend(next_in_chains[next])
+    }
+
+    torn_off = starts.filter(start => chain.has(start))
+    expect torn_off == []
+    starts.push(id)
+    led_to.add_all(chain)
+  }
 }
 
 fn Pair.new(options: Options, grain: Grain) -> Pair {
