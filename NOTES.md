@@ -29,8 +29,10 @@
 - Following an empty link takes no sample, and doesn't count toward the next one.
 - Heat fades only at collections, of either order. A visit is reported by one collection only.
 - After the hottest child, an object's other children are placed by heat and then by field order.
-- Hot chains are placed in the order in which a depth-first search from the roots meets them. The
-  far end has the remaining roots first, and then the branches that the front passed over.
+- Hot chains are placed in the order in which a depth-first search from the roots meets their
+  starts. A cycle that nothing in the front leads to starts at the first object with a heavily used
+  link that the search meets.
+- The far end has the remaining roots first, and then the branches that the front passed over.
 - A root with no heavily used link gets no special place, and may be at the far end.
 - Lines are counted from the start of the heap, which needn't be the start of a real cache line.
 - `lines_after` can be larger than `lines_before`. The layout goes by heat, and not by the report.

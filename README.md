@@ -59,6 +59,7 @@ An `Object` from another heap or from before a collection panics if it's used, a
 - A link's **heat** is its count of samples. Each collection uses it and then halves it.
 - An object's **hottest child** goes directly after it, unless it was already placed. Equal heat is settled by field order, even when it's zero, so make your likeliest link the first.
 - The **front** has each live object that has a heavily used link, the targets of those links, and the hottest child of anything there. Everything else comes after `hot_bytes`. Both parts are laid out depth first, so a series that nobody has read stays in one piece too.
+- A **chain** goes on through heavily used links and hottest children. Each is laid out from its start, even if an index that nobody reads leads into its middle.
 - Each sample is a **recorded visit**. It touches the link, the header of the link's object, and the header and bytes of the target. The report counts the distinct lines that the visits since the last collection touch, in the old layout and the new, and leaves freed objects out of both.
 
 ## The demo

@@ -4,6 +4,7 @@
 // puts its hottest child directly after it. The first part passes over any other child whose link
 // isn't hot, and leaves that branch for the second.
 
+import ./chains
 import ./grain { Grain }
 import ./graph { Graph }
 import ./marks { Marks }
@@ -33,7 +34,8 @@ pub fn plan(
 
   heap: ProofOnly<Graph> = proof_only(before)
   proof graph.roots_are_live(heap)
-  var stack = survey.find_hot_objects(memory, roots, hot_threshold, grain)
+  hot_objects = survey.find_hot_objects(memory, roots, hot_threshold, grain)
+  var stack = chains.find_starts(memory, hot_objects, hot_threshold)
   stack.reverse()
   var placed = Marks.new(memory.size())
   spec first_walk = Walk { heap, seen: placed, stack }
@@ -102,8 +104,7 @@ fn place_front(
 
     layout.add(object, memory.header(object).size())
     rank.rank_links(memory, object, edit ranked)
-    var kept = min(1, ranked.size)
-    while kept < ranked.size and ranked[kept].heat() >= hot_threshold { kept += 1 }
+    kept = chains.count_links(ranked, hot_threshold)
     spec children = rank.targets(memory, rank.addresses(ranked))
     for index, link in ranked[kept..] {
       invariant deferred == aside + children[kept..kept + index]

@@ -11,8 +11,8 @@ import ./scout { Scout }
 import ./search { Search, Visitor }
 import ./words { Address, Heat, Memory }
 
-// Returns the live objects that have a hot link, depth first and in field order, so that a parent
-// comes before its children. An object may be listed again later.
+// Returns the live objects that have a hot link, depth first and in field order. An object may be
+// listed again later.
 pub fn find_hot_objects(
   memory: Memory,
   roots: [Address],

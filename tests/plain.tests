@@ -44,8 +44,11 @@ pub fn Graph.breadth_first(self, roots: [Int]) -> List<Int> {
 // Returns the live objects in their new order, and how many of them are in the hot part.
 pub fn Graph.hot_first(self, roots: [Int], threshold: Int) -> (List<Int>, Int) {
   var placed = Set<Int>()
-  for id in @live(roots) {
-    if @nodes[id].edges.any(edge => edge.heat >= threshold) { @place(id, threshold, edit placed) }
+  hot_ids = @live(roots).filter(id => @nodes[id].edges.any(edge => edge.heat >= threshold))
+  chain = Map.of(hot_ids, id => (id, @chain_from(id, threshold)))
+  for id in hot_ids {
+    is_in_middle = hot_ids.any(other => chain[other].has(id) and not chain[id].has(other))
+    if not is_in_middle { @place(id, threshold, edit placed) }
   }
 
   hot = placed.keys()
@@ -55,6 +58,12 @@ pub fn Graph.hot_first(self, roots: [Int], threshold: Int) -> (List<Int>, Int) {
   }
 
   (placed.keys(), hot.size)
+}
+
+fn Graph.chain_from(self, id: Int, threshold: Int) -> Set<Int> {
+  var found = Set<Int>()
+  @place(id, threshold, edit found)
+  found
 }
 
 fn Graph.place(self, id: Int, min_heat: Int, edit placed: Set<Int>) {
