@@ -394,3 +394,21 @@ test "the report leaves out what was freed, and keeps a link that was emptied af
   expect heap.collect_lines(edit roots) == (2, 2)
   expect heap.collect_lines(edit roots) == (0, 0)
 }
+
+// The bytes that a collection asks for. It's breadth first so that heat doesn't change its plan.
+fn ObjectHeap.room_to_collect(edit self, edit roots: [Object]) -> Int {
+  sim.bytes_allocated(() => { @collect(edit roots, :breadth_first) })
+}
+
+// The room to collect a catalog of 10,000 series, once readers have opened the last few.
+fn room_for_catalog(opened: Int) -> Int {
+  var heap = heap_that_samples_all()
+  var roots = [heap.add("catalog", List.filled(10_000, heap.add("series")))]
+  for field in 10_000 - opened..10_000 { _ = heap.follow(roots[0], field) }
+  heap.room_to_collect(edit roots)
+}
+
+test "the visits to a root's many links are counted in less room than the links take" {
+  extra = room_for_catalog(9000) - room_for_catalog(0)
+  expect extra < 10_000 * 8
+}
