@@ -1,3 +1,4 @@
+import random
 import sim
 import tasks
 
@@ -395,20 +396,54 @@ test "the report leaves out what was freed, and keeps a link that was emptied af
   expect heap.collect_lines(edit roots) == (0, 0)
 }
 
-// The bytes that a collection asks for. It's breadth first so that heat doesn't change its plan.
-fn ObjectHeap.room_to_collect(edit self, edit roots: [Object]) -> Int {
-  sim.bytes_allocated(() => { @collect(edit roots, :breadth_first) })
+// Returns the bytes that a collection asks for, and the lines that it counts before and after. It's
+// breadth first so that heat doesn't change its plan.
+fn ObjectHeap.room_to_collect(edit self, take roots: List<Object>) -> (Int, Int) {
+  var counted = 0
+  room = sim.bytes_allocated(() => {
+    report = @collect(edit roots, :breadth_first)
+    counted = report.lines_before + report.lines_after
+  })
+
+  (room, counted)
 }
 
 // The room to collect a catalog of 10,000 series, once readers have opened the last few.
 fn room_for_catalog(opened: Int) -> Int {
   var heap = heap_that_samples_all()
-  var roots = [heap.add("catalog", List.filled(10_000, heap.add("series")))]
-  for field in 10_000 - opened..10_000 { _ = heap.follow(roots[0], field) }
-  heap.room_to_collect(edit roots)
+  catalog = heap.add("catalog", List.filled(10_000, heap.add("series")))
+  for field in 10_000 - opened..10_000 { _ = heap.follow(catalog, field) }
+  heap.room_to_collect([catalog]).0
 }
 
 test "the visits to a root's many links are counted in less room than the links take" {
   extra = room_for_catalog(9000) - room_for_catalog(0)
   expect extra < 10_000 * 8
+}
+
+// Adds the same few wide objects for each seed, and may record visits to them and through them.
+fn ObjectHeap.add_wide_objects(edit self, seed: Int, is_browsed: Bool) -> List<Object> {
+  var rng = random.new(seed)
+  objects = List.filled_by(rng.between(1, 4), _ => @allocate(rng.below(2000), rng.below(2000)))
+  for object in objects {
+    (target, share) = (rng.choice(objects), rng.float().powi(3))
+    for field in rng.below(100)..@link_count(object) {
+      @set_link(object, field, target)
+      if rng.chance(share) and is_browsed { _ = @follow(object, field) }
+    }
+  }
+
+  objects
+}
+
+test "the report's room grows with the lines that it counts, and not with the visits" (seed: Int) {
+  options = Options { sample_interval: 1, line_size: each(8, 64, 4096) }
+  var quiet = ObjectHeap.new(options), browsed = ObjectHeap.new(options)
+  (quiet_room, _) = quiet.room_to_collect(quiet.add_wide_objects(seed, is_browsed: false))
+  (room, counted) = browsed.room_to_collect(browsed.add_wide_objects(seed, is_browsed: true))
+
+  // A line's note takes 16 bytes, and each layout's count takes a bit for every line. A list that
+  // grows by doubling asks for up to four times what it ends up holding.
+  needed = 16 * counted + 2 * browsed.used_bytes() / options.line_size / 8
+  expect room - quiet_room <= 4 * needed + 1024
 }
