@@ -13,7 +13,8 @@ pub type Lines { line_size: LineSize, spans: List<Span> = [] }
 
 pub fn Lines.new(line_size: LineSize) -> Lines { Lines { line_size } }
 
-// Touches some bytes, which begin at the start of a word.
+// Touches some bytes, which begin at the start of a word. Touch an object's parts in order, since
+// going back to an earlier line takes a new span each time.
 pub fn Lines.touch(edit self, address: Int, bytes: Int) {
   if bytes == 0 { return }
   first_byte = address * word_size

@@ -48,6 +48,7 @@ pub inline fn settle(
     }
 
     proof if is_sound and not header.is_visited() { word_is_kept(job, move, run, at / 8) }
+    var is_header_touched = header.is_visited()
     for field in 0..header.link_count() {
       invariant if is_sound { is_settled_up_to(job, move, run, at / 8 + 1 + field) }
 
@@ -69,7 +70,8 @@ pub inline fn settle(
       }
 
       if link.is_followed() {
-        if not header.is_visited() { visits.touch(move, at, word_size) }
+        if not is_header_touched { visits.touch(move, at, word_size) }
+        is_header_touched = true
         visits.touch(move, link_at, word_size)
       }
 
