@@ -64,6 +64,7 @@ pub unique type ObjectHeap {
   // Where the last collection moved each survivor.
   last_transfer: ProofOnly<Transfer>,
 }
+  claim every pub method except [bytes] { @options == old @options }
 
 // How a collection arranges the survivors. Breadth first ignores the samples, and is there to
 // compare with.
@@ -93,7 +94,7 @@ Full is Shown {
 }
 
 pub fn ObjectHeap.new(options: Options = Options {}) -> ObjectHeap uses Random {
-  claim result.is_valid() and result.used_bytes() == 0
+  claim result.is_valid() and result.used_bytes() == 0 and result.options == options
   claim every object: Object { not result.has(object) }
 
   ObjectHeap {
