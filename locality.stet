@@ -185,7 +185,6 @@ pub fn ObjectHeap.size_of(self, object: Object) -> Int {
     result == 8 + 8 * @view(object).links.size + (@view(object).bytes.size + 7) / 8 * 8
   }
 
-  proof words.object_facts(@memory, object.address)
   @header(object).size() * word_size
 }
 
@@ -255,7 +254,6 @@ pub fn ObjectHeap.set_link(edit self, object: Object, field: Int, target: Object
   address = if target is some(child) { @address(child) } else { nowhere }
   at = @link_address(object, field)
   proof words.field_facts(@memory, object.address, field)
-  proof words.size_facts(@memory)
   link = @memory.link(at)
   if link.target() != address { @memory.set_link(at, link.redirected(address)) }
   proof one_link_changed(old self, self, object, field)

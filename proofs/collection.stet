@@ -72,7 +72,6 @@ proof fn path_is_in_view(heap: ObjectHeap, roots: [Object], at: Address, steps: 
       }
     } by {
       path_is_in_view(heap, roots, Address(parent), steps - 1)
-      prove heap.view(heap.object_at(Address(parent))).links[field] == heap.object_at(at)
     }
   }
 }

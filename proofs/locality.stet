@@ -48,9 +48,6 @@ proof fn one_link_changed(before: ObjectHeap, after: ObjectHeap, object: Object,
     } by {
       words.field_facts(before.memory, object.address, other)
     }
-
-    prove after.view(object).links == was.links.with_item_at(field, after.target_of(link))
-    prove after.view(object).heats == was.heats.with_item_at(field, link.heat())
   }
 }
 
@@ -80,10 +77,6 @@ proof fn bytes_were_written(before: ObjectHeap, after: ObjectHeap, object: Objec
   claim after.has_changed(before, object, View { ..before.view(object), bytes: now.bytes_of(at) })
 
   words.object_facts(was, at)
-
-  prove every word in 0..was.roles.size {
-    if was.is_link(word) { was.can_lead_to(now.link_at(word).target()) }
-  }
 
   words.stays_valid(was, now)
   same_links(before, after, object)

@@ -103,7 +103,6 @@ proof fn has_own_index(job: Transfer, all: [Piece], blocks: [Block], index: Int,
     prove all[index].is_part_of(job) and all[number].is_part_of(job)
     pieces.move_facts(job, move)
     pieces.moves_are_apart(job, all, index, move, number, other)
-    prove starts_run(all, move.from) and starts_run(all, other.from)
     index_rises(blocks, min(move.from, other.from), max(move.from, other.from))
   }
 }

@@ -43,7 +43,6 @@ pub proof fn outcome_is_valid(transfer: Transfer, memory: Memory) {
   require transfer.is_valid(), transfer.is_done_in(memory)
   claim memory.is_valid()
 
-  before = transfer.heap.memory
   never_grows(transfer)
   if transfer.survivors.size > 0 { survivor_is_laid_out(transfer, memory, 0) }
   prove every at in 0..memory.roles.size {
@@ -61,8 +60,6 @@ pub proof fn outcome_is_valid(transfer: Transfer, memory: Memory) {
     target_survives(transfer, at)
     unfold transfer.new_word(at)
   }
-
-  words.outline_facts(before)
 }
 
 pub proof fn survivor_is_kept(transfer: Transfer, memory: Memory, index: Int) {

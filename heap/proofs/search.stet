@@ -190,7 +190,6 @@ proof fn walk_goes_on(heap: Graph, search: Search, shares: [List<Run>], share: I
 
   (walk, next) = (search.walk(heap), share_walk(heap, search, shares.size, share, seen))
   (found, more) = (runs.all_objects(heap, shares[..share]), runs.objects_in(heap, shares[share]))
-  prove runs.all_objects(heap, shares[..share + 1]) == found + more
 
   walks.chains_join(walk, found, next, more, words.nowhere)
 

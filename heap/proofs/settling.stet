@@ -94,8 +94,6 @@ proof fn bytes_are_kept(job: Transfer, move: Move, run: [u8], at: Int) {
 
   claim is_settled_up_to(job, move, run, end)
 
-  unfold is_settled_up_to(job, move, run, first)
-  pieces.move_facts(job, move)
   prove every word in first..end {
     job.new_word(move.to + word) == memory.word(move.from + word)
   } by {

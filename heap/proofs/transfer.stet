@@ -190,7 +190,6 @@ pub proof fn image_has_words(transfer: Transfer, bytes: [u8], start: Int, size: 
 
   claim if has_words { bytes == part } by {
     prove every position in 0..bytes.size { bytes[position] == part[position] } by {
-      image_has_byte(transfer, 8 * start + position)
       loaded_word_has_bytes(bytes, position / 8 * 8)
     }
   }
@@ -199,7 +198,6 @@ pub proof fn image_has_words(transfer: Transfer, bytes: [u8], start: Int, size: 
     prove every at in 0..size {
       words.word_at(bytes, 8 * at) == transfer.new_word(start + at)
     } by {
-      loaded_word_has_bytes(bytes, 8 * at)
       prove every k in 0..8 {
         byte_of(bytes.load_le64(8 * at), k) == byte_of(transfer.new_word(start + at), k)
       } by {

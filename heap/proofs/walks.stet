@@ -100,7 +100,6 @@ pub proof fn make_a_layout(front: Walk, found: [Int], aside: [Int], far_end: Wal
   joined(front, found, far_end, more, [])
   all = found + more
   unfold front.has_placed(all, [], [])
-  prove every root in heap.roots { all.has(root) }
   prove every at in 0..all.size {
     child = heap.hottest_child(all[at])
     child == nowhere or all[..at + 1].has(child) or all.get(at + 1) == child

@@ -250,6 +250,4 @@ proof fn wave_was_filled(
       if mover.course.is_backward { start } else { end },
     )
   }
-
-  if mover.course.is_backward { prove mover.unfilled(saved[..first]) == (0, low) }
 }
