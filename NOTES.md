@@ -5,10 +5,21 @@
    child directly after its parent, and also sends seldom used branches to the far end. Here the
    first wins, since its only stated exception is a child that was already placed. Counts of zero
    are equal counts, so an object whose links were never followed still gets its first child.
-   Only its other children go to the far end. The price is that some unread objects lie between
-   hot chains.
+   Only its other children go to the far end. The price is that a whole unread chain can lie
+   between hot objects. Reading just the titles of 2,000 series, each with 39 episodes below its
+   first link, touches 2,250 lines after a hot-first collection and 1,001 after a breadth-first one.
+   The alternative is that an object with no samples has no hottest child.
 2. **What is a recorded visit?** Here it is a sampled follow of a link, so that recording costs no
    more than sampling does. A sample interval of 1 records every follow.
+3. **Which of two heavily used routes gets an object that both lead to?** Here the one that's placed
+   first does, even if the other is much hotter. So an index of episodes that's heavily used too,
+   and is a root before the catalog, takes the episodes out of their series. In one trial a series
+   then took 20 lines and not 16, and at worst every episode is torn from the next. The alternative
+   is that an object waits for its hottest parent, which would part it from its siblings.
+4. **Does the order of the far end matter?** Here it's depth first from the roots. So a newest-first
+   index that's a root before the catalog scatters the series that nobody has read, as badly as
+   breadth-first copying would. The alternative is to find where the unread chains start too, which
+   would take more passes over most of the heap.
 
 ## Rules that must always hold
 1. After a collection, everything that I can reach has the same bytes and the same links, and
@@ -34,5 +45,6 @@
   link that the search meets.
 - The far end has the remaining roots first, and then the branches that the front passed over.
 - A root with no heavily used link gets no special place, and may be at the far end.
-- Lines are counted from the start of the heap, which needn't be the start of a real cache line.
+- Lines are counted from the start of the heap, which needn't be the start of a real cache line and
+  usually isn't the start of a page.
 - `lines_after` can be larger than `lines_before`. The layout goes by heat, and not by the report.

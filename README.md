@@ -58,8 +58,9 @@ An `Object` from another heap or from before a collection panics if it's used, a
 ## The layout and the report
 - A link's **heat** is its count of samples. Each collection uses it and then halves it.
 - An object's **hottest child** goes directly after it, unless it was already placed. Equal heat is settled by field order, even when it's zero, so make your likeliest link the first.
-- The **front** has each live object that has a heavily used link, the targets of those links, and the hottest child of anything there. Everything else comes after `hot_bytes`. Both parts are laid out depth first, so a series that nobody has read stays in one piece too.
-- A **chain** goes on through heavily used links and hottest children. Each is laid out from its start, even if an index that nobody reads leads into its middle.
+- The **front** has each live object that has a heavily used link, the targets of those links, and the hottest child of anything there. Everything else comes after `hot_bytes`. Both parts are laid out depth first.
+- A **chain** in the front goes on through heavily used links and hottest children. Each is laid out from its start, even if an index that nobody reads leads into its middle.
+- Otherwise **a shared object goes with the first route that gets to it,** so list a catalog before its indexes, among the roots and among fields. A series that nobody has read then stays in one piece too.
 - Each sample is a **recorded visit**. It touches the link, the header of the link's object, and the header and bytes of the target. The report counts the distinct lines that the visits since the last collection touch, in the old layout and the new, and leaves freed objects out of both.
 
 ## The demo
@@ -88,7 +89,7 @@ These figures are from a virtual machine with four cores, at a quiet time. When 
 
 bench/main.stet compares the two orders on a similar catalog. Listing a series' 39 episodes takes 1.4 µs after breadth-first copying, and 0.3 µs after hot-first. Sampling adds about 1 ns to a follow.
 
-bench/unusual.stet times tiny heaps and random graphs. Collecting ten objects takes 2 µs. A random graph of 3 million objects takes 0.7 s hot first and 0.1 s breadth first, because its depth-first searches can't be shared among cores. An object that's larger than about 1/32 of the heap is usually copied twice.
+bench/unusual.stet times tiny heaps and random graphs. Collecting ten objects takes 2 µs. A random graph of 3 million objects takes 0.7 s hot first and 0.1 s breadth first, because its depth-first searches can't be shared among cores. A collection can take twice as long if nearly every link is heavily used, since one core finds and places the chains. An object that's larger than about 1/32 of the heap is usually copied twice.
 
 ### How it gets there
 - **A collection plans, and then copies.** The plan is a list of runs of objects that stay neighbors, so a layout that changes little is quick to copy (heap/runs.stet).
@@ -108,11 +109,12 @@ Of the other calls:
 - `allocate` and `allocate_with` fail exactly when the object wouldn't fit, and then change nothing. Otherwise they add one object with empty links and the right bytes, and every other object stays as it was.
 - `set_link` changes that one link, and resets its heat only if the target differs. A write to what `bytes` lends changes only those bytes.
 - `follow` returns what `peek` would, and never allocates. It may add 1 to that link's heat, and changes no other heat, no link's target and no object's bytes.
-- No link dangles.
+- No link dangles, and a heap keeps the options that it was given.
 
 views.stet defines the terms of these claims, and proved.stet has the one about paths. They rest on claims about each stage: that each survivor is planned exactly once (heap/hot_first.stet and heap/breadth_first.stet), that the outline gives a leaf's true size (heap/words.stet), that the forwarding table gives back each new address (heap/forwarding.stet), and that a run is saved before it's overwritten (heap/mover.stet). In that code, `is_sound` names what a claim takes for granted, and the lemmas are in the proofs/ folders.
 
 ### Where the proofs stop
+- They let a hottest child lie anywhere before its parent, so they alone don't keep a chain together.
 - They cover the calls that return. That a collection ends, and doesn't panic, is only tested.
 - They suppose that each `Object` was returned by this heap since its last collection. The stamp enforces that, unless two heaps' stamps happen to meet, for which the chance is about one in 2^62 for each collection that they've had.
 - They say nothing about time or memory.
@@ -121,8 +123,8 @@ views.stet defines the terms of these claims, and proved.stet has the one about 
 Every call checks that an `Object` has the heap's stamp, and that a field exists. Every collection checks that its forwarding table counted as many starts as there are runs, before it overwrites any object. The table's proof relies on that check.
 
 ### Only tested
-- The rest of the order: which objects go to the front and which to the far end, and where the children other than the hottest lie. So is the breadth-first order, and that the layout is the same on any number of cores.
-- The report's `live_objects`, `hot_bytes` and counts of lines.
+- The rest of the order: which objects go to the front and which to the far end, that each hot chain is laid out from its start, and where the children other than the hottest lie. So is the breadth-first order, and that the layout is the same on any number of cores.
+- The report's `live_objects`, `hot_bytes` and counts of lines, and the room that counting them takes.
 - Which follows are sampled, and how often.
 
-tests/model.tests checks the order and the report, along with the proved rules, against a plain version on generated graphs and catalogs, with the work divided as finely as in a large heap. test/broadcast.sh checks a catalog's answers on one core and on four. test/large.stet collects graphs of millions of objects, and slow/limits.stet, which is built and run by hand, collects the largest single objects. A heap of 16.6 GiB was tried once by hand, and one near 32 GiB hasn't been.
+tests/model.tests checks the order and the report, along with the proved rules, against a plain version on generated graphs and catalogs, with the work divided as finely as in a large heap. test/broadcast.sh checks a catalog's answers on one core and on four. test/large.stet collects graphs of millions of objects, and slow/limits.stet, which is built and run by hand, collects the largest single objects. A heap of 17 GiB was tried by hand. One near 32 GiB hasn't been, apart from the tables at its highest addresses.
