@@ -1,25 +1,7 @@
 # Notes
 
 ## Open questions about the spec
-1. **Which wins when an object's hottest child is itself seldom used?** The spec puts the hottest
-   child directly after its parent, and also sends seldom used branches to the far end. Here the
-   first wins, since its only stated exception is a child that was already placed. Counts of zero
-   are equal counts, so an object whose links were never followed still gets its first child.
-   Only its other children go to the far end. The price is that a whole unread chain can lie
-   between hot objects. Reading just the titles of 2,000 series, each with 39 episodes below its
-   first link, touches 2,250 lines after a hot-first collection and 1,001 after a breadth-first one.
-   The alternative is that an object with no samples has no hottest child.
-2. **What is a recorded visit?** Here it is a sampled follow of a link, so that recording costs no
-   more than sampling does. A sample interval of 1 records every follow.
-3. **Which of two heavily used routes gets an object that both lead to?** Here the one that's placed
-   first does, even if the other is much hotter. So an index of episodes that's heavily used too,
-   and is a root before the catalog, takes the episodes out of their series. In one trial a series
-   then took 20 lines and not 16, and at worst every episode is torn from the next. The alternative
-   is that an object waits for its hottest parent, which would part it from its siblings.
-4. **Does the order of the far end matter?** Here it's depth first from the roots. So a newest-first
-   index that's a root before the catalog scatters the series that nobody has read, as badly as
-   breadth-first copying would. The alternative is to find where the unread chains start too, which
-   would take more passes over most of the heap.
+None.
 
 ## Rules that must always hold
 1. After a collection, everything that I can reach has the same bytes and the same links, and
@@ -33,8 +15,18 @@
 7. A reference from another heap, or from before a collection, never reads or changes some other
    object.
 8. The layout and the report are the same on any number of cores.
+9. A handle gives me the object that I made it for, or nothing if it's weak and that object was
+   freed. It never gives another object.
+10. An object survives a collection exactly when a root or an unreleased strong handle leads to it.
+11. Weak handles, and strong ones that are passed over, change neither the layout nor the report.
 
 ## Other rules
+### Samples and the layout
+- The hottest child goes next even at zero heat. So an object whose links were never followed still
+  gets its first child, and only its other children go to the far end.
+- A recorded visit is a sampled follow.
+- Of two heavily used routes, the first placed gets a shared object, even if the other is hotter.
+- The far end is depth first from the roots.
 - Heat belongs to a field. Two fields that lead to the same child don't add up.
 - A link that's given another target loses its heat. Setting the same target again keeps it.
 - Following an empty link takes no sample, and doesn't count toward the next one.
@@ -48,3 +40,27 @@
 - Lines are counted from the start of the heap, which needn't be the start of a real cache line and
   usually isn't the start of a page.
 - `lines_after` can be larger than `lines_before`. The layout goes by heat, and not by the report.
+
+### Handles
+- Each handle is distinct, even for the same object. Reading one takes no sample, and doesn't count
+  toward the next.
+- In either order, a collection takes the strong handles oldest first. It passes over one whose
+  object the given roots or an older strong handle lead to. The others count as further roots, after
+  the given ones, and the layout and the report are just what that longer list of roots gives.
+- A weak handle becomes empty at the collection that frees its object, and never sooner. It's listed
+  as empty, and counted as unreleased, until it's released.
+- A handle's age goes by when it was made. So the empty ones are listed in the order in which they
+  were made, whichever collections emptied them.
+- Reading or releasing a released handle panics, however many have been made since. So does using
+  another heap's handle, or making one from an outdated or foreign Object.
+- Handles don't count toward used bytes or capacity, and their room grows with the most held at
+  once. Making, reading and releasing take constant time on average.
+
+### Duplicates
+- A duplicate has the same options, objects, offsets, heat, recorded visits and handles, and takes
+  the same samples given the same calls. Neither heap affects the other, and each treats the other's
+  Objects and handles as foreign.
+- Listing an outdated, released or foreign Object or handle panics. An empty handle may be listed,
+  and so may the same one twice.
+- A duplicate has the handles that weren't listed too. An unlisted strong one keeps its object alive
+  there for good, since nothing gives me its counterpart to release.
