@@ -8,6 +8,7 @@ part views, proofs/locality, proofs/collection
 import ./heap/breadth_first
 import ./heap/grain { Grain }
 import ./heap/graph { Graph }
+import ./heap/handles { Handles }
 import ./heap/hot_first
 import ./heap/lines
 import ./heap/mover
@@ -51,12 +52,17 @@ pub type Object { address: Address, stamp: Int }
 
 Object is Equal
 
+// Refers to an object of one heap across collections, until it's released. Using it after that, or
+// with another heap, is a panic. It can be copied, compared and used as a key.
+pub type Handle = handles.Handle
+
 // It's unique because a copy would share its stamp, and so accept Objects that it doesn't have.
 pub unique type ObjectHeap {
   options: Options,
   memory: Memory,
   sampler: Sampler,
   read_ahead: ReadAhead = ReadAhead.new(),
+  handles: Handles,
 
   // What its current Objects carry. It starts at random, and each collection adds 1.
   stamp: Int,
@@ -97,11 +103,13 @@ pub fn ObjectHeap.new(options: Options = Options {}) -> ObjectHeap uses Random {
   claim result.is_valid() and result.used_bytes() == 0 and result.options == options
   claim every object: Object { not result.has(object) }
 
+  stamp = Random.below(1 << 62)
   ObjectHeap {
     options,
     memory: Memory.new(),
     sampler: Sampler.new(options.sample_interval, options.seed),
-    stamp: Random.below(1 << 62),
+    handles: Handles.new(owner: stamp),
+    stamp,
     last_transfer: proof_only(
       Transfer { heap: Graph { memory: Memory {}, roots: [] }, survivors: [] }
     ),
@@ -259,8 +267,26 @@ pub fn ObjectHeap.set_link(edit self, object: Object, field: Int, target: Object
   proof one_link_changed(old self, self, object, field)
 }
 
-// Keeps what the roots can reach, and frees the rest. Each root is changed to refer to its object's
-// new place, and every other Object goes out of date.
+// Makes a handle that keeps the object alive, with all that it leads to, until it's released.
+pub fn ObjectHeap.strong_handle(edit self, object: Object) -> Handle {
+  @handles.add(:strong(@address(object)))
+}
+
+// Returns a current Object for a handle's object. It takes no sample.
+pub fn ObjectHeap.object_of(self, handle: Handle) -> Object? {
+  match @handles.target(handle) {
+    :strong(address) => @object_at(address)
+  }
+}
+
+// Ends a handle, and so every copy of it.
+pub fn ObjectHeap.release(edit self, handle: Handle) { @handles.release(handle) }
+
+// The handles that haven't been released.
+pub fn ObjectHeap.handle_count(self) -> Size { @handles.count() }
+
+// Keeps what the roots and the strong handles can reach, and frees the rest. Each root is changed
+// to refer to its object's new place, and every other Object goes out of date.
 pub fn ObjectHeap.collect(
   edit self,
   edit roots: [Object],
@@ -295,6 +321,7 @@ internal fn ObjectHeap.collect_with(
 
   // An outdated or foreign root has to be refused before anything moves.
   var addresses = roots.map(root => @address(root))
+  addresses.append(@handles.strong_objects())
   size_before = @used_bytes()
   spec is_sound = @can_collect(roots)
   spec heap = Graph { memory: @memory, roots: addresses }
@@ -312,10 +339,12 @@ internal fn ObjectHeap.collect_with(
 
   job: ProofOnly<Transfer> = proof_only(Transfer { heap, survivors: runs.all_objects(heap, plan) })
   proof unfold job.is_valid()
-  tally = mover.carry_out(edit @memory, edit addresses, plan, @options.line_size, grain, job)
+  (tally, table) =
+    mover.carry_out(edit @memory, edit addresses, plan, @options.line_size, grain, job)
+  @handles.forward(table, job)
   @stamp += 1
   @last_transfer = job
-  for index, address in addresses { roots[index] = @object_at(address) }
+  for index, address in addresses[..roots.size] { roots[index] = @object_at(address) }
   proof if is_sound { collection_is_right(old self, self, old roots, roots, order) }
   Report {
     live_objects: tally.objects,

@@ -140,6 +140,7 @@ type Use =
   | link_from
   | link_to
   | collect
+  | strong_handle
 
 // Gives an Object to one of the calls that take one.
 fn ObjectHeap.try_use(edit self, use: Use, object: Object, field: Int = 0) {
@@ -160,6 +161,7 @@ fn ObjectHeap.try_use(edit self, use: Use, object: Object, field: Int = 0) {
       var roots = [object]
       @collect(edit roots)
     }
+    :strong_handle => _ = @strong_handle(object)
   }
 }
 

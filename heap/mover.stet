@@ -24,7 +24,8 @@ const lookahead = 8
 // The survivors, and the lines that the recorded visits to them touch.
 pub data Tally { objects: Int, lines_before: Int, lines_after: Int }
 
-// Moves the runs, which have to hold all that the roots reach, and updates the roots.
+// Moves the runs, which have to hold all that the roots reach, and updates the roots. It also
+// returns the table of where the survivors went.
 pub fn carry_out(
   edit memory: Memory,
   edit roots: [Address],
@@ -32,12 +33,13 @@ pub fn carry_out(
   line_size: LineSize,
   grain: Grain,
   job: ProofOnly<Transfer>,
-) -> Tally {
+) -> (Tally, Forwarding) {
   spec is_sound = pieces.is_plan_for(job, old plan)
     and identical(job.heap.memory, old memory)
     and every root in old roots { job.survivors.has(root) }
   claim if is_sound {
     job.is_done_in(memory)
+      and result.1.is_for(job)
       and every index in 0..roots.size { roots[index] == job.new_address((old roots)[index]) }
   }
 
@@ -85,7 +87,7 @@ pub fn carry_out(
   memory.roles = proof_only(job.new_roles())
   (lines_before, lines_after) =
     parallel.both_complete(() => lines.count(before), () => lines.count(after))
-  Tally { objects, lines_before, lines_after }
+  (Tally { objects, lines_before, lines_after }, take mover.table)
 }
 
 fn move_outline(edit bits: Outline, all: [Piece], job: ProofOnly<Transfer>) {

@@ -1,0 +1,170 @@
+// What a program sees of handles. The numbered cases are the owner's.
+
+import sim
+import tasks
+import ../locality { Handle, Object, ObjectHeap, Options, Order, Report }
+
+fn panics(action: fn()) -> Bool {
+  tasks.isolated(action) catch tasks.StopReport(_) { return true }
+  false
+}
+
+fn new_heap() -> ObjectHeap { ObjectHeap.new(Options { sample_interval: 1 }) }
+
+fn ObjectHeap.leaf(edit self, name: Str = "leaf") -> Object {
+  @allocate_with(links: 0, bytes: name)
+}
+
+// Adds an object with a link to each child, and no bytes.
+fn ObjectHeap.parent_of(edit self, children: [Object?]) -> Object {
+  object = @allocate(links: children.size, bytes: 0)
+  for field, child in children { @set_link(object, field, child) }
+  object
+}
+
+fn ObjectHeap.collect_unrooted(edit self, order: Order = :hot_first) -> ignorable Report {
+  var roots = List<Object>()
+  @collect(edit roots, order)
+}
+
+fn ObjectHeap.held(self, handle: Handle) -> Object {
+  @object_of(handle) else panic("the handle is empty")
+}
+
+fn ObjectHeap.name_at(self, handle: Handle) -> Text { @bytes(@held(handle)).utf8_lossy() }
+fn ObjectHeap.offset_at(self, handle: Handle) -> Int { @offset(@held(handle)) }
+
+test "case 1: a strong handle keeps its object until it's released" {
+  order = each(Order.all)
+  var heap = new_heap()
+  _ = heap.leaf()
+  handle = heap.strong_handle(heap.leaf("Ezel"))
+  first = heap.collect_unrooted(order)
+  expect first.live_objects == 1 and first.freed_bytes == 16
+  for _ in 0..2 { heap.collect_unrooted(order) }
+  expect heap.name_at(handle) == "Ezel" and heap.offset_at(handle) == 0
+
+  heap.release(handle)
+  expect heap.collect_unrooted(order).live_objects == 0 and heap.handle_count() == 0
+}
+
+type Use = read | release
+
+fn ObjectHeap.try_use(edit self, use: Use, handle: Handle) {
+  match use {
+    :read => _ = @object_of(handle)
+    :release => @release(handle)
+  }
+}
+
+// Returns case 5's heap after its collection, its released handle, and those on Y, Z and X.
+fn after_a_release(order: Order) -> (ObjectHeap, Handle, List<Handle>) {
+  var heap = new_heap()
+  (x, y, z) = (heap.leaf("X"), heap.leaf("Y"), heap.leaf("Z"))
+  (released, on_y) = (heap.strong_handle(x), heap.strong_handle(y))
+  heap.release(released)
+  (on_z, on_x) = (heap.strong_handle(z), heap.strong_handle(x))
+  heap.collect_unrooted(order)
+  (heap, released, [on_y, on_z, on_x])
+}
+
+test "case 5: strong handles are taken oldest first, and a released one is refused" {
+  (order, use) = (each(Order.all), each(Use.all))
+  (heap, _, kept) = after_a_release(order)
+  expect kept.map(handle => heap.offset_at(handle)) == [0, 16, 32]
+
+  sim.allow_panics(1)
+  expect panics(() => {
+    var (again, its_released, _) = after_a_release(order)
+    again.try_use(use, its_released)
+  })
+}
+
+test "releasing an old handle doesn't let the newest go first" {
+  var heap = new_heap()
+  all = ["a", "b", "c", "d"].map(name => heap.strong_handle(heap.leaf(name)))
+  heap.release(all[0])
+  heap.collect_unrooted()
+  expect all[1..].map(handle => heap.offset_at(handle)) == [0, 16, 32]
+}
+
+test "each handle is distinct, and can be a key" {
+  var heap = new_heap(), other = new_heap()
+  object = heap.leaf()
+  (first, second) = (heap.strong_handle(object), heap.strong_handle(object))
+  foreign = other.strong_handle(other.leaf())
+  names = Map.of_pairs([(first, "first"), (second, "second"), (foreign, "foreign")])
+  expect heap.held(first) == object and heap.held(second) == object
+  heap.collect_unrooted()
+  expect names.size == 3 and names[first] == "first" and first != second
+}
+
+test "a released handle is refused, however many have been made since" {
+  (use, later, is_released) = (each(Use.all), each(0, 1, 300), each(false, true))
+  sim.allow_panics(1)
+  expect is_released == panics(() => {
+    var heap = new_heap()
+    object = heap.leaf()
+    handle = heap.strong_handle(object)
+    if is_released { heap.release(handle) }
+    for _ in 0..later { heap.release(heap.strong_handle(object)) }
+    _ = heap.strong_handle(object)
+    heap.try_use(use, handle)
+  })
+}
+
+test "another heap's handle is refused, even if the two heaps have had the same calls" {
+  (use, collections, is_foreign) = (each(Use.all), each(0, 1), each(false, true))
+  sim.allow_panics(1)
+  expect is_foreign == panics(() => {
+    var heap = new_heap(), other = new_heap()
+    (own, foreign) = (heap.strong_handle(heap.leaf()), other.strong_handle(other.leaf()))
+    for _ in 0..collections {
+      heap.collect_unrooted()
+      other.collect_unrooted()
+    }
+
+    heap.try_use(use, if is_foreign { foreign } else { own })
+  })
+}
+
+// The heat of a link after each of many follows, with a handle's whole life between each two.
+fn heats(uses_handles: Bool) -> List<Int> {
+  var heap = ObjectHeap.new(Options { sample_interval: 4 })
+  parent = heap.parent_of([heap.leaf()])
+  List.filled_by(100, _ => {
+    if uses_handles {
+      handle = heap.strong_handle(parent)
+      _ = heap.object_of(handle)
+      heap.release(handle)
+    }
+
+    _ = heap.follow(parent, 0)
+    heap.heat(parent, 0)
+  })
+}
+
+test "reading a handle takes no sample, and doesn't count toward the next" {
+  expect heats(uses_handles: true) == heats(uses_handles: false)
+}
+
+test "handles don't count toward used bytes or capacity" {
+  var heap = ObjectHeap.new(Options { capacity: 32 })
+  object = heap.leaf()
+  for _ in 0..100 { _ = heap.strong_handle(object) }
+  expect heap.used_bytes() == 16 and heap.handle_count() == 100
+  expect heap.leaf() succeeds
+}
+
+test "a steady turnover of handles needs no more room" {
+  var heap = new_heap()
+  object = heap.leaf()
+  var held = List.filled_by(100, _ => heap.strong_handle(object))
+  room = List.filled_by(2, _ => sim.bytes_allocated(() => {
+    for turn in 0..10_000 {
+      heap.release(replace(edit held[turn * 37 % 100], heap.strong_handle(object)))
+    }
+  }))
+
+  expect room[1] == 0
+}
