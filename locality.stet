@@ -6,6 +6,7 @@ pub module
 part views, proofs/locality, proofs/collection
 
 import ./heap/breadth_first
+import ./heap/further_roots
 import ./heap/grain { Grain }
 import ./heap/graph { Graph }
 import ./heap/handles { Handles }
@@ -287,6 +288,9 @@ pub fn ObjectHeap.handle_count(self) -> Size { @handles.count() }
 
 // Keeps what the roots and the strong handles can reach, and frees the rest. Each root is changed
 // to refer to its object's new place, and every other Object goes out of date.
+//
+// The strong handles count as further roots, oldest first, apart from those whose objects the roots
+// or an older strong handle lead to.
 pub fn ObjectHeap.collect(
   edit self,
   edit roots: [Object],
@@ -321,7 +325,7 @@ internal fn ObjectHeap.collect_with(
 
   // An outdated or foreign root has to be refused before anything moves.
   var addresses = roots.map(root => @address(root))
-  addresses.append(@handles.strong_objects())
+  further_roots.add(@memory, edit addresses, @handles.strong_objects())
   size_before = @used_bytes()
   spec is_sound = @can_collect(roots)
   spec heap = Graph { memory: @memory, roots: addresses }

@@ -20,6 +20,12 @@ pub fn Marks.new(heap_size: Size) -> Marks {
 
 pub fn Marks.prefetch(self, at: Int) { @bits.prefetch(at >> 6) }
 
+pub fn Marks.contains(self, object: Address) -> Bool {
+  claim result == @has(object)
+
+  (@bits[object >> 6] & (u64(1) << (object & 63))) != 0
+}
+
 // Marks an object, and returns false if it was already marked.
 pub fn Marks.add(edit self, object: Address) -> ignorable Bool {
   claim result == not (old self).has(object)

@@ -48,6 +48,62 @@ test "case 1: a strong handle keeps its object until it's released" {
   expect heap.collect_unrooted(order).live_objects == 0 and heap.handle_count() == 0
 }
 
+// Adds a chain of three objects, and returns its first two.
+fn ObjectHeap.chain(edit self) -> (Object, Object) {
+  second = @parent_of([@parent_of([none])])
+  (@parent_of([second]), second)
+}
+
+// Adds case 3's catalog, follows its first link twice, and returns K and B2.
+fn ObjectHeap.catalog(edit self) -> (Object, Object) {
+  ((a1, _), (b1, b2)) = (@chain(), @chain())
+  k = @parent_of([a1, b1])
+  for _ in 0..2 { _ = @follow(k, 0) }
+  (k, b2)
+}
+
+// The offsets of K, A1, A2, A3, B1, B2 and B3.
+fn ObjectHeap.catalog_offsets(self, k: Object) -> List<Int> {
+  var offsets: List<Int> = [@offset(k)]
+  for field in 0..2 {
+    var next = @peek(k, field)
+    while next is some(object) {
+      offsets.push(@offset(object))
+      next = @peek(object, 0)
+    }
+  }
+
+  offsets
+}
+
+const whole_chains: List<Int> = [0, 24, 40, 56, 72, 88, 104]
+
+test "case 3: a handle that the roots lead to is passed over" {
+  var heap = new_heap()
+  (k, b2) = heap.catalog()
+  if each(false, true) { _ = heap.strong_handle(b2) }
+  var roots = [k]
+  expect heap.collect(edit roots).hot_bytes == 72
+  expect heap.catalog_offsets(roots[0]) == whole_chains
+}
+
+test "case 3: a handle that an older one leads to is passed over" {
+  var heap = new_heap()
+  (k, b2) = heap.catalog()
+  (on_k, on_b2) = (heap.strong_handle(k), heap.strong_handle(b2))
+  expect heap.collect_unrooted().hot_bytes == 72
+  expect heap.catalog_offsets(heap.held(on_k)) == whole_chains and heap.offset_at(on_b2) == 88
+}
+
+test "case 4: a handle that only a newer one leads to is a root" {
+  var heap = new_heap()
+  (k, b2) = heap.catalog()
+  _ = heap.strong_handle(b2)
+  on_k = heap.strong_handle(k)
+  heap.collect_unrooted()
+  expect heap.catalog_offsets(heap.held(on_k)) == [0, 24, 40, 56, 104, 72, 88]
+}
+
 type Use = read | release
 
 fn ObjectHeap.try_use(edit self, use: Use, handle: Handle) {

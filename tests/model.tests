@@ -2,7 +2,7 @@
 
 import random
 import ../heap/grain { Grain }
-import ../locality { Object, ObjectHeap, Options, Order }
+import ../locality { Handle, Object, ObjectHeap, Options, Order }
 import ./plain { Edge, Graph, Node }
 
 // Large enough that the outline doesn't show every object's size.
@@ -15,14 +15,20 @@ type Step =
   | unlink(u8, u8)
   | follow(u8, u8, u8)
   | collect(List<u8>, Order)
+  | hold(u8)
+  | release(u8)
 
-// `objects` has the heap's object for each node that hasn't been freed.
+// An unreleased handle, and the node that it was made for.
+data Held { handle: Handle, id: Int }
+
+// `objects` has the heap's object for each node that hasn't been freed. `held` is oldest first.
 type Pair {
   options: Options,
   grain: Grain,
   heap: ObjectHeap,
   graph: Graph,
   objects: Map<Int, Object>,
+  held: List<Held> = [],
 }
 
 fn Pair.pick(self, number: u8) -> Int? { @objects.keys().get(Int(number) % max(@objects.size, 1)) }
@@ -50,7 +56,22 @@ fn Pair.apply(edit self, step: Step) {
       for _ in 0..=times % 4 { @follow(id, field) }
     }
     :collect(roots, order) => @collect(roots.filter_map(root => @pick(root)), order)
+    :hold(number) => if @pick(number) is some(id) { @hold(id) }
+    :release(number) => if not @held.is_empty() {
+      @heap.release(@held.remove(Int(number) % @held.size).handle)
+    }
   }
+
+  @expect_same_handles()
+}
+
+fn Pair.hold(edit self, id: Int) {
+  @held.push(Held { handle: @heap.strong_handle(@object(id)), id })
+}
+
+fn Pair.expect_same_handles(self) {
+  expect @heap.handle_count() == @held.size
+  for held in @held { expect @heap.object_of(held.handle) == @objects.get(held.id) }
 }
 
 fn Pair.allocate(edit self, links: Size, size: Size) -> Int {
@@ -84,7 +105,9 @@ fn Pair.offsets(self, ids: [Int]) -> Map<Int, Int> {
 }
 
 fn Pair.collect(edit self, root_ids: [Int], order: Order) {
-  live = @graph.live(root_ids)
+  held_ids = @held.map(held => held.id)
+  live = @graph.live(root_ids + held_ids)
+  all_roots = @graph.all_roots(root_ids, held_ids)
   size_before = @heap.used_bytes()
   lines_before = @graph.count_lines(@offsets(live), @options.line_size)
 
@@ -92,10 +115,13 @@ fn Pair.collect(edit self, root_ids: [Int], order: Order) {
   report = @heap.collect_with(edit roots, order, @grain)
   @objects.clear()
   for index, id in root_ids { @expect_same_graph(id, roots[index]) }
+  for held in copy @held {
+    @expect_same_graph(held.id, @heap.object_of(held.handle) else panic("a handle was emptied"))
+  }
 
   (layout, hot_count) = match order {
-    :hot_first => @graph.hot_first(root_ids, @options.hot_threshold)
-    :breadth_first => (@graph.breadth_first(root_ids), 0)
+    :hot_first => @graph.hot_first(all_roots, @options.hot_threshold)
+    :breadth_first => (@graph.breadth_first(all_roots), 0)
   }
 
   // The objects lie end to end, so no two were merged and nothing else was kept.
@@ -208,7 +234,7 @@ fn any_byte(edit rng: random.Rng) -> u8 { u8(rng.below(256)) }
 
 // Generated lists are too short to build much of a graph, so this grows one, links it densely and
 // browses it, several times over.
-fn busy_steps(edit rng: random.Rng) -> List<Step> {
+fn busy_steps(edit rng: random.Rng, has_handles: Bool) -> List<Step> {
   var steps = List<Step>()
   for _ in 0..4 {
     count = rng.between(1, 25)
@@ -226,8 +252,15 @@ fn busy_steps(edit rng: random.Rng) -> List<Step> {
       })
     }
 
+    if has_handles {
+      for _ in 0..rng.below(12) {
+        number = any_byte(edit rng)
+        steps.push(if rng.chance(0.6) { :hold(number) } else { :release(number) })
+      }
+    }
+
     order: Order = if rng.chance(0.2) { :breadth_first } else { :hot_first }
-    steps.push(:collect(rng.bytes(rng.between(1, 6)), order))
+    steps.push(:collect(rng.bytes(rng.between(if has_handles { 0 } else { 1 }, 6)), order))
   }
 
   steps
@@ -255,7 +288,7 @@ test "busy graphs agree with the plain version, whatever the options" (seed: Int
     line_size: [1, 8, 24, 64, 4096][rng.below(5)],
   }
 
-  steps = busy_steps(edit rng)
+  steps = busy_steps(edit rng, has_handles: each(false, true))
   run(options, Grain.for_heap(0), steps)
   run(options, fine_grain(edit rng), steps)
 }

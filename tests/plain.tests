@@ -28,6 +28,16 @@ fn Graph.search(self, id: Int, edit found: Set<Int>) {
   }
 }
 
+// The given roots, and then each held node that neither they nor an earlier held one leads to.
+pub fn Graph.all_roots(self, given: [Int], held: [Int]) -> List<Int> {
+  var roots = copy given
+  for index, id in held {
+    if not @live(given + held[..index]).has(id) { roots.push(id) }
+  }
+
+  roots
+}
+
 pub fn Graph.breadth_first(self, roots: [Int]) -> List<Int> {
   var order = Set.of(roots).keys(), next = 0
   while next < order.size {
