@@ -273,17 +273,28 @@ pub fn ObjectHeap.strong_handle(edit self, object: Object) -> Handle {
   @handles.add(:strong(@address(object)))
 }
 
-// Returns a current Object for a handle's object. It takes no sample.
+// Makes a handle that keeps nothing alive, and becomes empty at the collection that frees the
+// object.
+pub fn ObjectHeap.weak_handle(edit self, object: Object) -> Handle {
+  @handles.add(:weak(@address(object)))
+}
+
+// Returns a current Object for a handle's object, or none if the handle is empty. It takes no
+// sample.
 pub fn ObjectHeap.object_of(self, handle: Handle) -> Object? {
   match @handles.target(handle) {
-    :strong(address) => @object_at(address)
+    :strong(address) | :weak(address) => @object_at(address)
+    :empty => none
   }
 }
 
 // Ends a handle, and so every copy of it.
 pub fn ObjectHeap.release(edit self, handle: Handle) { @handles.release(handle) }
 
-// The handles that haven't been released.
+// The weak handles that are empty and haven't been released, in the order in which they were made.
+pub fn ObjectHeap.empty_handles(self) -> List<Handle> { @handles.empty_ones() }
+
+// The number of handles that haven't been released, empty ones included.
 pub fn ObjectHeap.handle_count(self) -> Size { @handles.count() }
 
 // Keeps what the roots and the strong handles can reach, and frees the rest. Each root is changed
@@ -343,6 +354,7 @@ internal fn ObjectHeap.collect_with(
 
   job: ProofOnly<Transfer> = proof_only(Transfer { heap, survivors: runs.all_objects(heap, plan) })
   proof unfold job.is_valid()
+  @handles.empty_freed(plan, @memory.size())
   (tally, table) =
     mover.carry_out(edit @memory, edit addresses, plan, @options.line_size, grain, job)
   @handles.forward(table, job)

@@ -141,6 +141,7 @@ type Use =
   | link_to
   | collect
   | strong_handle
+  | weak_handle
 
 // Gives an Object to one of the calls that take one.
 fn ObjectHeap.try_use(edit self, use: Use, object: Object, field: Int = 0) {
@@ -162,6 +163,7 @@ fn ObjectHeap.try_use(edit self, use: Use, object: Object, field: Int = 0) {
       @collect(edit roots)
     }
     :strong_handle => _ = @strong_handle(object)
+    :weak_handle => _ = @weak_handle(object)
   }
 }
 

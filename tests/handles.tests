@@ -48,6 +48,42 @@ test "case 1: a strong handle keeps its object until it's released" {
   expect heap.collect_unrooted(order).live_objects == 0 and heap.handle_count() == 0
 }
 
+test "case 2: a weak handle becomes empty at the collection that frees its object" {
+  var heap = new_heap()
+  (b, c) = (heap.leaf("B"), heap.leaf("C"))
+  a = heap.parent_of([b])
+  (on_c, on_b, on_a) = (heap.weak_handle(c), heap.weak_handle(b), heap.weak_handle(a))
+  for _ in 0..100 { _ = heap.follow(a, 0) }
+  heap.set_link(a, 0, none)
+  expect [on_c, on_b, on_a].map(handle => heap.held(handle)) == [c, b, a]
+  expect heap.empty_handles() == []
+
+  var roots = [a]
+  expect heap.collect(edit roots).freed_bytes == 32
+  expect heap.held(on_a) == roots[0] and heap.empty_handles() == [on_c, on_b]
+
+  for _ in 0..2 { _ = heap.leaf() }
+  expect heap.object_of(on_c) is none and heap.object_of(on_b) is none
+  heap.collect(edit roots)
+  expect heap.empty_handles() == [on_c, on_b]
+
+  heap.release(on_c)
+  expect heap.empty_handles() == [on_b] and heap.handle_count() == 2
+}
+
+test "empty handles are listed by when they were made, and not by when they were emptied" {
+  var heap = new_heap()
+  var roots = [heap.leaf()]
+  released = heap.weak_handle(roots[0])
+  (older, newer) = (heap.weak_handle(roots[0]), heap.weak_handle(heap.leaf()))
+  heap.collect(edit roots)
+  expect heap.empty_handles() == [newer]
+
+  heap.release(released)
+  heap.collect_unrooted()
+  expect heap.empty_handles() == [older, newer]
+}
+
 // Adds a chain of three objects, and returns its first two.
 fn ObjectHeap.chain(edit self) -> (Object, Object) {
   second = @parent_of([@parent_of([none])])
@@ -104,6 +140,16 @@ test "case 4: a handle that only a newer one leads to is a root" {
   expect heap.catalog_offsets(heap.held(on_k)) == [0, 24, 40, 56, 104, 72, 88]
 }
 
+type Kind = strong | weak | empty
+
+// Makes a handle on a new leaf.
+fn ObjectHeap.handle_of_kind(edit self, kind: Kind) -> Handle {
+  object = @leaf()
+  handle = if kind == :strong { @strong_handle(object) } else { @weak_handle(object) }
+  if kind == :empty { @collect_unrooted() }
+  handle
+}
+
 type Use = read | release
 
 fn ObjectHeap.try_use(edit self, use: Use, handle: Handle) {
@@ -136,6 +182,23 @@ test "case 5: strong handles are taken oldest first, and a released one is refus
   })
 }
 
+test "case 6: a strong handle can be made from what a weak one gives, until it's freed" {
+  var heap = new_heap()
+  q = heap.leaf("Q")
+  p = heap.parent_of([q])
+  (first, second, weak) = (heap.strong_handle(p), heap.strong_handle(p), heap.weak_handle(q))
+  heap.release(first)
+  heap.collect_unrooted()
+  expect heap.name_at(weak) == "Q" and heap.offset_at(weak) == 16
+
+  heap.release(second)
+  strong = heap.strong_handle(heap.held(weak))
+  expect heap.collect_unrooted().live_objects == 1
+  for handle in [weak, strong] {
+    expect heap.name_at(handle) == "Q" and heap.offset_at(handle) == 0
+  }
+}
+
 test "releasing an old handle doesn't let the newest go first" {
   var heap = new_heap()
   all = ["a", "b", "c", "d"].map(name => heap.strong_handle(heap.leaf(name)))
@@ -157,12 +220,13 @@ test "each handle is distinct, and can be a key" {
 
 test "a released handle is refused, however many have been made since" {
   (use, later, is_released) = (each(Use.all), each(0, 1, 300), each(false, true))
+  kind = each(Kind.all)
   sim.allow_panics(1)
   expect is_released == panics(() => {
     var heap = new_heap()
-    object = heap.leaf()
-    handle = heap.strong_handle(object)
+    handle = heap.handle_of_kind(kind)
     if is_released { heap.release(handle) }
+    object = heap.leaf()
     for _ in 0..later { heap.release(heap.strong_handle(object)) }
     _ = heap.strong_handle(object)
     heap.try_use(use, handle)
@@ -171,10 +235,11 @@ test "a released handle is refused, however many have been made since" {
 
 test "another heap's handle is refused, even if the two heaps have had the same calls" {
   (use, collections, is_foreign) = (each(Use.all), each(0, 1), each(false, true))
+  kind = each(Kind.all)
   sim.allow_panics(1)
   expect is_foreign == panics(() => {
     var heap = new_heap(), other = new_heap()
-    (own, foreign) = (heap.strong_handle(heap.leaf()), other.strong_handle(other.leaf()))
+    (own, foreign) = (heap.handle_of_kind(kind), other.handle_of_kind(kind))
     for _ in 0..collections {
       heap.collect_unrooted()
       other.collect_unrooted()

@@ -15,11 +15,11 @@ type Step =
   | unlink(u8, u8)
   | follow(u8, u8, u8)
   | collect(List<u8>, Order)
-  | hold(u8)
+  | hold(u8, Bool)
   | release(u8)
 
 // An unreleased handle, and the node that it was made for.
-data Held { handle: Handle, id: Int }
+data Held { handle: Handle, id: Int, is_strong: Bool }
 
 // `objects` has the heap's object for each node that hasn't been freed. `held` is oldest first.
 type Pair {
@@ -56,22 +56,24 @@ fn Pair.apply(edit self, step: Step) {
       for _ in 0..=times % 4 { @follow(id, field) }
     }
     :collect(roots, order) => @collect(roots.filter_map(root => @pick(root)), order)
-    :hold(number) => if @pick(number) is some(id) { @hold(id) }
+    :hold(number, is_strong) => if @pick(number) is some(id) { @hold(id, is_strong) }
     :release(number) => if not @held.is_empty() {
       @heap.release(@held.remove(Int(number) % @held.size).handle)
     }
   }
-
-  @expect_same_handles()
 }
 
-fn Pair.hold(edit self, id: Int) {
-  @held.push(Held { handle: @heap.strong_handle(@object(id)), id })
+fn Pair.hold(edit self, id: Int, is_strong: Bool) {
+  object = @object(id)
+  handle = if is_strong { @heap.strong_handle(object) } else { @heap.weak_handle(object) }
+  @held.push(Held { handle, id, is_strong })
 }
 
 fn Pair.expect_same_handles(self) {
   expect @heap.handle_count() == @held.size
   for held in @held { expect @heap.object_of(held.handle) == @objects.get(held.id) }
+  freed = @held.filter(held => not @objects.has(held.id))
+  expect @heap.empty_handles() == freed.map(held => held.handle)
 }
 
 fn Pair.allocate(edit self, links: Size, size: Size) -> Int {
@@ -105,7 +107,9 @@ fn Pair.offsets(self, ids: [Int]) -> Map<Int, Int> {
 }
 
 fn Pair.collect(edit self, root_ids: [Int], order: Order) {
-  held_ids = @held.map(held => held.id)
+  @expect_same_handles()
+  strong = @held.filter(held => held.is_strong)
+  held_ids = strong.map(held => held.id)
   live = @graph.live(root_ids + held_ids)
   all_roots = @graph.all_roots(root_ids, held_ids)
   size_before = @heap.used_bytes()
@@ -115,10 +119,11 @@ fn Pair.collect(edit self, root_ids: [Int], order: Order) {
   report = @heap.collect_with(edit roots, order, @grain)
   @objects.clear()
   for index, id in root_ids { @expect_same_graph(id, roots[index]) }
-  for held in copy @held {
+  for held in strong {
     @expect_same_graph(held.id, @heap.object_of(held.handle) else panic("a handle was emptied"))
   }
 
+  @expect_same_handles()
   (layout, hot_count) = match order {
     :hot_first => @graph.hot_first(all_roots, @options.hot_threshold)
     :breadth_first => (@graph.breadth_first(all_roots), 0)
@@ -253,9 +258,9 @@ fn busy_steps(edit rng: random.Rng, has_handles: Bool) -> List<Step> {
     }
 
     if has_handles {
-      for _ in 0..rng.below(12) {
+      for _ in 0..rng.below(16) {
         number = any_byte(edit rng)
-        steps.push(if rng.chance(0.6) { :hold(number) } else { :release(number) })
+        steps.push(if rng.chance(0.7) { :hold(number, rng.chance(0.6)) } else { :release(number) })
       }
     }
 
