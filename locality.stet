@@ -9,7 +9,7 @@ import ./heap/breadth_first
 import ./heap/further_roots
 import ./heap/grain { Grain }
 import ./heap/graph { Graph }
-import ./heap/handles { Handles }
+import ./heap/handle_table { Handles }
 import ./heap/hot_first
 import ./heap/lines
 import ./heap/mover
@@ -55,9 +55,10 @@ Object is Equal
 
 // Refers to an object of one heap across collections, until it's released. Using it after that, or
 // with another heap, is a panic. It can be copied, compared and used as a key.
-pub type Handle = handles.Handle
+pub type Handle = handle_table.Handle
 
 // It's unique because a copy would share its stamp, and so accept Objects that it doesn't have.
+// `duplicate` makes one with a stamp of its own.
 pub unique type ObjectHeap {
   options: Options,
   memory: Memory,
@@ -92,6 +93,9 @@ pub data Report {
   lines_after: Int,
 }
 
+// A duplicate of a heap, and its counterparts of the Objects and handles that were listed.
+pub data Duplicate { heap: ObjectHeap, objects: List<Object>, handles: List<Handle> }
+
 pub data Full { capacity: Int }
 
 Full is Shown {
@@ -104,7 +108,7 @@ pub fn ObjectHeap.new(options: Options = Options {}) -> ObjectHeap uses Random {
   claim result.is_valid() and result.used_bytes() == 0 and result.options == options
   claim every object: Object { not result.has(object) }
 
-  stamp = Random.below(1 << 62)
+  stamp = draw_stamp()
   ObjectHeap {
     options,
     memory: Memory.new(),
@@ -114,6 +118,31 @@ pub fn ObjectHeap.new(options: Options = Options {}) -> ObjectHeap uses Random {
     last_transfer: proof_only(
       Transfer { heap: Graph { memory: Memory {}, roots: [] }, survivors: [] }
     ),
+  }
+}
+
+fn draw_stamp() -> Int uses Random { Random.below(1 << 62) }
+
+// Makes a separate heap that's the same in every way, and goes on to take the same samples. Neither
+// accepts the other's Objects or handles, so list those that you'll need there. It has the unlisted
+// handles too, and the strong ones among them keep their objects alive.
+pub fn ObjectHeap.duplicate(self, objects: [Object] = [], handles: [Handle] = []) -> Duplicate
+    uses Random {
+  stamp = draw_stamp()
+  heap = ObjectHeap {
+    options: @options,
+    memory: @memory,
+    sampler: @sampler,
+    read_ahead: @read_ahead,
+    handles: @handles.duplicate(owner: stamp),
+    stamp,
+    last_transfer: @last_transfer,
+  }
+
+  Duplicate {
+    objects: objects.map(object => heap.object_at(@address(object))),
+    handles: handles.map(handle => @handles.counterpart(handle, heap.handles)),
+    heap,
   }
 }
 

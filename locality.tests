@@ -142,6 +142,7 @@ type Use =
   | collect
   | strong_handle
   | weak_handle
+  | duplicate
 
 // Gives an Object to one of the calls that take one.
 fn ObjectHeap.try_use(edit self, use: Use, object: Object, field: Int = 0) {
@@ -164,6 +165,7 @@ fn ObjectHeap.try_use(edit self, use: Use, object: Object, field: Int = 0) {
     }
     :strong_handle => _ = @strong_handle(object)
     :weak_handle => _ = @weak_handle(object)
+    :duplicate => _ = @duplicate([object])
   }
 }
 

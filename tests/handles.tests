@@ -1,8 +1,8 @@
-// What a program sees of handles. The numbered cases are the owner's.
+// What a program sees of handles and duplicates. The numbered cases are the owner's.
 
 import sim
 import tasks
-import ../locality { Handle, Object, ObjectHeap, Options, Order, Report }
+import ../locality { Duplicate, Full, Handle, Object, ObjectHeap, Options, Order, Report }
 
 fn panics(action: fn()) -> Bool {
   tasks.isolated(action) catch tasks.StopReport(_) { return true }
@@ -150,12 +150,13 @@ fn ObjectHeap.handle_of_kind(edit self, kind: Kind) -> Handle {
   handle
 }
 
-type Use = read | release
+type Use = read | release | duplicate
 
 fn ObjectHeap.try_use(edit self, use: Use, handle: Handle) {
   match use {
     :read => _ = @object_of(handle)
     :release => @release(handle)
+    :duplicate => _ = @duplicate(handles: [handle])
   }
 }
 
@@ -288,4 +289,88 @@ test "a steady turnover of handles needs no more room" {
   }))
 
   expect room[1] == 0
+}
+
+test "case 7: a duplicate can be collected in the other order" {
+  var heap = new_heap()
+  (k, b2) = heap.catalog()
+  handle = heap.strong_handle(b2)
+  var twin = heap.duplicate([k], [handle])
+  twin_report = twin.heap.collect(edit twin.objects, :breadth_first)
+  expect twin.heap.catalog_offsets(twin.objects[0]) == [0, 24, 56, 88, 40, 72, 104]
+  expect twin.heap.offset_at(twin.handles[0]) == 72
+  expect heap.heat(k, 0) == 2
+
+  var roots = [k]
+  report = heap.collect(edit roots)
+  expect heap.catalog_offsets(roots[0]) == whole_chains
+  expect report.lines_before == twin_report.lines_before and report.lines_before > 0
+}
+
+test "case 7: a heap and its duplicate refuse each other's Objects and handles" {
+  (user, owner) = (each(0, 1), each(0, 1))
+  (collections, is_handle) = (each(0, 1), each(false, true))
+  sim.allow_panics(1)
+  expect (user != owner) == panics(() => {
+    var heap = new_heap()
+    (k, b2) = heap.catalog()
+    handles = [heap.strong_handle(b2)]
+    twin = heap.duplicate([k], handles)
+    var both = [Duplicate { heap, objects: [k], handles }, twin]
+    for edit one in both {
+      for _ in 0..collections { one.heap.collect(edit one.objects) }
+    }
+
+    if is_handle {
+      _ = both[user].heap.object_of(both[owner].handles[0])
+    } else {
+      _ = both[user].heap.offset(both[owner].objects[0])
+    }
+  })
+}
+
+test "a duplicate has every handle, listed or not, and gives counterparts in the order asked" {
+  var heap = new_heap()
+  _ = heap.strong_handle(heap.leaf("unlisted"))
+  (_, empty) = (heap.handle_of_kind(:empty), heap.handle_of_kind(:empty))
+  (x, y) = (heap.leaf("X"), heap.leaf("Y"))
+  weak = heap.weak_handle(x)
+  var twin = heap.duplicate([y, x, y], [weak, empty, weak])
+  expect twin.objects.map(object => twin.heap.offset(object)) == [32, 16, 32]
+  expect twin.heap.held(twin.handles[0]) == twin.objects[1] and twin.handles[2] == twin.handles[0]
+  expect twin.heap.handle_count() == 4 and twin.heap.empty_handles()[1..] == [twin.handles[1]]
+  expect twin.heap.collect_unrooted().live_objects == 1
+}
+
+test "neither a heap nor its duplicate affects the other" {
+  var heap = ObjectHeap.new(Options { sample_interval: 1, capacity: 48 })
+  child = heap.leaf("child")
+  objects = [heap.parent_of([child]), child]
+  handles = [heap.strong_handle(child)]
+  twin = heap.duplicate(objects, handles)
+  var both = [Duplicate { heap, objects, handles }, twin]
+  changed = each(0, 1)
+  edit one = both[changed]
+  _ = one.heap.follow(one.objects[0], 0)
+  one.heap.bytes(one.objects[1]).fill(0)
+  one.heap.release(one.handles[0])
+  _ = one.heap.leaf()
+  expect one.heap.leaf() fails Full { capacity: 48 }
+  one.heap.collect_unrooted()
+
+  other = both[1 - changed]
+  expect other.heap.used_bytes() == 32 and other.heap.heat(other.objects[0], 0) == 0
+  expect other.heap.name_at(other.handles[0]) == "child"
+}
+
+test "a duplicate goes on to take the same samples" (seed: Int, earlier: u8) {
+  var heap = ObjectHeap.new(Options { sample_interval: 8, seed })
+  parent = heap.parent_of([heap.leaf()])
+  for _ in 0..earlier { _ = heap.follow(parent, 0) }
+  var twin = heap.duplicate([parent])
+  for _ in 0..200 {
+    _ = heap.follow(parent, 0)
+    _ = twin.heap.follow(twin.objects[0], 0)
+    expect twin.heap.heat(twin.objects[0], 0) == heap.heat(parent, 0)
+  }
 }

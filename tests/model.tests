@@ -2,7 +2,7 @@
 
 import random
 import ../heap/grain { Grain }
-import ../locality { Handle, Object, ObjectHeap, Options, Order }
+import ../locality { Duplicate, Handle, Object, ObjectHeap, Options, Order }
 import ./plain { Edge, Graph, Node }
 
 // Large enough that the outline doesn't show every object's size.
@@ -17,6 +17,7 @@ type Step =
   | collect(List<u8>, Order)
   | hold(u8, Bool)
   | release(u8)
+  | duplicate
 
 // An unreleased handle, and the node that it was made for.
 data Held { handle: Handle, id: Int, is_strong: Bool }
@@ -60,6 +61,20 @@ fn Pair.apply(edit self, step: Step) {
     :release(number) => if not @held.is_empty() {
       @heap.release(@held.remove(Int(number) % @held.size).handle)
     }
+    :duplicate => self = @duplicate()
+  }
+}
+
+fn Pair.duplicate(self) -> Pair {
+  Duplicate { heap, objects, handles } =
+    take @heap.duplicate(@objects.values(), @held.map(held => held.handle))
+  Pair {
+    options: @options,
+    grain: @grain,
+    heap,
+    graph: @graph,
+    objects: Map.of_pairs(List.filled_by(objects.size, at => (@objects.key_at(at), objects[at]))),
+    held: List.filled_by(handles.size, at => Held { ..@held[at], handle: handles[at] }),
   }
 }
 
@@ -262,6 +277,8 @@ fn busy_steps(edit rng: random.Rng, has_handles: Bool) -> List<Step> {
         number = any_byte(edit rng)
         steps.push(if rng.chance(0.7) { :hold(number, rng.chance(0.6)) } else { :release(number) })
       }
+
+      if rng.chance(0.3) { steps.push(:duplicate) }
     }
 
     order: Order = if rng.chance(0.2) { :breadth_first } else { :hot_first }

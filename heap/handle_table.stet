@@ -39,6 +39,15 @@ pub fn Handles.release(edit self, handle: Handle) {
   @targets.swap_remove(handle.serial)
 }
 
+// The same handles, for another heap.
+pub fn Handles.duplicate(self, owner: Int) -> Handles { Handles { ..self, owner } }
+
+// What one of this table's handles is called in a duplicate.
+pub fn Handles.counterpart(self, handle: Handle, duplicate: Handles) -> Handle {
+  _ = @target(handle)
+  Handle { ..handle, owner: duplicate.owner }
+}
+
 // The objects of the strong handles, oldest first.
 pub fn Handles.strong_objects(self) -> List<Address> {
   var found = @targets.filter_map((serial, target) => {
