@@ -2,7 +2,7 @@
 
 import random
 import ../heap/grain { Grain }
-import ../locality { Duplicate, Handle, Object, ObjectHeap, Options, Order }
+import ../locality { Duplicate, Handle, Object, ObjectHeap, Options, Order, Report }
 import ./plain { Edge, Graph, Node }
 
 // Large enough that the outline doesn't show every object's size.
@@ -78,6 +78,8 @@ fn Pair.duplicate(self) -> Pair {
   }
 }
 
+fn Pair.strong(self) -> List<Held> { @held.filter(held => held.is_strong) }
+
 fn Pair.hold(edit self, id: Int, is_strong: Bool) {
   object = @object(id)
   handle = if is_strong { @heap.strong_handle(object) } else { @heap.weak_handle(object) }
@@ -121,9 +123,9 @@ fn Pair.offsets(self, ids: [Int]) -> Map<Int, Int> {
   Map.of(ids, id => (id, @heap.offset(@object(id))))
 }
 
-fn Pair.collect(edit self, root_ids: [Int], order: Order) {
+fn Pair.collect(edit self, root_ids: [Int], order: Order) -> ignorable Report {
   @expect_same_handles()
-  strong = @held.filter(held => held.is_strong)
+  strong = @strong()
   held_ids = strong.map(held => held.id)
   live = @graph.live(root_ids + held_ids)
   all_roots = @graph.all_roots(root_ids, held_ids)
@@ -152,7 +154,7 @@ fn Pair.collect(edit self, root_ids: [Int], order: Order) {
   }
 
   expect @heap.used_bytes() == end
-  expect report == locality.Report {
+  expect report == Report {
     live_objects: live.size,
     live_bytes: live.sum(id => @graph.nodes[id].size()),
     freed_bytes: size_before - end,
@@ -166,6 +168,8 @@ fn Pair.collect(edit self, root_ids: [Int], order: Order) {
   for id, object in @objects {
     for field, edge in @graph.nodes[id].edges { expect @heap.heat(object, field) == edge.heat }
   }
+
+  report
 }
 
 // Walks both graphs together, and finds each node's new object on the way.
@@ -351,4 +355,23 @@ test "a catalog that's browsed and corrected agrees with the plain version" (see
     for episode in rng.sample(episodes, 2) { _ = pair.add_child(episode, 1, 0, rng.below(40)) }
     pair.collect([catalog], :hot_first)
   }
+}
+
+// This compares the heap with itself, so it holds whatever the plain version makes of handles.
+test "weak handles, and strong ones on what's kept anyway, change no layout or report" (seed: Int) {
+  var rng = random.new(seed)
+  var pair = Pair.new(Options { sample_interval: 1 }, fine_grain(edit rng))
+  steps = busy_steps(edit rng, has_handles: true)
+  for step in steps[..steps.size - 1] { pair.apply(step) }
+  root_ids = rng.sample(pair.objects.keys(), min(rng.below(3), pair.objects.size))
+  kept = pair.graph.live(root_ids + pair.strong().map(held => held.id))
+
+  var crowded = pair.duplicate()
+  for id in rng.sample(pair.objects.keys(), pair.objects.size) {
+    crowded.hold(id, is_strong: kept.has(id) and rng.chance(0.5))
+  }
+
+  order = each(Order.all)
+  expect crowded.collect(root_ids, order) == pair.collect(root_ids, order)
+  expect crowded.offsets(kept) == pair.offsets(kept)
 }
