@@ -74,6 +74,13 @@ pub unique type ObjectHeap {
 }
   claim every pub method except [bytes] { @options == old @options }
 
+  // A released handle never comes back.
+  claim every pub method except [bytes] {
+    every handle: Handle {
+      if (old self).has_released(handle) { @has_released(handle) }
+    }
+  }
+
 // How a collection arranges the survivors. Breadth first ignores the samples, and is there to
 // compare with.
 pub type Order = hot_first | breadth_first
@@ -107,6 +114,7 @@ Full is Shown {
 pub fn ObjectHeap.new(options: Options = Options {}) -> ObjectHeap uses Random {
   claim result.is_valid() and result.used_bytes() == 0 and result.options == options
   claim every object: Object { not result.has(object) }
+  claim result.handle_count() == 0 and every handle: Handle { result.referent(handle) is none }
 
   stamp = draw_stamp()
   ObjectHeap {
@@ -128,6 +136,14 @@ fn draw_stamp() -> Int uses Random { Random.below(1 << 62) }
 // handles too, and the strong ones among them keep their objects alive.
 pub fn ObjectHeap.duplicate(self, objects: [Object] = [], handles: [Handle] = []) -> Duplicate
     uses Random {
+  claim result.heap.is_duplicate_of(self)
+  claim result.objects == objects.map(object => result.heap.counterpart(object))
+  claim result.handles == handles.map(handle => result.heap.handle_counterpart(handle))
+
+  // It returns only if all that was listed is current.
+  claim every object in objects { object.stamp == @stamp }
+  claim every handle in handles { @referent(handle) is not none }
+
   stamp = draw_stamp()
   heap = ObjectHeap {
     options: @options,
@@ -299,18 +315,27 @@ pub fn ObjectHeap.set_link(edit self, object: Object, field: Int, target: Object
 
 // Makes a handle that keeps the object alive, with all that it leads to, until it's released.
 pub fn ObjectHeap.strong_handle(edit self, object: Object) -> Handle {
+  claim @has_added_handle(old self, result, :strong(object))
+  claim if (old self).is_valid() and (old self).has(object) { @is_valid() }
+
   @handles.add(:strong(@address(object)))
 }
 
 // Makes a handle that keeps nothing alive, and becomes empty at the collection that frees the
 // object.
 pub fn ObjectHeap.weak_handle(edit self, object: Object) -> Handle {
+  claim @has_added_handle(old self, result, :weak(object))
+  claim if (old self).is_valid() and (old self).has(object) { @is_valid() }
+
   @handles.add(:weak(@address(object)))
 }
 
 // Returns a current Object for a handle's object, or none if the handle is empty. It takes no
 // sample.
 pub fn ObjectHeap.object_of(self, handle: Handle) -> Object? {
+  claim @referent(handle) is some(referent) and result == referent.object()
+  claim if @is_valid() and result is some(object) { @has(object) }
+
   match @handles.target(handle) {
     :strong(address) | :weak(address) => @object_at(address)
     :empty => none
@@ -318,10 +343,21 @@ pub fn ObjectHeap.object_of(self, handle: Handle) -> Object? {
 }
 
 // Ends a handle, and so every copy of it.
-pub fn ObjectHeap.release(edit self, handle: Handle) { @handles.release(handle) }
+pub fn ObjectHeap.release(edit self, handle: Handle) {
+  claim (old self).referent(handle) is not none and @has_released(handle)
+  claim @has_set(old self, handle, none) and @handle_count() == (old self).handle_count() - 1
+  claim if (old self).is_valid() { @is_valid() }
+
+  @handles.release(handle)
+}
 
 // The weak handles that are empty and haven't been released, in the order in which they were made.
-pub fn ObjectHeap.empty_handles(self) -> List<Handle> { @handles.empty_ones() }
+pub fn ObjectHeap.empty_handles(self) -> List<Handle> {
+  claim every handle: Handle { result.has(handle) == (@referent(handle) == :empty) }
+  claim result.strictly_sorted((a, b) => a.is_older_than(b))
+
+  @handles.empty_ones()
+}
 
 // The number of handles that haven't been released, empty ones included.
 pub fn ObjectHeap.handle_count(self) -> Size { @handles.count() }
@@ -359,17 +395,18 @@ internal fn ObjectHeap.collect_with(
     @is_collection_of(old self, old roots, roots, order)
   }
 
-  claim @stamp == old @stamp + 1
+  claim @stamp == old @stamp + 1 and @handles.has_handles_of(old @handles)
   claim result.live_bytes == @used_bytes()
     and result.freed_bytes == (old self).used_bytes() - @used_bytes()
 
   // An outdated or foreign root has to be refused before anything moves.
   var addresses = roots.map(root => @address(root))
-  further_roots.add(@memory, edit addresses, @handles.strong_objects())
+  held = @handles.strong_objects()
+  further_roots.add(@memory, edit addresses, held)
   size_before = @used_bytes()
   spec is_sound = @can_collect(roots)
   spec heap = Graph { memory: @memory, roots: addresses }
-  prove identical(heap, @graph(roots)) and if is_sound { heap.is_valid() }
+  proof if is_sound { roots_are_chosen(self, roots, held, heap) }
 
   var hot_size = 0
   plan: List<List<Run>> = match order {
@@ -383,7 +420,9 @@ internal fn ObjectHeap.collect_with(
 
   job: ProofOnly<Transfer> = proof_only(Transfer { heap, survivors: runs.all_objects(heap, plan) })
   proof unfold job.is_valid()
-  @handles.empty_freed(plan, @memory.size())
+  proof if is_sound { held_ones_survive(self, roots, job) }
+  @handles.empty_freed(plan, @memory.size(), job)
+  proof if is_sound { handle_table.the_rest_survive(old @handles, @handles, job) }
   (tally, table) =
     mover.carry_out(edit @memory, edit addresses, plan, @options.line_size, grain, job)
   @handles.forward(table, job)

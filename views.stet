@@ -6,7 +6,7 @@ part of locality
 pub spec data View { bytes: List<u8>, links: List<Object?>, heats: List<Int> }
 
 // A new heap is valid, and every call keeps it so if it's given objects that it has.
-pub spec fn ObjectHeap.is_valid(self) -> Bool { @memory.is_valid() }
+pub spec fn ObjectHeap.is_valid(self) -> Bool { @memory.is_valid() and @handles.are_in(@memory) }
 
 // It has each Object that it has returned since its last collection.
 pub spec fn ObjectHeap.has(self, object: Object) -> Bool {
@@ -26,6 +26,65 @@ spec fn ObjectHeap.target_of(self, link: words.Link) -> Object? {
   if link.is_empty() { none } else { Object { address: link.target(), stamp: @stamp } }
 }
 
+pub spec type Referent = strong(Object) | weak(Object) | empty
+
+// What a handle refers to, or none if it's released or foreign.
+pub spec fn ObjectHeap.referent(self, handle: Handle) -> Referent? {
+  match try @handles.find(handle) {
+    :strong(address) => Referent.strong(@object_at(address))
+    :weak(address) => Referent.weak(@object_at(address))
+    :empty => Referent.empty
+  }
+}
+
+pub spec fn Referent.object(self) -> Object? {
+  match self {
+    :strong(object) | :weak(object) => object
+    :empty => none
+  }
+}
+
+// Whether it has ever given out the handle, which may since have been released.
+pub spec fn ObjectHeap.has_made(self, handle: Handle) -> Bool { @handles.has_made(handle) }
+
+pub spec fn ObjectHeap.has_released(self, handle: Handle) -> Bool {
+  @has_made(handle) and @referent(handle) is none
+}
+
+pub spec fn ObjectHeap.has_same_handles(self, before: ObjectHeap) -> Bool {
+  @handle_count() == before.handle_count()
+    and every handle: Handle { @referent(handle) == before.referent(handle) }
+}
+
+// It's as it was before, except for what one handle refers to.
+pub spec fn ObjectHeap.has_set(
+  self,
+  before: ObjectHeap,
+  handle: Handle,
+  referent: Referent?,
+) -> Bool {
+  identical(self, ObjectHeap { ..before, handles: @handles })
+    and @referent(handle) == referent
+    and every other: Handle {
+      other == handle or @referent(other) == before.referent(other)
+    }
+}
+
+// It's as it was before, apart from one handle that's newer than every other it has made.
+pub spec fn ObjectHeap.has_added_handle(
+  self,
+  before: ObjectHeap,
+  handle: Handle,
+  referent: Referent,
+) -> Bool {
+  @has_set(before, handle, referent)
+    and @handle_count() == before.handle_count() + 1
+    and @has_made(handle)
+    and every other: Handle {
+      if before.has_made(other) { other.is_older_than(handle) }
+    }
+}
+
 // It's as it was before, apart from one new object with these bytes and so many empty links.
 pub spec fn ObjectHeap.has_added(
   self,
@@ -36,6 +95,7 @@ pub spec fn ObjectHeap.has_added(
 ) -> Bool {
   added = @view(object)
   @is_valid()
+    and @has_same_handles(before)
     and not before.has(object)
     and added.bytes == bytes
     and added.links.size == links
@@ -50,6 +110,7 @@ pub spec fn ObjectHeap.has_added(
 // It's as it was before, except that one object now has this view.
 pub spec fn ObjectHeap.has_changed(self, before: ObjectHeap, object: Object, view: View) -> Bool {
   @is_valid()
+    and @has_same_handles(before)
     and @view(object) == view
     and (every other: Object { @has(other) == before.has(other) })
     and every other: Object {
@@ -63,11 +124,17 @@ pub proof fn bytes_are_in_view(heap: ObjectHeap, object: Object) {
   claim if heap.is_valid() and heap.has(object) { heap.bytes(object) == heap.view(object).bytes }
 }
 
-// Whether just this many links lead from a root to the object. Heat and samples play no part.
+// Whether the object is a root, or an unreleased strong handle refers to it.
+pub spec fn ObjectHeap.is_held(self, roots: [Object], object: Object) -> Bool {
+  roots.has(object) or any handle: Handle { @referent(handle) == :strong(object) }
+}
+
+// Whether just this many links lead to the object from one that's held. Heat, samples and weak
+// handles play no part.
 pub spec fn ObjectHeap.leads_to(self, roots: [Object], object: Object, steps: Int) -> Bool {
   decreases steps
 
-  if steps <= 0 { return roots.has(object) }
+  if steps <= 0 { return @is_held(roots, object) }
   any parent: Object {
     @leads_to(roots, parent, steps - 1) and @view(parent).links.has(object)
   }
@@ -95,7 +162,7 @@ pub spec fn ObjectHeap.moved(self, object: Object) -> Object {
   Object { address: @last_transfer.new_address(object.address), stamp: @stamp }
 }
 
-// Each object that the roots reached has the same bytes, and the same links with half their heat.
+// Each object that was reached has the same bytes, and the same links with half their heat.
 pub spec fn ObjectHeap.keeps_values(self, before: ObjectHeap, roots: [Object]) -> Bool {
   every object: Object {
     if before.reaches(roots, object) {
@@ -130,6 +197,18 @@ pub spec fn ObjectHeap.keeps_nothing_else(self, before: ObjectHeap, roots: [Obje
   every object: Object {
     if @has(object) {
       any was: Object { before.reaches(roots, was) and @moved(was) == object }
+    }
+  }
+}
+
+// Each handle has moved with its object. A weak one is empty just if that object wasn't reached.
+pub spec fn ObjectHeap.keeps_handles(self, before: ObjectHeap, roots: [Object]) -> Bool {
+  @handle_count() == before.handle_count() and every handle: Handle {
+    @referent(handle) == match before.referent(handle) {
+      some(:strong(object)) => some(Referent.strong(@moved(object)))
+      some(:weak(object)) if before.reaches(roots, object) => some(Referent.weak(@moved(object)))
+      some(:weak(_) | :empty) => some(Referent.empty)
+      none => none
     }
   }
 }
@@ -174,5 +253,32 @@ pub spec fn ObjectHeap.is_collection_of(
     and @keeps_values(before, old_roots)
     and @keeps_sharing(before, old_roots)
     and @keeps_nothing_else(before, old_roots)
+    and @keeps_handles(before, old_roots)
     and (order != :hot_first or @has_hottest_next(before, old_roots))
+}
+
+// What a duplicate calls one of the original's Objects, or one of its handles.
+pub spec fn ObjectHeap.counterpart(self, object: Object) -> Object { @object_at(object.address) }
+
+pub spec fn ObjectHeap.handle_counterpart(self, handle: Handle) -> Handle {
+  @handles.adopted(handle)
+}
+
+// Its memory, which holds the heat and the recorded visits too, and its sampler are the original's.
+// It has the same number of handles, and each refers to the counterpart of the original's object.
+pub spec fn ObjectHeap.is_duplicate_of(self, original: ObjectHeap) -> Bool {
+  @options == original.options
+    and identical(@memory, original.memory)
+    and identical(@sampler, original.sampler)
+    and @is_valid() == original.is_valid()
+    and @handle_count() == original.handle_count()
+    and every handle: Handle {
+      now = @referent(@handle_counterpart(handle))
+      match original.referent(handle) {
+        some(:strong(object)) => now == :strong(@counterpart(object))
+        some(:weak(object)) => now == :weak(@counterpart(object))
+        some(:empty) => now == :empty
+        none => now is none or not original.has_made(handle)
+      }
+    }
 }

@@ -136,3 +136,36 @@ proof fn reached_is_live(graph: Graph, object: Int, steps: Steps) {
     graph.reaches(object, steps.count)
   claim graph.is_live(object)
 }
+
+// The survivors leave out nothing that's live.
+pub proof fn live_is_listed(graph: Graph, survivors: [Int], object: Int) {
+  require graph.has_survivors(survivors), graph.is_live(object)
+  claim survivors.has(object)
+
+  unfold graph.is_live(object)
+  prove every steps: Steps {
+    if graph.reaches(object, steps.count) { survivors.has(object) }
+  } by {
+    path_is_listed(graph, survivors, object, steps.count)
+  }
+}
+
+proof fn path_is_listed(graph: Graph, survivors: [Int], object: Int, steps: Int) {
+  require graph.has_survivors(survivors),
+    graph.memory.is_valid(),
+    graph.memory.is_object(object),
+    graph.reaches(object, steps)
+  decreases steps
+  claim survivors.has(object)
+
+  words.size_facts(graph.memory)
+  if steps > 0 {
+    prove every parent in 0..graph.memory.roles.size {
+      if graph.memory.is_object(parent) and graph.reaches(parent, steps - 1) {
+        survivors.has(parent)
+      }
+    } by {
+      path_is_listed(graph, survivors, parent, steps - 1)
+    }
+  }
+}

@@ -6,14 +6,58 @@ spec fn ObjectHeap.can_collect(self, roots: [Object]) -> Bool {
   @is_valid() and every root in roots { @has(root) }
 }
 
-spec fn ObjectHeap.graph(self, roots: [Object]) -> Graph {
-  Graph { memory: @memory, roots: roots.map(root => Int(root.address)) }
+// The graph's roots are all held, and they lead to all the others that are.
+spec fn ObjectHeap.has_graph(self, roots: [Object], links: Graph) -> Bool {
+  identical(links.memory, @memory)
+    and links.is_valid()
+    and (every at in links.roots {
+      0 <= at <= nowhere and @is_held(roots, @object_at(Address(at)))
+    })
+    and every object: Object {
+      if @is_held(roots, object) { object.stamp == @stamp and links.is_live(object.address) }
+    }
+}
+
+proof fn roots_are_chosen(heap: ObjectHeap, roots: [Object], held: [Address], links: Graph) {
+  require heap.can_collect(roots), identical(links.memory, heap.memory), links.are_live(held)
+  require links.roots
+    == further_roots.extended(heap.memory, roots.map(root => Int(root.address)), held)
+  require every at in held { heap.handles.keeps(at) }
+  require every handle: Handle {
+    if heap.handles.find(handle) is some(:strong(at)) { held.has(at) }
+  }
+
+  claim heap.has_graph(roots, links)
+
+  graph.roots_are_live(links)
+}
+
+proof fn held_ones_survive(heap: ObjectHeap, roots: [Object], job: Transfer) {
+  require heap.has_graph(roots, job.heap), job.is_valid()
+  claim every object: Object {
+    if heap.is_held(roots, object) { job.survivors.has(object.address) }
+  }
+
+  claim every handle: Handle {
+    if heap.handles.find(handle) is some(:strong(at)) { job.survivors.has(at) }
+  }
+
+  unfold job.is_valid()
+  prove every object: Object {
+    if heap.is_held(roots, object) { job.survivors.has(object.address) }
+  } by {
+    graph.live_is_listed(job.heap, job.survivors, object.address)
+  }
+
+  prove every handle: Handle {
+    if heap.handles.find(handle) is some(:strong(at)) { heap.is_held(roots, heap.object_at(at)) }
+  }
 }
 
 // The heap's last transfer began from this heap and these roots, and is done.
 spec fn ObjectHeap.has_transferred(self, before: ObjectHeap, roots: [Object]) -> Bool {
   before.can_collect(roots)
-    and identical(@last_transfer.heap, before.graph(roots))
+    and before.has_graph(roots, @last_transfer.heap)
     and @last_transfer.is_valid()
     and @last_transfer.is_done_in(@memory)
 }
@@ -31,6 +75,7 @@ proof fn path_survives(
 
   job = after.last_transfer
   unfold job.is_valid()
+  held_ones_survive(before, roots, job)
   if steps > 0 {
     prove every parent: Object {
       if before.leads_to(roots, parent, steps - 1) and before.view(parent).links.has(object) {
@@ -55,12 +100,12 @@ proof fn reached_survives(before: ObjectHeap, after: ObjectHeap, roots: [Object]
   }
 }
 
-proof fn path_is_in_view(heap: ObjectHeap, roots: [Object], at: Address, steps: Int) {
-  require heap.can_collect(roots), heap.memory.is_object(at), heap.graph(roots).reaches(at, steps)
+proof fn path_is_in_view(heap: ObjectHeap, roots: [Object], links: Graph, at: Address, steps: Int) {
+  require heap.has_graph(roots, links), heap.memory.is_object(at), links.reaches(at, steps)
   decreases steps
   claim heap.leads_to(roots, heap.object_at(at), steps)
 
-  (links, memory) = (heap.graph(roots), heap.memory)
+  memory = heap.memory
   if steps > 0 {
     prove every parent in 0..memory.roles.size {
       every field in 0..memory.links_of(parent) {
@@ -71,19 +116,19 @@ proof fn path_is_in_view(heap: ObjectHeap, roots: [Object], at: Address, steps: 
         }
       }
     } by {
-      path_is_in_view(heap, roots, Address(parent), steps - 1)
+      path_is_in_view(heap, roots, links, Address(parent), steps - 1)
     }
   }
 }
 
-proof fn live_is_reached(heap: ObjectHeap, roots: [Object], at: Address) {
-  require heap.can_collect(roots), heap.graph(roots).is_live(at)
+proof fn live_is_reached(heap: ObjectHeap, roots: [Object], links: Graph, at: Address) {
+  require heap.has_graph(roots, links), links.is_live(at)
   claim heap.reaches(roots, heap.object_at(at))
 
   prove every steps: graph.Steps {
-    if heap.graph(roots).reaches(at, steps.count) { heap.reaches(roots, heap.object_at(at)) }
+    if links.reaches(at, steps.count) { heap.reaches(roots, heap.object_at(at)) }
   } by {
-    path_is_in_view(heap, roots, at, steps.count)
+    path_is_in_view(heap, roots, links, at, steps.count)
   }
 }
 
@@ -141,8 +186,35 @@ proof fn nothing_else_is_kept(before: ObjectHeap, after: ObjectHeap, roots: [Obj
     transfer.object_is_survivor(job, after.memory, object.address)
     transfer.survivor_goes_there(job, job.owner(object.address))
     at = Address(job.survivors[job.owner(object.address)])
-    live_is_reached(before, roots, at)
+    live_is_reached(before, roots, job.heap, at)
   }
+}
+
+proof fn handles_are_kept(before: ObjectHeap, after: ObjectHeap, roots: [Object]) {
+  spec job = after.last_transfer
+
+  require after.has_transferred(before, roots), after.handles.has_followed(before.handles, job)
+
+  claim after.keeps_handles(before, roots) and after.handles.are_in(after.memory)
+
+  unfold job.is_valid()
+  held_ones_survive(before, roots, job)
+  prove every at: Address {
+    if job.survivors.has(at) {
+      before.reaches(roots, before.object_at(at)) and after.memory.is_object(job.new_address(at))
+    }
+  } by {
+    live_is_reached(before, roots, job.heap, at)
+    if job.survivors.find(at) is some(index) { transfer.survivor_is_kept(job, after.memory, index) }
+  }
+
+  prove every object: Object {
+    if before.reaches(roots, object) { job.survivors.has(object.address) }
+  } by {
+    reached_survives(before, after, roots, object)
+  }
+
+  handle_table.all_are_moved(before.handles, after.handles, job, after.memory)
 }
 
 proof fn hottest_child_is_next(
@@ -192,6 +264,7 @@ proof fn collection_is_right(
   require after.has_transferred(before, old_roots),
     roots == old_roots.map(root => after.moved(root))
   require order != :hot_first or job.heap.has_hottest_next(job.survivors)
+  require after.handles.has_followed(before.handles, job)
 
   claim after.is_collection_of(before, old_roots, roots, order)
 
@@ -199,6 +272,7 @@ proof fn collection_is_right(
   values_are_kept(before, after, old_roots)
   sharing_is_kept(before, after, old_roots)
   nothing_else_is_kept(before, after, old_roots)
+  handles_are_kept(before, after, old_roots)
   if order == :hot_first {
     prove every object: Object {
       every field in 0..before.view(object).links.size {

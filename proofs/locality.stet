@@ -20,6 +20,7 @@ proof fn one_link_changed(before: ObjectHeap, after: ObjectHeap, object: Object,
       and before.has(object)
       and 0 <= field < was.links.size
       and after.stamp == before.stamp
+      and identical(after.handles, before.handles)
       and after.memory.roles == before.memory.roles
       and after.memory.has_objects_of(before.memory)
       and every other in 0..before.memory.roles.size {
@@ -67,6 +68,7 @@ proof fn bytes_were_written(before: ObjectHeap, after: ObjectHeap, object: Objec
   spec (was, now, at) = (before.memory, after.memory, object.address)
 
   require before.is_valid(), before.has(object), after.stamp == before.stamp
+  require identical(after.handles, before.handles)
   require now.start == was.start, now.bytes.size == was.bytes.size, now.roles == was.roles
   require identical(now.outline, was.outline)
   require every word in 0..was.roles.size {
