@@ -419,7 +419,6 @@ internal fn ObjectHeap.collect_with(
   }
 
   job: ProofOnly<Transfer> = proof_only(Transfer { heap, survivors: runs.all_objects(heap, plan) })
-  proof unfold job.is_valid()
   proof if is_sound { held_ones_survive(self, roots, job) }
   @handles.empty_freed(plan, @memory.size(), job)
   proof if is_sound { handle_table.the_rest_survive(old @handles, @handles, job) }

@@ -65,9 +65,6 @@ pub fn handle_reads_the_same(
   was = end_of_path(heap, start, fields)
   bytes = if was is some(object) { some(copy heap.bytes(object)) } else { none }
   heap.collect(edit roots, order)
-  proof if before.referent(handle) == :strong(start) {
-    locality.path_reaches(before, old_roots, start, 0)
-  }
 
   moved = heap.object_of(handle) else return false
   proof reached_path_is_kept(before, heap, old_roots, start, fields)
@@ -157,7 +154,6 @@ proof fn path_is_kept(
   decreases fields.size
   claim keeps_path(before, after, start, fields)
 
-  locality.path_reaches(before, roots, start, steps)
   links = before.view(start).links
   if fields.first() is some(field) and 0 <= field < links.size and links[field] is some(next) {
     locality.has_children(before, start, field)

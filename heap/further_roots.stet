@@ -30,7 +30,6 @@ pub fn add(memory: Memory, edit roots: List<Address>, held: [Address]) {
   if held.is_empty() { return }
   var reach = Reach { seen: Marks.new(memory.size()), stack: [], scout: Scout.new() }
   proof graph.roots_are_live(Graph { memory, roots })
-  proof unfold reach.is_in(Graph { memory, roots }, nowhere)
   for index, root in reverse roots {
     invariant if is_sound {
       reach.is_in(Graph { memory, roots }, nowhere)
@@ -53,8 +52,6 @@ pub fn add(memory: Memory, edit roots: List<Address>, held: [Address]) {
       reach.meet(memory, object, proof_only(Graph { memory, roots }))
     }
   }
-
-  proof unfold reach.is_in(Graph { memory, roots }, nowhere)
 }
 
 // A search from the roots. The stack has the objects that it has seen but not yet looked inside.
@@ -86,14 +83,12 @@ fn Reach.finds(edit self, memory: Memory, object: Address, heap: ProofOnly<Graph
 
   while not @seen.contains(object) {
     invariant if is_sound { @is_from(heap) }
-    invariant every at: Int { @seen.has(at) or not (old @seen).has(at) }
 
     proof unfold @is_in(heap, nowhere)
     proof if is_sound and @stack.is_empty() { all_is_seen(heap, @seen, object) }
     parent = @stack.pop() else return false
     @scout.visit(memory, @seen, parent)
     spec before = self
-    proof unfold @is_in(heap, parent)
     for field in reverse 0..memory.header(parent).link_count() {
       invariant every at: Int { @seen.has(at) or not before.seen.has(at) }
       invariant if is_sound {
@@ -106,11 +101,7 @@ fn Reach.finds(edit self, memory: Memory, object: Address, heap: ProofOnly<Graph
       proof graph.child_is_live(heap, parent, field)
       if not link.is_empty() { @meet(memory, link.target(), heap) }
     }
-
-    proof unfold @is_in(heap, parent)
-    proof unfold @is_in(heap, nowhere)
   }
 
-  proof unfold @is_in(heap, nowhere)
   true
 }

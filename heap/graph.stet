@@ -142,7 +142,6 @@ pub proof fn live_is_listed(graph: Graph, survivors: [Int], object: Int) {
   require graph.has_survivors(survivors), graph.is_live(object)
   claim survivors.has(object)
 
-  unfold graph.is_live(object)
   prove every steps: Steps {
     if graph.reaches(object, steps.count) { survivors.has(object) }
   } by {
@@ -158,7 +157,6 @@ proof fn path_is_listed(graph: Graph, survivors: [Int], object: Int, steps: Int)
   decreases steps
   claim survivors.has(object)
 
-  words.size_facts(graph.memory)
   if steps > 0 {
     prove every parent in 0..graph.memory.roles.size {
       if graph.memory.is_object(parent) and graph.reaches(parent, steps - 1) {

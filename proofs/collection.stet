@@ -42,15 +42,10 @@ proof fn held_ones_survive(heap: ObjectHeap, roots: [Object], job: Transfer) {
     if heap.handles.find(handle) is some(:strong(at)) { job.survivors.has(at) }
   }
 
-  unfold job.is_valid()
   prove every object: Object {
     if heap.is_held(roots, object) { job.survivors.has(object.address) }
   } by {
     graph.live_is_listed(job.heap, job.survivors, object.address)
-  }
-
-  prove every handle: Handle {
-    if heap.handles.find(handle) is some(:strong(at)) { heap.is_held(roots, heap.object_at(at)) }
   }
 }
 

@@ -34,8 +34,6 @@ proof fn path_is_seen(heap: Graph, seen: Marks, object: Int, steps: Int) {
   decreases steps
   claim object == nowhere or seen.has(object)
 
-  words.size_facts(heap.memory)
-
   if steps > 0 {
     prove every parent in 0..heap.memory.roles.size {
       if heap.reaches(parent, steps - 1) { parent == nowhere or seen.has(parent) }
@@ -49,8 +47,6 @@ proof fn all_is_seen(heap: Graph, seen: Marks, object: Int) {
   require is_complete(heap, seen)
   claim if heap.is_live(object) { seen.has(object) }
 
-  words.size_facts(heap.memory)
-  unfold heap.is_live(object)
   prove every steps: graph.Steps {
     if heap.memory.is_valid() and heap.reaches(object, steps.count) {
       object == nowhere or seen.has(object)
@@ -67,18 +63,14 @@ proof fn one_more_root(reach: Reach, heap: Graph, root: Int) {
 
   claim larger.is_live(root) and reach.is_in(larger, nowhere)
 
-  unfold reach.is_in(heap, nowhere)
-  unfold reach.is_in(larger, nowhere)
   graph.roots_are_live(larger)
   prove every at: Int {
     if heap.is_live(at) { larger.is_live(at) }
   } by {
-    unfold heap.is_live(at)
     prove every steps: graph.Steps {
       if heap.reaches(at, steps.count) { larger.is_live(at) }
     } by {
       path_stays(heap, root, at, steps.count)
-      unfold larger.is_live(at)
     }
   }
 }
