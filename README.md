@@ -17,7 +17,7 @@ fn main() {
   // Readers go on to the next episode, and skip the subtitles.
   for _ in 0..1000 { _ = heap.follow(episode, 1) }
 
-  // Objects move, so from here on only the roots can be used, and what they lead to.
+  // Objects move, so from here on only the roots and handles can be used, and what they lead to.
   var roots = [episode]
   report = heap.collect(edit roots)
   moved = heap.follow(roots[0], 1) else panic("the link was set")
@@ -40,8 +40,13 @@ An object has a fixed number of links, whose fields are numbered from 0, and a f
 | `set_link(object, field, target)` | Points a link at an object, or at `none`. |
 | `follow(object, field)` | Reads a link, and now and then samples it. |
 | `peek(object, field)` | Reads a link, and never samples it. |
-| `collect(edit roots)` | Keeps what the roots reach, updates the roots, and returns a `Report`. Pass `:breadth_first` as well to compare with ordinary copying. |
+| `collect(edit roots)` | Keeps what the roots and the strong handles reach, updates the roots, and returns a `Report`. Pass `:breadth_first` as well to compare with ordinary copying. |
 | `heat`, `link_count`, `offset`, `size_of`, `used_bytes` | Show the samples and the layout. |
+| `strong_handle(object)`, `weak_handle(object)` | Make a `Handle`, which lasts across collections. |
+| `object_of(handle)` | Returns a current `Object`, or `none` if the handle is empty. It never samples. |
+| `release(handle)` | Ends a handle of either kind, empty or not. `handle_count()` counts the unreleased ones. |
+| `empty_handles()` | Lists the unreleased weak handles whose objects were freed, in the order in which they were made. |
+| `duplicate(objects, handles)` | Returns a `Duplicate`: a separate `heap`, and its counterparts of those `objects` and `handles`. |
 
 | `Options` | Default | Meaning |
 |-|-|-|
@@ -53,7 +58,67 @@ An object has a fixed number of links, whose fields are numbered from 0, and a f
 
 The heap only collects when you call `collect`. That uses several cores if they're free, and no answer depends on how many. It copies within the heap's own memory, and needs spare room for its tables and for what it sets aside. That came to just over half the heap's size when a whole catalog was rearranged, and can pass the heap's size if the objects are tiny or one of them is most of it.
 
-An `Object` from another heap or from before a collection panics if it's used, and so does a field that the object doesn't have. To tell its own, each heap draws a random stamp of 62 bits, on which no other answer depends. A heap can be moved but not copied, since the copy would share that stamp. One object can have up to 2^29 - 1 links and 2^32 - 1 bytes.
+An `Object` from another heap or from before a collection panics if it's used, and so does a field that the object doesn't have. To tell its own, each heap draws a random stamp of 62 bits, on which no other answer depends. A heap can be moved or duplicated, but `copy` is refused, since the copy would share that stamp. One object can have up to 2^29 - 1 links and 2^32 - 1 bytes.
+
+## Handles
+A **strong** handle keeps its object alive, with all that it leads to. A **weak** one keeps nothing alive, and becomes empty at the collection that frees its object. So keep an index in weak handles, which let a withdrawn series go, and bookmarks in strong ones, which don't tear a series apart:
+
+```stet
+import gc/locality { Handle, ObjectHeap }
+
+fn main() {
+  var heap = ObjectHeap.new()
+  catalog = heap.allocate(links: 2, bytes: 0)
+  var roots = [catalog], by_title = Map<Text, Handle>(), titles = Map<Handle, Text>()
+  for field, title in ["Ezel", "Çukur"] {
+    series = heap.allocate_with(links: 1, bytes: title)
+    episode = heap.allocate_with(links: 0, bytes: "{title}, 1. Bölüm")
+    heap.set_link(series, 0, episode)
+    heap.set_link(catalog, field, series)
+
+    entry = heap.weak_handle(series)
+    by_title[title] = entry
+    titles[entry] = title
+  }
+
+  // A reader looks up Çukur and bookmarks its first episode. Then the series is withdrawn.
+  found = heap.object_of(by_title["Çukur"]) else panic("nothing has been freed yet")
+  bookmark = heap.strong_handle(heap.follow(found, 0) else panic("the link was set"))
+  heap.set_link(catalog, 1, none)
+  heap.collect(edit roots)
+
+  // Prune the index after each collection.
+  for entry in heap.empty_handles() {
+    if titles.swap_remove(entry) is some(title) { by_title.swap_remove(title) }
+    heap.release(entry)
+  }
+
+  marked = heap.object_of(bookmark) else panic("a strong handle is never empty")
+  Console.print("titles: {by_title.keys().join(", ")}")
+  Console.print("bookmark: {heap.bytes(marked).utf8_lossy()}")
+  heap.release(bookmark)
+}
+```
+```text
+titles: Ezel
+bookmark: Çukur, 1. Bölüm
+```
+
+- A collection takes the strong handles oldest first. It **passes over** one whose object the roots or an older strong handle lead to, and counts the others as further roots, after the given ones. So make the catalog a root, or make its handle before any bookmark. Weak handles play no part in the layout or the report.
+- Each handle is distinct, even for the same object. You can copy it, compare it and use it as a key. Dropping one doesn't release it.
+- A released handle panics if it's used, through any copy, and so does another heap's.
+- Handles don't count toward `used_bytes` or `capacity`. Their room grows with the most that are held at once.
+
+## Duplicates
+A duplicate has the same options, objects, offsets, heat, recorded visits and handles, and goes on to take the same samples. Neither heap affects the other, and each refuses the other's Objects and handles. To try the other order:
+
+```stet
+var trial = heap.duplicate(roots, [bookmark])
+report = trial.heap.collect(edit trial.objects, :breadth_first)
+marked = trial.heap.object_of(trial.handles[0])
+```
+
+It has the handles that you don't list too. So list each strong one that you may want to release there, or it keeps its object alive for as long as the duplicate lasts.
 
 ## The layout and the report
 - A link's **heat** is its count of samples. Each collection uses it and then halves it.
@@ -62,6 +127,14 @@ An `Object` from another heap or from before a collection panics if it's used, a
 - A **chain** in the front goes on through heavily used links and hottest children. Each is laid out from its start, even if an index that nobody reads leads into its middle.
 - Otherwise **a shared object goes with the first route that gets to it,** so list a catalog before its indexes, among the roots and among fields. A series that nobody has read then stays in one piece too.
 - Each sample is a **recorded visit**. It touches the link, the header of the link's object, and the header and bytes of the target. The report counts the distinct lines that the visits since the last collection touch, in the old layout and the new, and leaves freed objects out of both.
+
+### What those rules cost
+- **The hottest child goes next even at zero heat,** so a whole unread chain can lie between hot objects. Reading just the titles of 2,000 series, each with 39 episodes below its first link, touches 2,250 lines after a hot-first collection and 1,001 after a breadth-first one.
+- **A recorded visit is a sampled follow,** so the report misses the lines that only unsampled follows touch. A `sample_interval` of 1 records them all.
+- **Of two heavily used routes, the first placed gets a shared object,** even if the other is much hotter. So a heavily used index of episodes that's a root before the catalog takes the episodes out of their series. In one trial a series then took 20 lines and not 16, and at worst every episode is torn from the next.
+- **The far end is depth first from the roots.** So a newest-first index that's a root before the catalog scatters the series that nobody has read, as badly as breadth-first copying would.
+
+An index that's kept in weak handles pays neither of the last two.
 
 ## The demo
 It gives the same readers to two catalogs of 500 series. One stays breadth first, and the other is collected by heat. On day 4, the readers' taste changes.
@@ -91,6 +164,8 @@ bench/main.stet compares the two orders on a similar catalog. Listing a series' 
 
 bench/unusual.stet times tiny heaps and random graphs. Collecting ten objects takes 2 µs. A random graph of 3 million objects takes 0.7 s hot first and 0.1 s breadth first, because its depth-first searches can't be shared among cores. A collection can take twice as long if nearly every link is heavily used, since one core finds and places the chains. An object that's larger than about 1/32 of the heap is usually copied twice.
 
+bench/handles.stet holds a million handles on such a catalog. Making one takes about 60 ns, reading one at random 80 ns, and releasing one 150 ns. A million of either kind add up to 0.1 s to a collection of 0.11 s. To tell which strong handles to pass over, one core may have to search all that's alive, and a heap with no strong handles skips that. `empty_handles` looks at every unreleased handle. Duplicating the catalog takes 0.2 s.
+
 ### How it gets there
 - **A collection plans, and then copies.** The plan is a list of runs of objects that stay neighbors, so a layout that changes little is quick to copy (heap/runs.stet).
 - **The searches run on four cores** where the graph fans out, as a catalog does, and give exactly the order of one search (heap/search.stet). They don't load objects that have no links (heap/outline.stet).
@@ -100,8 +175,10 @@ bench/unusual.stet times tiny heaps and random graphs. Collecting ten objects ta
 ## What's proved, and what's tested
 ### Proved
 Of a collection, in either order and however its work is divided among cores:
-- **Values and sharing are kept.** Each object that the roots reach has the same bytes and the same links afterward, no two are merged, and each root refers to its own object's new place. So every path from a root reads the same as before.
-- **Nothing else is kept.** Only links count toward reaching an object, so samples keep nothing alive.
+- **Values and sharing are kept.** Each object that the roots or the unreleased strong handles reach has the same bytes and the same links afterward, no two are merged, and each root refers to its own object's new place. So every path from a root reads the same as before.
+- **Nothing else is kept.** Only links count toward reaching an object, so samples and weak handles keep nothing alive.
+- **Each handle keeps its object.** It refers to that object's new place, so every path from it reads the same as before. A weak one becomes empty exactly when its object is freed, and stays so.
+- Taking the strong handles in turn, a collection **passes over just those** that the roots so far lead to.
 - Every link's heat is halved, and `live_bytes` and `freed_bytes` are right.
 - In the hot-first order, **each object's hottest child lies directly after it,** unless it lies earlier or is the object itself. Of links with **equal heat, the earliest field** counts as the hottest.
 
@@ -109,22 +186,28 @@ Of the other calls:
 - `allocate` and `allocate_with` fail exactly when the object wouldn't fit, and then change nothing. Otherwise they add one object with empty links and the right bytes, and every other object stays as it was.
 - `set_link` changes that one link, and resets its heat only if the target differs. A write to what `bytes` lends changes only those bytes.
 - `follow` returns what `peek` would, and never allocates. It may add 1 to that link's heat, and changes no other heat, no link's target and no object's bytes.
-- No link dangles, and a heap keeps the options that it was given.
+- A new handle refers to the given object, and differs from every one that the heap made before. `object_of` returns what a handle refers to, and `empty_handles` lists exactly the empty ones, oldest first.
+- Making or releasing a handle changes `handle_count` by one, and changes no other handle, no object and nothing about sampling. Allocating, linking, following and writing bytes leave the handles alone.
+- A released handle stays released, and `object_of`, `release` and `duplicate` never return for one.
+- A duplicate starts with the original's options, memory and sampler, and as many handles, each on the counterpart of its object. The counterparts come in the order asked.
+- No link or handle dangles, and a heap keeps the options that it was given.
 
-views.stet defines the terms of these claims, and proved.stet has the one about paths. They rest on claims about each stage: that each survivor is planned exactly once (heap/hot_first.stet and heap/breadth_first.stet), that the outline gives a leaf's true size (heap/words.stet), that the forwarding table gives back each new address (heap/forwarding.stet), and that a run is saved before it's overwritten (heap/mover.stet). In that code, `is_sound` names what a claim takes for granted, and the lemmas are in the proofs/ folders.
+views.stet defines the terms of these claims, and proved.stet has those about paths. They rest on claims about each stage: that each survivor is planned exactly once (heap/hot_first.stet and heap/breadth_first.stet), that the outline gives a leaf's true size (heap/words.stet), that the forwarding table gives back each new address (heap/forwarding.stet), and that a run is saved before it's overwritten (heap/mover.stet). In that code, `is_sound` names what a claim takes for granted, and the lemmas are in the proofs/ folders.
 
 ### Where the proofs stop
 - They let a hottest child lie anywhere before its parent, so they alone don't keep a chain together.
 - They cover the calls that return. That a collection ends, and doesn't panic, is only tested.
-- They suppose that each `Object` was returned by this heap since its last collection. The stamp enforces that, unless two heaps' stamps happen to meet, for which the chance is about one in 2^62 for each collection that they've had.
+- They suppose that each `Object` was returned by this heap since its last collection. The stamp enforces that, unless two heaps' stamps happen to meet, for which the chance is about one in 2^62 for each collection that they've had. Telling another heap's handles apart rests on the same chance, and so does telling a duplicate from its original.
 - They say nothing about time or memory.
 
 ### Checked at run time
-Every call checks that an `Object` has the heap's stamp, and that a field exists. Every collection checks that its forwarding table counted as many starts as there are runs, before it overwrites any object. The table's proof relies on that check.
+Every call checks that an `Object` has the heap's stamp, that a handle is the heap's own and unreleased, and that a field exists. Every collection checks that its forwarding table counted as many starts as there are runs, before it overwrites any object. The table's proof relies on that check.
 
 ### Only tested
 - The rest of the order: which objects go to the front and which to the far end, that each hot chain is laid out from its start, and where the children other than the hottest lie. So is the breadth-first order, and that the layout is the same on any number of cores.
+- That strong handles are taken oldest first, and that weak ones and those that are passed over change neither the layout nor the report.
 - The report's `live_objects`, `hot_bytes` and counts of lines, and the room that counting them takes.
-- Which follows are sampled, and how often.
+- Which follows are sampled, and how often, and that a duplicate goes on to take the same ones.
+- The room that handles take.
 
-tests/model.tests checks the order and the report, along with the proved rules, against a plain version on generated graphs and catalogs, with the work divided as finely as in a large heap. test/broadcast.sh checks a catalog's answers on one core and on four. test/large.stet collects graphs of millions of objects, and slow/limits.stet, which is built and run by hand, collects the largest single objects. A heap of 17 GiB was tried by hand. One near 32 GiB hasn't been, apart from the tables at its highest addresses.
+tests/model.tests checks the order and the report, along with the proved rules, against a plain version on generated graphs and catalogs, with the work divided as finely as in a large heap. Its steps make and release handles and duplicate the heap, and tests/handles.tests has examples and misuse. test/broadcast.sh checks a catalog's answers on one core and on four. test/large.stet collects graphs of millions of objects, test/many_handles.stet holds a million handles, and slow/limits.stet, which is built and run by hand, collects the largest single objects. A heap of 17 GiB was tried by hand. One near 32 GiB hasn't been, apart from the tables at its highest addresses.
