@@ -18,6 +18,7 @@ fn check_giant(links: locality.LinkCount, bytes: locality.ByteCount, order: Orde
   _ = heap.follow(parent, 0)
   _ = heap.follow(giant, links - 1)
 
+  handles = [heap.weak_handle(leaf), heap.strong_handle(leaf)]
   var roots = [parent]
   report = heap.collect(edit roots, order)
   moved_giant = heap.peek(roots[0], 0) else panic("the giant was lost")
@@ -27,6 +28,7 @@ fn check_giant(links: locality.LinkCount, bytes: locality.ByteCount, order: Orde
   check(heap.bytes(moved_giant)[bytes - 1] == 7, "the giant keeps its bytes")
   check(heap.bytes(moved_leaf) == "leaf".bytes, "the leaf keeps its bytes")
   check(heap.offset(moved_leaf) == 16 + heap.size_of(moved_giant), "the leaf follows the giant")
+  check(handles.all(handle => heap.object_of(handle) == moved_leaf), "handles follow the leaf")
   check(0 <= report.lines_after - bytes / 64 <= 3, "the report counts the bytes and not the links")
 }
 
