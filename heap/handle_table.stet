@@ -137,6 +137,11 @@ fn Handles.find_freed(self, plan: [List<Run>], heap_size: Size, heap: ProofOnly<
 
   var freed = Marks.new(heap_size)
   for _, target in @targets {
+    // The proof holds without this, but takes many times as long.
+    invariant every serial, done in @targets {
+      if done is :weak(object) and not _rest.has(serial) { freed.has(object) }
+    }
+
     if target is :weak(object) { freed.add(object) }
   }
 
