@@ -1,7 +1,10 @@
 # Notes
 
 ## Open questions about the spec
-None.
+- Should a swap move a link's recorded visits along with its heat? The ticket doesn't say. I left
+  them with the field that was followed, as setting a link does, since rule 6 would break if
+  `lines_before` counted lines that no visit touched. So the first report after a reorder is about
+  the fields that readers used before it. The layout is the same either way.
 
 ## Rules that must always hold
 1. After a collection, everything that I can reach has the same bytes and the same links, and
@@ -19,6 +22,8 @@ None.
    freed. It never gives another object.
 10. An object survives a collection exactly when a root or an unreleased strong handle leads to it.
 11. Weak handles, and strong ones that are passed over, change neither the layout nor the report.
+12. After a swap, each of the two links has the target and the heat that the other had.
+13. A swap changes no other link's target or heat, no object's bytes and no handle.
 
 ## Other rules
 ### Samples and the layout
@@ -28,7 +33,7 @@ None.
 - Of two heavily used routes, the first placed gets a shared object, even if the other is hotter.
 - The far end is depth first from the roots.
 - Heat belongs to a field. Two fields that lead to the same child don't add up.
-- A link that's given another target loses its heat. Setting the same target again keeps it.
+- Setting a link to another target drops its heat. Setting the same target again keeps it.
 - Following an empty link takes no sample, and doesn't count toward the next one.
 - Heat fades only at collections, of either order. A visit is reported by one collection only.
 - After the hottest child, an object's other children are placed by heat and then by field order.
@@ -40,6 +45,17 @@ None.
 - Lines are counted from the start of the heap, which needn't be the start of a real cache line and
   usually isn't the start of a page.
 - `lines_after` can be larger than `lines_before`. The layout goes by heat, and not by the report.
+
+### Swaps
+- The two links may be in one object or in two, and either may be empty. One that ends up empty has
+  no heat. Two that lead to the same object still exchange their heat, and swapping a link with
+  itself changes nothing.
+- Swapped heat is like any other. Equal heat is settled by the fields that the links are in now.
+- A swap takes no sample, and doesn't count toward the next. It takes constant time and no room, and
+  every current Object stays current.
+- A recorded visit stays with the field that it went through and the object that it arrived at.
+- An outdated or foreign Object panics, and so does a field that the object doesn't have, on either
+  side and before either link changes.
 
 ### Handles
 - Each handle is distinct, even for the same object. Reading one takes no sample, and doesn't count
