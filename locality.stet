@@ -313,6 +313,20 @@ pub fn ObjectHeap.set_link(edit self, object: Object, field: Int, target: Object
   proof one_link_changed(old self, self, object, field)
 }
 
+// Gives each of two links the target and the heat that the other had. They may be in one object or
+// in two, and either may be empty. It takes no sample, and leaves the recorded visits where they
+// were made.
+pub fn ObjectHeap.swap_links(
+  edit self,
+  object: Object,
+  field: Int,
+  other: Object,
+  other_field: Int,
+) {
+  (at, other_at) = (@link_address(object, field), @link_address(other, other_field))
+  @memory.swap_links(at, other_at)
+}
+
 // Makes a handle that keeps the object alive, with all that it leads to, until it's released.
 pub fn ObjectHeap.strong_handle(edit self, object: Object) -> Handle {
   claim @has_added_handle(old self, result, :strong(object))

@@ -41,7 +41,7 @@ test "a heap can be filled to its capacity and no further" {
 
 test "a field that isn't one of the object's links is refused" {
   field = each(-1, 2)
-  use = each(Use.peek, :follow, :heat, :link_from)
+  use = each(Use.peek, :follow, :heat, :link_from, :swap_first, :swap_second)
   sim.allow_panics(1)
   expect panics(() => {
     var heap = ObjectHeap.new()
@@ -139,6 +139,8 @@ type Use =
   | heat
   | link_from
   | link_to
+  | swap_first
+  | swap_second
   | collect
   | strong_handle
   | weak_handle
@@ -159,6 +161,8 @@ fn ObjectHeap.try_use(edit self, use: Use, object: Object, field: Int = 0) {
       parent = @allocate(links: 1, bytes: 0)
       @set_link(parent, field, object)
     }
+    :swap_first => @swap_links(object, field, @allocate(links: 3, bytes: 0), 0)
+    :swap_second => @swap_links(@allocate(links: 3, bytes: 0), 0, object, field)
     :collect => {
       var roots = [object]
       @collect(edit roots)

@@ -84,6 +84,12 @@ pub fn Link.redirected(self, target: Address) -> Link {
   Link { bits: (@bits & followed_flag) | u64(target) }
 }
 
+// The link after it takes another's target and heat. The flag is about which word a visit touched,
+// so it doesn't move with them.
+pub fn Link.swapped_for(self, other: Link) -> Link {
+  Link { bits: (@bits & followed_flag) | (other.bits & ~followed_flag) }
+}
+
 // The link after one more sample. Its heat stops at the top, so that it can't wrap round to cold.
 pub fn Link.sampled(self) -> Link {
   claim result.target() == @target() and result.is_followed()
@@ -170,6 +176,12 @@ pub fn Memory.set_link(edit self, at: Int, link: Link) {
 
   @set_word(at, link.bits)
   proof link_was_set(old self, self, at)
+}
+
+pub fn Memory.swap_links(edit self, at: Int, other_at: Int) {
+  (link, other) = (@link(at), @link(other_at))
+  @set_link(at, link.swapped_for(other))
+  @set_link(other_at, other.swapped_for(link))
 }
 
 fn Memory.mark_visited(edit self, object: Address) {
