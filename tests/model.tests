@@ -13,6 +13,7 @@ type Step =
   | allocate(u8, ByteCount)
   | link(u8, u8, u8)
   | unlink(u8, u8)
+  | swap(u8, u8, u8, u8)
   | follow(u8, u8, u8)
   | collect(List<u8>, Order)
   | hold(u8, Bool)
@@ -51,6 +52,11 @@ fn Pair.apply(edit self, step: Step) {
     :unlink(from, any_field) => {
       (id, field) = @pick_field(from, any_field) else return
       @set_link(id, field, none)
+    }
+    :swap(from, any_field, other_from, any_other_field) => {
+      (id, field) = @pick_field(from, any_field) else return
+      (other, other_field) = @pick_field(other_from, any_other_field) else return
+      @swap_links(id, field, other, other_field)
     }
     :follow(from, any_field, times) => {
       (id, field) = @pick_field(from, any_field) else return
@@ -105,6 +111,22 @@ fn Pair.set_link(edit self, id: Int, field: Int, target: Int?) {
   @heap.set_link(@object(id), field, target.map(child => @object(child)))
   edit edge = @graph.nodes[id].edges[field]
   if edge.target != target { edge = Edge { target, is_followed: edge.is_followed } }
+}
+
+fn Pair.swap_links(edit self, id: Int, field: Int, other: Int, other_field: Int) {
+  @heap.swap_links(@object(id), field, @object(other), other_field)
+  (a, b) = (@graph.nodes[id].edges[field], @graph.nodes[other].edges[other_field])
+  @graph.nodes[id].edges[field] = Edge { ..a, target: b.target, heat: b.heat }
+  @graph.nodes[other].edges[other_field] = Edge { ..b, target: a.target, heat: a.heat }
+  for node in [id, other] { @expect_same_links(node) }
+}
+
+fn Pair.expect_same_links(self, id: Int) {
+  for field, edge in @graph.nodes[id].edges {
+    expect @heap.peek(@object(id), field) == edge.target.map(child => @object(child))
+    expect @heap.heat(@object(id), field) == edge.heat
+    expect edge.target is not none or edge.heat == 0
+  }
 }
 
 fn Pair.follow(edit self, id: Int, field: Int) {
@@ -274,6 +296,13 @@ fn busy_steps(edit rng: random.Rng, has_handles: Bool) -> List<Step> {
         1..=9 => :link(from, field, other)
         else => :follow(from, field, other)
       })
+
+      // Half of the swaps are within one object.
+      if rng.chance(0.15) {
+        steps.push(
+          :swap(from, field, if rng.chance(0.5) { from } else { other }, any_byte(edit rng))
+        )
+      }
     }
 
     if has_handles {
