@@ -18,6 +18,11 @@ fn check_giant(links: locality.LinkCount, bytes: locality.ByteCount, order: Orde
   _ = heap.follow(parent, 0)
   _ = heap.follow(giant, links - 1)
 
+  // The second swap puts both links back.
+  heap.swap_links(parent, 0, giant, links - 1)
+  check(heap.peek(parent, 0) == leaf and heap.peek(giant, links - 1) == giant, "links are swapped")
+  heap.swap_links(giant, links - 1, parent, 0)
+
   handles = [heap.weak_handle(leaf), heap.strong_handle(leaf)]
   var roots = [parent]
   report = heap.collect(edit roots, order)

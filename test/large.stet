@@ -47,8 +47,9 @@ fn check_ring(order: Order) {
   check(object == roots[0], "the ring closes")
 }
 
-// One object with a link to each of the others, and many ties in their heat.
-fn check_fan() {
+// One object with a link to each of the others, and many ties in their heat. The links may be
+// shuffled by swaps once they're warm.
+fn check_fan(is_shuffled: Bool) {
   var heap = ObjectHeap.new(Options { sample_interval: 1 }), rng = random.new(2)
   var roots = [heap.allocate(links: count, bytes: 0)]
   heats = List.filled_by(count, _ => rng.below(4))
@@ -58,11 +59,20 @@ fn check_fan() {
     for _ in 0..heat { _ = heap.follow(roots[0], field) }
   }
 
+  var numbers = List.filled_by(count, field => field)
+  if is_shuffled {
+    for field in 1..count {
+      other = rng.below(field + 1)
+      heap.swap_links(roots[0], field, roots[0], other)
+      numbers.swap(field, other)
+    }
+  }
+
   heap.collect(edit roots)
   var end = heap.size_of(roots[0])
-  for field in heats.sorted_indexes((a, b) => a > b) {
+  for field in numbers.sorted_indexes((a, b) => heats[a] > heats[b]) {
     leaf = child(heap, roots[0], field)
-    check(number_of(heap, leaf) == field, "values are kept")
+    check(number_of(heap, leaf) == numbers[field], "values are kept")
     check(heap.offset(leaf) == end, "children lie by heat, and then in field order")
     end += heap.size_of(leaf)
   }
@@ -70,5 +80,5 @@ fn check_fan() {
 
 fn main() {
   for order in Order.all { check_ring(order) }
-  check_fan()
+  for is_shuffled in [false, true] { check_fan(is_shuffled) }
 }
