@@ -5,6 +5,7 @@ pub module
 
 part views, proofs/locality, proofs/collection
 
+import cost
 import ./heap/breadth_first
 import ./heap/further_roots
 import ./heap/grain { Grain }
@@ -323,8 +324,30 @@ pub fn ObjectHeap.swap_links(
   other: Object,
   other_field: Int,
 ) {
+  claim if (old self).is_valid() and (old self).has(object) and (old self).has(other) {
+    @has_swapped(old self, object, field, other, other_field)
+  }
+
+  // The sampler and the stamp are left alone, and it takes no room and constant time.
+  claim identical(self, ObjectHeap { ..old self, memory: @memory })
+  claim @used_bytes() == (old self).used_bytes()
+  claim never allocates
+  claim cost.steps() <= 4
+
+  // It returns only if both Objects are current, and have those fields.
+  claim object.stamp == @stamp and 0 <= field < (old self).view(object).links.size
+  claim other.stamp == @stamp and 0 <= other_field < (old self).view(other).links.size
+
   (at, other_at) = (@link_address(object, field), @link_address(other, other_field))
+  proof {
+    words.field_facts(@memory, object.address, field)
+    words.field_facts(@memory, other.address, other_field)
+  }
+
   @memory.swap_links(at, other_at)
+  proof if (old self).is_valid() and (old self).has(object) and (old self).has(other) {
+    links_were_swapped(old self, self, object, field, other, other_field)
+  }
 }
 
 // Makes a handle that keeps the object alive, with all that it leads to, until it's released.

@@ -118,6 +118,40 @@ pub spec fn ObjectHeap.has_changed(self, before: ObjectHeap, object: Object, vie
     }
 }
 
+// Whether one of its links has the target and the heat that a link of another view has.
+pub spec fn View.has_link_of(self, field: Int, other: View, other_field: Int) -> Bool {
+  @links.get(field) == other.links.get(other_field)
+    and @heats.get(field) == other.heats.get(other_field)
+}
+
+// It's as it was before, except that each of two links has the other's target and heat.
+pub spec fn ObjectHeap.has_swapped(
+  self,
+  before: ObjectHeap,
+  object: Object,
+  field: Int,
+  other: Object,
+  other_field: Int,
+) -> Bool {
+  @is_valid()
+    and @has_same_handles(before)
+    and @view(object).has_link_of(field, before.view(other), other_field)
+    and @view(other).has_link_of(other_field, before.view(object), field)
+    and (every one: Object { @has(one) == before.has(one) })
+    and every one: Object {
+      (was, now) = (before.view(one), @view(one))
+      if before.has(one) {
+        now.bytes == was.bytes
+          and now.links.size == was.links.size
+          and every kept in 0..was.links.size {
+            (one == object and kept == field)
+              or (one == other and kept == other_field)
+              or now.has_link_of(kept, was, kept)
+          }
+      }
+    }
+}
+
 // `bytes` lends a place, and so can't have claims. This says what it shows, and `overwrite` in
 // proofs/locality.stet says what a write there does.
 pub proof fn bytes_are_in_view(heap: ObjectHeap, object: Object) {

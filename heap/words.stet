@@ -87,6 +87,9 @@ pub fn Link.redirected(self, target: Address) -> Link {
 // The link after it takes another's target and heat. The flag is about which word a visit touched,
 // so it doesn't move with them.
 pub fn Link.swapped_for(self, other: Link) -> Link {
+  claim result.target() == other.target() and result.heat() == other.heat()
+  claim result.is_followed() == @is_followed()
+
   Link { bits: (@bits & followed_flag) | (other.bits & ~followed_flag) }
 }
 
@@ -179,6 +182,25 @@ pub fn Memory.set_link(edit self, at: Int, link: Link) {
 }
 
 pub fn Memory.swap_links(edit self, at: Int, other_at: Int) {
+  spec was = (old self).link_at(at)
+  spec other_was = (old self).link_at(other_at)
+  claim @start == old @start and @bytes.size == old @bytes.size
+  claim if (old self).is_valid() and (old self).is_link(at) and (old self).is_link(other_at) {
+    @is_valid()
+      and @has_objects_of(old self)
+      and @roles == old @roles
+      and @link_at(at) == was.swapped_for(other_was)
+      and @link_at(other_at) == other_was.swapped_for(was)
+      and every word in 0..@roles.size {
+        word == at or word == other_at or @word(word) == (old self).word(word)
+      }
+  }
+
+  proof {
+    link_facts(self, at)
+    link_facts(self, other_at)
+  }
+
   (link, other) = (@link(at), @link(other_at))
   @set_link(at, link.swapped_for(other))
   @set_link(other_at, other.swapped_for(link))

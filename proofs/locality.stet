@@ -52,6 +52,47 @@ proof fn one_link_changed(before: ObjectHeap, after: ObjectHeap, object: Object,
   }
 }
 
+proof fn links_were_swapped(
+  before: ObjectHeap,
+  after: ObjectHeap,
+  object: Object,
+  field: Int,
+  other: Object,
+  other_field: Int,
+) {
+  spec (was, now) = (before.memory, after.memory)
+  spec (at, other_at) = (object.address + 1 + field, other.address + 1 + other_field)
+
+  require before.is_valid(), before.has(object), before.has(other)
+  require 0 <= field < was.links_of(object.address), 0 <= other_field < was.links_of(other.address)
+  require after.stamp == before.stamp, identical(after.handles, before.handles)
+  require now.is_valid(), now.roles == was.roles, now.has_objects_of(was)
+  require now.link_at(at) == was.link_at(at).swapped_for(was.link_at(other_at))
+  require now.link_at(other_at) == was.link_at(other_at).swapped_for(was.link_at(at))
+  require every word in 0..was.roles.size {
+    word == at or word == other_at or now.word(word) == was.word(word)
+  }
+
+  claim after.has_swapped(before, object, field, other, other_field)
+
+  // No two fields share a word.
+  prove every one: Object {
+    if before.has(one) {
+      every kept in 0..was.links_of(one.address) {
+        (one == object and kept == field)
+          or (one == other and kept == other_field)
+          or now.word(one.address + 1 + kept) == was.word(one.address + 1 + kept)
+      }
+    }
+  } by {
+    words.object_facts(was, one.address)
+    words.ends_by(was, one.address, object.address)
+    words.ends_by(was, object.address, one.address)
+    words.ends_by(was, one.address, other.address)
+    words.ends_by(was, other.address, one.address)
+  }
+}
+
 // Stands for any write to what `bytes` lends. Nothing calls it.
 internal fn ObjectHeap.overwrite(edit self, object: Object, bytes: [u8]) {
   claim if (old self).is_valid() and (old self).has(object) {
