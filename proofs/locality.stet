@@ -88,6 +88,8 @@ proof fn links_were_swapped(
     words.object_facts(was, one.address)
     words.ends_by(was, one.address, object.address)
     words.ends_by(was, object.address, one.address)
+
+    // The same goes for the other link's object.
     words.ends_by(was, one.address, other.address)
     words.ends_by(was, other.address, one.address)
   }
