@@ -38,6 +38,7 @@ An object has a fixed number of links, whose fields are numbered from 0, and a f
 | `allocate(links, bytes)` | Adds an object with empty links and zero bytes, or fails with `Full`. `allocate_with` takes the bytes themselves. |
 | `bytes(object)` | Lends the object's bytes, to read or change. |
 | `set_link(object, field, target)` | Points a link at an object, or at `none`. |
+| `swap_links(object, field, other, other_field)` | Gives each of two links the other's target and heat. |
 | `follow(object, field)` | Reads a link, and now and then samples it. |
 | `peek(object, field)` | Reads a link, and never samples it. |
 | `collect(edit roots)` | Keeps what the roots and the strong handles reach, updates the roots, and returns a `Report`. Pass `:breadth_first` as well to compare with ordinary copying. |
@@ -59,6 +60,41 @@ An object has a fixed number of links, whose fields are numbered from 0, and a f
 The heap only collects when you call `collect`. That uses several cores if they're free, and no answer depends on how many. It copies within the heap's own memory, and needs spare room for its tables and for what it sets aside. That came to just over half the heap's size when a whole catalog was rearranged, and can pass the heap's size if the objects are tiny or one of them is most of it.
 
 An `Object` from another heap or from before a collection panics if it's used, and so does a field that the object doesn't have. To tell its own, each heap draws a random stamp of 62 bits, on which no other answer depends. A heap can be moved or duplicated, but `copy` is refused, since the copy would share that stamp. One object can have up to 2^29 - 1 links and 2^32 - 1 bytes.
+
+## Reordering a list
+`set_link` drops a link's heat if it gives it another target, so reorder with `swap_links`. To move a title to the top, swap it with each one above it in turn:
+
+```stet
+import gc/locality { Object, ObjectHeap, Options }
+
+fn move_to_top(edit heap: ObjectHeap, list: Object, from: Int) {
+  for field in reverse 0..from { heap.swap_links(list, field + 1, list, field) }
+}
+
+fn main() {
+  var heap = ObjectHeap.new(Options { sample_interval: 1 })
+  list = heap.allocate(links: 3, bytes: 0)
+  for field, (title, readers) in [("Ezel", 9), ("Çukur", 4), ("Şahsiyet", 1)] {
+    heap.set_link(list, field, heap.allocate_with(links: 0, bytes: title))
+    for _ in 0..readers { _ = heap.follow(list, field) }
+  }
+
+  move_to_top(edit heap, list, 2)
+  for field in 0..heap.link_count(list) {
+    series = heap.peek(list, field) else panic("the link was set")
+    Console.print("{heap.bytes(series).utf8_lossy()} has heat {heap.heat(list, field)}")
+  }
+}
+```
+```text
+Şahsiyet has heat 1
+Ezel has heat 9
+Çukur has heat 4
+```
+
+- The two links may be in different objects, and either may be empty. The one that ends up empty has no heat.
+- A swap takes constant time and no room. It takes no sample, and every current `Object` stays current.
+- Recorded visits stay with the fields that they went through. So the next report is about the fields that readers used before the swap, while the layout goes by the swapped heat.
 
 ## Handles
 A **strong** handle keeps its object alive, with all that it leads to. A **weak** one keeps nothing alive, and becomes empty at the collection that frees its object. So keep an index in weak handles, which let a withdrawn series go, and bookmarks in strong ones, which don't tear a series apart:
@@ -185,6 +221,7 @@ Of a collection, in either order and however its work is divided among cores:
 Of the other calls:
 - `allocate` and `allocate_with` fail exactly when the object wouldn't fit, and then change nothing. Otherwise they add one object with empty links and the right bytes, and every other object stays as it was.
 - `set_link` changes that one link, and resets its heat only if the target differs. A write to what `bytes` lends changes only those bytes.
+- `swap_links` gives each of its two links the target and the heat that the other had. It changes no other link's target or heat, no object's bytes, no handle and nothing about which follows are sampled, and every current `Object` stays current. It never allocates, takes a fixed number of steps, and never returns for a field that the object doesn't have.
 - `follow` returns what `peek` would, and never allocates. It may add 1 to that link's heat, and changes no other heat, no link's target and no object's bytes.
 - A new handle refers to the given object, and differs from every one that the heap made before. `object_of` returns what a handle refers to, and `empty_handles` lists exactly the empty ones, oldest first.
 - Making or releasing a handle changes `handle_count` by one, and changes no other handle, no object and nothing about sampling. Allocating, linking, following and writing bytes leave the handles alone.
@@ -198,7 +235,7 @@ views.stet defines the terms of these claims, and proved.stet has those about pa
 - They let a hottest child lie anywhere before its parent, so they alone don't keep a chain together.
 - They cover the calls that return. That a collection ends, and doesn't panic, is only tested.
 - They suppose that each `Object` was returned by this heap since its last collection. The stamp enforces that, unless two heaps' stamps happen to meet, for which the chance is about one in 2^62 for each collection that they've had. Telling another heap's handles apart rests on the same chance, and so does telling a duplicate from its original.
-- They say nothing about time or memory.
+- They say nothing about time or memory, apart from what's said above of `follow` and `swap_links`.
 
 ### Checked at run time
 Every call checks that an `Object` has the heap's stamp, that a handle is the heap's own and unreleased, and that a field exists. Every collection checks that its forwarding table counted as many starts as there are runs, before it overwrites any object. The table's proof relies on that check.
@@ -207,7 +244,8 @@ Every call checks that an `Object` has the heap's stamp, that a handle is the he
 - The rest of the order: which objects go to the front and which to the far end, that each hot chain is laid out from its start, and where the children other than the hottest lie. So is the breadth-first order, and that the layout is the same on any number of cores.
 - That strong handles are taken oldest first, and that weak ones and those that are passed over change neither the layout nor the report.
 - The report's `live_objects`, `hot_bytes` and counts of lines, and the room that counting them takes.
+- That an empty link has no heat, and that the report counts a visit where it was made, whatever has been swapped since.
 - Which follows are sampled, and how often, and that a duplicate goes on to take the same ones.
 - The room that handles take.
 
-tests/model.tests checks the order and the report, along with the proved rules, against a plain version on generated graphs and catalogs, with the work divided as finely as in a large heap. Its steps make and release handles and duplicate the heap, and tests/handles.tests has examples and misuse. test/broadcast.sh checks a catalog's answers on one core and on four. test/large.stet collects graphs of millions of objects, test/many_handles.stet holds a million handles, and slow/limits.stet, which is built and run by hand, collects the largest single objects. A heap of 17 GiB was tried by hand. One near 32 GiB hasn't been, apart from the tables at its highest addresses.
+tests/model.tests checks the order and the report, along with the proved rules, against a plain version on generated graphs and catalogs, with the work divided as finely as in a large heap. Its steps swap links, make and release handles and duplicate the heap, and tests/swaps.tests and tests/handles.tests have examples and misuse. test/broadcast.sh checks a catalog's answers on one core and on four. test/large.stet collects graphs of millions of objects, test/many_handles.stet holds a million handles, and slow/limits.stet, which is built and run by hand, collects the largest single objects. A heap of 17 GiB was tried by hand. One near 32 GiB hasn't been, apart from the tables at its highest addresses.
