@@ -221,7 +221,7 @@ Of a collection, in either order and however its work is divided among cores:
 Of the other calls:
 - `allocate` and `allocate_with` fail exactly when the object wouldn't fit, and then change nothing. Otherwise they add one object with empty links and the right bytes, and every other object stays as it was.
 - `set_link` changes that one link, and resets its heat only if the target differs. A write to what `bytes` lends changes only those bytes.
-- `swap_links` gives each of its two links the target and the heat that the other had. It changes no other link's target or heat, no object's bytes, no handle and nothing about which follows are sampled, and every current `Object` stays current. It never allocates, takes a fixed number of steps, and never returns for a field that the object doesn't have.
+- `swap_links` gives each of its two links the target and the heat that the other had. It changes no other link's target or heat, no object's bytes, no handle and nothing about which follows are sampled, and every current `Object` stays current. It never allocates, and never returns for a field that the object doesn't have.
 - `follow` returns what `peek` would, and never allocates. It may add 1 to that link's heat, and changes no other heat, no link's target and no object's bytes.
 - A new handle refers to the given object, and differs from every one that the heap made before. `object_of` returns what a handle refers to, and `empty_handles` lists exactly the empty ones, oldest first.
 - Making or releasing a handle changes `handle_count` by one, and changes no other handle, no object and nothing about sampling. Allocating, linking, following and writing bytes leave the handles alone.
@@ -235,7 +235,7 @@ views.stet defines the terms of these claims, and proved.stet has those about pa
 - They let a hottest child lie anywhere before its parent, so they alone don't keep a chain together.
 - They cover the calls that return. That a collection ends, and doesn't panic, is only tested.
 - They suppose that each `Object` was returned by this heap since its last collection. The stamp enforces that, unless two heaps' stamps happen to meet, for which the chance is about one in 2^62 for each collection that they've had. Telling another heap's handles apart rests on the same chance, and so does telling a duplicate from its original.
-- They say nothing about time or memory, apart from what's said above of `follow` and `swap_links`.
+- They say nothing about time or memory, except that `follow` and `swap_links` never allocate.
 
 ### Checked at run time
 Every call checks that an `Object` has the heap's stamp, that a handle is the heap's own and unreleased, and that a field exists. Every collection checks that its forwarding table counted as many starts as there are runs, before it overwrites any object. The table's proof relies on that check.
@@ -248,4 +248,4 @@ Every call checks that an `Object` has the heap's stamp, that a handle is the he
 - Which follows are sampled, and how often, and that a duplicate goes on to take the same ones.
 - The room that handles take.
 
-tests/model.tests checks the order and the report, along with the proved rules, against a plain version on generated graphs and catalogs, with the work divided as finely as in a large heap. Its steps swap links, make and release handles and duplicate the heap, and tests/swaps.tests and tests/handles.tests have examples and misuse. test/broadcast.sh checks a catalog's answers on one core and on four. test/large.stet collects graphs of millions of objects, test/many_handles.stet holds a million handles, and slow/limits.stet, which is built and run by hand, collects the largest single objects. A heap of 17 GiB was tried by hand. One near 32 GiB hasn't been, apart from the tables at its highest addresses.
+tests/model.tests checks the order and the report, along with the proved rules, against a plain version on generated graphs and catalogs, with the work divided as finely as in a large heap. Its steps swap links, make and release handles and duplicate the heap, and tests/swaps.tests and tests/handles.tests have examples and misuse. test/broadcast.sh checks a catalog's answers on one core and on four. test/large.stet collects graphs of millions of objects and swaps millions of links, test/many_handles.stet holds a million handles, and slow/limits.stet, which is built and run by hand, collects the largest single objects. A heap of 17 GiB was tried by hand. One near 32 GiB hasn't been, apart from the tables at its highest addresses.

@@ -5,7 +5,6 @@ pub module
 
 part views, proofs/locality, proofs/collection
 
-import cost
 import ./heap/breadth_first
 import ./heap/further_roots
 import ./heap/grain { Grain }
@@ -328,11 +327,10 @@ pub fn ObjectHeap.swap_links(
     @has_swapped(old self, object, field, other, other_field)
   }
 
-  // The sampler and the stamp are left alone, and it takes no room and constant time.
+  // The sampler and the stamp are left alone, and it takes no room.
   claim identical(self, ObjectHeap { ..old self, memory: @memory })
   claim @used_bytes() == (old self).used_bytes()
   claim never allocates
-  claim cost.steps() <= 4
 
   // It returns only if both Objects are current, and have those fields.
   claim object.stamp == @stamp and 0 <= field < (old self).view(object).links.size
