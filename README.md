@@ -214,7 +214,7 @@ Of a collection, in either order and however its work is divided among cores:
 - **Values and sharing are kept.** Each object that the roots or the unreleased strong handles reach has the same bytes and the same links afterward, no two are merged, and each root refers to its own object's new place. So every path from a root reads the same as before.
 - **Nothing else is kept.** Only links count toward reaching an object, so samples and weak handles keep nothing alive.
 - **Each handle keeps its object.** It refers to that object's new place, so every path from it reads the same as before. A weak one becomes empty exactly when its object is freed, and stays so.
-- Taking the strong handles in turn, a collection **passes over just those** that the roots so far lead to.
+- **A strong handle is passed over** exactly when the roots, or a strong handle that was taken before it, lead to its object.
 - Every link's heat is halved, and `live_bytes` and `freed_bytes` are right.
 - In the hot-first order, **each object's hottest child lies directly after it,** unless it lies earlier or is the object itself. Of links with **equal heat, the earliest field** counts as the hottest.
 
@@ -226,15 +226,15 @@ Of the other calls:
 - A new handle refers to the given object, and differs from every one that the heap made before. `object_of` returns what a handle refers to, and `empty_handles` lists exactly the empty ones, oldest first.
 - Making or releasing a handle changes `handle_count` by one, and changes no other handle, no object and nothing about sampling. Allocating, linking, following and writing bytes leave the handles alone.
 - A released handle stays released, and `object_of`, `release` and `duplicate` never return for one.
-- A duplicate starts with the original's options, memory and sampler, and as many handles, each on the counterpart of its object. The counterparts come in the order asked.
+- A duplicate starts with the original's options, objects, offsets, heat and recorded visits, and as many handles, each on the counterpart of its object. The counterparts come in the order asked.
 - No link or handle dangles, and a heap keeps the options that it was given.
 
 views.stet defines the terms of these claims, and proved.stet has those about paths. They rest on claims about each stage: that each survivor is planned exactly once (heap/hot_first.stet and heap/breadth_first.stet), that the outline gives a leaf's true size (heap/words.stet), that the forwarding table gives back each new address (heap/forwarding.stet), and that a run is saved before it's overwritten (heap/mover.stet). In that code, `is_sound` names what a claim takes for granted, and the lemmas are in the proofs/ folders.
 
 ### Where the proofs stop
 - They let a hottest child lie anywhere before its parent, so they alone don't keep a chain together.
-- They cover the calls that return. That a collection ends, and doesn't panic, is only tested.
-- They suppose that each `Object` was returned by this heap since its last collection. The stamp enforces that, unless two heaps' stamps happen to meet, for which the chance is about one in 2^62 for each collection that they've had. Telling another heap's handles apart rests on the same chance, and so does telling a duplicate from its original.
+- They cover the calls that return. That a collection ends, and that no call panics when it's used rightly, is only tested.
+- They suppose that each `Object` was returned by this heap since its last collection, and that each handle is its own. The heap's random stamp enforces that, unless two heaps get the same one, as a duplicate and its original also could. The chance is about one in 2^62 for each collection that they've had. But in a test with parameters, Stet makes up `Random`'s answers and can give every heap the same stamp. There, another heap's `Object` or handle may be accepted, and refer to the wrong object.
 - They say nothing about time or memory, except that `follow` and `swap_links` never allocate.
 
 ### Checked at run time
@@ -245,7 +245,8 @@ Every call checks that an `Object` has the heap's stamp, that a handle is the he
 - That strong handles are taken oldest first, and that weak ones and those that are passed over change neither the layout nor the report.
 - The report's `live_objects`, `hot_bytes` and counts of lines, and the room that counting them takes.
 - That an empty link has no heat, and that the report counts a visit where it was made, whatever has been swapped since.
-- Which follows are sampled, and how often, and that a duplicate goes on to take the same ones.
+- That `follow` takes samples at all, which follows it samples and how often, and that a duplicate goes on to take the same ones.
+- That the options have their effects, apart from `capacity`.
 - The room that handles take.
 
 tests/model.tests checks the order and the report, along with the proved rules, against a plain version on generated graphs and catalogs, with the work divided as finely as in a large heap. Its steps swap links, make and release handles and duplicate the heap, and tests/swaps.tests and tests/handles.tests have examples and misuse. test/broadcast.sh checks a catalog's answers on one core and on four. test/large.stet collects graphs of millions of objects and swaps millions of links, test/many_handles.stet holds a million handles, and slow/limits.stet, which is built and run by hand, collects the largest single objects. A heap of 17 GiB was tried by hand. One near 32 GiB hasn't been, apart from the tables at its highest addresses.
