@@ -374,3 +374,26 @@ test "a duplicate goes on to take the same samples" (seed: Int, earlier: u8) {
     expect twin.heap.heat(twin.objects[0], 0) == heap.heat(parent, 0)
   }
 }
+
+// Stet makes up some random numbers in a test with parameters, and often the same one twice.
+test "another heap's Object or handle is refused in a test with parameters too" (_any: Int) {
+  (user, owner) = (each(0..3), each(0..3))
+  (collections, is_handle) = (each(0, 1), each(false, true))
+  sim.allow_panics(1)
+  expect (user != owner) == panics(() => {
+    var all = ["Ezel", "Çukur"].map(title => {
+      var heap = new_heap()
+      object = heap.leaf(title)
+      Duplicate { objects: [object], handles: [heap.strong_handle(object)], heap }
+    })
+
+    all.push(all[0].heap.duplicate(all[0].objects, all[0].handles))
+    edit first = all[0]
+    for _ in 0..collections { first.heap.collect(edit first.objects) }
+    if is_handle {
+      _ = all[user].heap.object_of(all[owner].handles[0])
+    } else {
+      _ = all[user].heap.bytes(all[owner].objects[0])
+    }
+  })
+}
