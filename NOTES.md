@@ -16,7 +16,7 @@
    what I stop using stops counting as used.
 6. The report's two counts of lines are exact, and are about the same visits.
 7. A reference from another heap, or from before a collection, never reads or changes some other
-   object.
+   object, in my tests either.
 8. The layout and the report are the same on any number of cores.
 9. A handle gives me the object that I made it for, or nothing if it's weak and that object was
    freed. It never gives another object.

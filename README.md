@@ -234,7 +234,7 @@ views.stet defines the terms of these claims, and proved.stet has those about pa
 ### Where the proofs stop
 - They let a hottest child lie anywhere before its parent, so they alone don't keep a chain together.
 - They cover the calls that return. That a collection ends, and that no call panics when it's used rightly, is only tested.
-- They suppose that each `Object` was returned by this heap since its last collection, and that each handle is its own. The heap's random stamp enforces that, unless two heaps get the same one, as a duplicate and its original also could. The chance is about one in 2^62 for each collection that they've had. But in a test with parameters, Stet makes up `Random`'s answers and can give every heap the same stamp. There, another heap's `Object` or handle may be accepted, and refer to the wrong object.
+- They suppose that each `Object` was returned by this heap since its last collection, and that each handle is its own. The heap's random stamp enforces that, unless two heaps get the same one, as a duplicate and its original also could. The chance is about one in 2^62 for each collection that they've had. The stamps differ in tests too, with parameters or without, unless you provide a `Random` of your own that gives the same bytes twice.
 - They say nothing about time or memory, except that `follow` and `swap_links` never allocate.
 
 ### Checked at run time

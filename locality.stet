@@ -5,6 +5,7 @@ pub module
 
 part views, proofs/locality, proofs/collection
 
+import clock
 import ./heap/breadth_first
 import ./heap/further_roots
 import ./heap/grain { Grain }
@@ -129,7 +130,8 @@ pub fn ObjectHeap.new(options: Options = Options {}) -> ObjectHeap uses Random {
   }
 }
 
-fn draw_stamp() -> Int uses Random { Random.below(1 << 62) }
+// `Random.below` wouldn't do, since a test with parameters makes up its answers, and repeats them.
+fn draw_stamp() -> Int uses Random { clock.random_id(1 << 62) }
 
 // Makes a separate heap that's the same in every way, and goes on to take the same samples. Neither
 // accepts the other's Objects or handles, so list those that you'll need there. It has the unlisted
