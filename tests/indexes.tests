@@ -1,5 +1,6 @@
 // What indexes and reviews do to the layout of a catalog. The numbered cases are the owner's.
 
+import random
 import ../locality { Handle, Object, ObjectHeap, Options }
 
 // A heap that samples every follow. Its objects go by name, through weak handles. A catalog links
@@ -138,4 +139,35 @@ test "case 6: heat that fades on the way to an index scatters nothing" {
   }
 
   expect site.layout() == unread_layout
+}
+
+// The catalog and the index are each some pages below a root. The index lists the episodes in any
+// order, or else their reviews, and none of its links is heavily used.
+test "an index takes at most one piece of one unread series, whatever the heat" (seed: Int) {
+  var rng = random.new(seed), site = Site.with_catalog(["A", "B", "C", "D"], 4)
+  var listed = site.newest_first()
+  rng.shuffle(edit listed)
+  if rng.chance(0.5) {
+    for name in listed { site.add("review-{name}", [name]) }
+    listed = listed.map(name => "review-{name}")
+  }
+
+  site.add("index", listed)
+  for field in 0..listed.size { site.follow("index", field, rng.below(8) / 7) }
+  for field in 0..4 { site.follow("catalog", field, rng.below(4)) }
+  var tops: List<Text> = ["catalog", "index"]
+  for page in 0..rng.below(5) {
+    (name, at) = ("page{page}", rng.below(tops.size))
+    site.add("about-{name}")
+    var children = if rng.chance(0.3) { replace(edit tops, []) } else { [tops.remove(at)] }
+    children.insert(rng.below(children.size + 1), "about-{name}")
+    site.add(name, children)
+    for field in 0..children.size { site.follow(name, field, rng.below(5)) }
+    tops.insert(min(at, tops.size), name)
+  }
+
+  for _ in 0..4 {
+    site.collect(tops)
+    expect site.chains.sum(chain => site.parted(chain)) <= 1
+  }
 }

@@ -185,7 +185,11 @@ fn Pair.collect(edit self, root_ids: [Int], order: Order) -> ignorable Report {
     lines_after: @graph.count_lines(@offsets(live), @options.line_size),
   }
 
-  if order == :hot_first { @expect_promised_layout(report.hot_bytes) }
+  if order == :hot_first {
+    @expect_promised_layout(report.hot_bytes)
+    @expect_far_end_undisturbed(all_roots, report.hot_bytes)
+  }
+
   @graph.age()
   for id, object in @objects {
     for field, edge in @graph.nodes[id].edges { expect @heap.heat(object, field) == edge.heat }
@@ -218,17 +222,15 @@ fn Pair.expect_promised_layout(self, hot_bytes: Int) {
   for id, start in offset {
     node = @graph.nodes[id]
     edit next = next_in_chains.get_or_insert(id, [])
-    var hottest: Edge? = none
     for edge in node.edges {
       child = edge.target else continue
-      if edge.heat > (hottest?.heat else -1) { hottest = edge }
       if edge.heat >= @options.hot_threshold {
         belongs_in_front.extend([id, child])
         next.push(child)
       }
     }
 
-    child = hottest?.target else continue
+    child = node.hottest_edge()?.target else continue
     next.push(child)
     child_start = @heap.offset(@object(child))
     expect child_start == start + node.size() or child_start <= start
@@ -260,6 +262,36 @@ fn expect_chains_from_their_starts(front: [Int], next_in_chains: Map<Int, List<I
     starts.push(id)
     led_to.add_all(chain)
   }
+}
+
+// Heat may bring an object to the front, or make it the hottest child, which goes next along with
+// its own hottest child and so on. Whatever the heat, all else keeps the order of a heap with none.
+fn Pair.expect_far_end_undisturbed(self, roots: [Int], hot_bytes: Int) {
+  unheated = @graph.live(roots)
+  var drawn_ahead = Set<Int>()
+  for id in unheated {
+    node = @graph.nodes[id]
+    var next = node.hottest_edge()?.target
+    if next == node.edges.filter_map(edge => edge.target).first() { continue }
+    while next is some(child) and not drawn_ahead.has(child) {
+      drawn_ahead.add(child)
+      next = @graph.nodes[child].hottest_edge()?.target
+    }
+  }
+
+  offset = @offsets(unheated)
+  others = unheated.filter(id => offset[id] >= hot_bytes and not drawn_ahead.has(id))
+  expect others.sorted_by(id => offset[id]) == others
+}
+
+// The plain version finds this in another way.
+fn Node.hottest_edge(self) -> Edge? {
+  var hottest: Edge? = none
+  for edge in @edges {
+    if edge.target is not none and edge.heat > (hottest?.heat else -1) { hottest = edge }
+  }
+
+  hottest
 }
 
 fn Pair.new(options: Options, grain: Grain) -> Pair {
