@@ -24,6 +24,9 @@
 11. Weak handles, and strong ones that are passed over, change neither the layout nor the report.
 12. After a swap, each of the two links has the target and the heat that the other had.
 13. A swap changes no other link's target or heat, no object's bytes and no handle.
+14. An unread series stays in one piece when its catalog comes before an index whose own links aren't
+    heavily used, whatever heat lies on the way to either. Only a chain of hottest children can be
+    drawn out of it.
 
 ## Other rules
 ### Samples and the layout
@@ -31,16 +34,14 @@
   gets its first child, and only its other children go to the far end.
 - A recorded visit is a sampled follow.
 - Of two heavily used routes, the first placed gets a shared object, even if the other is hotter.
-- The far end is depth first from the roots.
 - Heat belongs to a field. Two fields that lead to the same child don't add up.
 - Setting a link to another target drops its heat. Setting the same target again keeps it.
 - Following an empty link takes no sample, and doesn't count toward the next one.
 - Heat fades only at collections, of either order. A visit is reported by one collection only.
-- After the hottest child, an object's other children are placed by heat and then by field order.
+- In the front, an object's other children are placed by heat and then by field order.
 - Hot chains are placed in the order in which a depth-first search from the roots meets their
   starts. A cycle that nothing in the front leads to starts at the first object with a heavily used
   link that the search meets.
-- The far end has the remaining roots first, and then the branches that the front passed over.
 - A root with no heavily used link gets no special place, and may be at the far end.
 - Lines are counted from the start of the heap, which needn't be the start of a real cache line and
   usually isn't the start of a page.

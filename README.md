@@ -159,18 +159,20 @@ It has the handles that you don't list too. So list each strong one that you may
 ## The layout and the report
 - A link's **heat** is its count of samples. Each collection uses it and then halves it.
 - An object's **hottest child** goes directly after it, unless it was already placed. Equal heat is settled by field order, even when it's zero, so make your likeliest link the first.
-- The **front** has each live object that has a heavily used link, the targets of those links, and the hottest child of anything there. Everything else comes after `hot_bytes`. Both parts are laid out depth first.
+- The **front** has each live object that has a heavily used link, the targets of those links, and the hottest child of anything there. It's laid out depth first.
+- The **far end** has everything else, after `hot_bytes`. It's in the order of a depth-first search from the roots, which goes by field order and right through the front. Heat changes that in two ways only. A hottest child still goes next, with its own hottest child and so on, and children go by heat if none of them has links.
 - A **chain** in the front goes on through heavily used links and hottest children. Each is laid out from its start, even if an index that nobody reads leads into its middle.
-- Otherwise **a shared object goes with the first route that gets to it,** so list a catalog before its indexes, among the roots and among fields. A series that nobody has read then stays in one piece too.
+- Otherwise **a shared object goes with the first route that gets to it,** so list a catalog before its indexes, among the roots and among fields. A series that nobody has read then stays in one piece too, whatever heat lies on the way to either, so long as the index's own links aren't heavily used.
 - Each sample is a **recorded visit**. It touches the link, the header of the link's object, and the header and bytes of the target. The report counts the distinct lines that the visits since the last collection touch, in the old layout and the new, and leaves freed objects out of both.
 
 ### What those rules cost
 - **The hottest child goes next even at zero heat,** so a whole unread chain can lie between hot objects. Reading just the titles of 2,000 series, each with 39 episodes below its first link, touches 2,250 lines after a hot-first collection and 1,001 after a breadth-first one.
 - **A recorded visit is a sampled follow,** so the report misses the lines that only unsampled follows touch. A `sample_interval` of 1 records them all.
 - **Of two heavily used routes, the first placed gets a shared object,** even if the other is much hotter. So a heavily used index of episodes that's a root before the catalog takes the episodes out of their series. In one trial a series then took 20 lines and not 16, and at worst every episode is torn from the next.
+- **An index can take its hottest child,** if heat puts the index ahead of the catalog. That episode brings its own hottest child and so on, which is usually the rest of its series, so one series is cut once for each such index. Any chain of hottest children is drawn ahead like that, and leaves its other branches where they were. So a sample on the way to the catalog can part the first series' episodes from their subtitles.
 - **The far end is depth first from the roots.** So a newest-first index that's a root before the catalog scatters the series that nobody has read, as badly as breadth-first copying would.
 
-An index that's kept in weak handles pays neither of the last two.
+An index that's kept in weak handles pays none of the last three.
 
 ## The demo
 It gives the same readers to two catalogs of 500 series. One stays breadth first, and the other is collected by heat. On day 4, the readers' taste changes.
@@ -178,12 +180,12 @@ It gives the same readers to two catalogs of 500 series. One stays breadth first
 $ stet build demo/main.stet -o tmp/demo && tmp/demo
 Lines of memory that each day's recorded visits touch
 day  breadth first  before  after  first in memory
-  1           7449    7449   5076  Çukur
-  2           7560    5228   5152  Çukur
-  3           7635    5260   5182  Çukur
-  4           7522    5219   5136  Şahsiyet
-  5           7610    5195   5146  Şahsiyet
-  6           7611    5195   5170  Şahsiyet
+  1           7449    7449   5083  Çukur
+  2           7560    5238   5188  Çukur
+  3           7635    5255   5197  Çukur
+  4           7522    5215   5177  Şahsiyet
+  5           7610    5178   5151  Şahsiyet
+  6           7611    5180   5166  Şahsiyet
 ```
 
 ## Speed

@@ -1,8 +1,11 @@
 // Plans a layout with the heavily used chains first, and everything else after them.
 //
-// Both parts are placed depth first, with each object's children in order of rank, which is what
-// puts its hottest child directly after it. The first part passes over any other child whose link
-// isn't hot, and leaves that branch for the second.
+// The front is placed depth first, with each object's children in order of rank. It passes over any
+// child but the hottest whose link isn't hot.
+//
+// The far end is what's left, in the order in which a search from the roots meets it. That search
+// goes by field order, and right through the front, so that heat on the way to an index doesn't let
+// the index get to a series before the catalog does.
 
 import ./chains
 import ./grain { Grain }
@@ -15,7 +18,7 @@ import ./scout { Scout }
 import ./search { Search, Visitor }
 import ./survey
 import ./walks { Walk }
-import ./words { Address, Header, Heat, Memory }
+import ./words { Address, Header, Heat, Memory, nowhere }
 
 // Returns lists of runs, to be laid end to end. The first list is the front.
 pub fn plan(
@@ -39,21 +42,19 @@ pub fn plan(
   stack.reverse()
   var placed = Marks.new(memory.size())
   spec first_walk = Walk { heap, seen: placed, stack }
-  (front, deferred) = place_front(edit placed, edit stack, memory, hot_threshold, grain, heap)
+  front = place_front(edit placed, edit stack, memory, hot_threshold, grain, heap)
 
-  stack = deferred.reversed()
-  stack.extend(roots.reversed())
-  start = Search { seen: placed, stack }
-  spec second_walk = start.walk(heap)
+  start = Search { seen: placed, unsearched: placed, stack: roots.reversed() }
   prove if heap.is_valid() {
     heap.are_live(start.stack) and repeats.marks_objects(heap, start.seen)
   }
 
+  spec second_walk = start.walk(heap)
   var far_end = search.finish(start, FarEnd { grain }, memory, grain, heap)
   repeats.remove(edit far_end.shares, far_end.workers, memory, heap)
   spec far = runs.all_objects(heap, far_end.stretches) + runs.all_objects(heap, far_end.shares)
   proof if heap.is_valid() {
-    walks.make_a_layout(first_walk, runs.objects_in(heap, front), deferred, second_walk, far)
+    walks.make_a_layout(first_walk, runs.objects_in(heap, front), second_walk, far)
   }
 
   var lists: List<List<Run>> = [front]
@@ -62,8 +63,7 @@ pub fn plan(
   lists
 }
 
-// Places what the stack leads to, by hot links and each object's hottest. Returns the runs, and the
-// children that were passed over.
+// Places what the stack leads to, by hot links and each object's hottest.
 fn place_front(
   edit placed: Marks,
   edit stack: List<Address>,
@@ -71,34 +71,31 @@ fn place_front(
   hot_threshold: Heat,
   grain: Grain,
   heap: ProofOnly<Graph>,
-) -> (List<Run>, List<Address>) {
+) -> List<Run> {
   spec walk = Walk { heap, seen: old placed, stack: old stack }
   proved require identical(heap.memory, memory)
   claim if heap.are_live(old stack) {
-    found = runs.objects_in(heap, result.0)
-    runs.are_live(heap, result.0)
-      and walk.has_placed(found, [], result.1)
-      and walk.is_shown_by(found, placed)
+    found = runs.objects_in(heap, result)
+    runs.are_live(heap, result) and walk.has_placed(found, []) and walk.is_shown_by(found, placed)
   }
 
   spec is_sound = heap.are_live(stack)
   var layout = Runs.new(grain.piece_size, heap)
-  var deferred = List<Address>()
   var ranked = List<RankedLink>()
   while stack.pop() is some(object) {
     invariant if is_sound {
       layout.is_live()
-        and walk.has_placed(layout.objects(), stack, deferred)
+        and walk.has_placed(layout.objects(), stack)
         and walk.is_shown_by(layout.objects(), placed)
     }
 
-    spec (found, rest, aside) = (layout.objects(), stack, deferred)
+    spec (found, rest) = (layout.objects(), stack)
     prove if is_sound {
-      walk.has_placed(found, rest + [object], aside) and heap.is_live(object)
+      walk.has_placed(found, rest + [object]) and heap.is_live(object)
     }
 
     if not placed.add(object) {
-      proof if is_sound { walks.skipped(walk, found, rest, aside, object) }
+      proof if is_sound { walks.skipped(walk, found, rest, object, rest) }
       continue
     }
 
@@ -106,21 +103,45 @@ fn place_front(
     rank.rank_links(memory, object, edit ranked)
     kept = chains.count_links(ranked, hot_threshold)
     spec children = rank.targets(memory, rank.addresses(ranked))
-    for index, link in ranked[kept..] {
-      invariant deferred == aside + children[kept..kept + index]
-
-      deferred.push(memory.link(link.address()).target())
-    }
-
     push_children(edit stack, memory, ranked[..kept])
     proof if is_sound {
       prove rank.targets(memory, rank.addresses(ranked[..kept])) == children[..kept]
       rank.ranking_has_children(heap, object, rank.addresses(ranked))
-      walks.placed(walk, found, rest, aside, object, children, kept)
+      walks.placed(walk, found, rest, object, stack)
     }
   }
 
-  (layout.finish(), deferred)
+  layout.finish()
+}
+
+// Places an object, then its hottest child and so on, until one is already placed.
+fn place_chain(
+  edit layout: Runs,
+  edit own: Search,
+  memory: Memory,
+  first: Address,
+  walk: ProofOnly<Walk>,
+) {
+  spec heap = walk.heap
+  spec is_sound =
+    identical(heap.memory, memory) and has_laid_out(walk, old layout, old own.seen, [first])
+  claim own.stack == old own.stack
+  claim every at: Int { own.has_searched(at) == (old own).has_searched(at) }
+  claim if is_sound { has_laid_out(walk, layout, own.seen, []) }
+
+  var object = first
+  while object != nowhere and own.seen.add(object) {
+    own.unsearched.add(object)
+    layout.add(object, memory.header(object).size())
+    object = rank.hottest_child(memory, object, proof_only(heap))
+  }
+}
+
+spec fn has_laid_out(walk: Walk, layout: Runs, placed: Marks, rest: [Int]) -> Bool {
+  identical(layout.heap, walk.heap)
+    and layout.is_live()
+    and walk.has_placed(layout.objects(), rest)
+    and walk.is_shown_by(layout.objects(), placed)
 }
 
 data FarEnd { grain: Grain }
@@ -135,115 +156,81 @@ FarEnd is Visitor {
     limit: Int,
     heap: ProofOnly<Graph>,
   ) -> List<Run> {
-    place_far(edit own.seen, edit own.stack, memory, @grain, limit, heap)
+    place_far(edit own, memory, @grain, limit, heap)
   }
 }
 
-// Places all that the stack leads to, or about `limit` words of it.
+// Searches all that the stack leads to, or about `limit` words of it, and places what's new.
 fn place_far(
-  edit placed: Marks,
-  edit stack: List<Address>,
+  edit own: Search,
   memory: Memory,
   grain: Grain,
   limit: Int,
   heap: ProofOnly<Graph>,
 ) -> List<Run> {
-  spec walk = Walk { heap, seen: old placed, stack: old stack }
-  spec is_sound = identical(heap.memory, memory) and heap.are_live(old stack)
+  spec start = old own
+  spec walk = start.walk(heap)
+  spec is_sound = search.can_search(heap, memory, start)
   claim if is_sound {
-    found = runs.objects_in(heap, result)
     runs.are_live(heap, result)
-      and walk.has_placed(found, stack, [])
-      and walk.is_shown_by(found, placed)
+      and search.has_advanced(heap, true, start, runs.objects_in(heap, result), own)
   }
 
   var layout = Runs.new(grain.piece_size, heap), ranked = List<RankedLink>()
   var scout = Scout.new(), left = limit
-  while left > 0 and stack.pop() is some(object) {
-    invariant if is_sound {
-      layout.is_live()
-        and walk.has_placed(layout.objects(), stack, [])
-        and walk.is_shown_by(layout.objects(), placed)
-    }
-
-    spec (found, rest) = (layout.objects(), stack)
-    prove if is_sound {
-      walk.has_placed(found, rest + [object], []) and heap.is_live(object)
-    }
-
-    if not placed.add(object) {
-      proof if is_sound { walks.skipped(walk, found, rest, [], object) }
-      continue
-    }
-
+  while left > 0 and own.stack.pop() is some(object) {
+    is_new = own.seen.add(object)
+    if not is_new and not own.unsearched.remove(object) { continue }
     if memory.leaf_size(object) is some(size) {
-      layout.add(object, size)
+      if is_new { layout.add(object, size) }
       left -= size
-      proof if is_sound {
-        graph.none_is_hottest(heap, object)
-        walks.placed(walk, found, rest, [], object, [], 0)
-      }
-
       continue
     }
 
-    scout.visit(memory, placed, object)
+    scout.visit(memory, own.seen, object)
     header = memory.header(object)
-    layout.add(object, header.size())
     left -= header.size()
-    _ranking = push_by_rank(edit stack, memory, object, header, placed, edit ranked)
-    proof if is_sound {
-      rank.ranking_has_children(heap, object, _ranking)
-      walks.placed(walk, found, rest, [], object, rank.targets(memory, _ranking), _ranking.size)
+    push_far(edit own.stack, memory, object, header, own.seen, edit ranked)
+    if not is_new { continue }
+    layout.add(object, header.size())
+
+    // The hottest child is nearly always the first, which the search comes to next anyway.
+    hottest = rank.hottest_child(memory, object, heap)
+    if hottest != nowhere and own.stack.last() != hottest {
+      place_chain(edit layout, edit own, memory, hottest, proof_only(walk))
     }
   }
 
   layout.finish()
 }
 
-// Pushes all of an object's children, and leaves the hottest on top. At the far end, field order is
-// nearly always the order of rank, so that's tried first.
-inline fn push_by_rank(
+// Pushes all of an object's children, and leaves the first on top. They go in field order, unless
+// none of them has links. Such children can't lead into a series, so they go by rank.
+inline fn push_far(
   edit stack: List<Address>,
   memory: Memory,
   object: Address,
   header: Header,
   placed: Marks,
   edit ranked: List<RankedLink>,
-) -> ProofOnly<List<Int>> {
-  proved require header == memory.header_at(object)
-  claim rank.is_ranking(memory, object, result)
-  claim stack == old stack + rank.targets(memory, result).reversed()
-
+) {
   height = stack.size
-  var later_heat = 0
-  spec var links: [Int] = []
+  var later_heat = 0, is_by_rank = true
   for field in reverse 0..header.link_count() {
-    invariant rank.ranks_between(
-      memory,
-      object + 1 + field,
-      object + 1 + header.link_count(),
-      links,
-    )
-    invariant every at in links { memory.link_at(at).heat() <= later_heat }
-
     link = memory.link(words.link_address(object, field))
     if link.is_empty() { continue }
-    if link.heat() < later_heat {
-      stack.truncate(height)
-      rank.rank_links(memory, object, edit ranked)
-      push_children(edit stack, memory, ranked)
-      return proof_only(rank.addresses(ranked))
-    }
-
+    if link.heat() < later_heat { is_by_rank = false }
     later_heat = link.heat()
     placed.prefetch(link.target())
     if memory.outline.may_have_links(link.target()) { memory.prefetch(link.target()) }
     stack.push(link.target())
-    spec links = [object + 1 + field] + links
   }
 
-  proof_only(links)
+  if not is_by_rank and stack[height..].all(child => memory.header(child).link_count() == 0) {
+    stack.truncate(height)
+    rank.rank_links(memory, object, edit ranked)
+    push_children(edit stack, memory, ranked)
+  }
 }
 
 // Leaves the first link's target on top.

@@ -23,6 +23,21 @@ pub fn RankedLink.outranks(self, other: RankedLink) -> Bool {
   @bits > other.bits
 }
 
+// This is `nowhere` if all of the object's links are empty.
+pub inline fn hottest_child(memory: Memory, object: Address, heap: ProofOnly<Graph>) -> Address {
+  claim if identical(heap.memory, memory) and heap.is_live(object) {
+    result == heap.hottest_child(object) and (result == nowhere or heap.is_live(result))
+  }
+
+  var child = nowhere, heat = -1
+  for field in 0..memory.header(object).link_count() {
+    link = memory.link(words.link_address(object, field))
+    if not link.is_empty() and link.heat() > heat { (child, heat) = (link.target(), link.heat()) }
+  }
+
+  child
+}
+
 // The list has the addresses of the object's links that aren't empty, from the highest rank down.
 pub spec fn is_ranking(memory: Memory, object: Int, links: [Int]) -> Bool {
   opaque

@@ -17,7 +17,15 @@ import ./runs { Run }
 import ./walks { Walk }
 import ./words { Address, Memory }
 
-pub data Search { seen: Marks, stack: List<Address> }
+pub data Search {
+  seen: Marks,
+
+  // Those of `seen` that were placed before the search came to them. It has yet to look inside.
+  unsearched: Marks = Marks.new(0),
+  stack: List<Address>,
+}
+
+pub spec fn Search.has_searched(self, at: Int) -> Bool { @seen.has(at) and not @unsearched.has(at) }
 
 // What a search does at each object.
 pub trait Visitor {
@@ -53,7 +61,7 @@ pub spec fn has_advanced(
 ) -> Bool {
   heap.are_live(after.stack)
     and if is_placing {
-      before.walk(heap).has_placed(found, after.stack, [])
+      before.walk(heap).has_placed(found, after.stack)
         and before.walk(heap).is_shown_by(found, after.seen)
     }
 }
@@ -73,7 +81,7 @@ pub spec fn Outcome.is_live(self, heap: Graph) -> Bool {
 // Without its repeats, it's a whole walk from the start.
 pub spec fn Outcome.has_placed(self, heap: Graph, start: Search) -> Bool {
   found = runs.all_objects(heap, @stretches) + repeats.firsts(runs.all_objects(heap, @shares))
-  start.walk(heap).has_placed(found, [], []) and repeats.are_marked(heap, @shares, @workers)
+  start.walk(heap).has_placed(found, []) and repeats.are_marked(heap, @shares, @workers)
 }
 
 // Each worker costs a bit for each word of the heap.
@@ -217,7 +225,8 @@ fn search_shares<V: Visitor>(
     result.has_finished(heap, visitor.is_placing(), search, number, count)
   }
 
-  var own = Search { seen: copy search.seen, stack: [] }, shares = List<List<Run>>()
+  var own = Search { seen: copy search.seen, unsearched: copy search.unsearched, stack: [] }
+  var shares = List<List<Run>>()
   spec var starts: [Marks] = []
   var share = number
   while share < count and own.stack.is_empty() {

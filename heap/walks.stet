@@ -27,13 +27,9 @@ pub spec fn Walk.is_fresh(self, found: [Int]) -> Bool {
     and every object in found { @heap.is_live(object) and not @seen.has(object) }
 }
 
-// Whatever these objects lead to is placed, or else is waiting.
-pub spec fn Walk.loses_no_child(self, found: [Int], waiting: [Int]) -> Bool {
-  every object in found {
-    every field in 0..@heap.memory.links_of(object) {
-      child = @heap.child(object, field)
-      child == nowhere or @is_placed(found, child) or waiting.has(child)
-    }
+pub spec fn Walk.has_placed_all(self, found: [Int]) -> Bool {
+  every at: Int {
+    if @heap.is_live(at) { @is_placed(found, at) }
   }
 }
 
@@ -49,19 +45,11 @@ pub spec fn Walk.is_chained(self, found: [Int], next: Int) -> Bool {
     and (found.size == 0 or @is_chained(found[..found.size - 1], found[found.size - 1]))
 }
 
-// The walk has placed `found`, in that order. It has `rest` on its stack, and has set `aside`
-// aside.
-pub spec fn Walk.has_placed(self, found: [Int], rest: [Int], aside: [Int]) -> Bool {
+// The walk has placed `found`, in that order, and has `rest` on its stack.
+pub spec fn Walk.has_placed(self, found: [Int], rest: [Int]) -> Bool {
   opaque
 
-  claim if result {
-    @heap.are_live(rest) and @heap.are_live(aside) and @heap.are_live(found)
-  }
+  claim if result { @heap.are_live(rest) and @heap.are_live(found) }
 
-  @is_fresh(found)
-    and @heap.are_live(rest)
-    and @heap.are_live(aside)
-    and (every object in @stack { @is_placed(found, object) or rest.has(object) })
-    and @loses_no_child(found, rest + aside)
-    and @is_chained(found, top(rest))
+  @is_fresh(found) and @heap.are_live(rest) and @is_chained(found, top(rest))
 }

@@ -265,7 +265,8 @@ fn expect_chains_from_their_starts(front: [Int], next_in_chains: Map<Int, List<I
 }
 
 // Heat may bring an object to the front, or make it the hottest child, which goes next along with
-// its own hottest child and so on. Whatever the heat, all else keeps the order of a heap with none.
+// its own hottest child and so on. It may also put a list of leaves in another order. Whatever the
+// heat, all else keeps the order of a heap with none.
 fn Pair.expect_far_end_undisturbed(self, roots: [Int], hot_bytes: Int) {
   unheated = @graph.live(roots)
   var drawn_ahead = Set<Int>()
@@ -276,6 +277,13 @@ fn Pair.expect_far_end_undisturbed(self, roots: [Int], hot_bytes: Int) {
     while next is some(child) and not drawn_ahead.has(child) {
       drawn_ahead.add(child)
       next = @graph.nodes[child].hottest_edge()?.target
+    }
+  }
+
+  for id in unheated {
+    edges = @graph.nodes[id].edges
+    if edges.filter_map(edge => edge.target).all(child => @graph.nodes[child].edges.is_empty()) {
+      drawn_ahead.extend(edges.filter(edge => edge.heat > 0).filter_map(edge => edge.target))
     }
   }
 

@@ -61,13 +61,15 @@ pub fn Graph.hot_first(self, roots: [Int], threshold: Int) -> (List<Int>, Int) {
     if not is_in_middle { @place(id, threshold, edit placed) }
   }
 
-  hot = placed.keys()
-  for root in roots { @place(root, 0, edit placed) }
-  for id in hot {
-    for (child, _) in @nodes[id].ranked_children() { @place(child, 0, edit placed) }
+  // Out of turn, the far end only follows hottest links, and those of a node with only leaves.
+  hot_count = placed.size
+  for id in @live(roots) {
+    @place(id, Int.max_value(), edit placed)
+    children = @nodes[id].ranked_children().map(((child, _)) => child)
+    if children.all(child => @nodes[child].edges.is_empty()) { placed.extend(children) }
   }
 
-  (placed.keys(), hot.size)
+  (placed.keys(), hot_count)
 }
 
 fn Graph.chain_from(self, id: Int, threshold: Int) -> Set<Int> {

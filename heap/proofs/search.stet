@@ -50,7 +50,7 @@ spec fn has_searched(
       shows(heap, search, shares, shares.size, seen) and every turn in 0..shares.size {
         walk = share_walk(heap, search, count, number + worker_count * turn, starts[turn])
         shows(heap, search, shares, turn, starts[turn])
-          and walk.has_placed(runs.objects_in(heap, shares[turn]), [], [])
+          and walk.has_placed(runs.objects_in(heap, shares[turn]), [])
       }
     }
 }
@@ -107,7 +107,7 @@ spec fn is_share(
 ) -> Bool {
   0 <= share < shares.size
     and share_walk(heap, search, shares.size, share, seen)
-      .has_placed(runs.objects_in(heap, shares[share]), [], [])
+      .has_placed(runs.objects_in(heap, shares[share]), [])
     and (every at: Int {
       if search.seen.has(at) { seen.has(at) }
     })
@@ -162,7 +162,7 @@ proof fn share_facts(
     and shares[share] == own[turn]
     and identical(seen, workers[number].starts[turn])
   prove shows(heap, search, own, turn, seen)
-  unfold share_walk(heap, search, shares.size, share, seen).has_placed(objects, [], [])
+  unfold share_walk(heap, search, shares.size, share, seen).has_placed(objects, [])
   runs.members_of_all(heap, own, turn)
   runs.members_of_all(heap, own, own.size)
   runs.members_of_all(heap, shares, share)
@@ -178,7 +178,6 @@ spec fn have_walked(heap: Graph, search: Search, shares: [List<Run>], count: Int
     and (every at in cut_at(search.stack.size, shares.size, count)..search.stack.size {
       walk.is_placed(found, search.stack[at])
     })
-    and walk.loses_no_child(found, [])
     and walk.is_chained(found, if count == 0 { walks.top(search.stack) } else { words.nowhere })
 }
 
@@ -192,8 +191,6 @@ proof fn walk_goes_on(heap: Graph, search: Search, shares: [List<Run>], share: I
   (found, more) = (runs.all_objects(heap, shares[..share]), runs.objects_in(heap, shares[share]))
 
   walks.chains_join(walk, found, next, more, words.nowhere)
-
-  prove walk.loses_no_child(found + more, [])
 }
 
 proof fn shares_have_walked(
@@ -273,7 +270,7 @@ proof fn shares_are_a_walk(
   spec found = runs.all_objects(heap, shares)
   claim runs.are_all_live(heap, shares)
   claim if is_placing and repeats.marks_objects(heap, search.seen) {
-    search.walk(heap).has_placed(repeats.firsts(found), [], [])
+    search.walk(heap).has_placed(repeats.firsts(found), [])
       and repeats.are_marked(heap, shares, marked)
   } by {
     repeats_are_marked(heap, search, workers, shares, marked)
@@ -281,7 +278,6 @@ proof fn shares_are_a_walk(
     prove shares[..shares.size] == shares
       and cut_at(search.stack.size, shares.size, shares.size) == 0
     walks.firsts_are_chained(search.walk(heap), found, words.nowhere)
-    prove search.walk(heap).loses_no_child(repeats.firsts(found), [])
-    unfold search.walk(heap).has_placed(repeats.firsts(found), [], [])
+    unfold search.walk(heap).has_placed(repeats.firsts(found), [])
   }
 }

@@ -2,37 +2,21 @@
 
 part of walks
 
-pub proof fn begun(walk: Walk) {
-  claim if walk.heap.are_live(walk.stack) { walk.has_placed([], walk.stack, []) }
+// The object on top was already placed, so the walk may go on with any others.
+pub proof fn skipped(walk: Walk, found: [Int], rest: [Int], object: Int, next: [Int]) {
+  require walk.has_placed(found, rest + [object]), walk.is_placed(found, object)
+  require walk.heap.are_live(next)
+  claim walk.has_placed(found, next)
 }
 
-pub proof fn skipped(walk: Walk, found: [Int], rest: [Int], aside: [Int], object: Int) {
-  require walk.has_placed(found, rest + [object], aside), walk.is_placed(found, object)
-  claim walk.has_placed(found, rest, aside)
-}
+// The object on top is placed, and its hottest child is on top of what comes next.
+pub proof fn placed(walk: Walk, found: [Int], rest: [Int], object: Int, next: [Int]) {
+  spec hottest = walk.heap.hottest_child(object)
 
-// An object is placed. The first `kept` of its children go on the stack, and the others aside.
-pub proof fn placed(
-  walk: Walk,
-  found: [Int],
-  rest: [Int],
-  aside: [Int],
-  object: Int,
-  children: [Int],
-  kept: Int,
-) {
-  require walk.has_placed(found, rest + [object], aside), not walk.is_placed(found, object)
-  require walk.heap.are_live(children), walk.heap.has_children_in(object, children)
-  require walk.heap.hottest_child(object) == (children.first() else nowhere)
-  require min(1, children.size) <= kept <= children.size
+  require walk.has_placed(found, rest + [object]), not walk.is_placed(found, object)
+  require walk.heap.are_live(next), hottest == nowhere or hottest == top(next)
 
-  spec now_rest = rest + children[..kept].reversed()
-  spec now_aside = aside + children[kept..]
-  claim walk.has_placed(found + [object], now_rest, now_aside)
-
-  prove every child in children { (now_rest + now_aside).has(child) }
-
-  prove walk.loses_no_child(found + [object], now_rest + now_aside)
+  claim walk.has_placed(found + [object], next)
 }
 
 // One chain goes on where another stops.
@@ -55,13 +39,12 @@ pub proof fn chains_join(first: Walk, found: [Int], second: Walk, more: [Int], n
 // One walk goes on where another stops.
 pub proof fn joined(first: Walk, found: [Int], second: Walk, more: [Int], rest: [Int]) {
   require identical(second.heap, first.heap), first.is_shown_by(found, second.seen)
-  require first.has_placed(found, second.stack, []), second.has_placed(more, rest, [])
-  claim first.has_placed(found + more, rest, [])
+  require first.has_placed(found, second.stack), second.has_placed(more, rest)
+  claim first.has_placed(found + more, rest)
 
-  unfold first.has_placed(found, second.stack, [])
+  unfold first.has_placed(found, second.stack)
   chains_join(first, found, second, more, top(rest))
   prove every object in found { second.seen.has(object) }
-  prove first.loses_no_child(found + more, rest)
 }
 
 // Dropping all but each object's first place doesn't break a chain.
@@ -86,20 +69,28 @@ proof fn chain_has_prefix(walk: Walk, found: [Int], next: Int, size: Int) {
   }
 }
 
-// The front's walk, and then one from the roots and what that set aside, place all the survivors.
-pub proof fn make_a_layout(front: Walk, found: [Int], aside: [Int], far_end: Walk, more: [Int]) {
+// The front's walk, and then one that leaves out nothing that's live, place all the survivors.
+pub proof fn make_a_layout(front: Walk, found: [Int], far_end: Walk, more: [Int]) {
   spec heap = front.heap
 
-  require identical(far_end.heap, heap), every at: Int { not front.seen.has(at) }
-  require front.has_placed(found, [], aside), front.is_shown_by(found, far_end.seen)
-  require far_end.has_placed(more, [], []), heap.are_live(far_end.stack)
-  require every object in aside + heap.roots { far_end.stack.has(object) }
+  require heap.is_valid(), identical(far_end.heap, heap), every at: Int { not front.seen.has(at) }
+  require front.has_placed(found, []), front.is_shown_by(found, far_end.seen)
+  require far_end.has_placed(more, []), far_end.has_placed_all(more), heap.are_live(far_end.stack)
 
   claim heap.has_survivors(found + more) and heap.has_hottest_next(found + more)
 
   joined(front, found, far_end, more, [])
   all = found + more
-  unfold front.has_placed(all, [], [])
+  unfold front.has_placed(all, [])
+  graph.roots_are_live(heap)
+  prove every object in all {
+    every field in 0..heap.memory.links_of(object) {
+      heap.child(object, field) == nowhere or all.has(heap.child(object, field))
+    }
+  } by {
+    graph.child_is_live(heap, object, field)
+  }
+
   prove every at in 0..all.size {
     child = heap.hottest_child(all[at])
     child == nowhere or all[..at + 1].has(child) or all.get(at + 1) == child
