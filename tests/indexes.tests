@@ -73,6 +73,133 @@ fn Site.parted(self, names: [Text]) -> Int {
 fn Site.has_together(self, names: Str) -> Bool { @parted(names.words().map(name => name)) == 0 }
 fn Site.parted_episodes(self) -> Int { @chains.sum(chain => @parted(chain[1..])) }
 
+// Follows the links of each chain from this position on, where 0 is the series itself.
+fn Site.read_chains(edit self, from: Int, times: Int) {
+  for chain in copy @chains {
+    for name in chain[from..chain.size - 1] { @follow(name, 0, times) }
+  }
+}
+
+fn Site.follow_all(edit self, name: Str, times: Int) {
+  for field in 0..@heap.link_count(@object(name)) { @follow(name, field, times) }
+}
+
+// Adds a list of reviews of these objects. The list's links are heavily used, and theirs aren't.
+fn Site.add_reviews(edit self, reviewed: [Text]) {
+  for at, name in reviewed { @add("r{at + 1}", [name]) }
+  @add("list", List.filled_by(reviewed.size, at => "r{at + 1}"))
+  @follow_all("list", 2)
+}
+
+fn Site.with_reviews(take self) -> Site {
+  @add_reviews(@newest_first())
+  @read_chains(from: 1, times: 10)
+  self
+}
+
+fn either_order(one: Text, other: Text) -> List<Text> {
+  if each(false, true) { [one, other] } else { [other, one] }
+}
+
+test "case 1: links that nobody follows don't tear heavily used chains apart" {
+  var site = small_site().with_reviews()
+  site.collect(either_order("catalog", "list"))
+  expect site.layout() == "a1 a2 a3 b1 b2 b3 list r1 r2 r3 r4 r5 r6 catalog A B"
+}
+
+test "case 1, in the large catalog" {
+  var site = large_site().with_reviews()
+  site.collect(either_order("catalog", "list"))
+  expect site.parted_episodes() == 0 and site.has_together("list r1")
+}
+
+test "case 2: nor do they if the way to them is the hottest" {
+  var site = small_site().with_reviews()
+  site.add("home", ["catalog", "list"])
+  site.follow("home", 0, 10)
+  site.follow("home", 1, 11)
+  for name in ["catalog", "A", "B"] { site.follow_all(name, 10) }
+  site.collect(["home"])
+  expect site.layout() == "catalog A a1 a2 a3 B b1 b2 b3 home list r1 r2 r3 r4 r5 r6"
+}
+
+// Adds objects with as many links as are listed for them, and follows each link that many times.
+fn Site.of_links(links: [(Text, Text, Int)]) -> Site {
+  var site = Site.new(), fields = Map<Text, Int>()
+  for name in Set.of(links.flat_map(((from, to, _)) => [from, to])) {
+    site.names[name] = site.heap.weak_handle(site.heap.allocate(links.count(l => l.0 == name), 0))
+  }
+
+  for (from, to, times) in links {
+    field = fields.get(from) else 0
+    site.heap.set_link(site.object(from), field, site.object(to))
+    site.follow(from, field, times)
+    fields[from] = field + 1
+  }
+
+  site
+}
+
+test "case 3: a ring goes with the first heavily used chain that it would cut" {
+  var site = Site.of_links([
+    ("a1", "a2", 10),
+    ("a2", "a3", 10),
+    ("a3", "b2", 0),
+    ("b1", "b2", 10),
+    ("b2", "b3", 10),
+    ("b3", "a2", 0),
+  ])
+
+  site.collect(["a1", "b1"])
+  expect site.layout() == "a1 a2 a3 b2 b3 b1"
+}
+
+test "a ring cuts no heavily used chain if it can be entered so that it needn't" {
+  var site = Site.of_links([
+    ("a1", "a2", 10),
+    ("a2", "x", 0),
+    ("x", "b2", 0),
+    ("b1", "b2", 10),
+    ("b2", "x", 0),
+  ])
+
+  site.collect(either_order("a1", "b1"))
+  expect site.layout() == "b1 b2 x a1 a2"
+}
+
+test "a chain that's read both ways starts at its start, wherever an index leads into it" {
+  var site = Site.of_links([
+    ("index", each("e2", "e3", "e4"), 0),
+    ("e1", "e2", 9),
+    ("e2", "e3", 9),
+    ("e3", "e4", 9),
+    ("e2", "e1", 3),
+    ("e3", "e2", 3),
+    ("e4", "e3", 3),
+  ])
+
+  expect site.collect(["index"]) == "e1 e2 e3 e4"
+}
+
+test "reviews don't take episodes whose subtitles are read more than the next episode is" {
+  var site = Site.of_links([
+    ("e1", "s1", 11),
+    ("e1", "e2", 10),
+    ("e2", "s2", 11),
+    ("e2", "e3", 10),
+    ("e3", "s3", 11),
+  ])
+
+  site.add_reviews(["e3", "e2", "e1"])
+  site.collect(either_order("e1", "list"))
+  expect site.has_together("e1 s1 e2 s2 e3 s3")
+}
+
+test "a series' own link to its latest episode doesn't part that from the one before" {
+  var site = Site.of_links([("A", "a1", 9), ("A", "a3", 5), ("a1", "a2", 3), ("a2", "a3", 0)])
+  expect site.collect(["A"]) == "A a1 a2 a3"
+}
+
 type IndexHolder = root | handle | home
 
 // Collects with the catalog ahead of the index, and returns the front.
@@ -139,6 +266,22 @@ test "case 6: heat that fades on the way to an index scatters nothing" {
   }
 
   expect site.layout() == unread_layout
+}
+
+// Every link of the catalog, the series and the episodes is followed ten times, and the index's
+// twice.
+fn busy_site() -> Site {
+  var site = small_site().with_index()
+  site.follow_all("catalog", 10)
+  site.read_chains(from: 0, times: 10)
+  site.follow_all("index", 2)
+  site
+}
+
+test "case 7: of two heavily used routes, the first placed wins" {
+  var site = busy_site()
+  site.collect(["catalog", "index"])
+  expect site.layout() == "catalog A a1 a2 a3 B b1 b2 b3 index"
 }
 
 // The catalog and the index are each some pages below a root. The index lists the episodes in any
