@@ -314,3 +314,23 @@ test "an index takes at most one piece of one unread series, whatever the heat" 
     expect site.chains.sum(chain => site.parted(chain)) <= 1
   }
 }
+
+// Each series is a tree of any shape, all of whose links are heavily used.
+test "reviews leave each heavily used series in one piece, whatever they link to" (seed: Int) {
+  var rng = random.new(seed), links = List<(Text, Text, Int)>()
+  all_series = ["a", "b", "c"].map(title => List.filled_by(8, at => "{title}{at}"))
+  for names in all_series {
+    for at in 1..names.size {
+      links.push((names[rng.below(at)], names[at], rng.between(2, 5)))
+    }
+  }
+
+  var site = Site.of_links(links)
+  site.add("catalog", all_series.map(names => names[0]))
+  site.follow_all("catalog", rng.below(4))
+  site.add_reviews(List.filled_by(20, _ => all_series[rng.below(3)][rng.below(8)]))
+  site.collect(either_order("catalog", "list"))
+  for names in all_series {
+    expect site.parted(names.sorted_by(name => site.offset(name))) == 0
+  }
+}

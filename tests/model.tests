@@ -187,6 +187,7 @@ fn Pair.collect(edit self, root_ids: [Int], order: Order) -> ignorable Report {
 
   if order == :hot_first {
     @expect_promised_layout(report.hot_bytes)
+    @expect_hot_chains_whole()
     @expect_far_end_undisturbed(all_roots, report.hot_bytes)
   }
 
@@ -262,6 +263,48 @@ fn expect_chains_from_their_starts(front: [Int], next_in_chains: Map<Int, List<I
     starts.push(id)
     led_to.add_all(chain)
   }
+}
+
+// A hottest link that's heavily used is parted only by another heavily used link, or by a ring that
+// has to part one.
+fn Pair.expect_hot_chains_whole(self) {
+  offset = @offsets(@objects.keys())
+  ending_at = Map.of(offset.keys(), id => (offset[id] + @graph.nodes[id].size(), id))
+  edges = offset.keys().flat_map(id => @graph.nodes[id].edges)
+  for id in offset.keys() {
+    child = @hottest_target(id, is_hot: true) else continue
+    before = ending_at.get(offset[child])
+    if before == id { continue }
+    ring = @ring_through(child)
+    if before is some(taker) and @hottest_target(taker, is_hot: false) == child {
+      // A ring has just one way in, and that has to have saved another chain from the same cut.
+      expect ring.has(taker)
+      entry = ring.min_by(member => offset[member])
+      expect ring.any(member => @hottest_target(member, is_hot: false) == entry)
+      expect offset.keys().any(other => @hottest_target(other, is_hot: true) == entry)
+    } else {
+      routes = edges.count(edge => edge.target == child and edge.heat >= @options.hot_threshold)
+      expect routes >= 2
+        or (ring.has(id) and ring.all(member => @hottest_target(member, is_hot: true) is not none))
+    }
+  }
+}
+
+// A node's hottest child, if whether the link to it is heavily used is as given.
+fn Pair.hottest_target(self, id: Int, is_hot: Bool) -> Int? {
+  edge = try @graph.nodes[id].hottest_edge()
+  if (edge.heat >= @options.hot_threshold) == is_hot { edge.target } else { none }
+}
+
+// The nodes of the ring of hottest links that a node is on, if any.
+fn Pair.ring_through(self, id: Int) -> List<Int> {
+  var ring: List<Int> = [id]
+  while @graph.nodes[ring[ring.size - 1]].hottest_edge()?.target is some(next) {
+    if ring.has(next) { return if next == id { ring } else { [] } }
+    ring.push(next)
+  }
+
+  []
 }
 
 // Heat may bring an object to the front, or make it the hottest child, which goes next along with
@@ -386,6 +429,21 @@ test "busy graphs agree with the plain version, whatever the options" (seed: Int
   steps = busy_steps(edit rng, has_handles: each(false, true))
   run(options, Grain.for_heap(0), steps)
   run(options, fine_grain(edit rng), steps)
+}
+
+// With few links to an object, hottest links often join and form rings.
+test "sparse graphs agree with the plain version" (seed: Int) {
+  var rng = random.new(seed)
+  var pair = Pair.new(Options { sample_interval: 1 }, fine_grain(edit rng))
+  ids = List.filled_by(rng.between(2, 16), _ => pair.allocate(1 + rng.below(4) / 3, 0))
+  for id in ids {
+    for field in 0..pair.graph.nodes[id].edges.size {
+      pair.set_link(id, field, rng.choice(ids))
+      for _ in 0..rng.below(5) { pair.follow(id, field) }
+    }
+  }
+
+  pair.collect(rng.sample(ids, ids.size), :hot_first)
 }
 
 fn Pair.add_child(edit self, parent: Int, field: Int, links: Size, size: Size) -> Int {
