@@ -27,6 +27,7 @@
 14. An unread series stays in one piece when its catalog comes before an index whose own links aren't
     heavily used, whatever heat lies on the way to either. Only a chain of hottest children can be
     drawn out of it.
+15. A link that isn't heavily used never breaks a heavily used chain, unless a ring forces it.
 
 ## Other rules
 ### Samples and the layout
@@ -38,10 +39,9 @@
 - Setting a link to another target drops its heat. Setting the same target again keeps it.
 - Following an empty link takes no sample, and doesn't count toward the next one.
 - Heat fades only at collections, of either order. A visit is reported by one collection only.
-- In the front, an object's other children are placed by heat and then by field order.
-- Hot chains are placed in the order in which a depth-first search from the roots meets their
-  starts. A cycle that nothing in the front leads to starts at the first object with a heavily used
-  link that the search meets.
+- Where objects in the front only lead to each other, the search starts at the first with a heavily
+  used link that isn't itself the target of a heavily used hottest link. If they all are, it starts
+  at the first.
 - A root with no heavily used link gets no special place, and may be at the far end.
 - Lines are counted from the start of the heap, which needn't be the start of a real cache line and
   usually isn't the start of a page.

@@ -159,17 +159,26 @@ It has the handles that you don't list too. So list each strong one that you may
 ## The layout and the report
 - A link's **heat** is its count of samples. Each collection uses it and then halves it.
 - An object's **hottest child** goes directly after it, unless it was already placed. Equal heat is settled by field order, even when it's zero, so make your likeliest link the first.
-- The **front** has each live object that has a heavily used link, the targets of those links, and the hottest child of anything there. It's laid out depth first.
-- The **far end** has everything else, after `hot_bytes`. It's in the order of a depth-first search from the roots, which goes by field order and right through the front. Heat changes that in two ways only. A hottest child still goes next, with its own hottest child and so on, and children go by heat if none of them has links.
-- A **chain** in the front goes on through heavily used links and hottest children. Each is laid out from its start, even if an index that nobody reads leads into its middle.
+- A **chain** goes from an object to its hottest child, and on to that one's.
+- The **front** has each live object that has a heavily used link, the targets of those links, and the hottest child of anything there. The **far end** has everything else, after `hot_bytes`.
+- **A link that isn't heavily used never takes the target of a hottest link that is,** whatever the order of roots and fields, unless a ring forces it.
 - Otherwise **a shared object goes with the first route that gets to it,** so list a catalog before its indexes, among the roots and among fields. A series that nobody has read then stays in one piece too, whatever heat lies on the way to either, so long as the index's own links aren't heavily used.
 - Each sample is a **recorded visit**. It touches the link, the header of the link's object, and the header and bytes of the target. The report counts the distinct lines that the visits since the last collection touch, in the old layout and the new, and leaves freed objects out of both.
+
+### The order of the front
+1. A depth-first search finds the chains. It follows each object's hottest link, and then its other heavily used links, by heat and then by field order. It starts from each object with a heavily used link that nothing else in the front leads to, in the order in which the roots and fields lead to those.
+2. A link that isn't heavily used ends its chain if a heavily used link has the same target. Such a link doesn't count as leading there. But if none of those heavily used links is its object's hottest, and the search has already met one, the chain goes on. So a series that also links to its latest episode stays whole.
+3. A chain that ends so **waits,** since its last object can't be placed before its hottest child. So does a chain that leads into one that waits. The chains that don't wait come first, in the order in which they were found. Then come those that do, in that order too, except that each is after the one that it waits for.
+4. Where hottest links form a **ring,** it's laid out whole, and so can go with only one of the chains that run into it. It goes with **the first heavily used chain that would otherwise be cut by a link that isn't heavily used,** or else with the first chain. The others are cut where they join it.
+
+### The order of the far end
+It's the order of a depth-first search from the roots, which goes by field order and right through the front. So a heap with no heat is simply depth first. Heat changes that in just two ways: a hottest child still goes next, with its chain, and an object's children go by heat if none of them has links.
 
 ### What those rules cost
 - **The hottest child goes next even at zero heat,** so a whole unread chain can lie between hot objects. Reading just the titles of 2,000 series, each with 39 episodes below its first link, touches 2,250 lines after a hot-first collection and 1,001 after a breadth-first one.
 - **A recorded visit is a sampled follow,** so the report misses the lines that only unsampled follows touch. A `sample_interval` of 1 records them all.
 - **Of two heavily used routes, the first placed gets a shared object,** even if the other is much hotter. So a heavily used index of episodes that's a root before the catalog takes the episodes out of their series. In one trial a series then took 20 lines and not 16, and at worst every episode is torn from the next.
-- **An index can take its hottest child,** if heat puts the index ahead of the catalog. That episode brings its own hottest child and so on, which is usually the rest of its series, so one series is cut once for each such index. Any chain of hottest children is drawn ahead like that, and leaves its other branches where they were. So a sample on the way to the catalog can part the first series' episodes from their subtitles.
+- **An index can take its hottest child,** if heat puts the index ahead of the catalog. That episode brings its chain, which is usually the rest of its series, so one series is cut once for each such index. Any hottest child's chain is drawn ahead like that, and leaves its other branches where they were. So a sample on the way to the catalog can part the first series' episodes from their subtitles.
 - **The far end is depth first from the roots.** So a newest-first index that's a root before the catalog scatters the series that nobody has read, as badly as breadth-first copying would.
 
 An index that's kept in weak handles pays none of the last three.

@@ -1,7 +1,6 @@
 // Plans a layout with the heavily used chains first, and everything else after them.
 //
-// The front is placed depth first, with each object's children in order of rank. It passes over any
-// child but the hottest whose link isn't hot.
+// chains.stet chooses the order of the front.
 //
 // The far end is what's left, in the order in which a search from the roots meets it. That search
 // goes by field order, and right through the front, so that heat on the way to an index doesn't let
@@ -38,13 +37,20 @@ pub fn plan(
   heap: ProofOnly<Graph> = proof_only(before)
   proof graph.roots_are_live(heap)
   hot_objects = survey.find_hot_objects(memory, roots, hot_threshold, grain)
-  var stack = chains.find_starts(memory, hot_objects, hot_threshold)
-  stack.reverse()
-  var placed = Marks.new(memory.size())
-  spec first_walk = Walk { heap, seen: placed, stack }
-  front = place_front(edit placed, edit stack, memory, hot_threshold, grain, heap)
+  heads = chains.find_heads(memory, hot_objects, hot_threshold, heap)
+  var start = Search {
+    seen: Marks.new(memory.size()),
+    unsearched: Marks.new(memory.size()),
+    stack: roots.reversed(),
+  }
 
-  start = Search { seen: placed, unsearched: placed, stack: roots.reversed() }
+  first_walk: ProofOnly<Walk> = proof_only(Walk { heap, seen: start.seen, stack: [] })
+  var layout = Runs.new(grain.piece_size, heap)
+  for head in heads {
+    place_chain(edit layout, edit start, memory, head, first_walk)
+  }
+
+  front = layout.finish()
   prove if heap.is_valid() {
     heap.are_live(start.stack) and repeats.marks_objects(heap, start.seen)
   }
@@ -61,57 +67,6 @@ pub fn plan(
   lists.append(far_end.stretches)
   lists.append(far_end.shares)
   lists
-}
-
-// Places what the stack leads to, by hot links and each object's hottest.
-fn place_front(
-  edit placed: Marks,
-  edit stack: List<Address>,
-  memory: Memory,
-  hot_threshold: Heat,
-  grain: Grain,
-  heap: ProofOnly<Graph>,
-) -> List<Run> {
-  spec walk = Walk { heap, seen: old placed, stack: old stack }
-  proved require identical(heap.memory, memory)
-  claim if heap.are_live(old stack) {
-    found = runs.objects_in(heap, result)
-    runs.are_live(heap, result) and walk.has_placed(found, []) and walk.is_shown_by(found, placed)
-  }
-
-  spec is_sound = heap.are_live(stack)
-  var layout = Runs.new(grain.piece_size, heap)
-  var ranked = List<RankedLink>()
-  while stack.pop() is some(object) {
-    invariant if is_sound {
-      layout.is_live()
-        and walk.has_placed(layout.objects(), stack)
-        and walk.is_shown_by(layout.objects(), placed)
-    }
-
-    spec (found, rest) = (layout.objects(), stack)
-    prove if is_sound {
-      walk.has_placed(found, rest + [object]) and heap.is_live(object)
-    }
-
-    if not placed.add(object) {
-      proof if is_sound { walks.skipped(walk, found, rest, object, rest) }
-      continue
-    }
-
-    layout.add(object, memory.header(object).size())
-    rank.rank_links(memory, object, edit ranked)
-    kept = chains.count_links(ranked, hot_threshold)
-    spec children = rank.targets(memory, rank.addresses(ranked))
-    push_children(edit stack, memory, ranked[..kept])
-    proof if is_sound {
-      prove rank.targets(memory, rank.addresses(ranked[..kept])) == children[..kept]
-      rank.ranking_has_children(heap, object, rank.addresses(ranked))
-      walks.placed(walk, found, rest, object, stack)
-    }
-  }
-
-  layout.finish()
 }
 
 // Places an object, then its hottest child and so on, until one is already placed.
@@ -133,7 +88,7 @@ fn place_chain(
   while object != nowhere and own.seen.add(object) {
     own.unsearched.add(object)
     layout.add(object, memory.header(object).size())
-    object = rank.hottest_child(memory, object, proof_only(heap))
+    object = rank.hottest_child(memory, object)
   }
 }
 
@@ -195,7 +150,7 @@ fn place_far(
     layout.add(object, header.size())
 
     // The hottest child is nearly always the first, which the search comes to next anyway.
-    hottest = rank.hottest_child(memory, object, heap)
+    hottest = rank.hottest_child(memory, object)
     if hottest != nowhere and own.stack.last() != hottest {
       place_chain(edit layout, edit own, memory, hottest, proof_only(walk))
     }

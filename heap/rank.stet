@@ -24,11 +24,7 @@ pub fn RankedLink.outranks(self, other: RankedLink) -> Bool {
 }
 
 // This is `nowhere` if all of the object's links are empty.
-pub inline fn hottest_child(memory: Memory, object: Address, heap: ProofOnly<Graph>) -> Address {
-  claim if identical(heap.memory, memory) and heap.is_live(object) {
-    result == heap.hottest_child(object) and (result == nowhere or heap.is_live(result))
-  }
-
+pub inline fn hottest_child(memory: Memory, object: Address) -> Address {
   var child = nowhere, heat = -1
   for field in 0..memory.header(object).link_count() {
     link = memory.link(words.link_address(object, field))

@@ -1,6 +1,6 @@
 read 7202604899, Report { live_objects: 489601, live_bytes: 50716536, freed_bytes: 815248, hot_bytes: 384648, lines_before: 27749, lines_after: 22722 }
-read 7224942500, Report { live_objects: 489601, live_bytes: 50717304, freed_bytes: 817456, hot_bytes: 383360, lines_before: 23021, lines_after: 22727 }
-read 7192213049, Report { live_objects: 489601, live_bytes: 50711832, freed_bytes: 826352, hot_bytes: 369488, lines_before: 22995, lines_after: 22736 }
+read 7224942500, Report { live_objects: 489601, live_bytes: 50717304, freed_bytes: 817456, hot_bytes: 383360, lines_before: 23021, lines_after: 22725 }
+read 7192213049, Report { live_objects: 489601, live_bytes: 50711832, freed_bytes: 826352, hot_bytes: 369488, lines_before: 22994, lines_after: 22736 }
 read 7175216642, Report { live_objects: 489601, live_bytes: 50709184, freed_bytes: 824224, hot_bytes: 604608, lines_before: 23006, lines_after: 22780 }
 read 7198711428, Report { live_objects: 489601, live_bytes: 50708640, freed_bytes: 823224, hot_bytes: 582816, lines_before: 22439, lines_after: 22265 }
 read 7200780106, Report { live_objects: 489601, live_bytes: 50701216, freed_bytes: 823976, hot_bytes: 575624, lines_before: 22555, lines_after: 22267 }

@@ -104,7 +104,7 @@ fn either_order(one: Text, other: Text) -> List<Text> {
 test "case 1: links that nobody follows don't tear heavily used chains apart" {
   var site = small_site().with_reviews()
   site.collect(either_order("catalog", "list"))
-  expect site.layout() == "a1 a2 a3 b1 b2 b3 list r1 r2 r3 r4 r5 r6 catalog A B"
+  expect site.layout() == "r5 a1 a2 a3 r6 b1 b2 b3 list r1 r2 r3 r4 catalog A B"
 }
 
 test "case 1, in the large catalog" {

@@ -220,6 +220,7 @@ fn Pair.expect_same_graph(edit self, id: Int, object: Object) {
 fn Pair.expect_promised_layout(self, hot_bytes: Int) {
   offset = @offsets(@objects.keys())
   var belongs_in_front = Set<Int>(), next_in_chains = Map<Int, List<Int>>()
+  var hot_targets = Set<Int>()
   for id, start in offset {
     node = @graph.nodes[id]
     edit next = next_in_chains.get_or_insert(id, [])
@@ -227,6 +228,7 @@ fn Pair.expect_promised_layout(self, hot_bytes: Int) {
       child = edge.target else continue
       if edge.heat >= @options.hot_threshold {
         belongs_in_front.extend([id, child])
+        hot_targets.add(child)
         next.push(child)
       }
     }
@@ -239,10 +241,13 @@ fn Pair.expect_promised_layout(self, hot_bytes: Int) {
   }
 
   for id, start in offset { expect (start < hot_bytes) == belongs_in_front.has(id) }
-  expect_chains_from_their_starts(
-    belongs_in_front.keys().sorted_by(id => offset[id]),
-    next_in_chains,
-  )
+  front = belongs_in_front.keys().sorted_by(id => offset[id])
+
+  // A chain that ends in a cold link to a hot one's target may come after all that it leads to.
+  cold_targets = front.filter_map(id => @hottest_target(id, is_hot: false))
+  if not cold_targets.any(id => hot_targets.has(id)) {
+    expect_chains_from_their_starts(front, next_in_chains)
+  }
 }
 
 // An object that nothing before it leads to begins a chain. If a later chain then led to it, it was
@@ -300,7 +305,10 @@ fn Pair.hottest_target(self, id: Int, is_hot: Bool) -> Int? {
 fn Pair.ring_through(self, id: Int) -> List<Int> {
   var ring: List<Int> = [id]
   while @graph.nodes[ring[ring.size - 1]].hottest_edge()?.target is some(next) {
-    if ring.has(next) { return if next == id { ring } else { [] } }
+    if ring.has(next) {
+      return if next == id { ring } else { [] }
+    }
+
     ring.push(next)
   }
 

@@ -54,17 +54,20 @@ pub fn Graph.breadth_first(self, roots: [Int]) -> List<Int> {
 // Returns the live objects in their new order, and how many of them are in the hot part.
 pub fn Graph.hot_first(self, roots: [Int], threshold: Int) -> (List<Int>, Int) {
   var placed = Set<Int>()
-  hot_ids = @live(roots).filter(id => @nodes[id].edges.any(edge => edge.heat >= threshold))
-  chain = Map.of(hot_ids, id => (id, @chain_from(id, threshold)))
-  for id in hot_ids {
-    is_in_middle = hot_ids.any(other => chain[other].has(id) and not chain[id].has(other))
-    if not is_in_middle { @place(id, threshold, edit placed) }
+  chains = @front_chains(roots, threshold)
+  for chain in chains {
+    end = @nodes[chain[chain.size - 1]].ranked_children().first()?.0
+    if end is not some(child) or chain.has(child) or placed.has(child) { placed.extend(chain) }
+  }
+
+  for chain in chains {
+    @place_after_awaited(chains, [chain], threshold, edit placed)
   }
 
   // Out of turn, the far end only follows hottest links, and those of a node with only leaves.
   hot_count = placed.size
   for id in @live(roots) {
-    @place(id, Int.max_value(), edit placed)
+    @place_chain(id, edit placed)
     children = @nodes[id].ranked_children().map(((child, _)) => child)
     if children.all(child => @nodes[child].edges.is_empty()) { placed.extend(children) }
   }
@@ -72,18 +75,101 @@ pub fn Graph.hot_first(self, roots: [Int], threshold: Int) -> (List<Int>, Int) {
   (placed.keys(), hot_count)
 }
 
-fn Graph.chain_from(self, id: Int, threshold: Int) -> Set<Int> {
-  var found = Set<Int>()
-  @place(id, threshold, edit found)
+fn Graph.place_chain(self, id: Int, edit placed: Set<Int>) {
+  if placed.has(id) { return }
+  placed.add(id)
+  if @nodes[id].ranked_children().first() is some((child, _)) { @place_chain(child, edit placed) }
+}
+
+// A depth-first search of the front, and the chains of hottest children that it has found.
+data FrontSearch {
+  threshold: Int,
+  hot_ids: List<Int>,
+  hot_targets: Set<Int>,
+  met_targets: Set<Int> = Set(),
+  seen: Set<Int> = Set(),
+  chains: List<List<Int>> = [],
+}
+
+fn Graph.front_chains(self, roots: [Int], threshold: Int) -> List<List<Int>> {
+  hot_ids = @live(roots).filter(id => @nodes[id].edges.any(edge => edge.heat >= threshold))
+  hot_edges = hot_ids.flat_map(id => @nodes[id].edges.filter(edge => edge.heat >= threshold))
+  hot_targets = Set.of(hot_edges.filter_map(edge => edge.target))
+  var search = FrontSearch { threshold, hot_ids, hot_targets }
+  led_to = Map.of(hot_ids, id => (id, @led_to_from(id, search)))
+  for id in hot_ids {
+    leaders = hot_ids.filter(other => led_to[other].has(id))
+    start = leaders.first_where(other => not @is_in_hot_chain(other, hot_ids)) else leaders[0]
+    if led_to[id].has_all(Set.of(leaders)) and start == id { @trace(id, true, edit search) }
+  }
+
+  search.chains
+}
+
+fn Graph.is_in_hot_chain(self, id: Int, hot_ids: [Int]) -> Bool {
+  hot_ids.any(other => @nodes[other].ranked_children()[0].0 == id)
+}
+
+fn Graph.led_to_from(self, id: Int, search: FrontSearch) -> Set<Int> {
+  var found = Set.of([id]), next = 0
+  while next < found.size {
+    for rank, (child, heat) in @nodes[found.keys()[next]].ranked_children() {
+      if heat >= search.threshold or (rank == 0 and not search.hot_targets.has(child)) {
+        found.add(child)
+      }
+    }
+
+    next += 1
+  }
+
   found
 }
 
-fn Graph.place(self, id: Int, min_heat: Int, edit placed: Set<Int>) {
-  if placed.has(id) { return }
-  placed.add(id)
-  for rank, (child, heat) in @nodes[id].ranked_children() {
-    if rank == 0 or heat >= min_heat { @place(child, min_heat, edit placed) }
+fn Graph.trace(self, id: Int, is_head: Bool, edit search: FrontSearch) {
+  if search.seen.has(id) { return }
+  search.seen.add(id)
+  if is_head { search.chains.push([id]) } else { search.chains[search.chains.size - 1].push(id) }
+  children = @nodes[id].ranked_children()
+  for (child, heat) in children {
+    if heat >= search.threshold { search.met_targets.add(child) }
   }
+
+  for rank, (child, heat) in children {
+    is_kept = @is_in_hot_chain(child, search.hot_ids)
+      or (search.hot_targets.has(child) and not search.met_targets.has(child))
+    if heat >= search.threshold or (rank == 0 and not is_kept) {
+      @trace(child, rank != 0, edit search)
+    }
+  }
+}
+
+// Places the last of some chains, each of which waits for the next.
+fn Graph.place_after_awaited(
+  self,
+  chains: [List<Int>],
+  waiters: [List<Int>],
+  threshold: Int,
+  edit placed: Set<Int>,
+) {
+  chain = waiters[waiters.size - 1]
+  if placed.has(chain[0]) { return }
+  (child, _) = @nodes[chain[chain.size - 1]].ranked_children()[0]
+  awaited = chains.first_where(other => other.has(child)) else panic("the front has each chain")
+  if waiters.find(awaited) is some(start) {
+    ring = chains.filter(other => waiters[start..].has(other))
+    hot_ids = chains
+      .flat_map(ids => ids)
+      .filter(id => { @nodes[id].edges.any(edge => edge.heat >= threshold) })
+
+    ends = ring.map(other => @nodes[other[other.size - 1]].ranked_children()[0])
+    cuts = ends.filter(((target, heat)) => heat < threshold and @is_in_hot_chain(target, hot_ids))
+    taker = ring.first_where(other => cuts.any(((target, _)) => other.has(target))) else ring[0]
+    @place_chain(taker[0], edit placed)
+  } else {
+    @place_after_awaited(chains, waiters + [awaited], threshold, edit placed)
+  }
+
+  @place_chain(chain[0], edit placed)
 }
 
 // Counts, a byte at a time, the lines that the visits touch if the objects are at these offsets.
