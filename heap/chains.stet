@@ -8,7 +8,7 @@ import ./graph { Graph }
 import ./marks { Marks }
 import ./rank { RankedLink }
 import ./waiting { Ending, Waiting }
-import ./words { Address, Heat, Memory }
+import ./words { Address, Heat, Link, Memory }
 
 // Returns the first object of each chain. Each is to be placed in turn, with its hottest child and
 // so on, until one is already placed.
@@ -21,46 +21,74 @@ pub fn find_heads(
   spec is_sound = identical(heap.memory, memory) and heap.are_live(hot_objects)
   claim if is_sound { heap.are_live(result) }
 
-  var targets = HotTargets.new(memory, hot_objects, hot_threshold)
-  var stack = find_starts(memory, hot_objects, targets).reversed()
-  var heads = List<Address>(), postponed = Waiting.new(), seen = Marks.new(memory.size())
-  var chain = List<Address>(), ranked = List<RankedLink>()
-  while stack.pop() is some(head) {
-    if not seen.add(head) { continue }
-    chain.clear()
-    var object = head, ending: Ending? = none
-    loop {
-      chain.push(object)
-      rank.rank_links(memory, object, edit ranked)
-      hottest = ranked.first() else break
-      for link in reverse ranked[1..count_links(ranked, hot_threshold)] {
-        child = memory.link(link.address()).target()
-        targets.meet(child)
-        memory.prefetch(child)
-        stack.push(child)
-      }
-
-      object = memory.link(hottest.address()).target()
-      if targets.can_take(hottest, object) and seen.add(object) { continue }
-      if not seen.contains(object) or postponed.has(object) {
-        ending = Ending { target: object, would_cut: targets.would_cut(hottest, object) }
-      }
-
-      break
+  targets = HotTargets.new(memory, hot_objects, hot_threshold)
+  stack = find_starts(memory, hot_objects, targets).reversed()
+  var tracer = Tracer { targets, seen: Marks.new(memory.size()), stack }
+  var heads = List<Address>(), postponed = Waiting.new(), chain = List<Address>()
+  while tracer.stack.pop() is some(head) {
+    if not tracer.seen.add(head) { continue }
+    last = tracer.trace(memory, head, edit chain)
+    target = last.target()
+    if last.is_empty() or (tracer.seen.contains(target) and not postponed.has(target)) {
+      heads.push(head)
+    } else {
+      postponed.add(chain, Ending { target, would_cut: tracer.targets.would_cut(last) })
     }
-
-    if ending is some(found) { postponed.add(chain, found) } else { heads.push(head) }
   }
 
   heads + postponed.heads()
 }
 
-// How many of an object's ranked links the front follows: the hottest, and any others that are hot.
-fn count_links(ranked: [RankedLink], hot_threshold: Heat) -> Size {
-  claim min(1, ranked.size) <= result <= ranked.size
+// The stack has the objects where further chains may begin.
+type Tracer {
+  targets: HotTargets,
+  seen: Marks,
+  stack: List<Address>,
+  ranked: List<RankedLink> = [],
+}
 
-  var count = min(1, ranked.size)
-  while count < ranked.size and ranked[count].heat() >= hot_threshold { count += 1 }
+// Fills `chain` with the objects of one chain, and returns the last one's hottest link.
+inline fn Tracer.trace(
+  edit self,
+  memory: Memory,
+  head: Address,
+  edit chain: List<Address>,
+) -> Link {
+  chain.clear()
+  var object = head
+  loop {
+    chain.push(object)
+    if count_hot_links(memory, object, @targets.hot_threshold) > 1 {
+      @push_branches(memory, object)
+    }
+
+    hottest = rank.hottest_link(memory, object)
+    if hottest.is_empty() or not @targets.can_follow(hottest) or not @seen.add(hottest.target()) {
+      return hottest
+    }
+
+    object = hottest.target()
+  }
+}
+
+// Pushes the targets of an object's hot links but the hottest, and leaves the next hottest on top.
+fn Tracer.push_branches(edit self, memory: Memory, object: Address) {
+  rank.rank_links(memory, object, edit @ranked)
+  for link in reverse @ranked[1..] {
+    if link.heat() < @targets.hot_threshold { continue }
+    child = memory.link(link.address()).target()
+    @targets.meet(child)
+    memory.prefetch(child)
+    @stack.push(child)
+  }
+}
+
+inline fn count_hot_links(memory: Memory, object: Address, hot_threshold: Heat) -> Int {
+  var count = 0
+  for field in 0..memory.header(object).link_count() {
+    if memory.link(words.link_address(object, field)).heat() >= hot_threshold { count += 1 }
+  }
+
   count
 }
 
@@ -78,7 +106,7 @@ type HotTargets {
 fn HotTargets.new(memory: Memory, hot_objects: [Address], hot_threshold: Heat) -> HotTargets {
   var chained = Marks.new(memory.size()), reserved = Marks.new(memory.size())
   for object in hot_objects {
-    chained.add(rank.hottest_child(memory, object))
+    chained.add(rank.hottest_link(memory, object).target())
     for field in 0..memory.header(object).link_count() {
       link = memory.link(words.link_address(object, field))
       if link.heat() >= hot_threshold { reserved.add(link.target()) }
@@ -88,12 +116,12 @@ fn HotTargets.new(memory: Memory, hot_objects: [Address], hot_threshold: Heat) -
   HotTargets { hot_threshold, chained, reserved }
 }
 
-fn HotTargets.can_take(self, link: RankedLink, target: Address) -> Bool {
-  link.heat() >= @hot_threshold or not @reserved.contains(target)
+fn HotTargets.can_follow(self, hottest: Link) -> Bool {
+  hottest.heat() >= @hot_threshold or not @reserved.contains(hottest.target())
 }
 
-fn HotTargets.would_cut(self, link: RankedLink, target: Address) -> Bool {
-  link.heat() < @hot_threshold and @chained.contains(target)
+fn HotTargets.would_cut(self, link: Link) -> Bool {
+  link.heat() < @hot_threshold and @chained.contains(link.target())
 }
 
 // The search has come to a hot link that isn't its object's hottest. From here on, a cold link that
@@ -109,38 +137,56 @@ fn HotTargets.meet(edit self, target: Address) {
 fn find_starts(memory: Memory, hot_objects: [Address], targets: HotTargets) -> List<Address> {
   claim every start in result { hot_objects.has(start) }
 
-  preferred = hot_objects.filter(object => not targets.chained.contains(object))
-    + hot_objects.filter(object => targets.chained.contains(object))
-  candidates = drop_led_to(memory, preferred, targets)
-  var starts = Marks.new(memory.size())
-  for start in drop_led_to(memory, candidates.reversed(), targets) { starts.add(start) }
-  hot_objects.filter(object => starts.contains(object))
-}
-
-// Leaves out each object that an earlier one leads to.
-fn drop_led_to(memory: Memory, objects: [Address], targets: HotTargets) -> List<Address> {
-  var kept = List<Address>(), seen = Marks.new(memory.size())
-  var stack = List<Address>(), ranked = List<RankedLink>()
-  for object in objects {
-    // An object is searched from only when another comes after it, which spares the last search.
-    while stack.pop() is some(parent) {
-      rank.rank_links(memory, parent, edit ranked)
-      for link in ranked[..count_links(ranked, targets.hot_threshold)] {
-        child = memory.link(link.address()).target()
-        if memory.outline.may_have_links(child)
-            and targets.can_take(link, child)
-            and seen.add(child) {
-          memory.prefetch(child)
-          stack.push(child)
-        }
-      }
-    }
-
-    if seen.add(object) {
-      kept.push(object)
-      stack.push(object)
-    }
+  var candidates = List<Int>(), forward = Reach.new(memory)
+  for at, object in hot_objects {
+    if targets.chained.contains(object) { continue }
+    if forward.add(memory, object, targets) { candidates.push(at) }
   }
 
-  kept
+  for at, object in hot_objects {
+    if forward.seen.contains(object) { continue }
+    if forward.add(memory, object, targets) { candidates.push(at) }
+  }
+
+  var starts = List<Int>(), backward = Reach.new(memory)
+  for at in reverse candidates {
+    if backward.add(memory, hot_objects[at], targets) { starts.push(at) }
+  }
+
+  starts.sort_by_int(at => at)
+  starts.map(at => hot_objects[at])
+}
+
+// What some objects lead to in the front.
+type Reach { seen: Marks, stack: List<Address> }
+
+fn Reach.new(memory: Memory) -> Reach { Reach { seen: Marks.new(memory.size()), stack: [] } }
+
+// Adds an object, and returns false if an earlier one leads to it.
+inline fn Reach.add(edit self, memory: Memory, object: Address, targets: HotTargets) -> Bool {
+  // An object is searched from only when another comes after it, which spares the last search.
+  while @stack.pop() is some(parent) {
+    var is_hot = false
+    for field in 0..memory.header(parent).link_count() {
+      link = memory.link(words.link_address(parent, field))
+      if link.heat() < targets.hot_threshold { continue }
+      is_hot = true
+      @meet(memory, link.target())
+    }
+
+    if is_hot { continue }
+    hottest = rank.hottest_link(memory, parent)
+    if not hottest.is_empty() and targets.can_follow(hottest) { @meet(memory, hottest.target()) }
+  }
+
+  if not @seen.add(object) { return false }
+  @stack.push(object)
+  true
+}
+
+inline fn Reach.meet(edit self, memory: Memory, child: Address) {
+  if memory.outline.may_have_links(child) and @seen.add(child) {
+    memory.prefetch(child)
+    @stack.push(child)
+  }
 }

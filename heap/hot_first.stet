@@ -88,7 +88,7 @@ fn place_chain(
   while object != nowhere and own.seen.add(object) {
     own.unsearched.add(object)
     layout.add(object, memory.header(object).size())
-    object = rank.hottest_child(memory, object)
+    object = rank.hottest_link(memory, object).target()
   }
 }
 
@@ -145,22 +145,20 @@ fn place_far(
     scout.visit(memory, own.seen, object)
     header = memory.header(object)
     left -= header.size()
-    push_far(edit own.stack, memory, object, header, own.seen, edit ranked)
+    is_by_rank = push_far(edit own.stack, memory, object, header, own.seen, edit ranked)
     if not is_new { continue }
     layout.add(object, header.size())
-
-    // The hottest child is nearly always the first, which the search comes to next anyway.
-    hottest = rank.hottest_child(memory, object)
-    if hottest != nowhere and own.stack.last() != hottest {
-      place_chain(edit layout, edit own, memory, hottest, proof_only(walk))
-    }
+    if is_by_rank { continue }
+    hottest = rank.hottest_link(memory, object).target()
+    place_chain(edit layout, edit own, memory, hottest, proof_only(walk))
   }
 
   layout.finish()
 }
 
 // Pushes all of an object's children, and leaves the first on top. They go in field order, unless
-// none of them has links. Such children can't lead into a series, so they go by rank.
+// none of them has links. Such children can't lead into a series, so they go by rank. Returns
+// whether they're in order of rank, as they nearly always are.
 inline fn push_far(
   edit stack: List<Address>,
   memory: Memory,
@@ -168,7 +166,7 @@ inline fn push_far(
   header: Header,
   placed: Marks,
   edit ranked: List<RankedLink>,
-) {
+) -> Bool {
   height = stack.size
   var later_heat = 0, is_by_rank = true
   for field in reverse 0..header.link_count() {
@@ -181,11 +179,14 @@ inline fn push_far(
     stack.push(link.target())
   }
 
-  if not is_by_rank and stack[height..].all(child => memory.header(child).link_count() == 0) {
-    stack.truncate(height)
-    rank.rank_links(memory, object, edit ranked)
-    push_children(edit stack, memory, ranked)
+  if is_by_rank or stack[height..].any(child => memory.header(child).link_count() > 0) {
+    return is_by_rank
   }
+
+  stack.truncate(height)
+  rank.rank_links(memory, object, edit ranked)
+  push_children(edit stack, memory, ranked)
+  true
 }
 
 // Leaves the first link's target on top.

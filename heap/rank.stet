@@ -1,7 +1,7 @@
 // Ranks the links of one object: hotter first, and equal heat in field order.
 
 import ./graph { Graph }
-import ./words { Address, Heat, Memory, nowhere }
+import ./words { Address, Heat, Link, Memory, nowhere }
 
 // A link's heat and its address in one number, so that ranking two links is one comparison.
 pub data RankedLink { bits: u64 }
@@ -23,15 +23,15 @@ pub fn RankedLink.outranks(self, other: RankedLink) -> Bool {
   @bits > other.bits
 }
 
-// This is `nowhere` if all of the object's links are empty.
-pub inline fn hottest_child(memory: Memory, object: Address) -> Address {
-  var child = nowhere, heat = -1
+// This is an empty link if all of the object's are.
+pub inline fn hottest_link(memory: Memory, object: Address) -> Link {
+  var hottest = Link.to(nowhere), heat = -1
   for field in 0..memory.header(object).link_count() {
     link = memory.link(words.link_address(object, field))
-    if not link.is_empty() and link.heat() > heat { (child, heat) = (link.target(), link.heat()) }
+    if not link.is_empty() and link.heat() > heat { (hottest, heat) = (link, link.heat()) }
   }
 
-  child
+  hottest
 }
 
 // The list has the addresses of the object's links that aren't empty, from the highest rank down.
