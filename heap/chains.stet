@@ -26,8 +26,14 @@ pub fn find_heads(
   var tracer = Tracer { targets, seen: Marks.new(memory.size()), stack }
   var heads = List<Address>(), postponed = Waiting.new(), chain = List<Address>()
   while tracer.stack.pop() is some(head) {
+    invariant if is_sound {
+      heap.are_live(tracer.stack) and heap.are_live(heads) and every object: Int {
+        if postponed.has_head(object) { heap.is_live(object) }
+      }
+    }
+
     if not tracer.seen.add(head) { continue }
-    last = tracer.trace(memory, head, edit chain)
+    last = tracer.trace(memory, head, edit chain, heap)
     target = last.target()
     if last.is_empty() or (tracer.seen.contains(target) and not postponed.has(target)) {
       heads.push(head)
@@ -53,13 +59,21 @@ inline fn Tracer.trace(
   memory: Memory,
   head: Address,
   edit chain: List<Address>,
+  heap: ProofOnly<Graph>,
 ) -> Link {
+  spec is_sound =
+    identical(heap.memory, memory) and heap.is_live(head) and heap.are_live(old @stack)
+  claim chain.first() == head and if is_sound { heap.are_live(@stack) }
+
   chain.clear()
   var object = head
   loop {
+    invariant (chain.first() else object) == head
+    invariant if is_sound { heap.is_live(object) and heap.are_live(@stack) }
+
     chain.push(object)
     if count_hot_links(memory, object, @targets.hot_threshold) > 1 {
-      @push_branches(memory, object)
+      @push_branches(memory, object, heap)
     }
 
     hottest = rank.hottest_link(memory, object)
@@ -72,9 +86,23 @@ inline fn Tracer.trace(
 }
 
 // Pushes the targets of an object's hot links but the hottest, and leaves the next hottest on top.
-fn Tracer.push_branches(edit self, memory: Memory, object: Address) {
+fn Tracer.push_branches(edit self, memory: Memory, object: Address, heap: ProofOnly<Graph>) {
+  spec is_sound =
+    identical(heap.memory, memory) and heap.is_live(object) and heap.are_live(old @stack)
+  claim if is_sound { heap.are_live(@stack) }
+
   rank.rank_links(memory, object, edit @ranked)
+  proof if is_sound {
+    rank.ranking_has_children(heap, object, rank.addresses(@ranked))
+  }
+
+  prove if is_sound {
+    every link in @ranked { heap.is_live(memory.link_at(link.address()).target()) }
+  }
+
   for link in reverse @ranked[1..] {
+    invariant if is_sound { heap.are_live(@stack) }
+
     if link.heat() < @targets.hot_threshold { continue }
     child = memory.link(link.address()).target()
     @targets.meet(child)

@@ -46,7 +46,13 @@ pub fn plan(
 
   first_walk: ProofOnly<Walk> = proof_only(Walk { heap, seen: start.seen, stack: [] })
   var layout = Runs.new(grain.piece_size, heap)
+  proof walks.begun(first_walk)
   for head in heads {
+    invariant identical(layout.heap, heap) and every at: Int { not start.has_searched(at) }
+    invariant start.stack == roots.reversed() and start.is_valid()
+    invariant if heap.is_valid() { has_laid_out(first_walk, layout, start.seen, []) }
+
+    proof if heap.is_valid() { walks.restarted(first_walk, layout.objects(), [head]) }
     place_chain(edit layout, edit start, memory, head, first_walk)
   }
 
@@ -79,17 +85,29 @@ fn place_chain(
 ) {
   spec heap = walk.heap
   spec is_sound =
-    identical(heap.memory, memory) and has_laid_out(walk, old layout, old own.seen, [first])
-  claim own.stack == old own.stack
+    identical(heap.memory, memory) and has_laid_out(walk, old layout, old own.seen, stack_of(first))
+  claim own.stack == old own.stack and if (old own).is_valid() { own.is_valid() }
   claim every at: Int { own.has_searched(at) == (old own).has_searched(at) }
   claim if is_sound { has_laid_out(walk, layout, own.seen, []) }
 
   var object = first
   while object != nowhere and own.seen.add(object) {
+    invariant own.stack == old own.stack and if (old own).is_valid() { own.is_valid() }
+    invariant every at: Int { own.has_searched(at) == (old own).has_searched(at) }
+    invariant if is_sound { has_laid_out(walk, layout, own.seen, stack_of(object)) }
+
+    spec (found, placing) = (layout.objects(), object)
     own.unsearched.add(object)
     layout.add(object, memory.header(object).size())
     object = rank.hottest_link(memory, object).target()
+    proof if is_sound { walks.placed(walk, found, [], placing, stack_of(object)) }
   }
+
+  proof if is_sound and object != nowhere { walks.skipped(walk, layout.objects(), [], object, []) }
+}
+
+spec fn stack_of(object: Int) -> [Int] {
+  if object == nowhere { [] } else { [object] }
 }
 
 spec fn has_laid_out(walk: Walk, layout: Runs, placed: Marks, rest: [Int]) -> Bool {
@@ -131,29 +149,96 @@ fn place_far(
       and search.has_advanced(heap, true, start, runs.objects_in(heap, result), own)
   }
 
+  proof walks.begun(walk)
   var layout = Runs.new(grain.piece_size, heap), ranked = List<RankedLink>()
   var scout = Scout.new(), left = limit
+  spec var before = own
   while left > 0 and own.stack.pop() is some(object) {
-    is_new = own.seen.add(object)
-    if not is_new and not own.unsearched.remove(object) { continue }
-    if memory.leaf_size(object) is some(size) {
-      if is_new { layout.add(object, size) }
-      left -= size
-      continue
+    invariant identical(before, own)
+    invariant if is_sound {
+      has_laid_out(walk, layout, own.seen, own.stack)
+        and own.is_valid()
+        and own.goes_on_from(heap, start)
     }
 
-    scout.visit(memory, own.seen, object)
-    header = memory.header(object)
-    left -= header.size()
-    is_by_rank = push_far(edit own.stack, memory, object, header, own.seen, edit ranked)
-    if not is_new { continue }
-    layout.add(object, header.size())
-    if is_by_rank { continue }
-    hottest = rank.hottest_link(memory, object).target()
-    place_chain(edit layout, edit own, memory, hottest, proof_only(walk))
+    left -= visit(edit layout, edit own, memory, object, edit scout, edit ranked, proof_only(walk))
+    proof if is_sound { search.searched(heap, start, before, object, own) }
+    spec before = own
   }
 
   layout.finish()
+}
+
+// Places an object if it's new, and looks inside it unless that's been done. Returns the words that
+// it looked at.
+inline fn visit(
+  edit layout: Runs,
+  edit own: Search,
+  memory: Memory,
+  object: Address,
+  edit scout: Scout,
+  edit ranked: List<RankedLink>,
+  walk: ProofOnly<Walk>,
+) -> Int {
+  spec heap = walk.heap
+  spec found = (old layout).objects()
+  spec rest = old own.stack
+  spec is_sound = identical(heap.memory, memory)
+    and (old own).is_valid()
+    and has_laid_out(walk, old layout, old own.seen, rest + [object])
+  claim if is_sound {
+    has_laid_out(walk, layout, own.seen, own.stack) and own.is_valid()
+  }
+
+  claim if is_sound {
+    rest.is_prefix_of(own.stack)
+      and ((old own).has_searched(object) or heap.has_children_in(object, own.stack))
+      and every at: Int {
+        own.has_searched(at) == ((old own).has_searched(at) or at == object)
+      }
+  }
+
+  prove if is_sound { heap.is_live(object) and heap.are_live(rest) }
+  is_new = own.seen.add(object)
+  if not is_new and not own.unsearched.remove(object) {
+    proof if is_sound { walks.skipped(walk, found, rest, object, rest) }
+    return 0
+  }
+
+  if memory.leaf_size(object) is some(size) {
+    if is_new { layout.add(object, size) }
+    proof if is_sound {
+      graph.none_is_hottest(heap, object)
+      if is_new {
+        walks.placed(walk, found, rest, object, rest)
+      } else {
+        walks.skipped(walk, found, rest, object, rest)
+      }
+    }
+
+    return size
+  }
+
+  scout.visit(memory, own.seen, object)
+  header = memory.header(object)
+  is_by_rank =
+    push_far(edit own.stack, memory, object, header, own.seen, edit ranked, proof_only(heap))
+  if not is_new {
+    proof if is_sound { walks.skipped(walk, found, rest, object, own.stack) }
+    return header.size()
+  }
+
+  layout.add(object, header.size())
+  if is_by_rank {
+    proof if is_sound { walks.placed(walk, found, rest, object, own.stack) }
+  } else {
+    hottest = rank.hottest_link(memory, object).target()
+    proof if is_sound { walks.placed(walk, found, rest, object, stack_of(hottest)) }
+    place_chain(edit layout, edit own, memory, hottest, walk)
+    proof if is_sound { walks.restarted(walk, layout.objects(), own.stack) }
+  }
+
+  header.size()
 }
 
 // Pushes all of an object's children, and leaves the first on top. They go in field order, unless
@@ -166,26 +251,59 @@ inline fn push_far(
   header: Header,
   placed: Marks,
   edit ranked: List<RankedLink>,
+  heap: ProofOnly<Graph>,
 ) -> Bool {
+  proved require header == memory.header_at(object)
+  spec is_sound =
+    identical(heap.memory, memory) and heap.is_live(object) and heap.are_live(old stack)
+  claim (old stack).is_prefix_of(stack)
+  claim if is_sound {
+    heap.are_live(stack)
+      and heap.has_children_in(object, stack)
+      and if result {
+        [Int(nowhere), walks.top(stack)].has(heap.hottest_child(object))
+      }
+  }
+
   height = stack.size
   var later_heat = 0, is_by_rank = true
+  spec var links: [Int] = []
   for field in reverse 0..header.link_count() {
+    invariant stack == old stack + rank.targets(memory, links).reversed()
+    invariant if is_by_rank {
+      rank.ranks_between(memory, object + 1 + field, object + 1 + header.link_count(), links)
+        and every at in links { memory.link_at(at).heat() <= later_heat }
+    }
+
+    invariant if is_sound {
+      heap.are_live(stack) and every later in field..header.link_count() {
+        heap.child(object, later) == nowhere or stack.has(heap.child(object, later))
+      }
+    }
+
     link = memory.link(words.link_address(object, field))
     if link.is_empty() { continue }
     if link.heat() < later_heat { is_by_rank = false }
     later_heat = link.heat()
     placed.prefetch(link.target())
     if memory.outline.may_have_links(link.target()) { memory.prefetch(link.target()) }
+    proof graph.child_is_live(heap, object, field)
     stack.push(link.target())
+    spec links = [object + 1 + field] + links
   }
 
   if is_by_rank or stack[height..].any(child => memory.header(child).link_count() > 0) {
+    proof if is_sound and is_by_rank { rank.ranking_has_children(heap, object, links) }
     return is_by_rank
   }
 
   stack.truncate(height)
   rank.rank_links(memory, object, edit ranked)
   push_children(edit stack, memory, ranked)
+  proof if is_sound {
+    rank.ranking_has_children(heap, object, rank.addresses(ranked))
+  }
+
   true
 }
 

@@ -25,10 +25,49 @@ pub fn RankedLink.outranks(self, other: RankedLink) -> Bool {
 
 // This is an empty link if all of the object's are.
 pub inline fn hottest_link(memory: Memory, object: Address) -> Link {
+  claim every heap: Graph {
+    if identical(heap.memory, memory) and heap.is_live(object) {
+      result.target() == heap.hottest_child(object)
+        and (result.is_empty() or heap.is_live(result.target()))
+    }
+  }
+
   var hottest = Link.to(nowhere), heat = -1
+  spec var best = -1
   for field in 0..memory.header(object).link_count() {
+    invariant if best < 0 {
+      hottest.is_empty() and heat == -1
+    } else {
+      best < field
+        and hottest == memory.link_at(object + 1 + best)
+        and not hottest.is_empty()
+        and heat == hottest.heat()
+    }
+
+    invariant every earlier in 0..field {
+      other = memory.link_at(object + 1 + earlier)
+      other.is_empty() or other.heat() < heat or (other.heat() == heat and best <= earlier)
+    }
+
     link = memory.link(words.link_address(object, field))
-    if not link.is_empty() and link.heat() > heat { (hottest, heat) = (link, link.heat()) }
+    if not link.is_empty() and link.heat() > heat {
+      (hottest, heat) = (link, link.heat())
+      spec best = field
+    }
+  }
+
+  prove every heap: Graph {
+    if identical(heap.memory, memory) and heap.is_live(object) {
+      hottest.target() == heap.hottest_child(object)
+        and (hottest.is_empty() or heap.is_live(hottest.target()))
+    }
+  } by {
+    if best < 0 {
+      graph.none_is_hottest(heap, object)
+    } else {
+      graph.hottest_is(heap, object, best)
+      graph.child_is_live(heap, object, best)
+    }
   }
 
   hottest

@@ -6,7 +6,7 @@
 // all that such an object leads to belongs to earlier shares too, so the detour changes nothing
 // else. Dropping every visit to an object but the first leaves the order of a plain search.
 
-part proofs/search
+part proofs/search, proofs/coverage
 
 import parallel
 import ./grain { Grain }
@@ -25,7 +25,35 @@ pub data Search {
   stack: List<Address>,
 }
 
+pub spec fn Search.is_valid(self) -> Bool {
+  every at: Int {
+    if @unsearched.has(at) { @seen.has(at) }
+  }
+}
+
 pub spec fn Search.has_searched(self, at: Int) -> Bool { @seen.has(at) and not @unsearched.has(at) }
+
+pub spec fn Search.has_met(self, at: Int) -> Bool { @has_searched(at) or @stack.has(at) }
+
+// Since it was `before`, it has lost nothing from its stack, and no child of what it has searched.
+pub spec fn Search.goes_on_from(self, heap: Graph, before: Search) -> Bool {
+  (every at: Int {
+    if before.has_searched(at) { @has_searched(at) }
+  })
+    and (every object in before.stack { @has_met(object) })
+    and every at: Int {
+      if @has_searched(at) and not before.has_searched(at) {
+        every field in 0..heap.memory.links_of(at) {
+          heap.child(at, field) == words.nowhere or @has_met(heap.child(at, field))
+        }
+      }
+    }
+}
+
+// It has searched nothing yet, and has the roots on its stack.
+pub spec fn Search.is_at_roots(self, heap: Graph) -> Bool {
+  (every at: Int { not @has_searched(at) }) and every root in heap.roots { @stack.has(root) }
+}
 
 // What a search does at each object.
 pub trait Visitor {
@@ -47,7 +75,7 @@ pub trait Visitor {
 }
 
 pub spec fn can_search(heap: Graph, memory: Memory, search: Search) -> Bool {
-  identical(heap.memory, memory) and heap.are_live(search.stack)
+  identical(heap.memory, memory) and heap.are_live(search.stack) and search.is_valid()
 }
 
 pub spec fn Search.walk(self, heap: Graph) -> Walk { Walk { heap, seen: @seen, stack: @stack } }
@@ -60,9 +88,11 @@ pub spec fn has_advanced(
   after: Search,
 ) -> Bool {
   heap.are_live(after.stack)
+    and after.is_valid()
     and if is_placing {
       before.walk(heap).has_placed(found, after.stack)
         and before.walk(heap).is_shown_by(found, after.seen)
+        and after.goes_on_from(heap, before)
     }
 }
 
@@ -80,8 +110,11 @@ pub spec fn Outcome.is_live(self, heap: Graph) -> Bool {
 
 // Without its repeats, it's a whole walk from the start.
 pub spec fn Outcome.has_placed(self, heap: Graph, start: Search) -> Bool {
-  found = runs.all_objects(heap, @stretches) + repeats.firsts(runs.all_objects(heap, @shares))
-  start.walk(heap).has_placed(found, []) and repeats.are_marked(heap, @shares, @workers)
+  start.walk(heap).has_placed(@found(heap), []) and repeats.are_marked(heap, @shares, @workers)
+}
+
+pub spec fn Outcome.found(self, heap: Graph) -> [Int] {
+  runs.all_objects(heap, @stretches) + repeats.firsts(runs.all_objects(heap, @shares))
 }
 
 // Each worker costs a bit for each word of the heap.
@@ -100,6 +133,7 @@ pub fn finish<V: Visitor>(
   claim if is_sound { result.is_live(heap) }
   claim if is_sound and visitor.is_placing() and repeats.marks_objects(heap, start.seen) {
     result.has_placed(heap, start)
+      and if start.is_at_roots(heap) { start.walk(heap).has_placed_all(result.found(heap)) }
   }
 
   var stretches = List<List<Run>>(), limit = grain.stretch_size
@@ -125,6 +159,7 @@ pub fn finish<V: Visitor>(
         runs.objects_in(heap, stretch),
         search.stack,
       )
+      goes_on(heap, start, middle, search)
     }
 
     stretches.push(stretch)
@@ -134,6 +169,7 @@ pub fn finish<V: Visitor>(
         proof if is_sound and visitor.is_placing() and repeats.marks_objects(heap, start.seen) {
           found = runs.all_objects(heap, stretches)
           prove repeats.marks_objects(heap, search.seen)
+          prove if start.is_at_roots(heap) { search.leads_to_all(heap) }
           walks.joined(
             start.walk(heap),
             found,
@@ -147,6 +183,10 @@ pub fn finish<V: Visitor>(
       }
       none => limit = Int.max_value()
     }
+  }
+
+  proof if is_sound and visitor.is_placing() and start.is_at_roots(heap) {
+    all_is_searched(heap, [search])
   }
 
   Outcome { stretches }
@@ -168,6 +208,7 @@ fn share_out<V: Visitor>(
       and outcome.is_live(heap)
       and if visitor.is_placing() and repeats.marks_objects(heap, search.seen) {
         outcome.has_placed(heap, search)
+          and if search.leads_to_all(heap) { search.walk(heap).has_placed_all(outcome.found(heap)) }
       }
   }
 
@@ -189,9 +230,9 @@ fn share_out<V: Visitor>(
   var marked = List<Marks>()
   for number, worker in take workers {
     invariant marked.size == number
-      and every earlier in 0..number { identical(marked[earlier], done[earlier].seen) }
+      and every earlier in 0..number { identical(marked[earlier], done[earlier].end.seen) }
 
-    marked.push(worker.seen)
+    marked.push(worker.end.seen)
   }
 
   proof if is_sound {
@@ -203,7 +244,7 @@ fn share_out<V: Visitor>(
 
 // What one worker found in each of its shares, and the marks that it began each with.
 data Worker {
-  seen: Marks,
+  end: Search,
   shares: List<List<Run>>,
   starts: ProofOnly<List<Marks>>,
   is_finished: Bool,
@@ -230,9 +271,9 @@ fn search_shares<V: Visitor>(
   spec var starts: [Marks] = []
   var share = number
   while share < count and own.stack.is_empty() {
-    invariant share == number + worker_count * shares.size
+    invariant share == number + worker_count * shares.size and if is_sound { own.is_valid() }
     invariant if is_sound and own.stack.is_empty() {
-      has_searched(heap, visitor.is_placing(), search, number, count, shares, starts, own.seen)
+      has_searched(heap, visitor.is_placing(), search, number, count, shares, starts, own)
     }
 
     own.stack.extend(
@@ -259,7 +300,7 @@ fn search_shares<V: Visitor>(
     share += worker_count
   }
 
-  Worker { is_finished: own.stack.is_empty(), seen: own.seen, shares, starts: proof_only(starts) }
+  Worker { is_finished: own.stack.is_empty(), end: own, shares, starts: proof_only(starts) }
 }
 
 // Where a share ends in the stack. The first share is on top, and each begins where the next ends.

@@ -56,6 +56,7 @@ fn find_some(
 ) -> List<Run> {
   spec is_sound = identical(heap.memory, memory) and heap.are_live(old stack)
   claim if is_sound { runs.are_live(heap, result) and heap.are_live(stack) }
+  claim every at: Int { seen.has(at) or not (old seen).has(at) }
 
   var hot_objects = List<Run>(), scout = Scout.new(), left = limit
   while left > 0 and stack.pop() is some(object) {

@@ -11,11 +11,19 @@ data Chain { head: Address, ending: Ending }
 // `positions` says which of the chains each of their objects is in.
 pub type Waiting { chains: List<Chain> = [], positions: Map<Address, Int> = Map() }
 
+pub spec fn Waiting.has_head(self, object: Int) -> Bool {
+  any chain in @chains { chain.head == object }
+}
+
 pub fn Waiting.new() -> Waiting { Waiting {} }
 
 pub fn Waiting.has(self, object: Address) -> Bool { @positions.has(object) }
 
 pub fn Waiting.add(edit self, objects: [Address], ending: Ending) {
+  claim every head: Int {
+    @has_head(head) == ((old self).has_head(head) or objects.first() == head)
+  }
+
   for object in objects { @positions[object] = @chains.size }
   @chains.push(Chain { head: objects[0], ending })
 }
@@ -23,6 +31,8 @@ pub fn Waiting.add(edit self, objects: [Address], ending: Ending) {
 // Their heads, in the order in which they were added, except that each comes after the one that it
 // waits for. The one that takes a ring is listed twice.
 pub fn Waiting.heads(self) -> List<Address> {
+  claim every head in result { @has_head(head) }
+
   var heads = List<Address>(), is_listed = List.filled(@chains.size, false), trail = List<Int>()
   for first in 0..@chains.size {
     trail.clear()

@@ -42,15 +42,45 @@ spec fn has_searched(
   count: Int,
   shares: [List<Run>],
   starts: [Marks],
-  seen: Marks,
+  end: Search,
 ) -> Bool {
   starts.size == shares.size
     and runs.are_all_live(heap, shares)
     and if is_placing {
-      shows(heap, search, shares, shares.size, seen) and every turn in 0..shares.size {
-        walk = share_walk(heap, search, count, number + worker_count * turn, starts[turn])
-        shows(heap, search, shares, turn, starts[turn])
-          and walk.has_placed(runs.objects_in(heap, shares[turn]), [])
+      shows(heap, search, shares, shares.size, end.seen)
+        and has_covered(heap, search, number, count, shares.size, end)
+        and every turn in 0..shares.size {
+          walk = share_walk(heap, search, count, number + worker_count * turn, starts[turn])
+          shows(heap, search, shares, turn, starts[turn])
+            and walk.has_placed(runs.objects_in(heap, shares[turn]), [])
+        }
+    }
+}
+
+// A worker has searched all that its first few shares lead to, but for what was searched before.
+spec fn has_covered(
+  heap: Graph,
+  search: Search,
+  number: Int,
+  count: Int,
+  turns: Int,
+  end: Search,
+) -> Bool {
+  opaque
+
+  (every at: Int {
+    if search.has_searched(at) { end.has_searched(at) }
+  })
+    and (every at: Int {
+      if end.has_searched(at) and not search.has_searched(at) {
+        every field in 0..heap.memory.links_of(at) {
+          heap.child(at, field) == words.nowhere or end.has_searched(heap.child(at, field))
+        }
+      }
+    })
+    and every turn in 0..turns {
+      every object in part_of(search.stack, count, number + worker_count * turn) {
+        end.has_searched(object)
       }
     }
 }
@@ -64,7 +94,7 @@ spec fn Worker.has_finished(
   count: Int,
 ) -> Bool {
   count <= number + worker_count * @shares.size < count + worker_count
-    and has_searched(heap, is_placing, search, number, count, @shares, @starts, @seen)
+    and has_searched(heap, is_placing, search, number, count, @shares, @starts, @end)
 }
 
 proof fn one_more_share(
@@ -79,7 +109,7 @@ proof fn one_more_share(
   found: [Run],
   end: Search,
 ) {
-  require has_searched(heap, is_placing, search, number, count, shares, starts, start.seen)
+  require has_searched(heap, is_placing, search, number, count, shares, starts, start)
   require start.stack == part_of(search.stack, count, number + worker_count * shares.size)
   require runs.are_live(heap, found), end.stack.size == 0
   require has_advanced(heap, is_placing, start, runs.objects_in(heap, found), end)
@@ -91,8 +121,13 @@ proof fn one_more_share(
     count,
     shares + [found],
     starts + [start.seen],
-    end.seen,
+    end,
   )
+
+  if is_placing {
+    unfold has_covered(heap, search, number, count, shares.size, start)
+    prove has_covered(heap, search, number, count, shares.size + 1, end)
+  }
 
   prove every turn in 0..shares.size + 1 { (shares + [found])[..turn] == shares[..turn] }
 }
@@ -146,7 +181,7 @@ proof fn share_facts(
   claim is_share(heap, search, shares, share, seen)
   claim graph.are_distinct(objects)
   claim every object in objects {
-    workers[share % worker_count].seen.has(object) and not seen.has(object)
+    workers[share % worker_count].end.seen.has(object) and not seen.has(object)
   }
 
   claim every earlier in 0..share {
@@ -175,9 +210,6 @@ spec fn have_walked(heap: Graph, search: Search, shares: [List<Run>], count: Int
   if not 0 <= count <= shares.size { return false }
   (walk, found) = (search.walk(heap), runs.all_objects(heap, shares[..count]))
   (every object in found { heap.is_live(object) and not search.seen.has(object) })
-    and (every at in cut_at(search.stack.size, shares.size, count)..search.stack.size {
-      walk.is_placed(found, search.stack[at])
-    })
     and walk.is_chained(found, if count == 0 { walks.top(search.stack) } else { words.nowhere })
 }
 
@@ -220,7 +252,7 @@ proof fn repeats_are_marked(
 ) {
   require are_done(heap, search, workers, shares), repeats.marks_objects(heap, search.seen)
   require marked.size == worker_count,
-    every number in 0..worker_count { identical(marked[number], workers[number].seen) }
+    every number in 0..worker_count { identical(marked[number], workers[number].end.seen) }
   claim repeats.are_marked(heap, shares, marked)
 
   prove every share in 0..shares.size {
@@ -262,7 +294,7 @@ proof fn shares_are_a_walk(
     marked.size == worker_count
   require every number in 0..worker_count {
     workers[number].has_finished(heap, is_placing, search, number, shares.size)
-      and identical(marked[number], workers[number].seen)
+      and identical(marked[number], workers[number].end.seen)
   }
 
   require every share in 0..shares.size { shares[share] == share_of(workers, share) }
@@ -272,7 +304,9 @@ proof fn shares_are_a_walk(
   claim if is_placing and repeats.marks_objects(heap, search.seen) {
     search.walk(heap).has_placed(repeats.firsts(found), [])
       and repeats.are_marked(heap, shares, marked)
+      and if search.leads_to_all(heap) { search.walk(heap).has_placed_all(repeats.firsts(found)) }
   } by {
+    if search.leads_to_all(heap) { shares_have_all(heap, search, workers, shares) }
     repeats_are_marked(heap, search, workers, shares, marked)
     shares_have_walked(heap, search, workers, shares, shares.size)
     prove shares[..shares.size] == shares

@@ -2,6 +2,16 @@
 
 part of walks
 
+pub proof fn begun(walk: Walk) {
+  claim if walk.heap.are_live(walk.stack) { walk.has_placed([], walk.stack) }
+}
+
+// Once a chain has ended, the walk may go on with any objects.
+pub proof fn restarted(walk: Walk, found: [Int], next: [Int]) {
+  require walk.has_placed(found, []), walk.heap.are_live(next)
+  claim walk.has_placed(found, next)
+}
+
 // The object on top was already placed, so the walk may go on with any others.
 pub proof fn skipped(walk: Walk, found: [Int], rest: [Int], object: Int, next: [Int]) {
   require walk.has_placed(found, rest + [object]), walk.is_placed(found, object)
