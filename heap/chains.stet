@@ -96,13 +96,7 @@ fn Tracer.push_branches(edit self, memory: Memory, object: Address, heap: ProofO
     rank.ranking_has_children(heap, object, rank.addresses(@ranked))
   }
 
-  prove if is_sound {
-    every link in @ranked { heap.is_live(memory.link_at(link.address()).target()) }
-  }
-
   for link in reverse @ranked[1..] {
-    invariant if is_sound { heap.are_live(@stack) }
-
     if link.heat() < @targets.hot_threshold { continue }
     child = memory.link(link.address()).target()
     @targets.meet(child)

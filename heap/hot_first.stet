@@ -46,7 +46,6 @@ pub fn plan(
 
   first_walk: ProofOnly<Walk> = proof_only(Walk { heap, seen: start.seen, stack: [] })
   var layout = Runs.new(grain.piece_size, heap)
-  proof walks.begun(first_walk)
   for head in heads {
     invariant identical(layout.heap, heap) and every at: Int { not start.has_searched(at) }
     invariant start.stack == roots.reversed() and start.is_valid()
@@ -92,8 +91,6 @@ fn place_chain(
 
   var object = first
   while object != nowhere and own.seen.add(object) {
-    invariant own.stack == old own.stack and if (old own).is_valid() { own.is_valid() }
-    invariant every at: Int { own.has_searched(at) == (old own).has_searched(at) }
     invariant if is_sound { has_laid_out(walk, layout, own.seen, stack_of(object)) }
 
     spec (found, placing) = (layout.objects(), object)
@@ -149,7 +146,6 @@ fn place_far(
       and search.has_advanced(heap, true, start, runs.objects_in(heap, result), own)
   }
 
-  proof walks.begun(walk)
   var layout = Runs.new(grain.piece_size, heap), ranked = List<RankedLink>()
   var scout = Scout.new(), left = limit
   spec var before = own
@@ -207,15 +203,7 @@ inline fn visit(
 
   if memory.leaf_size(object) is some(size) {
     if is_new { layout.add(object, size) }
-    proof if is_sound {
-      graph.none_is_hottest(heap, object)
-      if is_new {
-        walks.placed(walk, found, rest, object, rest)
-      } else {
-        walks.skipped(walk, found, rest, object, rest)
-      }
-    }
-
+    proof if is_sound { graph.none_is_hottest(heap, object) }
     return size
   }
 
@@ -223,10 +211,7 @@ inline fn visit(
   header = memory.header(object)
   is_by_rank =
     push_far(edit own.stack, memory, object, header, own.seen, edit ranked, proof_only(heap))
-  if not is_new {
-    proof if is_sound { walks.skipped(walk, found, rest, object, own.stack) }
-    return header.size()
-  }
+  if not is_new { return header.size() }
 
   layout.add(object, header.size())
   if is_by_rank {

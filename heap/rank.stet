@@ -62,9 +62,7 @@ pub inline fn hottest_link(memory: Memory, object: Address) -> Link {
         and (hottest.is_empty() or heap.is_live(hottest.target()))
     }
   } by {
-    if best < 0 {
-      graph.none_is_hottest(heap, object)
-    } else {
+    if best >= 0 {
       graph.hottest_is(heap, object, best)
       graph.child_is_live(heap, object, best)
     }

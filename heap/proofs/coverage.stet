@@ -23,10 +23,6 @@ pub proof fn searched(heap: Graph, start: Search, before: Search, object: Int, a
 
   require before.has_searched(object) or heap.has_children_in(object, after.stack)
   claim after.goes_on_from(heap, start)
-
-  prove every at: Int {
-    if before.has_met(at) { after.has_met(at) }
-  }
 }
 
 proof fn goes_on(heap: Graph, first: Search, second: Search, third: Search) {
@@ -68,7 +64,6 @@ proof fn all_is_searched(heap: Graph, ends: [Search]) {
   claim every at: Int {
     if heap.is_live(at) { is_searched(ends, at) }
   } by {
-    unfold heap.is_live(at)
     prove every steps: graph.Steps {
       if heap.reaches(at, steps.count) { at == words.nowhere or is_searched(ends, at) }
     } by {
@@ -99,10 +94,6 @@ proof fn stack_is_searched(
     (number, turn) = ((count - 1) % worker_count, (count - 1) / worker_count)
     prove workers[number].has_finished(heap, true, search, number, shares.size)
     unfold has_covered(heap, search, number, shares.size, workers[number].shares.size, ends[number])
-    prove turn < workers[number].shares.size and number + worker_count * turn == count - 1
-    prove every object in part_of(search.stack, shares.size, count - 1) {
-      ends[number].has_searched(object)
-    }
   }
 }
 
@@ -112,7 +103,6 @@ proof fn shares_have_all(heap: Graph, search: Search, workers: [Worker], shares:
 
   ends = workers.map(worker => worker.end)
   stack_is_searched(heap, search, workers, shares, shares.size)
-  prove cut_at(search.stack.size, shares.size, shares.size) == 0
   prove every number in 0..worker_count {
     every at: Int {
       (if search.has_searched(at) { ends[number].has_searched(at) })
@@ -123,15 +113,10 @@ proof fn shares_have_all(heap: Graph, search: Search, workers: [Worker], shares:
           }
         }
     }
-  } by {
-    prove workers[number].has_finished(heap, true, search, number, shares.size)
-    unfold has_covered(heap, search, number, shares.size, workers[number].shares.size, ends[number])
   }
 
   prove every at: Int {
     if search.has_met(at) { is_searched(ends, at) }
-  } by {
-    prove if search.has_searched(at) { ends[0].has_searched(at) }
   }
 
   all_is_searched(heap, ends)

@@ -125,11 +125,8 @@ proof fn one_more_share(
   )
 
   if is_placing {
-    unfold has_covered(heap, search, number, count, shares.size, start)
     prove has_covered(heap, search, number, count, shares.size + 1, end)
   }
-
-  prove every turn in 0..shares.size + 1 { (shares + [found])[..turn] == shares[..turn] }
 }
 
 // A share is a whole walk, which passes over nothing but what earlier shares found.

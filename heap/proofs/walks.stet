@@ -2,10 +2,6 @@
 
 part of walks
 
-pub proof fn begun(walk: Walk) {
-  claim if walk.heap.are_live(walk.stack) { walk.has_placed([], walk.stack) }
-}
-
 // Once a chain has ended, the walk may go on with any objects.
 pub proof fn restarted(walk: Walk, found: [Int], next: [Int]) {
   require walk.has_placed(found, []), walk.heap.are_live(next)
@@ -52,7 +48,6 @@ pub proof fn joined(first: Walk, found: [Int], second: Walk, more: [Int], rest: 
   require first.has_placed(found, second.stack), second.has_placed(more, rest)
   claim first.has_placed(found + more, rest)
 
-  unfold first.has_placed(found, second.stack)
   chains_join(first, found, second, more, top(rest))
   prove every object in found { second.seen.has(object) }
 }
@@ -91,7 +86,6 @@ pub proof fn make_a_layout(front: Walk, found: [Int], far_end: Walk, more: [Int]
 
   joined(front, found, far_end, more, [])
   all = found + more
-  unfold front.has_placed(all, [])
   graph.roots_are_live(heap)
   prove every object in all {
     every field in 0..heap.memory.links_of(object) {
