@@ -1,10 +1,15 @@
 # Notes
 
 ## Open questions about the spec
-- Should a swap move a link's recorded visits along with its heat? The ticket doesn't say. I left
-  them with the field that was followed, as setting a link does, since rule 6 would break if
-  `lines_before` counted lines that no visit touched. So the first report after a reorder is about
-  the fields that readers used before it. The layout is the same either way.
+- Does "a heavily used chain" go on through a heavily used link that isn't its object's hottest, as
+  when an episode's subtitles are read more than the next episode? The ticket's fault 1 names only
+  hottest links, but rule 15 is wider, so I protect those targets too (README.md, step 2 of the
+  front). The price is that a heavily used index now takes episodes whose own links aren't heavily
+  used, even if it's listed after the catalog.
+- May a hottest child that's not in the first field leave its other branches behind? If one sample
+  puts the catalog ahead of an earlier field, the first series' chain goes with it, and that series'
+  subtitles come after the earlier field's branch. I took that as part of rule 14's exception, since
+  letting the whole branch go first is just how an index scattered the series.
 
 ## Rules that must always hold
 1. After a collection, everything that I can reach has the same bytes and the same links, and
@@ -34,7 +39,6 @@
 - The hottest child goes next even at zero heat. So an object whose links were never followed still
   gets its first child, and only its other children go to the far end.
 - A recorded visit is a sampled follow.
-- Of two heavily used routes, the first placed gets a shared object, even if the other is hotter.
 - Heat belongs to a field. Two fields that lead to the same child don't add up.
 - Setting a link to another target drops its heat. Setting the same target again keeps it.
 - Following an empty link takes no sample, and doesn't count toward the next one.
@@ -54,7 +58,8 @@
 - Swapped heat is like any other. Equal heat is settled by the fields that the links are in now.
 - A swap takes no sample, and doesn't count toward the next. It takes constant time and no room, and
   every current Object stays current.
-- A recorded visit stays with the field that it went through and the object that it arrived at.
+- A recorded visit stays with the field that it went through and the object that it arrived at, and
+  isn't swapped with the heat.
 - An outdated or foreign Object panics, and so does a field that the object doesn't have, on either
   side and before either link changes.
 

@@ -162,7 +162,7 @@ It has the handles that you don't list too. So list each strong one that you may
 - A **chain** goes from an object to its hottest child, and on to that one's.
 - The **front** has each live object that has a heavily used link, the targets of those links, and the hottest child of anything there. The **far end** has everything else, after `hot_bytes`.
 - **A link that isn't heavily used never takes the target of a hottest link that is,** whatever the order of roots and fields, unless a ring forces it.
-- Otherwise **a shared object goes with the first route that gets to it,** so list a catalog before its indexes, among the roots and among fields. A series that nobody has read then stays in one piece too, whatever heat lies on the way to either, so long as the index's own links aren't heavily used.
+- Otherwise **a shared object goes with the first route that gets to it,** so list a catalog before its indexes, among the roots and among fields. If an index's own links aren't heavily used, a series that nobody has read then stays in one piece, whatever heat lies on the way to either, except that the index can take its hottest child. If they are, the order may not decide. Both limits are below.
 - Each sample is a **recorded visit**. It touches the link, the header of the link's object, and the header and bytes of the target. The report counts the distinct lines that the visits since the last collection touch, in the old layout and the new, and leaves freed objects out of both.
 
 ### The order of the front
@@ -173,6 +173,15 @@ It has the handles that you don't list too. So list each strong one that you may
 
 ### The order of the far end
 It's the order of a depth-first search from the roots, which goes by field order and right through the front. So a heap with no heat is simply depth first. Heat changes that in just two ways: a hottest child still goes next, with its chain, and an object's children go by heat if none of them has links.
+
+### When the order of roots and fields doesn't decide
+Of two heavily used routes, the first placed gets a shared object, and that isn't always the first listed. A heavily used index can take every episode, though it's listed after the catalog, if:
+- **It leads to the catalog,** by heavily used links or hottest ones. The search then starts at the index, and comes to the catalog only after the index's hotter links and its earlier ones that are as hot.
+- **The link to it is heavily used, and hotter than the same parent's link to the catalog.** Field order only settles equal heat.
+- **It leads to where readers start a series,** and the catalog's links aren't heavily used, as when readers come from bookmarks.
+- **The links between episodes aren't heavily used.** Those give way to the index's.
+
+No order of roots or fields mends those. Instead, keep the index in weak handles, or read it with `peek`, so that its links never become heavily used. In the first case it's enough to `peek` at its link to the catalog, or to get the catalog from your roots.
 
 ### What those rules cost
 - **The hottest child goes next even at zero heat,** so a whole unread chain can lie between hot objects. Reading just the titles of 2,000 series, each with 39 episodes below its first link, touches 2,250 lines after a hot-first collection and 1,001 after a breadth-first one.

@@ -284,6 +284,43 @@ test "case 7: of two heavily used routes, the first placed wins" {
   expect site.layout() == "catalog A a1 a2 a3 B b1 b2 b3 index"
 }
 
+// README.md lists these under "When the order of roots and fields doesn't decide".
+test "a heavily used index goes first if it has a heavily used link to the catalog" {
+  var site = small_site()
+  site.add("index", site.newest_first() + ["catalog"])
+  site.follow_all("catalog", 10)
+  site.read_chains(from: 0, times: 10)
+  is_peeked = each(false, true)
+  for field in 0..if is_peeked { 6 } else { 7 } { site.follow("index", field, 2) }
+  site.collect(["catalog", "index"])
+  expect site.parted_episodes() == if is_peeked { 0 } else { 4 }
+}
+
+test "a heavily used index goes first if the link to it is hotter than that to the catalog" {
+  follows = each(3, 4)
+  var site = busy_site().with_home(follows)
+  site.follow("home", 0, 3)
+  site.collect(["home"])
+  expect site.parted_episodes() == if follows == 3 { 0 } else { 4 }
+}
+
+test "a heavily used index goes first if it leads to where readers start a series" {
+  var site = small_site().with_index()
+  from = each(0, 1)
+  site.read_chains(from, times: 10)
+  site.follow_all("index", 2)
+  site.collect(["catalog", "index"])
+  expect site.parted_episodes() == if from == 0 { 0 } else { 4 }
+}
+
+test "a heavily used index takes episodes whose own links aren't heavily used" {
+  var site = small_site().with_index()
+  site.follow_all("catalog", 10)
+  site.follow_all("index", 2)
+  site.collect(["catalog", "index"])
+  expect site.layout() == "index a3 b3 a2 b2 a1 b1 catalog A B"
+}
+
 // The catalog and the index are each some pages below a root. The index lists the episodes in any
 // order, or else their reviews, and none of its links is heavily used.
 test "an index takes at most one piece of one unread series, whatever the heat" (seed: Int) {
