@@ -78,7 +78,32 @@ fn check_fan(is_shuffled: Bool) {
   }
 }
 
+// Pairs of objects with a heavily used link between them. The second of each has a cold link to the
+// second of the next pair, so each pair waits for the next, or else they all close a ring.
+fn check_waiting(is_ring: Bool) {
+  var heap = ObjectHeap.new(Options { sample_interval: 1 })
+  pairs = count / 2
+  var roots = List.filled_by(pairs, number => add_numbered(edit heap, 1, number))
+  seconds = List.filled_by(pairs, number => add_numbered(edit heap, 1, number))
+  for number, first in roots {
+    heap.set_link(first, 0, seconds[number])
+    for _ in 0..2 { _ = heap.follow(first, 0) }
+    if is_ring or number + 1 < pairs {
+      heap.set_link(seconds[number], 0, seconds[(number + 1) % pairs])
+    }
+  }
+
+  check(heap.collect(edit roots).hot_bytes == heap.used_bytes(), "they're all in the front")
+  for number, first in roots {
+    second = child(heap, first, 0)
+    check(number_of(heap, second) == number, "values are kept")
+    is_whole = heap.offset(second) == heap.offset(first) + heap.size_of(first)
+    check(is_whole == (number == 0 or not is_ring), "only a ring parts a pair, and not the first")
+  }
+}
+
 fn main() {
   for order in Order.all { check_ring(order) }
   for is_shuffled in [false, true] { check_fan(is_shuffled) }
+  for is_ring in [false, true] { check_waiting(is_ring) }
 }
