@@ -168,7 +168,7 @@ It has the handles that you don't list too. So list each strong one that you may
 ### The order of the front
 1. A depth-first search finds the chains. It follows each object's hottest link, and then its other heavily used links, by heat and then by field order. It starts from each object with a heavily used link that nothing else in the front leads to, in the order in which the roots and fields lead to those.
 2. A link that isn't heavily used ends its chain if a heavily used link has the same target. Such a link doesn't count as leading there. But if none of those heavily used links is its object's hottest, and the search has already met one, the chain goes on. So a series that also links to its latest episode stays whole.
-3. A chain that ends so **waits,** since its last object can't be placed before its hottest child. So does a chain that leads into one that waits. The chains that don't wait come first, in the order in which they were found. Then come those that do, in that order too, except that each is after the one that it waits for.
+3. A chain that ends so **waits** if the target isn't placed yet, since the target would have to go next. So does a chain that leads into one that waits. The chains that don't wait come first, in the order in which they were found. Then come those that do, in that order too, except that each is after the one that it waits for.
 4. Where hottest links form a **ring,** it's laid out whole, and so can go with only one of the chains that run into it. It goes with **the first heavily used chain that would otherwise be cut by a link that isn't heavily used,** or else with the first chain. The others are cut where they join it.
 
 ### The order of the far end
@@ -181,7 +181,7 @@ Of two heavily used routes, the first placed gets a shared object, and that isn'
 - **It leads to where readers start a series,** and the catalog's links aren't heavily used, as when readers come from bookmarks.
 - **The links between episodes aren't heavily used.** Those give way to the index's.
 
-No order of roots or fields mends those. Instead, keep the index in weak handles, or read it with `peek`, so that its links never become heavily used. In the first case it's enough to `peek` at its link to the catalog, or to get the catalog from your roots.
+No order of roots or fields mends those. Instead, keep the index in weak handles, or read it with `peek`, so that its links never become heavily used. If it only goes first because of its own link to the catalog, it's enough to `peek` at that link, or to get the catalog from your roots.
 
 ### What those rules cost
 - **The hottest child goes next even at zero heat,** so a whole unread chain can lie between hot objects. Reading just the titles of 2,000 series, each with 39 episodes below its first link, touches 2,250 lines after a hot-first collection and 1,001 after a breadth-first one.
@@ -218,7 +218,7 @@ These figures are from a virtual machine with four cores, at a quiet time. When 
 
 bench/main.stet compares the two orders on a similar catalog. Listing a series' 39 episodes takes 1.4 µs after breadth-first copying, and 0.3 µs after hot-first. Sampling adds about 1 ns to a follow.
 
-bench/unusual.stet times tiny heaps and random graphs. Collecting ten objects takes 2 µs. A random graph of 3 million objects takes 0.7 s hot first and 0.1 s breadth first, because its depth-first searches can't be shared among cores. A collection can take twice as long if nearly every link is heavily used, since one core finds and places the chains. An object that's larger than about 1/32 of the heap is usually copied twice.
+bench/unusual.stet times tiny heaps and random graphs. Collecting ten objects takes 2 µs. A random graph of 3 million objects takes 0.5 s hot first and 0.1 s breadth first, because its depth-first searches can't be shared among cores. A collection takes longer if nearly every link is heavily used, since one core finds and places the chains. With 2 million small objects that's 0.12 s, where it's 0.03 s with no heat. An object that's larger than about 1/32 of the heap is usually copied twice.
 
 bench/handles.stet holds a million handles on such a catalog. Making one takes about 60 ns, reading one at random 80 ns, and releasing one 150 ns. A million of either kind add up to 0.1 s to a collection of 0.11 s. To tell which strong handles to pass over, one core may have to search all that's alive, and a heap with no strong handles skips that. `empty_handles` looks at every unreleased handle. Duplicating the catalog takes 0.2 s.
 
@@ -261,12 +261,13 @@ views.stet defines the terms of these claims, and proved.stet has those about pa
 Every call checks that an `Object` has the heap's stamp, that a handle is the heap's own and unreleased, and that a field exists. Every collection checks that its forwarding table counted as many starts as there are runs, before it overwrites any object. The table's proof relies on that check.
 
 ### Only tested
-- The rest of the order: which objects go to the front and which to the far end, that each hot chain is laid out from its start, and where the children other than the hottest lie. So is the breadth-first order, and that the layout is the same on any number of cores.
+- The rest of the order: which objects go to the front and which to the far end, that a link that isn't heavily used leaves heavily used chains whole, which chain a ring goes with, that an index leaves unread series whole, and where the children other than the hottest lie. So is the breadth-first order, and that the layout is the same on any number of cores.
 - That strong handles are taken oldest first, and that weak ones and those that are passed over change neither the layout nor the report.
 - The report's `live_objects`, `hot_bytes` and counts of lines, and the room that counting them takes.
 - That an empty link has no heat, and that the report counts a visit where it was made, whatever has been swapped since.
 - That `follow` takes samples at all, which follows it samples and how often, and that a duplicate goes on to take the same ones.
 - That the options have their effects, apart from `capacity`.
 - The room that handles take.
+- That heaps get different stamps, in tests with parameters too.
 
-tests/model.tests checks the order and the report, along with the proved rules, against a plain version on generated graphs and catalogs, with the work divided as finely as in a large heap. Its steps swap links, make and release handles and duplicate the heap, and tests/swaps.tests and tests/handles.tests have examples and misuse. test/broadcast.sh checks a catalog's answers on one core and on four. test/large.stet collects graphs of millions of objects and swaps millions of links, test/many_handles.stet holds a million handles, and slow/limits.stet, which is built and run by hand, collects the largest single objects. A heap of 17 GiB was tried by hand. One near 32 GiB hasn't been, apart from the tables at its highest addresses.
+tests/model.tests checks the order and the report, along with the proved rules, against a plain version on generated graphs and catalogs, with the work divided as finely as in a large heap. It also checks, apart from that version, why each heavily used chain was cut and that heat disturbs nothing else in the far end. Its steps swap links, make and release handles and duplicate the heap. tests/indexes.tests has catalogs with indexes and reviews, and tests/swaps.tests and tests/handles.tests have examples and misuse. test/broadcast.sh checks a catalog's answers on one core and on four. test/large.stet collects graphs of millions of objects and swaps millions of links, test/many_handles.stet holds a million handles, and slow/limits.stet, which is built and run by hand, collects the largest single objects. A heap of 17 GiB was tried by hand. One near 32 GiB hasn't been, apart from the tables at its highest addresses.

@@ -1,7 +1,7 @@
 // Chooses which strong handles count as roots.
 //
-// A root is laid out ahead of whatever else leads to it. So a bookmark in the middle of a series
-// would tear that series apart, unless it's passed over.
+// Breadth first, a root is laid out ahead of whatever else leads to it. So a bookmark in the middle
+// of a series would be taken out of it, unless it's passed over.
 
 part proofs/further_roots
 
