@@ -3,6 +3,7 @@
 import locality { Duplicate, Handle, Object, ObjectHeap }
 import random
 import ../demo/catalog
+import ./timing { micros }
 
 const series_count = 50_000
 const count = 1_000_000
@@ -69,10 +70,4 @@ fn collection_time(edit heap: ObjectHeap, edit roots: [Object]) -> Int {
   }
 
   best / 1000
-}
-
-fn micros(action: fn()) -> Int {
-  start = Clock.monotonic()
-  action()
-  (Clock.monotonic() - start).micros()
 }

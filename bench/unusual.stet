@@ -2,6 +2,7 @@
 
 import locality { Object, ObjectHeap, Order }
 import random
+import ./timing { micros }
 
 fn main() {
   for count in [10, 5000, 3_000_000] { time_graph(count) }
@@ -44,10 +45,4 @@ fn walk(edit heap: ObjectHeap, start: Object, fields: [Int]) -> Int {
   }
 
   total
-}
-
-fn micros(action: fn()) -> Int {
-  start = Clock.monotonic()
-  action()
-  (Clock.monotonic() - start).micros()
 }

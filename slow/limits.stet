@@ -2,10 +2,7 @@
 // with neighbors beyond the first 4 GiB. It needs about 9 GB of memory.
 
 import locality { ObjectHeap, Options, Order }
-
-fn check(holds: Bool, rule: Str) {
-  if not holds { panic("broken: {rule}") }
-}
+import ../test/support { check }
 
 fn check_giant(links: locality.LinkCount, bytes: locality.ByteCount, order: Order) {
   var heap = ObjectHeap.new(Options { sample_interval: 1 })

@@ -3,18 +3,9 @@
 
 import locality { Object, ObjectHeap, Options, Order }
 import random
+import ./support { add_numbered, check, number_of }
 
 const count = 2_000_000
-
-fn check(holds: Bool, rule: Str) {
-  if not holds { panic("broken: {rule}") }
-}
-
-fn add_numbered(edit heap: ObjectHeap, links: locality.LinkCount, number: Int) -> Object {
-  heap.allocate_with(links, u64(number).le_bytes())
-}
-
-fn number_of(heap: ObjectHeap, object: Object) -> Int { Int(heap.bytes(object).load_le64(0)) }
 
 fn child(heap: ObjectHeap, object: Object, field: Int) -> Object {
   heap.peek(object, field) else panic("a link was lost")

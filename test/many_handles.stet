@@ -2,22 +2,15 @@
 // the others, or if each strong handle had a search of its own.
 
 import locality { Handle, Object, ObjectHeap, Order }
+import ./support { add_numbered, check, number_of }
 
 const count = 1_000_000
 
-fn check(holds: Bool, rule: Str) {
-  if not holds { panic("broken: {rule}") }
-}
-
-fn add_numbered(edit heap: ObjectHeap, links: locality.LinkCount, number: Int) -> Object {
-  heap.allocate_with(links, u64(number).le_bytes())
-}
-
 fn number_at(heap: ObjectHeap, handle: Handle) -> Int? {
-  Int(heap.bytes(try heap.object_of(handle)).load_le64(0))
+  number_of(heap, try heap.object_of(handle))
 }
 
-// The owner's case 8, and then the same in a duplicate.
+// A weak handle on each of a million leaves, half of which are freed, and the same in a duplicate.
 fn check_index(order: Order) {
   var heap = ObjectHeap.new()
   var roots = [heap.allocate(links: count, bytes: 0)]
