@@ -1,39 +1,14 @@
-// What a program sees of swapping two links. The numbered cases are the owner's.
+// What a program sees of swapping two links.
 
 import sim
-import tasks
 import ../locality { Object, ObjectHeap, Options, Order }
-
-fn panics(action: fn()) -> Bool {
-  tasks.isolated(action) catch tasks.StopReport(_) { return true }
-  false
-}
-
-fn new_heap() -> ObjectHeap { ObjectHeap.new(Options { sample_interval: 1 }) }
-
-// Adds an object with no bytes, and a link to a new leaf for each name.
-fn ObjectHeap.list_of(edit self, names: [Str]) -> Object {
-  list = @allocate(links: names.size, bytes: 0)
-  for field, name in names {
-    @set_link(list, field, @allocate_with(links: 0, bytes: name.pad_end(8)))
-  }
-
-  list
-}
-
-fn ObjectHeap.follow_times(edit self, object: Object, field: Int, times: Int) {
-  for _ in 0..times { _ = @follow(object, field) }
-}
-
-fn ObjectHeap.child(self, object: Object, field: Int) -> Object {
-  @peek(object, field) else panic("the link is empty")
-}
+import ./helpers { add, child, follow_times, heap_that_samples_all, panics }
 
 // Each link's leaf, or a dash if it's empty, and its heat.
 fn ObjectHeap.links(self, object: Object) -> Text {
   links = List.filled_by(@link_count(object), field => {
     name = if @peek(object, field) is some(leaf) { @bytes(leaf).utf8_lossy() } else { "-" }
-    "{name.trim()}:{@heat(object, field)}"
+    "{name}:{@heat(object, field)}"
   })
 
   links.join(" ")
@@ -41,40 +16,37 @@ fn ObjectHeap.links(self, object: Object) -> Text {
 
 // The object's offset, and then its children's in field order.
 fn ObjectHeap.offsets(self, object: Object) -> List<Int> {
-  [@offset(object)] + List.filled_by(@link_count(object), field => @offset(@child(object, field)))
+  [@offset(object)]
+    + List.filled_by(@link_count(object), field => @offset(child(self, object, field)))
 }
 
-test "case 1: each link gets the other's target and heat, and a collection goes by that heat" {
-  var heap = new_heap()
-  k = heap.list_of(["X", "Y", "Z"])
-  heap.follow_times(k, 0, 1)
-  heap.follow_times(k, 2, 5)
-  heap.swap_links(k, 0, k, 2)
-  expect heap.links(k) == "Z:5 Y:0 X:1"
+test "each link gets the other's target and heat, and a collection goes by that heat" {
+  var heap = heap_that_samples_all()
+  list = add(edit heap, "list -> X:1 Y Z:5")
+  heap.swap_links(list, 0, list, 2)
+  expect heap.links(list) == "Z:5 Y:0 X:1"
 
-  var roots = [k]
+  var roots = [list]
   expect heap.collect(edit roots).hot_bytes == 48
   expect heap.links(roots[0]) == "Z:2 Y:0 X:0" and heap.offsets(roots[0]) == [0, 32, 64, 48]
 }
 
-test "case 2: equal heat is settled by the fields that the links are in now" {
-  var heap = new_heap()
-  k = heap.list_of(["X", "Y", "Z"])
-  for field in [0, 2] { heap.follow_times(k, field, 3) }
-  heap.swap_links(k, 0, k, 2)
+test "equal heat is settled by the fields that the links are in now" {
+  var heap = heap_that_samples_all()
+  list = add(edit heap, "list -> X:3 Y Z:3")
+  heap.swap_links(list, 0, list, 2)
 
-  var roots = [k]
+  var roots = [list]
   expect heap.collect(edit roots).hot_bytes == 64
   expect heap.links(roots[0]) == "Z:1 Y:0 X:1" and heap.offsets(roots[0]) == [0, 32, 64, 48]
 }
 
-test "case 3: heat moves to another object, where samples add to it" {
-  var heap = new_heap()
-  (a, b) = (heap.list_of(["P", "Q"]), heap.list_of(["R", "S"]))
-  heap.follow_times(a, 1, 4)
+test "heat that's swapped into another object is added to by samples there" {
+  var heap = heap_that_samples_all()
+  (a, b) = (add(edit heap, "A -> P Q:4"), add(edit heap, "B -> R S"))
   heap.swap_links(a, 1, b, 1)
   expect heap.links(a) == "P:0 S:0" and heap.links(b) == "R:0 Q:4"
-  heap.follow_times(b, 1, 1)
+  follow_times(edit heap, b, 1, 1)
   expect heap.heat(b, 1) == 5
 
   var roots = [a, b]
@@ -83,12 +55,11 @@ test "case 3: heat moves to another object, where samples add to it" {
   expect heap.links(roots[1]) == "R:0 Q:2" and heap.offsets(roots[1]) == [0, 96, 24]
 }
 
-test "case 4: the link that ends up empty has no heat, and keeps nothing alive" {
-  var heap = new_heap()
-  (a, b) = (heap.list_of(["Q"]), heap.allocate(links: 1, bytes: 0))
-  q = heap.child(a, 0)
+test "the link that ends up empty has no heat, and keeps nothing alive" {
+  var heap = heap_that_samples_all()
+  (a, b) = (add(edit heap, "A -> Q:3"), add(edit heap, "B -> -"))
+  q = child(heap, a, 0)
   handle = heap.weak_handle(q)
-  heap.follow_times(a, 0, 3)
   if each(false, true) { heap.swap_links(a, 0, b, 0) } else { heap.swap_links(b, 0, a, 0) }
   expect heap.links(a) == "-:0" and heap.links(b) == "Q:3" and heap.object_of(handle) == q
 
@@ -98,39 +69,35 @@ test "case 4: the link that ends up empty has no heat, and keeps nothing alive" 
 }
 
 test "two empty links stay empty and cold" {
-  var heap = new_heap()
-  k = heap.list_of(["X", "Y"])
-  heap.follow_times(k, 0, 3)
-  for field in 0..2 { heap.set_link(k, field, none) }
-  heap.swap_links(k, 0, k, 1)
-  expect heap.links(k) == "-:0 -:0"
+  var heap = heap_that_samples_all()
+  list = add(edit heap, "list -> X:3 Y")
+  for field in 0..2 { heap.set_link(list, field, none) }
+  heap.swap_links(list, 0, list, 1)
+  expect heap.links(list) == "-:0 -:0"
 }
 
-test "case 5: links to the same object exchange their heat, and only a new target drops it" {
-  var heap = new_heap()
-  k = heap.list_of(["X", "Y"])
-  (x, y) = (heap.child(k, 0), heap.child(k, 1))
-  heap.set_link(k, 1, x)
-  heap.follow_times(k, 0, 3)
-  heap.follow_times(k, 1, 1)
-  heap.swap_links(k, 0, k, 1)
-  expect heap.links(k) == "X:1 X:3"
-  heap.swap_links(k, 1, k, 1)
-  expect heap.links(k) == "X:1 X:3"
-  heap.set_link(k, 1, x)
-  expect heap.links(k) == "X:1 X:3"
-  heap.set_link(k, 1, y)
-  expect heap.links(k) == "X:1 Y:0"
+test "links to the same object exchange their heat, and only a new target drops it" {
+  var heap = heap_that_samples_all()
+  list = add(edit heap, "list -> X:3 X:1")
+  (x, y) = (child(heap, list, 0), add(edit heap, "Y"))
+  heap.swap_links(list, 0, list, 1)
+  expect heap.links(list) == "X:1 X:3"
+  heap.swap_links(list, 1, list, 1)
+  expect heap.links(list) == "X:1 X:3"
+  heap.set_link(list, 1, x)
+  expect heap.links(list) == "X:1 X:3"
+  heap.set_link(list, 1, y)
+  expect heap.links(list) == "X:1 Y:0"
 }
 
 type Side = current | past_the_end | negative | outdated | foreign
 
-test "case 6: a missing field, or an outdated or foreign Object, is refused on either side" {
+test "a missing field, or an outdated or foreign Object, is refused on either side" {
   (first, second) = (each(Side.all), each(Side.all))
   sim.allow_panics(1)
   expect (first != :current or second != :current) == panics(() => {
-    var heap = new_heap()
-    outdated = heap.list_of(["X", "Y", "Z"])
+    var heap = heap_that_samples_all()
+    outdated = add(edit heap, "list -> X Y Z")
     var roots = [outdated]
     heap.collect(edit roots)
     foreign = heap.duplicate(roots).objects[0]
@@ -146,18 +113,18 @@ test "case 6: a missing field, or an outdated or foreign Object, is refused on e
   })
 }
 
-test "case 7: a swap takes no sample, and doesn't count toward the next" {
+test "a swap takes no sample, and doesn't count toward the next" {
   var heap = ObjectHeap.new()
-  k = heap.list_of(["X", "Y", "Z"])
-  var twin = heap.duplicate([k])
+  list = add(edit heap, "list -> X Y Z")
+  var twin = heap.duplicate([list])
   for follows in 0..3000 {
     _ = twin.heap.follow(twin.objects[0], follows % 3)
-    _ = heap.follow(k, follows % 3)
-    for _ in 0..2 { heap.swap_links(k, 0, k, 2) }
+    _ = heap.follow(list, follows % 3)
+    for _ in 0..2 { heap.swap_links(list, 0, list, 2) }
   }
 
-  expect heap.links(k) == twin.heap.links(twin.objects[0])
-  expect [0, 1, 2].all(field => heap.heat(k, field) > 0)
+  expect heap.links(list) == twin.heap.links(twin.objects[0])
+  expect [0, 1, 2].all(field => heap.heat(list, field) > 0)
 }
 
 // Adds a list whose field n leads to a leaf that holds the number n.
@@ -174,40 +141,40 @@ fn ObjectHeap.move_to_top(edit self, list: Object, from: Int) {
   for field in reverse 0..from { @swap_links(list, field + 1, list, field) }
 }
 
-test "case 8: the last of 50,000 leaves moves to the top, and none loses its heat" {
-  var heap = new_heap()
+test "swaps move the last of 50,000 leaves to the top in no room, and none loses its heat" {
+  var heap = heap_that_samples_all()
   list = heap.numbered_list(50_000)
-  for n in 0..50_000 { heap.follow_times(list, n, n % 7) }
+  for n in 0..50_000 { follow_times(edit heap, list, n, n % 7) }
   expect sim.bytes_allocated(() => heap.move_to_top(list, 49_999)) == 0
 
   expect heap.heat(list, 0) == 5
   for n in 0..50_000 {
     field = (n + 1) % 50_000
-    expect heap.bytes(heap.child(list, field)).load_le64(0) == n and heap.heat(list, field) == n % 7
+    expect heap.bytes(child(heap, list, field)).load_le64(0) == n
+      and heap.heat(list, field) == n % 7
   }
 }
 
 test "the hundred most read titles lie where they would have without the move" {
-  var heap = new_heap()
+  var heap = heap_that_samples_all()
   list = heap.numbered_list(50_000)
   favorites = List.filled_by(100, rank => 499 * rank)
-  for rank, field in favorites { heap.follow_times(list, field, 2 + rank % 10) }
+  for rank, field in favorites { follow_times(edit heap, list, field, 2 + rank % 10) }
   var unmoved = heap.duplicate([list]), roots = [list]
   heap.move_to_top(list, 49_999)
 
   expect heap.collect(edit roots).hot_bytes == unmoved.heap.collect(edit unmoved.objects).hot_bytes
   for field in favorites {
-    expect heap.offset(heap.child(roots[0], field + 1))
-      == unmoved.heap.offset(unmoved.heap.child(unmoved.objects[0], field))
+    expect heap.offset(child(heap, roots[0], field + 1))
+      == unmoved.heap.offset(child(unmoved.heap, unmoved.objects[0], field))
   }
 }
 
 // The three visits touch A's header, both of its links, and the two words of each leaf. If they
 // moved with the heat, B's header would count too.
 test "a recorded visit stays with the field that it went through" {
-  var heap = ObjectHeap.new(Options { sample_interval: 1, line_size: 8 })
-  (a, b) = (heap.list_of(["P", "Q"]), heap.list_of(["R"]))
-  for field in [0, 1, 1] { _ = heap.follow(a, field) }
+  var heap = heap_that_samples_all(Options { line_size: 8 })
+  (a, b) = (add(edit heap, "A -> P:1 Q:2"), add(edit heap, "B -> R"))
   heap.swap_links(a, 1, b, 0)
 
   var roots = [a, b]
