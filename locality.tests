@@ -69,17 +69,6 @@ fn ObjectHeap.layout(self) -> Text {
   names.join(" ")
 }
 
-test "breadth-first copying goes level by level, and frees what no root reaches" {
-  var heap = ObjectHeap.new()
-  a = heap.add("a", [heap.add("a1"), heap.add("a2")])
-  b = heap.add("b", [heap.add("b1")])
-  _ = heap.add("dropped", [a])
-  var roots = [heap.add("root", [a, b])]
-  report = heap.collect(edit roots, :breadth_first)
-  expect report.live_objects == 6 and report.live_bytes == 136 and report.freed_bytes == 24
-  expect heap.layout() == "root a b a1 a2 b1"
-}
-
 test "sharing, cycles and repeated roots survive a collection" {
   var heap = ObjectHeap.new()
   subtitle = heap.add("subtitle")
@@ -283,88 +272,6 @@ fn ObjectHeap.add_followed(edit self, name: Str, children: [(Object, Int)]) -> O
   object = @add(name, children.map(((child, _)) => child))
   for field, (_, times) in children { @follow_times(object, field, times) }
   object
-}
-
-fn ObjectHeap.layout_from(edit self, root: Object) -> Text {
-  var roots = [root]
-  @collect(edit roots)
-  @layout()
-}
-
-// The layout of a parent whose three links have these heats.
-fn family_layout(a: Int, b: Int, c: Int) -> Text {
-  var heap = heap_that_samples_all()
-  children = [(heap.add("a"), a), (heap.add("b"), b), (heap.add("c"), c)]
-  heap.layout_from(heap.add_followed("parent", children))
-}
-
-test family_layout {
-  2, 9, 5 => "parent b c a"
-  0, 0, 1 => "parent c a b"
-  3, 7, 7 => "parent b c a"
-  4, 4, 4 => "parent a b c"
-  0, 0, 0 => "parent a b c"
-}
-
-test "hot chains lie together, and seldom used branches go to the far end" {
-  var heap = heap_that_samples_all()
-  second = heap.add("second")
-  subtitle = heap.add("subtitle", [heap.add("cue")])
-  first = heap.add_followed("first", [(subtitle, 1), (second, 6)])
-  unwatched = heap.add("unwatched", [heap.add("pilot")])
-  runner_up = heap.add("runner-up")
-  var roots = [heap.add_followed("catalog", [(unwatched, 0), (runner_up, 2), (first, 9)])]
-  report = heap.collect(edit roots)
-  expect heap.layout() == "catalog first second runner-up unwatched pilot subtitle cue"
-  expect heap.peek(roots[0], 0) is some(cold) and heap.offset(cold) == report.hot_bytes
-}
-
-test "a hot chain below a link that was never sampled still goes to the front" {
-  var heap = heap_that_samples_all()
-  series = heap.add_followed("series", [(heap.add("season"), 5)])
-  expect heap.layout_from(heap.add("root", [heap.add("about"), series]))
-    == "series season root about"
-}
-
-test "an index that nobody reads doesn't scatter the hot chains that it lists" {
-  var heap = heap_that_samples_all()
-  (a3, b3) = (heap.add("a3"), heap.add("b3"))
-  (a2, b2) = (heap.add_followed("a2", [(a3, 9)]), heap.add_followed("b2", [(b3, 9)]))
-  (a1, b1) = (heap.add_followed("a1", [(a2, 9)]), heap.add_followed("b1", [(b2, 9)]))
-  newest_first = heap.add("index", [b3, a3, b2, a2, b1, a1])
-  catalog = heap.add_followed("catalog", [(a1, 9), (b1, 9)])
-  var roots = if each(false, true) { [newest_first, catalog] } else { [catalog, newest_first] }
-  heap.collect(edit roots)
-  expect heap.layout() == "catalog a1 a2 a3 b1 b2 b3 index"
-}
-
-test "a shared child goes after the parent that uses it, and not one that only links to it" {
-  var heap = heap_that_samples_all()
-  subtitle = heap.add("subtitle")
-  rerun = heap.add_followed("rerun", [(subtitle, 0), (heap.add("next"), 4)])
-  premiere = heap.add_followed("premiere", [(subtitle, 4)])
-  root = heap.add_followed("root", [(rerun, 9), (premiere, 8)])
-  expect heap.layout_from(root) == "root rerun next premiere subtitle"
-}
-
-test "if the hottest child was already placed, the next hot one takes its turn" {
-  var heap = heap_that_samples_all()
-  series = heap.allocate_with(links: 1, bytes: "series")
-  episode =
-    heap.add_followed("episode", [(heap.add("cold"), 0), (series, 9), (heap.add("next"), 2)])
-  heap.set_link(series, 0, episode)
-  heap.follow_times(series, 0, 9)
-  expect heap.layout_from(series) == "series episode next cold"
-}
-
-test "a new favorite overtakes an old one as the old samples fade" {
-  var heap = heap_that_samples_all()
-  var roots = [heap.add_followed("catalog", [(heap.add("classic"), 40), (heap.add("new"), 0)])]
-  for favorite in ["classic", "classic", "classic", "new"] {
-    heap.follow_times(roots[0], 1, 4)
-    heap.collect(edit roots)
-    expect heap.layout().starts_with("catalog {favorite}")
-  }
 }
 
 fn ObjectHeap.collect_lines(edit self, edit roots: [Object]) -> (Int, Int) {

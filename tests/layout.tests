@@ -1,4 +1,4 @@
-// Examples of each rule of the layout.
+// Examples of each rule of the layout. helpers.tests explains the sketches.
 
 import random
 import ../locality { Report }
@@ -10,8 +10,18 @@ fn large_site() -> Site {
   Site.with_catalog(List.filled_by(2000, number => "S{number}-"), 39, named: :no_object)
 }
 
+fn either_order(one: Text, other: Text) -> List<Text> {
+  if each(false, true) { [one, other] } else { [other, one] }
+}
+
 fn Site.with_index(take self) -> Site {
   @add("index -> {@newest_first().join(" ")}")
+  self
+}
+
+// Adds a home that links to the catalog and then the index, and follows the second link.
+fn Site.with_home(take self, follows: Int) -> Site {
+  @add("home -> catalog index:{follows}")
   self
 }
 
@@ -28,8 +38,83 @@ fn Site.with_reviews(take self) -> Site {
   self
 }
 
-fn either_order(one: Text, other: Text) -> List<Text> {
-  if each(false, true) { [one, other] } else { [other, one] }
+// The layout after a hot-first collection with just one root.
+fn layout_of(sketch: Text, root: Text) -> Text {
+  var site = Site.of(sketch)
+  site.collect([root])
+  site.layout()
+}
+
+// ---- The breadth-first order
+
+test "breadth-first copying goes level by level, and frees what no root reaches" {
+  var site = Site.of("root -> a b; a -> a1 a2; b -> b1; dropped -> a", named: :every_object)
+  report = site.collect(["root"], :breadth_first)
+  expect report.live_objects == 6 and report.live_bytes == 136 and report.freed_bytes == 24
+  expect site.layout() == "root a b a1 a2 b1"
+}
+
+// ---- The hottest child
+
+test "the hottest child goes next, and equal heat is settled by field order" {
+  expect layout_of("parent -> a:2 b:9 c:5", "parent") == "parent b c a"
+  expect layout_of("parent -> a:0 b:0 c:1", "parent") == "parent c a b"
+  expect layout_of("parent -> a:3 b:7 c:7", "parent") == "parent b c a"
+  expect layout_of("parent -> a:4 b:4 c:4", "parent") == "parent a b c"
+  expect layout_of("parent -> a:0 b:0 c:0", "parent") == "parent a b c"
+}
+
+test "if the hottest child was already placed, the next heavily used one takes its turn" {
+  expect layout_of("series -> episode:9; episode -> cold series:9 next:2", "series")
+    == "series episode next cold"
+}
+
+test "a new favorite overtakes an old one as the old samples fade" {
+  var site = Site.of("catalog -> classic:40 new")
+  for favorite in ["classic", "classic", "classic", "new"] {
+    site.follow("catalog", 1, 4)
+    site.collect(["catalog"])
+    expect site.layout().starts_with("catalog {favorite}")
+  }
+}
+
+// ---- What the front has, and where its chains start
+
+test "heavily used chains lie together, and seldom used branches go to the far end" {
+  var site = Site.of("""
+    catalog -> unwatched runner-up:2 first:9
+    first -> subtitle:1 second:6; subtitle -> cue
+    unwatched -> pilot
+    """)
+
+  report = site.collect(["catalog"])
+  expect site.layout() == "catalog first second runner-up unwatched pilot subtitle cue"
+  expect site.offset("unwatched") == report.hot_bytes
+}
+
+test "a heavily used chain below a link that was never sampled still goes to the front" {
+  expect layout_of("root -> about series; series -> season:5", "root") == "series season root about"
+}
+
+test "an index that nobody reads doesn't scatter the heavily used chains that it lists" {
+  var site = Site.of("catalog -> a1:9 b1:9; a1 -> a2:9; a2 -> a3:9; b1 -> b2:9; b2 -> b3:9")
+  site.add("index -> b3 a3 b2 a2 b1 a1")
+  site.collect(either_order("catalog", "index"))
+  expect site.layout() == "catalog a1 a2 a3 b1 b2 b3 index"
+}
+
+test "a chain that's read both ways starts at its start, wherever an index leads into it" {
+  var site = Site.of("e1 -> e2:9; e2 -> e3:9 e1:3; e3 -> e4:9 e2:3; e4 -> e3:3")
+  site.add("index -> {each("e2", "e3", "e4")}")
+  report = site.collect(["index"])
+  expect site.front(report) == "e1 e2 e3 e4"
+}
+
+// ---- A link that isn't heavily used leaves heavily used chains whole
+
+test "a shared child goes after the parent that uses it, and not one that only links to it" {
+  sketch = "root -> rerun:9 premiere:8; rerun -> subtitle next:4; premiere -> subtitle:4"
+  expect layout_of(sketch, "root") == "root rerun next premiere subtitle"
 }
 
 test "links that nobody follows don't tear heavily used chains apart" {
@@ -52,6 +137,41 @@ test "links that nobody follows tear no chain apart, even if the way to them is 
   expect site.layout() == "catalog A a1 a2 a3 B b1 b2 b3 home list r1 r2 r3 r4 r5 r6"
 }
 
+test "reviews don't take episodes whose subtitles are read more than the next episode is" {
+  var site = Site.of("e1 -> s1:11 e2:10; e2 -> s2:11 e3:10; e3 -> s3:11")
+  site.add_reviews(["e3", "e2", "e1"])
+  site.collect(either_order("e1", "list"))
+  expect site.has_together("e1 s1 e2 s2 e3 s3")
+}
+
+// Each series is a tree of any shape, all of whose links are heavily used.
+test "reviews leave each heavily used series in one piece, whatever they link to" (seed: Int) {
+  var rng = random.new(seed), links = Map<Text, Text>()
+  all_series = ["a", "b", "c"].map(title => List.filled_by(8, at => "{title}{at}"))
+  for names in all_series {
+    for at in 1..names.size {
+      links.get_or_insert(names[rng.below(at)], "").add(" {names[at]}:{rng.between(2, 5)}")
+    }
+  }
+
+  var site = Site.of(links.map((name, targets) => "{name} ->{targets}").join(";"))
+  site.add("catalog -> a0 b0 c0")
+  site.follow_all("catalog", rng.below(4))
+  site.add_reviews(List.filled_by(20, _ => all_series[rng.below(3)][rng.below(8)]))
+  site.collect(either_order("catalog", "list"))
+  for names in all_series {
+    expect site.parted(names.sorted_by(name => site.offset(name))) == 0
+  }
+}
+
+test "a series' own link to its latest episode doesn't part that from the one before" {
+  var site = Site.of("A -> a1:9 a3:5; a1 -> a2:3; a2 -> a3")
+  report = site.collect(["A"])
+  expect site.front(report) == "A a1 a2 a3"
+}
+
+// ---- Rings
+
 test "a ring goes with the first heavily used chain that it would cut" {
   var site = Site.of("a1 -> a2:10; a2 -> a3:10; a3 -> b2; b1 -> b2:10; b2 -> b3:10; b3 -> a2")
   site.collect(["a1", "b1"])
@@ -64,25 +184,7 @@ test "a ring cuts no heavily used chain if it can be entered so that it needn't"
   expect site.layout() == "b1 b2 x a1 a2"
 }
 
-test "a chain that's read both ways starts at its start, wherever an index leads into it" {
-  var site = Site.of("e1 -> e2:9; e2 -> e3:9 e1:3; e3 -> e4:9 e2:3; e4 -> e3:3")
-  site.add("index -> {each("e2", "e3", "e4")}")
-  report = site.collect(["index"])
-  expect site.front(report) == "e1 e2 e3 e4"
-}
-
-test "reviews don't take episodes whose subtitles are read more than the next episode is" {
-  var site = Site.of("e1 -> s1:11 e2:10; e2 -> s2:11 e3:10; e3 -> s3:11")
-  site.add_reviews(["e3", "e2", "e1"])
-  site.collect(either_order("e1", "list"))
-  expect site.has_together("e1 s1 e2 s2 e3 s3")
-}
-
-test "a series' own link to its latest episode doesn't part that from the one before" {
-  var site = Site.of("A -> a1:9 a3:5; a1 -> a2:3; a2 -> a3")
-  report = site.collect(["A"])
-  expect site.front(report) == "A a1 a2 a3"
-}
+// ---- The far end, where an index leaves unread series whole
 
 type IndexHolder = root | handle | home
 
@@ -116,12 +218,6 @@ test "reading one series of a large catalog parts no episodes" {
   expect site.parted_episodes() == 0
 }
 
-// Adds a home that links to the catalog and then the index, and follows the second link.
-fn Site.with_home(take self, follows: Int) -> Site {
-  @add("home -> catalog index:{follows}")
-  self
-}
-
 const unread_layout: Text = "home catalog A a1 a2 a3 B b1 b2 b3 index"
 
 test "with no heat, the layout is depth first" {
@@ -152,6 +248,38 @@ test "heat that fades on the way to an index scatters nothing" {
   expect site.layout() == unread_layout
 }
 
+// The catalog and the index are each some pages below a root. The index lists the episodes in any
+// order, or else their reviews, and none of its links is heavily used.
+test "an index takes at most one piece of one unread series, whatever the heat" (seed: Int) {
+  var rng = random.new(seed), site = Site.with_catalog(["A", "B", "C", "D"], 4)
+  var listed = site.newest_first()
+  rng.shuffle(edit listed)
+  if rng.chance(0.5) {
+    for name in listed { site.add("review-{name} -> {name}") }
+    listed = listed.map(name => "review-{name}")
+  }
+
+  site.add("index -> {listed.join(" ")}")
+  for field in 0..listed.size { site.follow("index", field, rng.below(8) / 7) }
+  for field in 0..4 { site.follow("catalog", field, rng.below(4)) }
+  var tops: List<Text> = ["catalog", "index"]
+  for page in 0..rng.below(5) {
+    (name, at) = ("page{page}", rng.below(tops.size))
+    var children = if rng.chance(0.3) { replace(edit tops, []) } else { [tops.remove(at)] }
+    children.insert(rng.below(children.size + 1), "about-{name}")
+    site.add("{name} -> {children.join(" ")}")
+    for field in 0..children.size { site.follow(name, field, rng.below(5)) }
+    tops.insert(min(at, tops.size), name)
+  }
+
+  for _ in 0..4 {
+    site.collect(tops)
+    expect site.chains.sum(chain => site.parted(chain)) <= 1
+  }
+}
+
+// ---- When the order of roots and fields decides between heavily used routes, and when it doesn't
+
 // Every link of the catalog, the series and the episodes is followed ten times, and the index's
 // twice.
 fn busy_site() -> Site {
@@ -168,7 +296,6 @@ test "of two heavily used routes, the first placed wins" {
   expect site.layout() == "catalog A a1 a2 a3 B b1 b2 b3 index"
 }
 
-// README.md lists these under "When the order of roots and fields doesn't decide".
 test "a heavily used index goes first if it has a heavily used link to the catalog" {
   var site = small_site()
   site.add("index -> {site.newest_first().join(" ")} catalog")
@@ -203,54 +330,4 @@ test "a heavily used index takes episodes whose own links aren't heavily used" {
   site.follow_all("index", 2)
   site.collect(["catalog", "index"])
   expect site.layout() == "index a3 b3 a2 b2 a1 b1 catalog A B"
-}
-
-// The catalog and the index are each some pages below a root. The index lists the episodes in any
-// order, or else their reviews, and none of its links is heavily used.
-test "an index takes at most one piece of one unread series, whatever the heat" (seed: Int) {
-  var rng = random.new(seed), site = Site.with_catalog(["A", "B", "C", "D"], 4)
-  var listed = site.newest_first()
-  rng.shuffle(edit listed)
-  if rng.chance(0.5) {
-    for name in listed { site.add("review-{name} -> {name}") }
-    listed = listed.map(name => "review-{name}")
-  }
-
-  site.add("index -> {listed.join(" ")}")
-  for field in 0..listed.size { site.follow("index", field, rng.below(8) / 7) }
-  for field in 0..4 { site.follow("catalog", field, rng.below(4)) }
-  var tops: List<Text> = ["catalog", "index"]
-  for page in 0..rng.below(5) {
-    (name, at) = ("page{page}", rng.below(tops.size))
-    var children = if rng.chance(0.3) { replace(edit tops, []) } else { [tops.remove(at)] }
-    children.insert(rng.below(children.size + 1), "about-{name}")
-    site.add("{name} -> {children.join(" ")}")
-    for field in 0..children.size { site.follow(name, field, rng.below(5)) }
-    tops.insert(min(at, tops.size), name)
-  }
-
-  for _ in 0..4 {
-    site.collect(tops)
-    expect site.chains.sum(chain => site.parted(chain)) <= 1
-  }
-}
-
-// Each series is a tree of any shape, all of whose links are heavily used.
-test "reviews leave each heavily used series in one piece, whatever they link to" (seed: Int) {
-  var rng = random.new(seed), links = Map<Text, Text>()
-  all_series = ["a", "b", "c"].map(title => List.filled_by(8, at => "{title}{at}"))
-  for names in all_series {
-    for at in 1..names.size {
-      links.get_or_insert(names[rng.below(at)], "").add(" {names[at]}:{rng.between(2, 5)}")
-    }
-  }
-
-  var site = Site.of(links.map((name, targets) => "{name} ->{targets}").join(";"))
-  site.add("catalog -> a0 b0 c0")
-  site.follow_all("catalog", rng.below(4))
-  site.add_reviews(List.filled_by(20, _ => all_series[rng.below(3)][rng.below(8)]))
-  site.collect(either_order("catalog", "list"))
-  for names in all_series {
-    expect site.parted(names.sorted_by(name => site.offset(name))) == 0
-  }
 }
