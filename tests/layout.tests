@@ -1,7 +1,7 @@
 // Examples of each rule of the layout. helpers.tests explains the sketches.
 
 import random
-import ../locality { Report }
+import ../locality { Options, Report }
 import ./site { Site }
 
 fn small_site() -> Site { Site.with_catalog(["A", "B"], 3) }
@@ -54,6 +54,16 @@ test "breadth-first copying goes level by level, and frees what no root reaches"
   expect site.layout() == "root a b a1 a2 b1"
 }
 
+test "a breadth-first collection ignores heat, but halves it and uses up the recorded visits" {
+  var site = Site.of("P -> X:1 Y:7", named: :every_object)
+  expect site.collect(["P"], :breadth_first).hot_bytes == 0 and site.layout() == "P X Y"
+  expect [0, 1].map(field => site.heap.heat(site.object("P"), field)) == [0, 3]
+
+  report = site.collect(["P"])
+  expect site.layout() == "P Y X" and report.hot_bytes == 48
+  expect report.lines_before == 0 and report.lines_after == 0
+}
+
 // ---- The hottest child
 
 test "the hottest child goes next, and equal heat is settled by field order" {
@@ -62,6 +72,10 @@ test "the hottest child goes next, and equal heat is settled by field order" {
   expect layout_of("parent -> a:3 b:7 c:7", "parent") == "parent b c a"
   expect layout_of("parent -> a:4 b:4 c:4", "parent") == "parent a b c"
   expect layout_of("parent -> a:0 b:0 c:0", "parent") == "parent a b c"
+}
+
+test "two fields that lead to the same child don't add up their heat" {
+  expect layout_of("P -> X:2 Y:3 X:2", "P") == "P Y X"
 }
 
 test "if the hottest child was already placed, the next heavily used one takes its turn" {
@@ -90,6 +104,14 @@ test "heavily used chains lie together, and seldom used branches go to the far e
   report = site.collect(["catalog"])
   expect site.layout() == "catalog first second runner-up unwatched pilot subtitle cue"
   expect site.offset("unwatched") == report.hot_bytes
+}
+
+test "the threshold decides which links are heavily used" {
+  (hot_threshold, layout, hot_bytes) =
+    each((2, "R C c B b A a", 120), (3, "R C c A a B b", 80), (4, "R C c A a B b", 0))
+  sketch = "R -> A B:2 C:3; A -> a; B -> b; C -> c"
+  var site = Site.of(sketch, :every_object, Options { hot_threshold })
+  expect site.collect(["R"]).hot_bytes == hot_bytes and site.layout() == layout
 }
 
 test "a heavily used chain below a link that was never sampled still goes to the front" {
@@ -170,7 +192,20 @@ test "a series' own link to its latest episode doesn't part that from the one be
   expect site.front(report) == "A a1 a2 a3"
 }
 
+test "chains that wait come after those that don't, and each after the one that it waits for" {
+  sketch = "a1 -> a2:2; b1 -> b2:2; c1 -> c2:2; d1 -> d2:2; a2 -> b2; b2 -> c2"
+  var site = Site.of(sketch, named: :every_object)
+  report = site.collect(["a1", "b1", "c1", "d1"])
+  expect site.layout() == "c1 c2 d1 d2 b1 b2 a1 a2"
+  expect report.hot_bytes == 176 and report.live_bytes == 176
+}
+
 // ---- Rings
+
+test "a heavily used ring starts where the roots lead into it, and not at its hottest link" {
+  var site = Site.of("H -> c2; c1 -> c2:5; c2 -> c3:2; c3 -> c1:9", named: :every_object)
+  expect site.collect(["H"]).hot_bytes == 72 and site.layout() == "c2 c3 c1 H"
+}
 
 test "a ring goes with the first heavily used chain that it would cut" {
   var site = Site.of("a1 -> a2:10; a2 -> a3:10; a3 -> b2; b1 -> b2:10; b2 -> b3:10; b3 -> a2")
@@ -224,6 +259,12 @@ test "with no heat, the layout is depth first" {
   var site = small_site().with_index().with_home(follows: 0)
   site.collect(["home"])
   expect site.layout() == unread_layout
+}
+
+test "a hottest child that's drawn ahead takes only its chain" {
+  var site = Site.of("home -> about catalog:1; catalog -> A B; A -> a1; a1 -> a2 s1")
+  expect site.collect(["home"]).hot_bytes == 0
+  expect site.layout() == "home catalog A a1 a2 about s1 B"
 }
 
 test "one sample on the way to an index gives it only its hottest child" {

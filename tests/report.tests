@@ -3,7 +3,7 @@
 import random
 import sim
 import ../locality { Object, ObjectHeap, Options }
-import ./helpers { add, follow_times, heap_that_samples_all }
+import ./helpers { add, child, follow_times, heap_that_samples_all }
 
 fn ObjectHeap.collect_lines(edit self, edit roots: [Object]) -> (Int, Int) {
   report = @collect(edit roots)
@@ -43,6 +43,23 @@ test "the report leaves out what was freed, and keeps a link that was emptied af
   heap.set_link(roots[0], 0, none)
   expect heap.collect_lines(edit roots) == (2, 2)
   expect heap.collect_lines(edit roots) == (0, 0)
+}
+
+test "the visits can touch more lines afterward, since the layout goes by heat" {
+  var heap = heap_that_samples_all()
+  (p, x) = (heap.allocate(links: 2, bytes: 0), heap.allocate(links: 1, bytes: 0))
+  (y, z) = (heap.allocate(links: 0, bytes: 8), heap.allocate(links: 0, bytes: 200))
+  heap.set_link(x, 0, z)
+  for field, target in [x, y] {
+    heap.set_link(p, field, target)
+    _ = heap.follow(p, field)
+  }
+
+  var roots = [p]
+  expect heap.collect_lines(edit roots) == (1, 3)
+  (new_x, new_y) = (child(heap, roots[0], 0), child(heap, roots[0], 1))
+  in_order = [roots[0], new_x, child(heap, new_x, 0), new_y]
+  expect in_order.map(object => heap.offset(object)) == [0, 24, 40, 248]
 }
 
 // Returns the bytes that a collection asks for, and the lines that it counts before and after. It's

@@ -13,6 +13,23 @@ test "following heats a link, but peeking doesn't, and an empty link stays cold"
   expect [0, 1, 2].map(field => heap.heat(parent, field)) == [1, 0, 0]
 }
 
+test "neither peeking nor following an empty link counts toward the next sample" {
+  var heap = ObjectHeap.new()
+  parent = add(edit heap, "parent -> child -")
+  var twin = heap.duplicate([parent])
+  twin_parent = twin.objects[0]
+  for _ in 0..3000 {
+    _ = heap.follow(parent, 0)
+    _ = twin.heap.follow(twin_parent, 1)
+    _ = twin.heap.peek(twin_parent, 0)
+    _ = twin.heap.follow(twin_parent, 0)
+    expect twin.heap.heat(twin_parent, 0) == heap.heat(parent, 0)
+    expect twin.heap.heat(twin_parent, 1) == 0
+  }
+
+  expect heap.heat(parent, 0) > 0
+}
+
 test "each collection halves the heat, down to nothing" {
   var heap = heap_that_samples_all()
   var roots = [add(edit heap, "parent -> child:11")]
