@@ -71,6 +71,19 @@ pub inline fn hottest_link(memory: Memory, object: Address) -> Link {
   hottest
 }
 
+// Puts some of an object's links in order of rank. They have to start in field order, which the
+// sort keeps among equals.
+pub fn sort(edit links: [Link]) {
+  claim links.size == (old links).size and every link in links { (old links).has(link) }
+
+  for at in 1..links.size {
+    if links[at].heat() > links[at - 1].heat() {
+      links.sort_with((a, b) => a.heat() > b.heat())
+      return
+    }
+  }
+}
+
 // The list has the addresses of the object's links that aren't empty, from the highest rank down.
 pub spec fn is_ranking(memory: Memory, object: Int, links: [Int]) -> Bool {
   opaque

@@ -73,7 +73,7 @@ fn find_some(
 
       link = memory.link(words.link_address(object, field))
       if link.is_empty() { continue }
-      if link.heat() >= hot_threshold { is_hot = true }
+      if link.is_hot(hot_threshold) { is_hot = true }
       if not memory.outline.may_have_links(link.target()) { continue }
       memory.prefetch(link.target())
       seen.prefetch(link.target())

@@ -74,6 +74,10 @@ pub fn Link.target(self) -> Address { u32.wrap(@bits) }
 pub fn Link.is_empty(self) -> Bool { @target() == nowhere }
 pub fn Link.heat(self) -> Heat { Int(@bits >> heat_shift) }
 
+// A hot link is one that README.md calls heavily used, and any other is cold. An object is hot if
+// it has a hot link.
+pub fn Link.is_hot(self, hot_threshold: Heat) -> Bool { @heat() >= hot_threshold }
+
 // Whether a recorded visit has gone through the link since the last collection.
 pub fn Link.is_followed(self) -> Bool { (@bits & followed_flag) != 0 }
 
