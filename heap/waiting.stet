@@ -1,5 +1,6 @@
 // The chains that can't be placed in their turn, since the last object's hottest child belongs to a
 // chain that isn't placed yet. That child would have to go next, and so be torn from its own.
+// These are steps 3 and 4 of the front's order in README.md.
 
 import ./words { Address }
 
@@ -28,13 +29,14 @@ pub fn Waiting.add(edit self, objects: [Address], ending: Ending) {
   @chains.push(Chain { head: objects[0], ending })
 }
 
-// Their heads, in the order in which they were added, except that each comes after the one that it
-// waits for. The one that takes a ring is listed twice.
+// Their heads, once each, in the order in which they were added, except that each comes after the
+// one that it waits for. The one that takes a ring can't, and goes before the rest of that ring.
 pub fn Waiting.heads(self) -> List<Address> {
   claim every head in result { @has_head(head) }
 
   var heads = List<Address>(), is_listed = List.filled(@chains.size, false), trail = List<Int>()
   for first in 0..@chains.size {
+    // Each chain on the trail waits for the next. If the last waits for one of them, that's a ring.
     trail.clear()
     var next: Int? = first
     while next is some(at) and not is_listed[at] {
@@ -44,7 +46,9 @@ pub fn Waiting.heads(self) -> List<Address> {
     }
 
     if next is some(at) and trail.find(at) is some(start) {
-      heads.push(@chains[@taker_of(trail[start..])].head)
+      taker = @taker_of(trail[start..])
+      heads.push(@chains[taker].head)
+      trail.retain(other => other != taker)
     }
 
     for at in reverse trail { heads.push(@chains[at].head) }
