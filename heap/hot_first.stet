@@ -1,10 +1,13 @@
-// Plans a layout with the heavily used chains first, and everything else after them.
+// Plans a layout with the hot chains first, and everything else after them. Here and in the rest of
+// heap/, a hot link is what README.md calls heavily used, and a cold link is any other.
 //
 // chains.stet chooses the order of the front.
 //
 // The far end is what's left, in the order in which a search from the roots meets it. That search
 // goes by field order, and right through the front, so that heat on the way to an index doesn't let
-// the index get to a series before the catalog does.
+// the index get to a series before the catalog does. Heat changes the far end in just two ways:
+// - An object's hottest child still goes next, with its chain. That's `draw_ahead`.
+// - An object's children go by rank if none of them has links. That's `push_children`.
 
 import ./chains
 import ./grain { Grain }
@@ -17,7 +20,7 @@ import ./scout { Scout }
 import ./search { Search, Visitor }
 import ./survey
 import ./walks { Walk }
-import ./words { Address, Header, Heat, Memory, nowhere }
+import ./words { Address, Header, Heat, Link, Memory, nowhere }
 
 // Returns lists of runs, to be laid end to end. The first list is the front.
 pub fn plan(
@@ -93,11 +96,8 @@ fn place_chain(
   while object != nowhere and own.seen.add(object) {
     invariant if is_sound { has_laid_out(walk, layout, own.seen, stack_of(object)) }
 
-    spec (found, placing) = (layout.objects(), object)
     own.unsearched.add(object)
-    layout.add(object, memory.header(object).size())
-    object = rank.hottest_link(memory, object).target()
-    proof if is_sound { walks.placed(walk, found, [], placing, stack_of(object)) }
+    object = place(edit layout, memory, object, walk)
   }
 
   proof if is_sound and object != nowhere { walks.skipped(walk, layout.objects(), [], object, []) }
@@ -108,10 +108,11 @@ spec fn stack_of(object: Int) -> [Int] {
 }
 
 spec fn has_laid_out(walk: Walk, layout: Runs, placed: Marks, rest: [Int]) -> Bool {
-  identical(layout.heap, walk.heap)
-    and layout.is_live()
-    and walk.has_placed(layout.objects(), rest)
-    and walk.is_shown_by(layout.objects(), placed)
+  is_laid_out_to(walk, layout, rest) and walk.is_shown_by(layout.objects(), placed)
+}
+
+spec fn is_laid_out_to(walk: Walk, layout: Runs, rest: [Int]) -> Bool {
+  identical(layout.heap, walk.heap) and layout.is_live() and walk.has_placed(layout.objects(), rest)
 }
 
 data FarEnd { grain: Grain }
@@ -209,27 +210,54 @@ inline fn visit(
 
   scout.visit(memory, own.seen, object)
   header = memory.header(object)
-  is_by_rank =
-    push_far(edit own.stack, memory, object, header, own.seen, edit ranked, proof_only(heap))
-  if not is_new { return header.size() }
-
-  layout.add(object, header.size())
-  if is_by_rank {
-    proof if is_sound { walks.placed(walk, found, rest, object, own.stack) }
-  } else {
-    hottest = rank.hottest_link(memory, object).target()
+  hottest =
+    push_children(edit own.stack, memory, object, header, own.seen, edit ranked, proof_only(heap))
+  if is_new {
+    layout.add(object, header.size())
     proof if is_sound { walks.placed(walk, found, rest, object, stack_of(hottest)) }
-    place_chain(edit layout, edit own, memory, hottest, walk)
-    proof if is_sound { walks.restarted(walk, layout.objects(), own.stack) }
+    draw_ahead(edit layout, edit own, memory, hottest, walk)
   }
 
   header.size()
 }
 
-// Pushes all of an object's children, and leaves the first on top. They go in field order, unless
-// none of them has links. Such children can't lead into a series, so they go by rank. Returns
-// whether they're in order of rank, as they nearly always are.
-inline fn push_far(
+// Places a hottest child, then its own and so on, until one is already placed or is the next that
+// the search comes to. Most are, and to place them here too would read each of them twice.
+inline fn draw_ahead(
+  edit layout: Runs,
+  edit own: Search,
+  memory: Memory,
+  hottest: Address,
+  walk: ProofOnly<Walk>,
+) {
+  next = own.stack.last() else nowhere
+  var object = hottest
+  while object != next and object != nowhere and own.seen.add(object) {
+    own.unsearched.add(object)
+    object = place(edit layout, memory, object, walk)
+  }
+}
+
+// Places an object, and returns its hottest child, which has to go next.
+fn place(edit layout: Runs, memory: Memory, object: Address, walk: ProofOnly<Walk>) -> Address {
+  spec heap = walk.heap
+  spec found = (old layout).objects()
+  spec is_sound = identical(heap.memory, memory)
+    and is_laid_out_to(walk, old layout, [object])
+    and not walk.is_placed(found, object)
+  claim if is_sound {
+    is_laid_out_to(walk, layout, stack_of(result)) and layout.objects() == found + [object]
+  }
+
+  layout.add(object, memory.header(object).size())
+  hottest = rank.hottest_link(memory, object).target()
+  proof if is_sound { walks.placed(walk, found, [], object, stack_of(hottest)) }
+  hottest
+}
+
+// Pushes all of an object's children, and returns the hottest. They go in field order, unless none
+// of them has links. Such children can't lead into a series, so they go by rank.
+inline fn push_children(
   edit stack: List<Address>,
   memory: Memory,
   object: Address,
@@ -237,68 +265,115 @@ inline fn push_far(
   placed: Marks,
   edit ranked: List<RankedLink>,
   heap: ProofOnly<Graph>,
-) -> Bool {
+) -> Address {
   proved require header == memory.header_at(object)
-  spec is_sound =
-    identical(heap.memory, memory) and heap.is_live(object) and heap.are_live(old stack)
-  claim (old stack).is_prefix_of(stack)
-  claim if is_sound {
-    heap.are_live(stack)
-      and heap.has_children_in(object, stack)
-      and if result {
-        [Int(nowhere), walks.top(stack)].has(heap.hottest_child(object))
-      }
+  claim has_pushed(heap, memory, object, old stack, stack, result)
+
+  // The first test spares loading any child, where both orders are the same.
+  if rank.is_in_field_order(memory, object, header) or not has_only_leaves(memory, object) {
+    push_by_field(edit stack, memory, object, header, placed, heap)
+  } else {
+    push_by_rank(edit stack, memory, object, edit ranked, heap)
   }
+}
 
-  height = stack.size
-  var later_heat = 0, is_by_rank = true
-  spec var links: [Int] = []
-  for field in reverse 0..header.link_count() {
-    invariant stack == old stack + rank.targets(memory, links).reversed()
-    invariant if is_by_rank {
-      rank.ranks_between(memory, object + 1 + field, object + 1 + header.link_count(), links)
-        and every at in links { memory.link_at(at).heat() <= later_heat }
+spec fn has_pushed(
+  heap: Graph,
+  memory: Memory,
+  object: Int,
+  before: [Int],
+  after: [Int],
+  hottest: Int,
+) -> Bool {
+  before.is_prefix_of(after)
+    and if identical(heap.memory, memory) and heap.is_live(object) and heap.are_live(before) {
+      heap.are_live(after)
+        and heap.has_children_in(object, after)
+        and hottest == heap.hottest_child(object)
+        and (hottest == nowhere or heap.is_live(hottest))
     }
+}
 
-    invariant if is_sound {
-      heap.are_live(stack) and every later in field..header.link_count() {
-        heap.child(object, later) == nowhere or stack.has(heap.child(object, later))
-      }
-    }
-
+fn has_only_leaves(memory: Memory, object: Address) -> Bool {
+  for field in 0..memory.header(object).link_count() {
     link = memory.link(words.link_address(object, field))
-    if link.is_empty() { continue }
-    if link.heat() < later_heat { is_by_rank = false }
-    later_heat = link.heat()
-    placed.prefetch(link.target())
-    if memory.outline.may_have_links(link.target()) { memory.prefetch(link.target()) }
-    proof graph.child_is_live(heap, object, field)
-    stack.push(link.target())
-    spec links = [object + 1 + field] + links
-  }
-
-  if is_by_rank or stack[height..].any(child => memory.header(child).link_count() > 0) {
-    proof if is_sound and is_by_rank { rank.ranking_has_children(heap, object, links) }
-    return is_by_rank
-  }
-
-  stack.truncate(height)
-  rank.rank_links(memory, object, edit ranked)
-  push_children(edit stack, memory, ranked)
-  proof if is_sound {
-    rank.ranking_has_children(heap, object, rank.addresses(ranked))
+    if not link.is_empty() and memory.header(link.target()).link_count() > 0 { return false }
   }
 
   true
 }
 
-// Leaves the first link's target on top.
-fn push_children(edit stack: List<Address>, memory: Memory, links: [RankedLink]) {
-  claim stack == old stack + rank.targets(memory, rank.addresses(links)).reversed()
+// Leaves the first child on top. It finds the hottest on the way, since another pass over the links
+// would slow a collection by about 5%.
+inline fn push_by_field(
+  edit stack: List<Address>,
+  memory: Memory,
+  object: Address,
+  header: Header,
+  placed: Marks,
+  heap: ProofOnly<Graph>,
+) -> Address {
+  proved require header == memory.header_at(object)
+  spec is_sound =
+    identical(heap.memory, memory) and heap.is_live(object) and heap.are_live(old stack)
+  claim has_pushed(heap, memory, object, old stack, stack, result)
 
-  for link in reverse links {
-    child = memory.link(link.address()).target()
-    memory.prefetch(child)
-    stack.push(child)
+  var hottest = Link.to(nowhere)
+  spec var best = -1
+  for field in reverse 0..header.link_count() {
+    invariant (old stack).is_prefix_of(stack)
+    invariant if best < 0 {
+      hottest.is_empty() and hottest.heat() == 0
+    } else {
+      field <= best < header.link_count()
+        and hottest == memory.link_at(object + 1 + best)
+        and not hottest.is_empty()
+    }
+
+    invariant every later in field..header.link_count() {
+      heap.child(object, later) == nowhere
+        or not is_sound
+        or (best >= 0
+          and stack.has(heap.child(object, later))
+          and (later == best or graph.is_preferred(memory, object + 1 + best, object + 1 + later)))
+    }
+
+    invariant if is_sound { heap.are_live(stack) }
+
+    link = memory.link(words.link_address(object, field))
+    if link.is_empty() { continue }
+    placed.prefetch(link.target())
+    if memory.outline.may_have_links(link.target()) { memory.prefetch(link.target()) }
+    proof graph.child_is_live(heap, object, field)
+    stack.push(link.target())
+    if link.heat() >= hottest.heat() {
+      hottest = link
+      spec best = field
+    }
   }
+
+  proof if is_sound and best >= 0 { graph.hottest_is(heap, object, best) }
+  proof if is_sound and best < 0 { graph.none_is_hottest(heap, object) }
+  hottest.target()
+}
+
+// Leaves the hottest child on top.
+fn push_by_rank(
+  edit stack: List<Address>,
+  memory: Memory,
+  object: Address,
+  edit ranked: List<RankedLink>,
+  heap: ProofOnly<Graph>,
+) -> Address {
+  claim has_pushed(heap, memory, object, old stack, stack, result)
+  claim stack == old stack + rank.targets(memory, rank.addresses(ranked)).reversed()
+
+  rank.rank_links(memory, object, edit ranked)
+  for link in reverse ranked { stack.push(memory.link(link.address()).target()) }
+  proof if identical(heap.memory, memory) and heap.is_live(object) {
+    rank.ranking_has_children(heap, object, rank.addresses(ranked))
+  }
+
+  hottest = ranked.first() else return nowhere
+  memory.link(hottest.address()).target()
 }

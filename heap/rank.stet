@@ -1,7 +1,7 @@
 // Ranks the links of one object: hotter first, and equal heat in field order.
 
 import ./graph { Graph }
-import ./words { Address, Heat, Link, Memory, nowhere }
+import ./words { Address, Header, Heat, Link, Memory, nowhere }
 
 // A link's heat and its address in one number, so that ranking two links is one comparison.
 pub data RankedLink { bits: u64 }
@@ -69,6 +69,16 @@ pub inline fn hottest_link(memory: Memory, object: Address) -> Link {
   }
 
   hottest
+}
+
+// If this is true, the links' field order is also their order of rank, as it nearly always is.
+pub inline fn is_in_field_order(memory: Memory, object: Address, header: Header) -> Bool {
+  for field in 1..header.link_count() {
+    at = words.link_address(object, field)
+    if memory.link(at).heat() > memory.link(at - 1).heat() { return false }
+  }
+
+  true
 }
 
 // Puts some of an object's links in order of rank. They have to start in field order, which the
