@@ -17,26 +17,29 @@ import ./runs { Run }
 import ./walks { Walk }
 import ./words { Address, Memory }
 
-pub data Search {
-  seen: Marks,
+pub data Search { seen: Marks, stack: List<Address> }
 
-  // Those of `seen` that were placed before the search came to them. It has yet to look inside.
-  unsearched: Marks = Marks.new(0),
-  stack: List<Address>,
+// What claims know of a search and its visitor.
+pub spec data Progress { seen: Marks, unsearched: Marks, stack: List<Address> }
+
+pub spec fn Search.progress<V: Visitor>(self, visitor: V) -> Progress {
+  Progress { seen: @seen, unsearched: visitor.put_off(), stack: @stack }
 }
 
-pub spec fn Search.is_valid(self) -> Bool {
+pub spec fn Progress.is_valid(self) -> Bool {
   every at: Int {
     if @unsearched.has(at) { @seen.has(at) }
   }
 }
 
-pub spec fn Search.has_searched(self, at: Int) -> Bool { @seen.has(at) and not @unsearched.has(at) }
+pub spec fn Progress.has_searched(self, at: Int) -> Bool {
+  @seen.has(at) and not @unsearched.has(at)
+}
 
-pub spec fn Search.has_met(self, at: Int) -> Bool { @has_searched(at) or @stack.has(at) }
+pub spec fn Progress.has_met(self, at: Int) -> Bool { @has_searched(at) or @stack.has(at) }
 
 // Since it was `before`, it has lost nothing from its stack, and no child of what it has searched.
-pub spec fn Search.goes_on_from(self, heap: Graph, before: Search) -> Bool {
+pub spec fn Progress.goes_on_from(self, heap: Graph, before: Progress) -> Bool {
   (every at: Int {
     if before.has_searched(at) { @has_searched(at) }
   })
@@ -51,41 +54,45 @@ pub spec fn Search.goes_on_from(self, heap: Graph, before: Search) -> Bool {
 }
 
 // It has searched nothing yet, and has the roots on its stack.
-pub spec fn Search.is_at_roots(self, heap: Graph) -> Bool {
+pub spec fn Progress.is_at_roots(self, heap: Graph) -> Bool {
   (every at: Int { not @has_searched(at) }) and every root in heap.roots { @stack.has(root) }
 }
 
-// What a search does at each object.
-pub trait Visitor {
+// What a search does at each object. Each worker gets a copy.
+pub trait Visitor: Copy {
   // Whether it finds every object that it visits, in the order of a layout.
-  spec is_placing(self) -> Bool
+  const is_placing: Bool
+
+  // The objects that it has marked as seen, but has yet to look inside.
+  spec put_off(self) -> Marks
 
   // Visits objects until the stack is empty or they add up to `limit` words.
   pure advance(
-    self,
+    edit self,
     edit search: Search,
     memory: Memory,
     limit: Int,
     heap: ProofOnly<Graph>,
   ) -> List<Run>
-    claim if can_search(heap, memory, old search) {
+    claim if can_search(heap, memory, (old search).progress(old self)) {
+      (before, after) = ((old search).progress(old self), search.progress(self))
       runs.are_live(heap, result)
-        and has_advanced(heap, @is_placing(), old search, runs.objects_in(heap, result), search)
+        and has_advanced(heap, Self.is_placing, before, runs.objects_in(heap, result), after)
     }
 }
 
-pub spec fn can_search(heap: Graph, memory: Memory, search: Search) -> Bool {
+pub spec fn can_search(heap: Graph, memory: Memory, search: Progress) -> Bool {
   identical(heap.memory, memory) and heap.are_live(search.stack) and search.is_valid()
 }
 
-pub spec fn Search.walk(self, heap: Graph) -> Walk { Walk { heap, seen: @seen, stack: @stack } }
+pub spec fn Progress.walk(self, heap: Graph) -> Walk { Walk { heap, seen: @seen, stack: @stack } }
 
 pub spec fn has_advanced(
   heap: Graph,
   is_placing: Bool,
-  before: Search,
+  before: Progress,
   found: [Int],
-  after: Search,
+  after: Progress,
 ) -> Bool {
   heap.are_live(after.stack)
     and after.is_valid()
@@ -109,7 +116,7 @@ pub spec fn Outcome.is_live(self, heap: Graph) -> Bool {
 }
 
 // Without its repeats, it's a whole walk from the start.
-pub spec fn Outcome.has_placed(self, heap: Graph, start: Search) -> Bool {
+pub spec fn Outcome.has_placed(self, heap: Graph, start: Progress) -> Bool {
   start.walk(heap).has_placed(@found(heap), []) and repeats.are_marked(heap, @shares, @workers)
 }
 
@@ -123,15 +130,15 @@ const worker_count = 4
 // Runs a search to its end.
 pub fn finish<V: Visitor>(
   take search: Search,
-  visitor: V,
+  take visitor: V,
   memory: Memory,
   grain: Grain,
   heap: ProofOnly<Graph>,
 ) -> Outcome {
-  spec start = old search
+  spec start = (old search).progress(old visitor)
   spec is_sound = can_search(heap, memory, start)
   claim if is_sound { result.is_live(heap) }
-  claim if is_sound and visitor.is_placing() and repeats.marks_objects(heap, start.seen) {
+  claim if is_sound and V.is_placing and repeats.marks_objects(heap, start.seen) {
     result.has_placed(heap, start)
       and if start.is_at_roots(heap) { start.walk(heap).has_placed_all(result.found(heap)) }
   }
@@ -142,16 +149,17 @@ pub fn finish<V: Visitor>(
       runs.are_all_live(heap, stretches)
         and has_advanced(
           heap,
-          visitor.is_placing(),
+          V.is_placing,
           start,
           runs.all_objects(heap, stretches),
-          search,
+          search.progress(visitor),
         )
     }
 
-    spec (middle, earlier) = (search, runs.all_objects(heap, stretches))
+    spec (middle, earlier) = (search.progress(visitor), runs.all_objects(heap, stretches))
     stretch = visitor.advance(edit search, memory, limit, heap)
-    proof if is_sound and visitor.is_placing() {
+    spec now = search.progress(visitor)
+    proof if is_sound and V.is_placing {
       walks.joined(
         start.walk(heap),
         earlier,
@@ -159,21 +167,21 @@ pub fn finish<V: Visitor>(
         runs.objects_in(heap, stretch),
         search.stack,
       )
-      goes_on(heap, start, middle, search)
+      goes_on(heap, start, middle, now)
     }
 
     stretches.push(stretch)
     if search.stack.size < grain.min_stack_to_share { continue }
     match take share_out(search, visitor, memory, grain, heap) {
       some(rest) => {
-        proof if is_sound and visitor.is_placing() and repeats.marks_objects(heap, start.seen) {
+        proof if is_sound and V.is_placing and repeats.marks_objects(heap, start.seen) {
           found = runs.all_objects(heap, stretches)
           prove repeats.marks_objects(heap, search.seen)
-          prove if start.is_at_roots(heap) { search.leads_to_all(heap) }
+          prove if start.is_at_roots(heap) { now.leads_to_all(heap) }
           walks.joined(
             start.walk(heap),
             found,
-            search.walk(heap),
+            now.walk(heap),
             repeats.firsts(runs.all_objects(heap, rest.shares)),
             [],
           )
@@ -185,8 +193,8 @@ pub fn finish<V: Visitor>(
     }
   }
 
-  proof if is_sound and visitor.is_placing() and start.is_at_roots(heap) {
-    all_is_searched(heap, [search])
+  proof if is_sound and V.is_placing and start.is_at_roots(heap) {
+    all_is_searched(heap, [search.progress(visitor)])
   }
 
   Outcome { stretches }
@@ -202,13 +210,14 @@ fn share_out<V: Visitor>(
   heap: ProofOnly<Graph>,
 ) -> Outcome? {
   proved require search.stack.size > 0
-  spec is_sound = can_search(heap, memory, search)
+  spec now = search.progress(visitor)
+  spec is_sound = can_search(heap, memory, now)
   claim if is_sound and result is some(outcome) {
     outcome.stretches.size == 0
       and outcome.is_live(heap)
-      and if visitor.is_placing() and repeats.marks_objects(heap, search.seen) {
-        outcome.has_placed(heap, search)
-          and if search.leads_to_all(heap) { search.walk(heap).has_placed_all(outcome.found(heap)) }
+      and if V.is_placing and repeats.marks_objects(heap, search.seen) {
+        outcome.has_placed(heap, now)
+          and if now.leads_to_all(heap) { now.walk(heap).has_placed_all(outcome.found(heap)) }
       }
   }
 
@@ -230,13 +239,13 @@ fn share_out<V: Visitor>(
   var marked = List<Marks>()
   for number, worker in take workers {
     invariant marked.size == number
-      and every earlier in 0..number { identical(marked[earlier], done[earlier].end.seen) }
+      and every earlier in 0..number { identical(marked[earlier], done[earlier].seen) }
 
-    marked.push(worker.end.seen)
+    marked.push(worker.seen)
   }
 
   proof if is_sound {
-    shares_are_a_walk(heap, visitor.is_placing(), search, done, shares, marked)
+    shares_are_a_walk(heap, V.is_placing, now, done, shares, marked)
   }
 
   Outcome { shares, workers: marked }
@@ -244,8 +253,9 @@ fn share_out<V: Visitor>(
 
 // What one worker found in each of its shares, and the marks that it began each with.
 data Worker {
-  end: Search,
+  seen: Marks,
   shares: List<List<Run>>,
+  end: ProofOnly<Progress>,
   starts: ProofOnly<List<Marks>>,
   is_finished: Bool,
 }
@@ -261,38 +271,49 @@ fn search_shares<V: Visitor>(
   heap: ProofOnly<Graph>,
 ) -> Worker {
   proved require 0 < count <= search.stack.size and number < worker_count
-  spec is_sound = can_search(heap, memory, search)
+  spec now = search.progress(visitor)
+  spec is_sound = can_search(heap, memory, now)
   claim if is_sound and result.is_finished {
-    result.has_finished(heap, visitor.is_placing(), search, number, count)
+    result.has_finished(heap, V.is_placing, now, number, count)
   }
 
-  var own = Search { seen: copy search.seen, unsearched: copy search.unsearched, stack: [] }
+  var own = Search { seen: copy search.seen, stack: [] }, own_visitor = copy visitor
   var shares = List<List<Run>>()
   spec var starts: [Marks] = []
   var share = number
   while share < count and own.stack.is_empty() {
-    invariant share == number + worker_count * shares.size and if is_sound { own.is_valid() }
+    invariant share == number + worker_count * shares.size
+    invariant if is_sound { own.progress(own_visitor).is_valid() }
     invariant if is_sound and own.stack.is_empty() {
-      has_searched(heap, visitor.is_placing(), search, number, count, shares, starts, own)
+      has_searched(
+        heap,
+        V.is_placing,
+        now,
+        number,
+        count,
+        shares,
+        starts,
+        own.progress(own_visitor),
+      )
     }
 
     own.stack.extend(
       search.stack[cut(search.stack.size, count, share + 1)..cut(search.stack.size, count, share)]
     )
-    spec (start, earlier) = (own, shares)
-    shares.push(visitor.advance(edit own, memory, limit, heap))
+    spec (start, earlier) = (own.progress(own_visitor), shares)
+    shares.push(own_visitor.advance(edit own, memory, limit, heap))
     proof if is_sound and own.stack.is_empty() {
       one_more_share(
         heap,
-        visitor.is_placing(),
-        search,
+        V.is_placing,
+        now,
         number,
         count,
         earlier,
         starts,
         start,
         shares[earlier.size],
-        own,
+        own.progress(own_visitor),
       )
     }
 
@@ -300,7 +321,13 @@ fn search_shares<V: Visitor>(
     share += worker_count
   }
 
-  Worker { is_finished: own.stack.is_empty(), end: own, shares, starts: proof_only(starts) }
+  Worker {
+    end: proof_only(own.progress(own_visitor)),
+    is_finished: own.stack.is_empty(),
+    seen: own.seen,
+    shares,
+    starts: proof_only(starts),
+  }
 }
 
 // Where a share ends in the stack. The first share is on top, and each begins where the next ends.

@@ -33,10 +33,12 @@ pub fn find_hot_objects(
 data Survey { hot_threshold: Heat }
 
 Survey is Visitor {
-  spec fn is_placing(self) -> Bool { false }
+  is_placing = false
+
+  spec fn put_off(self) -> Marks { Marks.new(0) }
 
   fn advance(
-    self,
+    edit self,
     edit own: Search,
     memory: Memory,
     limit: Int,

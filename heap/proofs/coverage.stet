@@ -3,7 +3,7 @@
 part of search
 
 // Each root, and each child of what it has searched, has been searched or is on its stack.
-spec fn Search.leads_to_all(self, heap: Graph) -> Bool {
+spec fn Progress.leads_to_all(self, heap: Graph) -> Bool {
   (every root in heap.roots { @has_met(root) }) and every at: Int {
     if @has_searched(at) {
       every field in 0..heap.memory.links_of(at) {
@@ -14,7 +14,13 @@ spec fn Search.leads_to_all(self, heap: Graph) -> Bool {
 }
 
 // The object on top of the stack is taken off, and is searched if it hadn't been.
-pub proof fn searched(heap: Graph, start: Search, before: Search, object: Int, after: Search) {
+pub proof fn searched(
+  heap: Graph,
+  start: Progress,
+  before: Progress,
+  object: Int,
+  after: Progress,
+) {
   require before.goes_on_from(heap, start), before.stack.last() == object
   require before.stack[..before.stack.size - 1].is_prefix_of(after.stack)
   require every at: Int {
@@ -25,17 +31,17 @@ pub proof fn searched(heap: Graph, start: Search, before: Search, object: Int, a
   claim after.goes_on_from(heap, start)
 }
 
-proof fn goes_on(heap: Graph, first: Search, second: Search, third: Search) {
+proof fn goes_on(heap: Graph, first: Progress, second: Progress, third: Progress) {
   require second.goes_on_from(heap, first), third.goes_on_from(heap, second)
   claim third.goes_on_from(heap, first)
 }
 
-spec fn is_searched(ends: [Search], at: Int) -> Bool {
+spec fn is_searched(ends: [Progress], at: Int) -> Bool {
   any end in ends { end.has_searched(at) }
 }
 
 // Between them, they have searched the roots, and each child of what they have searched.
-spec fn are_complete(heap: Graph, ends: [Search]) -> Bool {
+spec fn are_complete(heap: Graph, ends: [Progress]) -> Bool {
   (every root in heap.roots { is_searched(ends, root) }) and every at: Int {
     if is_searched(ends, at) {
       every field in 0..heap.memory.links_of(at) {
@@ -45,7 +51,7 @@ spec fn are_complete(heap: Graph, ends: [Search]) -> Bool {
   }
 }
 
-proof fn path_is_searched(heap: Graph, ends: [Search], object: Int, steps: Int) {
+proof fn path_is_searched(heap: Graph, ends: [Progress], object: Int, steps: Int) {
   require heap.memory.is_valid(), are_complete(heap, ends), heap.reaches(object, steps)
   decreases steps
   claim object == words.nowhere or is_searched(ends, object)
@@ -59,7 +65,7 @@ proof fn path_is_searched(heap: Graph, ends: [Search], object: Int, steps: Int) 
   }
 }
 
-proof fn all_is_searched(heap: Graph, ends: [Search]) {
+proof fn all_is_searched(heap: Graph, ends: [Progress]) {
   require are_complete(heap, ends)
   claim every at: Int {
     if heap.is_live(at) { is_searched(ends, at) }
@@ -75,7 +81,7 @@ proof fn all_is_searched(heap: Graph, ends: [Search]) {
 // The workers have searched the part of the stack that's in the first few shares.
 proof fn stack_is_searched(
   heap: Graph,
-  search: Search,
+  search: Progress,
   workers: [Worker],
   shares: [List<Run>],
   count: Int,
@@ -97,7 +103,7 @@ proof fn stack_is_searched(
   }
 }
 
-proof fn shares_have_all(heap: Graph, search: Search, workers: [Worker], shares: [List<Run>]) {
+proof fn shares_have_all(heap: Graph, search: Progress, workers: [Worker], shares: [List<Run>]) {
   require are_done(heap, search, workers, shares), search.leads_to_all(heap)
   claim search.walk(heap).has_placed_all(runs.all_objects(heap, shares))
 

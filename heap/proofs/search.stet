@@ -24,12 +24,18 @@ spec fn share_of(workers: [Worker], share: Int) -> [Run] {
 }
 
 // The marks are the search's own, and what was found in the first few of some shares.
-spec fn shows(heap: Graph, search: Search, shares: [List<Run>], count: Int, marked: Marks) -> Bool {
+spec fn shows(
+  heap: Graph,
+  search: Progress,
+  shares: [List<Run>],
+  count: Int,
+  marked: Marks,
+) -> Bool {
   0 <= count <= shares.size
     and search.walk(heap).is_shown_by(runs.all_objects(heap, shares[..count]), marked)
 }
 
-spec fn share_walk(heap: Graph, search: Search, count: Int, share: Int, seen: Marks) -> Walk {
+spec fn share_walk(heap: Graph, search: Progress, count: Int, share: Int, seen: Marks) -> Walk {
   Walk { heap, seen, stack: part_of(search.stack, count, share) }
 }
 
@@ -37,12 +43,12 @@ spec fn share_walk(heap: Graph, search: Search, count: Int, share: Int, seen: Ma
 spec fn has_searched(
   heap: Graph,
   is_placing: Bool,
-  search: Search,
+  search: Progress,
   number: Int,
   count: Int,
   shares: [List<Run>],
   starts: [Marks],
-  end: Search,
+  end: Progress,
 ) -> Bool {
   starts.size == shares.size
     and runs.are_all_live(heap, shares)
@@ -60,11 +66,11 @@ spec fn has_searched(
 // A worker has searched all that its first few shares lead to, but for what was searched before.
 spec fn has_covered(
   heap: Graph,
-  search: Search,
+  search: Progress,
   number: Int,
   count: Int,
   turns: Int,
-  end: Search,
+  end: Progress,
 ) -> Bool {
   opaque
 
@@ -89,25 +95,26 @@ spec fn Worker.has_finished(
   self,
   heap: Graph,
   is_placing: Bool,
-  search: Search,
+  search: Progress,
   number: Int,
   count: Int,
 ) -> Bool {
   count <= number + worker_count * @shares.size < count + worker_count
+    and identical(@seen, @end.seen)
     and has_searched(heap, is_placing, search, number, count, @shares, @starts, @end)
 }
 
 proof fn one_more_share(
   heap: Graph,
   is_placing: Bool,
-  search: Search,
+  search: Progress,
   number: Int,
   count: Int,
   shares: [List<Run>],
   starts: [Marks],
-  start: Search,
+  start: Progress,
   found: [Run],
-  end: Search,
+  end: Progress,
 ) {
   require has_searched(heap, is_placing, search, number, count, shares, starts, start)
   require start.stack == part_of(search.stack, count, number + worker_count * shares.size)
@@ -132,7 +139,7 @@ proof fn one_more_share(
 // A share is a whole walk, which passes over nothing but what earlier shares found.
 spec fn is_share(
   heap: Graph,
-  search: Search,
+  search: Progress,
   shares: [List<Run>],
   share: Int,
   seen: Marks,
@@ -155,7 +162,7 @@ spec fn start_of(workers: [Worker], share: Int, otherwise: Marks) -> Marks {
   worker.starts.get(share / worker_count) else otherwise
 }
 
-spec fn are_done(heap: Graph, search: Search, workers: [Worker], shares: [List<Run>]) -> Bool {
+spec fn are_done(heap: Graph, search: Progress, workers: [Worker], shares: [List<Run>]) -> Bool {
   0 < shares.size <= search.stack.size
     and workers.size == worker_count
     and (every number in 0..worker_count {
@@ -166,7 +173,7 @@ spec fn are_done(heap: Graph, search: Search, workers: [Worker], shares: [List<R
 
 proof fn share_facts(
   heap: Graph,
-  search: Search,
+  search: Progress,
   workers: [Worker],
   shares: [List<Run>],
   share: Int,
@@ -203,14 +210,14 @@ proof fn share_facts(
 }
 
 // The first few shares are a walk, except that they may repeat objects.
-spec fn have_walked(heap: Graph, search: Search, shares: [List<Run>], count: Int) -> Bool {
+spec fn have_walked(heap: Graph, search: Progress, shares: [List<Run>], count: Int) -> Bool {
   if not 0 <= count <= shares.size { return false }
   (walk, found) = (search.walk(heap), runs.all_objects(heap, shares[..count]))
   (every object in found { heap.is_live(object) and not search.seen.has(object) })
     and walk.is_chained(found, if count == 0 { walks.top(search.stack) } else { words.nowhere })
 }
 
-proof fn walk_goes_on(heap: Graph, search: Search, shares: [List<Run>], share: Int, seen: Marks) {
+proof fn walk_goes_on(heap: Graph, search: Progress, shares: [List<Run>], share: Int, seen: Marks) {
   require shares.size <= search.stack.size,
     is_share(heap, search, shares, share, seen),
     have_walked(heap, search, shares, share)
@@ -224,7 +231,7 @@ proof fn walk_goes_on(heap: Graph, search: Search, shares: [List<Run>], share: I
 
 proof fn shares_have_walked(
   heap: Graph,
-  search: Search,
+  search: Progress,
   workers: [Worker],
   shares: [List<Run>],
   count: Int,
@@ -242,7 +249,7 @@ proof fn shares_have_walked(
 
 proof fn repeats_are_marked(
   heap: Graph,
-  search: Search,
+  search: Progress,
   workers: [Worker],
   shares: [List<Run>],
   marked: [Marks],
@@ -281,7 +288,7 @@ proof fn repeats_are_marked(
 proof fn shares_are_a_walk(
   heap: Graph,
   is_placing: Bool,
-  search: Search,
+  search: Progress,
   workers: [Worker],
   shares: [List<Run>],
   marked: [Marks],

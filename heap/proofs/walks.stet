@@ -15,6 +15,13 @@ pub proof fn skipped(walk: Walk, found: [Int], rest: [Int], object: Int, next: [
   claim walk.has_placed(found, next)
 }
 
+// What had to go next is nothing, is already placed, or is on top of the other objects too.
+pub proof fn handed_over(walk: Walk, found: [Int], rest: [Int], next: [Int]) {
+  require walk.has_placed(found, rest), walk.heap.are_live(next)
+  require top(rest) == nowhere or walk.is_placed(found, top(rest)) or top(rest) == top(next)
+  claim walk.has_placed(found, next)
+}
+
 // The object on top is placed, and its hottest child is on top of what comes next.
 pub proof fn placed(walk: Walk, found: [Int], rest: [Int], object: Int, next: [Int]) {
   spec hottest = walk.heap.hottest_child(object)
