@@ -118,7 +118,7 @@ fn place(edit layout: Runs, memory: Memory, object: Address, walk: ProofOnly<Wal
   hottest
 }
 
-spec fn walk_from_nothing(heap: Graph) -> Walk { Walk { heap, seen: Marks.new(0), stack: [] } }
+spec fn walk_from_nothing(heap: Graph) -> Walk { Walk { heap, seen: Marks.empty(), stack: [] } }
 
 spec fn stack_of(object: Int) -> [Int] {
   if object == nowhere { [] } else { [object] }
@@ -397,7 +397,12 @@ fn push_by_rank(
   claim stack == old stack + rank.targets(memory, rank.addresses(ranked)).reversed()
 
   rank.rank_links(memory, object, edit ranked)
-  for link in reverse ranked { stack.push(memory.link(link.address()).target()) }
+  for index, link in reverse ranked {
+    invariant stack == old stack + rank.targets(memory, rank.addresses(ranked[index..])).reversed()
+
+    stack.push(memory.link(link.address()).target())
+  }
+
   proof if identical(heap.memory, memory) and heap.is_live(object) {
     rank.ranking_has_children(heap, object, rank.addresses(ranked))
   }

@@ -12,6 +12,8 @@ pub spec fn Marks.has(self, at: Int) -> Bool {
   0 <= at < 64 * @bits.size and has_bit(@bits[at / 64], at % 64)
 }
 
+pub spec fn Marks.empty() -> Marks { Marks { bits: [] } }
+
 pub fn Marks.new(heap_size: Size) -> Marks {
   claim every at: Int { not result.has(at) }
 

@@ -35,19 +35,29 @@ pub inline fn find_links(
   reserved: Marks,
   edit links: List<Link>,
 ) {
-  claim every heap: Graph {
-    if identical(heap.memory, memory) and heap.is_live(object) {
-      every link in links { heap.is_live(link.target()) }
-    }
-  }
+  claim every heap: Graph { lead_to_live(heap, memory, object, links) }
 
   links.clear()
   for field in 0..memory.header(object).link_count() {
+    invariant every heap: Graph { lead_to_live(heap, memory, object, links) }
+
     link = memory.link(words.link_address(object, field))
-    if link.is_hot(hot_threshold) and not link.is_empty() { links.push(link) }
+    if link.is_empty() or not link.is_hot(hot_threshold) { continue }
+    prove every heap: Graph { lead_to_live(heap, memory, object, [link]) } by {
+      graph.child_is_live(heap, object, field)
+    }
+
+    links.push(link)
   }
 
   if not links.is_empty() { return }
   hottest = rank.hottest_link(memory, object)
   if not hottest.is_empty() and not reserved.contains(hottest.target()) { links.push(hottest) }
+}
+
+// If the object is live in that heap, so are the links' targets.
+spec fn lead_to_live(heap: Graph, memory: Memory, object: Int, links: [Link]) -> Bool {
+  if identical(heap.memory, memory) and heap.is_live(object) {
+    every link in links { heap.is_live(link.target()) }
+  }
 }

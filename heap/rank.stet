@@ -84,11 +84,16 @@ pub inline fn is_in_field_order(memory: Memory, object: Address, header: Header)
 // Puts some of an object's links in order of rank. They have to start in field order, which the
 // sort keeps among equals.
 pub fn sort(edit links: [Link]) {
+  claim links == (old links).sorted_by(link => -link.heat())
   claim links.size == (old links).size and every link in links { (old links).has(link) }
 
   for at in 1..links.size {
+    invariant every j in 0..min(at, links.size) {
+      every i in 0..j { links[i].heat() >= links[j].heat() }
+    }
+
     if links[at].heat() > links[at - 1].heat() {
-      links.sort_with((a, b) => a.heat() > b.heat())
+      links.sort_by(link => -link.heat())
       return
     }
   }

@@ -35,7 +35,7 @@ data Survey { hot_threshold: Heat }
 Survey is Visitor {
   is_placing = false
 
-  spec fn put_off(self) -> Marks { Marks.new(0) }
+  spec fn put_off(self) -> Marks { Marks.empty() }
 
   fn advance(
     edit self,
