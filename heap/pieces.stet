@@ -72,7 +72,7 @@ pub spec fn is_plan_for(job: Transfer, plan: [List<Run>]) -> Bool {
 pub fn divide(take plan: [List<Run>], piece_size: Int, job: ProofOnly<Transfer>) -> List<Piece> {
   claim if is_plan_for(job, plan) { make_up(job, result) }
 
-  shares = share_out(plan, piece_size)
+  shares = group_runs(plan, piece_size)
   proof if is_plan_for(job, plan) {
     transfer.plan_has_sources(job, plan)
     prove every share in shares {
@@ -91,7 +91,7 @@ pub fn divide(take plan: [List<Run>], piece_size: Int, job: ProofOnly<Transfer>)
 // Where one piece's runs are in the plan, and where the piece starts and ends.
 data Share { list: Int, first: Int, count: Int, start: Int, end: Int }
 
-fn share_out(plan: [List<Run>], piece_size: Int) -> List<Share> {
+fn group_runs(plan: [List<Run>], piece_size: Int) -> List<Share> {
   claim are_shares(plan, result, transfer.all_words(plan).size)
 
   var shares = List<Share>(), end = 0

@@ -7,18 +7,30 @@
 import ./marks { Marks }
 import ./words { Address, Memory }
 
+// A block of the outline covers 64 words of the heap.
+const block_size = 64
 const region_blocks = 16
-const region_size = 64 * region_blocks
+const region_size = block_size * region_blocks
 const regions_ahead = 2
+const remembered_regions = 512
+
+// A cache line holds 8 words of the heap. In the outline or the marks, which have a bit for each
+// word, it covers 512.
+const line_words = 8
+const line_bits: u64 = (1 << line_words) - 1
+const bitmap_line_words = 64 * line_words
+const bitmap_lines = region_size / bitmap_line_words
 
 // The lines that may be loaded for each object that's visited, which limits the waste where a
 // search goes at random.
 const lines_per_visit = 3
 
 // `loaded` has the latest regions, each in the place that its number's low bits give.
-pub type Scout { loaded: [u32; 512], credit: Int }
+pub type Scout { loaded: [u32; remembered_regions], credit: Int }
 
-pub fn Scout.new() -> Scout { Scout { loaded: [words.nowhere; 512], credit: 0 } }
+pub fn Scout.new() -> Scout {
+  Scout { loaded: [words.nowhere; remembered_regions], credit: 0 }
+}
 
 pub inline fn Scout.visit(edit self, memory: Memory, seen: Marks, object: Address) {
   @credit += lines_per_visit
@@ -32,19 +44,25 @@ fn Scout.load_from(edit self, memory: Memory, seen: Marks, first: u32) {
   for region in first..=first + regions_ahead {
     if @has_loaded(region) { continue }
     @loaded[region % @loaded.size] = region
-    for half in 0..2 {
-      memory.outline.prefetch((Int(region) + regions_ahead) * region_size + half * 512)
-      seen.prefetch(Int(region) * region_size + half * 512)
+
+    // The search will read this region's marks, and the scout a later one's outline.
+    for line in 0..bitmap_lines {
+      at = Int(region) * region_size + line * bitmap_line_words
+      memory.outline.prefetch(at + regions_ahead * region_size)
+      seen.prefetch(at)
     }
 
-    @credit -= 4
+    @credit -= 2 * bitmap_lines
     for index in Int(region) * region_blocks..(Int(region) + 1) * region_blocks {
       bits = memory.outline.block(index) else return
+
+      // An object with links has several bits in a row. A lone bit is usually the header of one
+      // with none, which a search needn't load, so this keeps the bits that have a neighbor.
       var linked = bits & ((bits >> 1) | (bits <<% 1))
       while linked != 0 {
-        line_start = linked.trailing_zeros() & 56
-        memory.prefetch(index * 64 + line_start)
-        linked &= ~(u64(0xff) << line_start)
+        line_start = linked.trailing_zeros() / line_words * line_words
+        memory.prefetch(index * block_size + line_start)
+        linked &= ~(line_bits << line_start)
         @credit -= 1
       }
     }

@@ -189,6 +189,8 @@ pub fn finish<V: Visitor>(
 
         return Outcome { ..rest, stretches }
       }
+
+      // Another try would probably waste as much work, so one last stretch does all that's left.
       none => limit = Int.max_value()
     }
   }

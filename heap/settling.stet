@@ -60,7 +60,10 @@ pub inline fn settle(
         at_link(job, move, run, link_at / 8)
       }
 
-      // Most links have no samples, and lead to an object in the same run.
+      // Most links have no samples, and lead to an object in the same run. One subtraction tests
+      // all of that. Heat and the flag of a visit lie above the target's 32 bits, so either makes
+      // the bits larger than any address. An empty link's target is past the end of every run. A
+      // target before this run wraps round to a huge number.
       within = link.bits -% u64(move.from)
       if within < move.size {
         proof if is_sound { quick_path_ages(job, move, link) }

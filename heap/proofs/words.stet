@@ -23,14 +23,6 @@ pub proof fn link_facts(memory: Memory, at: Int) {
   }
 }
 
-pub proof fn outline_facts(memory: Memory) {
-  claim if memory.is_valid() {
-    every at: Int {
-      memory.outline.has(at) == (memory.is_object(at) or memory.is_link(at))
-    }
-  }
-}
-
 pub proof fn field_facts(memory: Memory, object: Int, field: Int) {
   spec at = object + 1 + field
   claim if memory.is_valid() and memory.is_object(object) and 0 <= field < memory.links_of(object) {
