@@ -4,6 +4,7 @@ import random
 import ../heap/grain { Grain }
 import ../locality { Duplicate, Handle, Object, ObjectHeap, Options, Order, Report }
 import ./plain { Edge, Graph, Node }
+import ./promises { Layout, Link, Placed }
 
 // Large enough that the outline doesn't show every object's size.
 type ByteCount = Int where 0 <= it < 600
@@ -185,11 +186,7 @@ fn Pair.collect(edit self, root_ids: [Int], order: Order) -> ignorable Report {
     lines_after: @graph.count_lines(@offsets(live), @options.line_size),
   }
 
-  if order == :hot_first {
-    @expect_promised_layout(report.hot_bytes)
-    @expect_hot_chains_whole()
-    @expect_far_end_undisturbed(all_roots, report.hot_bytes)
-  }
+  if order == :hot_first { @layout(all_roots, report.hot_bytes).expect_all_promises() }
 
   @graph.age()
   for id, object in @objects {
@@ -216,141 +213,17 @@ fn Pair.expect_same_graph(edit self, id: Int, object: Object) {
   }
 }
 
-// Checks the promises themselves, in case the plain version's order shares a mistake.
-fn Pair.expect_promised_layout(self, hot_bytes: Int) {
-  offset = @offsets(@objects.keys())
-  var belongs_in_front = Set<Int>(), next_in_chains = Map<Int, List<Int>>()
-  var hot_targets = Set<Int>()
-  for id, start in offset {
+// What the checks of the promises need to know of the heap, before the plain version's heat fades.
+fn Pair.layout(self, roots: [Int], hot_bytes: Int) -> Layout {
+  objects = Map.of(@objects.keys(), id => {
     node = @graph.nodes[id]
-    edit next = next_in_chains.get_or_insert(id, [])
-    for edge in node.edges {
-      child = edge.target else continue
-      if edge.heat >= @options.hot_threshold {
-        belongs_in_front.extend([id, child])
-        hot_targets.add(child)
-        next.push(child)
-      }
-    }
+    links =
+      node.edges.filter_map(edge => edge.target.map(target => Link { target, heat: edge.heat }))
+    offset = @heap.offset(@object(id))
+    (id, Placed { offset, size: node.size(), links, is_leaf: node.edges.is_empty() })
+  })
 
-    child = node.hottest_edge()?.target else continue
-    next.push(child)
-    child_start = @heap.offset(@object(child))
-    expect child_start == start + node.size() or child_start <= start
-    if start < hot_bytes { belongs_in_front.add(child) }
-  }
-
-  for id, start in offset { expect (start < hot_bytes) == belongs_in_front.has(id) }
-  front = belongs_in_front.keys().sorted_by(id => offset[id])
-
-  // A chain that ends in a cold link to a hot one's target may come after all that it leads to.
-  cold_targets = front.filter_map(id => @hottest_target(id, is_hot: false))
-  if not cold_targets.any(id => hot_targets.has(id)) {
-    expect_chains_from_their_starts(front, next_in_chains)
-  }
-}
-
-// An object that nothing before it leads to begins a chain. If a later chain then led to it, it was
-// really the middle of that one, and has been torn off.
-fn expect_chains_from_their_starts(front: [Int], next_in_chains: Map<Int, List<Int>>) {
-  var led_to = Set<Int>(), starts = List<Int>()
-  for id in front {
-    if led_to.has(id) { continue }
-    var chain = Set<Int>(), waiting: List<Int> = [id]
-    while waiting.pop() is some(next) {
-      if chain.has(next) { continue }
-      chain.add(next)
-      waiting.extend(next_in_chains[next])
-    }
-
-    torn_off = starts.filter(start => chain.has(start))
-    expect torn_off == []
-    starts.push(id)
-    led_to.add_all(chain)
-  }
-}
-
-// A hottest link that's heavily used is parted only by another heavily used link, or by a ring that
-// has to part one.
-fn Pair.expect_hot_chains_whole(self) {
-  offset = @offsets(@objects.keys())
-  ending_at = Map.of(offset.keys(), id => (offset[id] + @graph.nodes[id].size(), id))
-  edges = offset.keys().flat_map(id => @graph.nodes[id].edges)
-  for id in offset.keys() {
-    child = @hottest_target(id, is_hot: true) else continue
-    before = ending_at.get(offset[child])
-    if before == id { continue }
-    ring = @ring_through(child)
-    if before is some(taker) and @hottest_target(taker, is_hot: false) == child {
-      // A ring has just one way in, and that has to have saved another chain from the same cut.
-      expect ring.has(taker)
-      entry = ring.min_by(member => offset[member])
-      expect ring.any(member => @hottest_target(member, is_hot: false) == entry)
-      expect offset.keys().any(other => @hottest_target(other, is_hot: true) == entry)
-    } else {
-      routes = edges.count(edge => edge.target == child and edge.heat >= @options.hot_threshold)
-      expect routes >= 2
-        or (ring.has(id) and ring.all(member => @hottest_target(member, is_hot: true) is not none))
-    }
-  }
-}
-
-// A node's hottest child, if whether the link to it is heavily used is as given.
-fn Pair.hottest_target(self, id: Int, is_hot: Bool) -> Int? {
-  edge = try @graph.nodes[id].hottest_edge()
-  if (edge.heat >= @options.hot_threshold) == is_hot { edge.target } else { none }
-}
-
-// The nodes of the ring of hottest links that a node is on, if any.
-fn Pair.ring_through(self, id: Int) -> List<Int> {
-  var ring: List<Int> = [id]
-  while @graph.nodes[ring[ring.size - 1]].hottest_edge()?.target is some(next) {
-    if ring.has(next) {
-      return if next == id { ring } else { [] }
-    }
-
-    ring.push(next)
-  }
-
-  []
-}
-
-// Heat may bring an object to the front, or make it the hottest child, which goes next along with
-// its own hottest child and so on. It may also put a list of leaves in another order. Whatever the
-// heat, all else keeps the order of a heap with none.
-fn Pair.expect_far_end_undisturbed(self, roots: [Int], hot_bytes: Int) {
-  unheated = @graph.live(roots)
-  var drawn_ahead = Set<Int>()
-  for id in unheated {
-    node = @graph.nodes[id]
-    var next = node.hottest_edge()?.target
-    if next == node.edges.filter_map(edge => edge.target).first() { continue }
-    while next is some(child) and not drawn_ahead.has(child) {
-      drawn_ahead.add(child)
-      next = @graph.nodes[child].hottest_edge()?.target
-    }
-  }
-
-  for id in unheated {
-    edges = @graph.nodes[id].edges
-    if edges.filter_map(edge => edge.target).all(child => @graph.nodes[child].edges.is_empty()) {
-      drawn_ahead.extend(edges.filter(edge => edge.heat > 0).filter_map(edge => edge.target))
-    }
-  }
-
-  offset = @offsets(unheated)
-  others = unheated.filter(id => offset[id] >= hot_bytes and not drawn_ahead.has(id))
-  expect others.sorted_by(id => offset[id]) == others
-}
-
-// The plain version finds this in another way.
-fn Node.hottest_edge(self) -> Edge? {
-  var hottest: Edge? = none
-  for edge in @edges {
-    if edge.target is not none and edge.heat > (hottest?.heat else -1) { hottest = edge }
-  }
-
-  hottest
+  Layout { objects, roots, hot_threshold: @options.hot_threshold, hot_bytes }
 }
 
 fn Pair.new(options: Options, grain: Grain) -> Pair {
