@@ -7,11 +7,15 @@ pub data Graph { nodes: List<Node> = [] }
 
 pub fn Node.size(self) -> Int { 8 + 8 * @edges.size + @bytes.size.round_up(8) }
 
-// The children and their heats, hottest first. The sort is stable, so ties stay in field order.
-pub fn Node.ranked_children(self) -> List<(Int, Int)> {
-  children = @edges.filter_map(edge => edge.target.map(child => (child, edge.heat)))
-  children.sorted_by(((_, heat)) => -heat)
+data Child { id: Int, heat: Int }
+
+// Hottest first. The sort is stable, so ties stay in field order.
+fn Node.ranked_children(self) -> List<Child> {
+  children = @edges.filter_map(edge => edge.target.map(id => Child { id, heat: edge.heat }))
+  children.sorted_by(child => -child.heat)
 }
+
+fn Graph.hottest_child(self, id: Int) -> Child? { @nodes[id].ranked_children().first() }
 
 // What the roots reach, depth first and in field order.
 pub fn Graph.live(self, roots: [Int]) -> List<Int> {
@@ -51,24 +55,23 @@ pub fn Graph.breadth_first(self, roots: [Int]) -> List<Int> {
   order
 }
 
-// Returns the live objects in their new order, and how many of them are in the hot part.
+// Returns the live objects in their new order, and how many of them are in the front.
 pub fn Graph.hot_first(self, roots: [Int], threshold: Int) -> (List<Int>, Int) {
   var placed = Set<Int>()
-  chains = @front_chains(roots, threshold)
-  for chain in chains {
-    end = @nodes[chain[chain.size - 1]].ranked_children().first()?.0
-    if end is not some(child) or chain.has(child) or placed.has(child) { placed.extend(chain) }
+  search = @search_front(roots, threshold)
+  for chain in search.chains {
+    if @ending(chain) is not some(child) or chain.has(child.id) or placed.has(child.id) {
+      placed.extend(chain)
+    }
   }
 
-  for chain in chains {
-    @place_after_awaited(chains, [chain], threshold, edit placed)
-  }
+  for chain in search.chains { @place_after_awaited(search, [chain], edit placed) }
 
   // Out of turn, the far end only follows hottest links, and those of a node with only leaves.
   hot_count = placed.size
   for id in @live(roots) {
     @place_chain(id, edit placed)
-    children = @nodes[id].ranked_children().map(((child, _)) => child)
+    children = @nodes[id].ranked_children().map(child => child.id)
     if children.all(child => @nodes[child].edges.is_empty()) { placed.extend(children) }
   }
 
@@ -78,44 +81,49 @@ pub fn Graph.hot_first(self, roots: [Int], threshold: Int) -> (List<Int>, Int) {
 fn Graph.place_chain(self, id: Int, edit placed: Set<Int>) {
   if placed.has(id) { return }
   placed.add(id)
-  if @nodes[id].ranked_children().first() is some((child, _)) { @place_chain(child, edit placed) }
+  if @hottest_child(id) is some(child) { @place_chain(child.id, edit placed) }
 }
+
+// The hottest child of a chain's last node.
+fn Graph.ending(self, chain: [Int]) -> Child? { @hottest_child(chain[chain.size - 1]) }
 
 // A depth-first search of the front, and the chains of hottest children that it has found.
 data FrontSearch {
   threshold: Int,
-  hot_ids: List<Int>,
   hot_targets: Set<Int>,
+
+  // The targets of hot links that are their nodes' hottest.
+  in_hot_chains: Set<Int>,
   met_targets: Set<Int> = Set(),
   seen: Set<Int> = Set(),
   chains: List<List<Int>> = [],
 }
 
-fn Graph.front_chains(self, roots: [Int], threshold: Int) -> List<List<Int>> {
+fn Graph.search_front(self, roots: [Int], threshold: Int) -> FrontSearch {
   hot_ids = @live(roots).filter(id => @nodes[id].edges.any(edge => edge.heat >= threshold))
   hot_edges = hot_ids.flat_map(id => @nodes[id].edges.filter(edge => edge.heat >= threshold))
-  hot_targets = Set.of(hot_edges.filter_map(edge => edge.target))
-  var search = FrontSearch { threshold, hot_ids, hot_targets }
+  var search = FrontSearch {
+    threshold,
+    hot_targets: Set.of(hot_edges.filter_map(edge => edge.target)),
+    in_hot_chains: Set.of(hot_ids.filter_map(id => @hottest_child(id)?.id)),
+  }
+
   led_to = Map.of(hot_ids, id => (id, @led_to_from(id, search)))
   for id in hot_ids {
     leaders = hot_ids.filter(other => led_to[other].has(id))
-    start = leaders.first_where(other => not @is_in_hot_chain(other, hot_ids)) else leaders[0]
+    start = leaders.first_where(other => not search.in_hot_chains.has(other)) else leaders[0]
     if led_to[id].has_all(Set.of(leaders)) and start == id { @trace(id, true, edit search) }
   }
 
-  search.chains
-}
-
-fn Graph.is_in_hot_chain(self, id: Int, hot_ids: [Int]) -> Bool {
-  hot_ids.any(other => @nodes[other].ranked_children()[0].0 == id)
+  search
 }
 
 fn Graph.led_to_from(self, id: Int, search: FrontSearch) -> Set<Int> {
   var found = Set.of([id]), next = 0
   while next < found.size {
-    for rank, (child, heat) in @nodes[found.keys()[next]].ranked_children() {
-      if heat >= search.threshold or (rank == 0 and not search.hot_targets.has(child)) {
-        found.add(child)
+    for rank, child in @nodes[found.keys()[next]].ranked_children() {
+      if child.heat >= search.threshold or (rank == 0 and not search.hot_targets.has(child.id)) {
+        found.add(child.id)
       }
     }
 
@@ -130,15 +138,15 @@ fn Graph.trace(self, id: Int, is_head: Bool, edit search: FrontSearch) {
   search.seen.add(id)
   if is_head { search.chains.push([id]) } else { search.chains[search.chains.size - 1].push(id) }
   children = @nodes[id].ranked_children()
-  for (child, heat) in children {
-    if heat >= search.threshold { search.met_targets.add(child) }
+  for child in children {
+    if child.heat >= search.threshold { search.met_targets.add(child.id) }
   }
 
-  for rank, (child, heat) in children {
-    is_kept = @is_in_hot_chain(child, search.hot_ids)
-      or (search.hot_targets.has(child) and not search.met_targets.has(child))
-    if heat >= search.threshold or (rank == 0 and not is_kept) {
-      @trace(child, rank != 0, edit search)
+  for rank, child in children {
+    is_kept = search.in_hot_chains.has(child.id)
+      or (search.hot_targets.has(child.id) and not search.met_targets.has(child.id))
+    if child.heat >= search.threshold or (rank == 0 and not is_kept) {
+      @trace(child.id, rank != 0, edit search)
     }
   }
 }
@@ -146,27 +154,23 @@ fn Graph.trace(self, id: Int, is_head: Bool, edit search: FrontSearch) {
 // Places the last of some chains, each of which waits for the next.
 fn Graph.place_after_awaited(
   self,
-  chains: [List<Int>],
+  search: FrontSearch,
   waiters: [List<Int>],
-  threshold: Int,
   edit placed: Set<Int>,
 ) {
   chain = waiters[waiters.size - 1]
   if placed.has(chain[0]) { return }
-  (child, _) = @nodes[chain[chain.size - 1]].ranked_children()[0]
-  awaited = chains.first_where(other => other.has(child)) else panic("the front has each chain")
+  child = @ending(chain) else panic("a chain that waits ends in a link")
+  awaited =
+    search.chains.first_where(other => other.has(child.id)) else panic("the front has each chain")
   if waiters.find(awaited) is some(start) {
-    ring = chains.filter(other => waiters[start..].has(other))
-    hot_ids = chains
-      .flat_map(ids => ids)
-      .filter(id => { @nodes[id].edges.any(edge => edge.heat >= threshold) })
-
-    ends = ring.map(other => @nodes[other[other.size - 1]].ranked_children()[0])
-    cuts = ends.filter(((target, heat)) => heat < threshold and @is_in_hot_chain(target, hot_ids))
-    taker = ring.first_where(other => cuts.any(((target, _)) => other.has(target))) else ring[0]
+    ring = search.chains.filter(other => waiters[start..].has(other))
+    endings = ring.filter_map(other => @ending(other))
+    cuts = endings.filter(end => end.heat < search.threshold and search.in_hot_chains.has(end.id))
+    taker = ring.first_where(other => cuts.any(cut => other.has(cut.id))) else ring[0]
     @place_chain(taker[0], edit placed)
   } else {
-    @place_after_awaited(chains, waiters + [awaited], threshold, edit placed)
+    @place_after_awaited(search, waiters + [awaited], edit placed)
   }
 
   @place_chain(chain[0], edit placed)
