@@ -1,7 +1,18 @@
 # locality
-A heap of linked objects with a copying collector, as a Stet package. It samples the links that your program follows, and lets old samples fade. A collection lays the heavily used chains together at the front, sends seldom used branches to the far end, and reports how many lines of memory the recorded visits touch before and after.
+This Stet package is a heap for linked objects that keeps the ones that your program reads together close together in memory. It samples the links that your program follows. When you ask it to collect, it frees what you can no longer reach, lays the heavily used chains of objects side by side at the front, and sends the seldom used branches to the far end. Old samples fade, so the layout follows your readers as their taste changes.
 
-Add it to a project with `stet add PATH/TO/THIS/FOLDER gc/locality`, put `may use Random` below its entry in package.stet, and then:
+It helps a program that walks the same paths through a large graph again and again, as readers do in a catalog of series, seasons and episodes. In the benchmark, listing a series' episodes is over four times as fast as after ordinary breadth-first copying. It won't help a graph that's read at random, and it can make things worse if readers only skim the top of each branch. Each collection reports how many lines of memory the sampled visits touch before and after, so you can try it on your own load.
+
+## Getting started
+Make a project, add the package to it, and let the package use random numbers. The last command puts that permission below the package's entry in package.stet.
+
+```sh
+stet new app tool empty && cd app
+stet add PATH/TO/THIS/FOLDER gc/locality
+echo '  may use Random' >> package.stet
+```
+
+Save this program as src/main.stet, and run it with `stet run src/main.stet`. It links an episode to its subtitles and to the next episode, follows one of those links many times, and collects.
 
 ```stet
 import gc/locality { ObjectHeap }
@@ -30,8 +41,29 @@ Ezel, 2. Bölüm is at byte 40
 lines: 2 before, 1 after
 ```
 
+The next episode started out beyond the 4,000 bytes of subtitles. It now lies directly after the first episode, so going from one to the other touches one line of memory and not two.
+
+## What's proved, and what's only tested
+It's proved that a collection keeps your data. Every object that your roots or strong handles reach has the same bytes and links afterward, what was shared is still shared, and nothing else is kept, however often it was sampled. It's also proved that an object's hottest child, the one with the most samples, lies directly after it unless it was placed earlier, and that equal counts are settled by field order. So is what the other calls do to your objects and handles.
+
+The rest of the layout is only tested, including that heavily used chains lie together at the front. The same goes for the report's counts of lines, which follows are sampled, whether a collection always ends, and whether a call that's used rightly can panic. [The proofs in detail](#the-proofs-in-detail) lists each claim, and what it takes for granted.
+
+## The demo
+The demo gives the same readers to two catalogs of 500 series. One stays breadth first, and the other is collected by heat. On day 4, the readers' taste changes. Run it from this folder.
+```text
+$ stet build demo/main.stet -o tmp/demo && tmp/demo
+Lines of memory that each day's recorded visits touch
+day  breadth first  before  after  first in memory
+  1           7449    7449   5083  Çukur
+  2           7560    5238   5188  Çukur
+  3           7635    5255   5197  Çukur
+  4           7522    5215   5177  Şahsiyet
+  5           7610    5178   5151  Şahsiyet
+  6           7611    5180   5166  Şahsiyet
+```
+
 ## Calls
-An object has a fixed number of links, whose fields are numbered from 0, and a fixed number of bytes of its own.
+An object has a fixed number of links, whose fields are numbered from 0, and a fixed number of bytes of its own. A link's **heat** is its count of samples, and the link is **heavily used** once that reaches `hot_threshold`. The code calls such a link hot, and any other cold. The heap only collects when you call `collect`.
 
 | Call | What it does |
 |-|-|
@@ -56,10 +88,6 @@ An object has a fixed number of links, whose fields are numbered from 0, and a f
 | `hot_threshold` | 2 | A link with this much heat is heavily used. Raise it if `hot_bytes` grows to most of the heap. |
 | `line_size` | 64 | The bytes in a line, for the report. |
 | `capacity` | 32 GiB less 8 bytes | The most that the objects may take. |
-
-The heap only collects when you call `collect`. That uses several cores if they're free, and no answer depends on how many. It copies within the heap's own memory, and needs spare room for its tables and for what it sets aside. That came to just over half the heap's size when a whole catalog was rearranged, and can pass the heap's size if the objects are tiny or one of them is most of it.
-
-An `Object` from another heap or from before a collection panics if it's used, and so does a field that the object doesn't have. To tell its own, each heap draws a random stamp of 62 bits, on which no other answer depends. A heap can be moved or duplicated, but `copy` is refused, since the copy would share that stamp. One object can have up to 2^29 - 1 links and 2^32 - 1 bytes.
 
 ## Reordering a list
 `set_link` drops a link's heat if it gives it another target, so reorder with `swap_links`. To move a title to the top, swap it with each one above it in turn:
@@ -146,18 +174,40 @@ bookmark: Çukur, 1. Bölüm
 - Handles don't count toward `used_bytes` or `capacity`. Their room grows with the most that are held at once.
 
 ## Duplicates
-A duplicate has the same options, objects, offsets, heat, recorded visits and handles, and goes on to take the same samples. Neither heap affects the other, and each refuses the other's Objects and handles. To try the other order:
+A duplicate has the same options, objects, offsets, heat, recorded visits and handles, and goes on to take the same samples. Neither heap affects the other, and each refuses the other's Objects and handles. So you can try the other order without disturbing your heap:
 
 ```stet
-var trial = heap.duplicate(roots, [bookmark])
-report = trial.heap.collect(edit trial.objects, :breadth_first)
-marked = trial.heap.object_of(trial.handles[0])
+import gc/locality { ObjectHeap, Options }
+
+fn main() {
+  var heap = ObjectHeap.new(Options { sample_interval: 1 })
+  episode = heap.allocate(links: 2, bytes: 0)
+  next = heap.allocate_with(links: 0, bytes: "Ezel, 2. Bölüm")
+  heap.set_link(episode, 0, heap.allocate(links: 0, bytes: 4000))
+  heap.set_link(episode, 1, next)
+  _ = heap.follow(episode, 1)
+  var roots = [episode]
+  bookmark = heap.strong_handle(next)
+
+  var trial = heap.duplicate(roots, [bookmark])
+  trial.heap.collect(edit trial.objects, :breadth_first)
+  theirs = trial.heap.object_of(trial.handles[0]) else panic("a strong handle is never empty")
+  Console.print("breadth first, the bookmark is at byte {trial.heap.offset(theirs)}")
+
+  heap.collect(edit roots)
+  ours = heap.object_of(bookmark) else panic("a strong handle is never empty")
+  Console.print("hot first, it's at byte {heap.offset(ours)}")
+}
+```
+```text
+breadth first, the bookmark is at byte 4032
+hot first, it's at byte 24
 ```
 
-It has the handles that you don't list too. So list each strong one that you may want to release there, or it keeps its object alive for as long as the duplicate lasts.
+A duplicate has the handles that you don't list too. So list each strong one that you may want to release there, or it keeps its object alive for as long as the duplicate lasts.
 
 ## The layout and the report
-- A link's **heat** is its count of samples. Each collection uses it and then halves it.
+- **Heat** fades only at collections. Each one, in either order, halves it once the layout is chosen.
 - An object's **hottest child** goes directly after it, unless it was already placed. Equal heat is settled by field order, even when it's zero, so make your likeliest link the first.
 - A **chain** goes from an object to its hottest child, and on to that one's.
 - The **front** has each live object that has a heavily used link, the targets of those links, and the hottest child of anything there. The **far end** has everything else, after `hot_bytes`.
@@ -166,6 +216,8 @@ It has the handles that you don't list too. So list each strong one that you may
 - Each sample is a **recorded visit**. It touches the link, the header of the link's object, and the header and bytes of the target. The report counts the distinct lines that the visits since the last collection touch, in the old layout and the new, and leaves freed objects out of both.
 
 ### The order of the front
+This section and the next three are fine points, which you only need if a layout surprises you.
+
 1. A depth-first search finds the chains. It follows each object's hottest link, and then its other heavily used links, by heat and then by field order. It starts from each object with a heavily used link that nothing else in the front leads to, in the order in which the roots and fields lead to those.
 2. A link that isn't heavily used ends its chain if a heavily used link has the same target. Such a link doesn't count as leading there. But if none of those heavily used links is its object's hottest, and the search has already met one, the chain goes on. So a series that also links to its latest episode stays whole.
 3. A chain that ends so **waits** if the target isn't placed yet, since the target would have to go next. So does a chain that leads into one that waits. The chains that don't wait come first, in the order in which they were found. Then come those that do, in that order too, except that each is after the one that it waits for.
@@ -192,19 +244,10 @@ No order of roots or fields mends those. Instead, keep the index in weak handles
 
 An index that's kept in weak handles pays none of the last three.
 
-## The demo
-It gives the same readers to two catalogs of 500 series. One stays breadth first, and the other is collected by heat. On day 4, the readers' taste changes.
-```text
-$ stet build demo/main.stet -o tmp/demo && tmp/demo
-Lines of memory that each day's recorded visits touch
-day  breadth first  before  after  first in memory
-  1           7449    7449   5083  Çukur
-  2           7560    5238   5188  Çukur
-  3           7635    5255   5197  Çukur
-  4           7522    5215   5177  Şahsiyet
-  5           7610    5178   5151  Şahsiyet
-  6           7611    5180   5166  Şahsiyet
-```
+## Limits
+A collection uses several cores if they're free, and no answer depends on how many. It copies within the heap's own memory, and needs spare room for its tables and for what it sets aside. That came to just over half the heap's size when a whole catalog was rearranged, and can pass the heap's size if the objects are tiny or one of them is most of it.
+
+An `Object` from another heap or from before a collection panics if it's used, and so does a field that the object doesn't have. To tell its own, each heap draws a random stamp of 62 bits, on which no other answer depends. A heap can be moved or duplicated, but `copy` is refused, since the copy would share that stamp. One object can have up to 2^29 - 1 links and 2^32 - 1 bytes.
 
 ## Speed
 These figures are from a virtual machine with four cores, at a quiet time. When its neighbors were busy, they were up to three times as large.
@@ -228,7 +271,7 @@ bench/handles.stet holds a million handles on such a catalog. Making one takes a
 - **The copy overwrites the old layout in waves,** on all cores, and sets aside only what's in its way (heap/mover.stet and heap/sweep.stet).
 - **`follow` loads ahead** along a chain, or along a recent walk if the objects are still scattered (heap/read_ahead.stet). That makes it about half a nanosecond slower in a heap that fits in the cache.
 
-## What's proved, and what's tested
+## The proofs in detail
 ### Proved
 Of a collection, in either order and however its work is divided among cores:
 - **Values and sharing are kept.** Each object that the roots or the unreleased strong handles reach has the same bytes and the same links afterward, no two are merged, and each root refers to its own object's new place. So every path from a root reads the same as before.
@@ -270,4 +313,9 @@ Every call checks that an `Object` has the heap's stamp, that a handle is the he
 - The room that handles take.
 - That heaps get different stamps, in tests with parameters too.
 
-tests/model.tests checks the order and the report, along with the proved rules, against a plain version on generated graphs and catalogs, with the work divided as finely as in a large heap. It also checks, apart from that version, why each heavily used chain was cut and that heat disturbs nothing else in the far end. Its steps swap links, make and release handles and duplicate the heap. tests/indexes.tests has catalogs with indexes and reviews, and tests/swaps.tests and tests/handles.tests have examples and misuse. test/broadcast.sh checks a catalog's answers on one core and on four. test/large.stet collects graphs of millions of objects and swaps millions of links, test/many_handles.stet holds a million handles, and slow/limits.stet, which is built and run by hand, collects the largest single objects. A heap of 17 GiB was tried by hand. One near 32 GiB hasn't been, apart from the tables at its highest addresses.
+### Where the tests are
+- locality.tests has examples and misuse of objects and collections. In tests/, layout.tests, sampling.tests, report.tests, swaps.tests and handles.tests have those of their subjects, and the last has duplicates too.
+- tests/model.tests checks the order and the report, along with the proved rules, against a plain version (tests/plain.tests) on generated graphs and catalogs, with the work divided as finely as in a large heap. Its steps swap links, make and release handles and duplicate the heap.
+- tests/promises.tests checks each of those layouts apart from that version, such as why each heavily used chain was cut and that heat disturbs nothing else in the far end.
+- test/broadcast.sh checks a catalog's answers on one core and on four, and test/readme.sh runs this page's programs. test/large.stet collects graphs of millions of objects and swaps millions of links, and test/many_handles.stet holds a million handles.
+- slow/limits.stet, which is built and run by hand, collects the largest single objects. A heap of 17 GiB was tried by hand. One near 32 GiB hasn't been, apart from the tables at its highest addresses.
