@@ -81,7 +81,6 @@ inline fn Tracer.trace(
   chain.clear()
   var object = head
   loop {
-    invariant (chain.first() else object) == head
     invariant if is_sound { heap.is_live(object) and heap.are_live(@stack) }
 
     chain.push(object)

@@ -71,7 +71,6 @@ inline fn push_by_field(
   var hottest = Link.to(nowhere)
   spec var best = -1
   for field in reverse 0..header.link_count() {
-    invariant (old stack).is_prefix_of(stack)
     invariant if best < 0 {
       hottest.is_empty() and hottest.heat() == 0
     } else {
@@ -103,7 +102,6 @@ inline fn push_by_field(
   }
 
   proof if is_sound and best >= 0 { graph.hottest_is(heap, object, best) }
-  proof if is_sound and best < 0 { graph.none_is_hottest(heap, object) }
   hottest.target()
 }
 

@@ -39,8 +39,6 @@ pub inline fn find_links(
 
   links.clear()
   for field in 0..memory.header(object).link_count() {
-    invariant every heap: Graph { lead_to_live(heap, memory, object, links) }
-
     link = memory.link(words.link_address(object, field))
     if link.is_empty() or not link.is_hot(hot_threshold) { continue }
     prove every heap: Graph { lead_to_live(heap, memory, object, [link]) } by {

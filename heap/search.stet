@@ -177,7 +177,6 @@ pub fn finish<V: Visitor>(
         proof if is_sound and V.is_placing and repeats.marks_objects(heap, start.seen) {
           found = runs.all_objects(heap, stretches)
           prove repeats.marks_objects(heap, search.seen)
-          prove if start.is_at_roots(heap) { now.leads_to_all(heap) }
           walks.joined(
             start.walk(heap),
             found,

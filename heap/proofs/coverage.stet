@@ -109,6 +109,8 @@ proof fn shares_have_all(heap: Graph, search: Progress, workers: [Worker], share
 
   ends = workers.map(worker => worker.end)
   stack_is_searched(heap, search, workers, shares, shares.size)
+
+  // No worker stops short of the children of what it has searched.
   prove every number in 0..worker_count {
     every at: Int {
       (if search.has_searched(at) { ends[number].has_searched(at) })
