@@ -85,7 +85,7 @@ inline fn Tracer.trace(
 
     chain.push(object)
     onward.find_links(memory, object, @hot_threshold, @reserved, edit @links)
-    if @links.size > 1 { @push_branches(memory, chained) }
+    if @links.size > 1 { @push_branches(memory, chained, heap) }
     hottest = @links.first() else return object
     if not @seen.add(hottest.target()) { return object }
     object = hottest.target()
@@ -93,7 +93,11 @@ inline fn Tracer.trace(
 }
 
 // Ranks `links`, and pushes the targets of all but the hottest, with the next hottest on top.
-fn Tracer.push_branches(edit self, memory: Memory, chained: Marks) {
+fn Tracer.push_branches(edit self, memory: Memory, chained: Marks, heap: ProofOnly<Graph>) {
+  spec is_sound = heap.are_live(old @stack)
+    and every link in old @links { heap.is_live(link.target()) }
+  claim if is_sound { heap.are_live(@stack) }
+
   rank.sort(edit @links)
   for link in reverse @links[1..] {
     // From here on, a cold link that gets to this child first is on a nearby branch, as when a
