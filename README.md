@@ -1,7 +1,7 @@
 # locality
 This Stet package is a heap for linked objects that keeps the ones that your program reads together close together in memory. It samples the links that your program follows. When you ask it to collect, it frees what you can no longer reach, lays the heavily used chains of objects side by side at the front, and sends the seldom used branches to the far end. Old samples fade, so the layout follows your readers as their taste changes.
 
-It helps a program that walks the same paths through a large graph again and again, as readers do in a catalog of series, seasons and episodes. In the benchmark, listing a series' episodes is over four times as fast as after ordinary breadth-first copying. It won't help a graph that's read at random, and it can make things worse if readers only skim the top of each branch. Each collection reports how many lines of memory the sampled visits touch before and after, so you can try it on your own load.
+It helps a program that walks the same paths through a large graph again and again, as readers do in a catalog of series, seasons and episodes. In the benchmark, listing a series' episodes is about four times as fast as after ordinary breadth-first copying. It won't help a graph that's read at random, and it can make things worse if readers only skim the top of each branch. Each collection reports how many lines of memory the sampled visits touch before and after, so you can try it on your own load.
 
 ## Getting started
 Make a project, add the package to it, and let the package use random numbers. The last command puts that permission below the package's entry in package.stet.
