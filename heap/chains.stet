@@ -81,12 +81,14 @@ inline fn Tracer.trace(
   chain.clear()
   var object = head
   loop {
+    invariant (chain.first() else object) == head
     invariant if is_sound { heap.is_live(object) and heap.are_live(@stack) }
 
     chain.push(object)
     onward.find_links(memory, object, @hot_threshold, @reserved, edit @links)
     if @links.size > 1 { @push_branches(memory, chained, heap) }
     hottest = @links.first() else return object
+    prove if is_sound { heap.is_live(hottest.target()) }
     if not @seen.add(hottest.target()) { return object }
     object = hottest.target()
   }
@@ -96,7 +98,9 @@ inline fn Tracer.trace(
 fn Tracer.push_branches(edit self, memory: Memory, chained: Marks, heap: ProofOnly<Graph>) {
   spec is_sound = heap.are_live(old @stack)
     and every link in old @links { heap.is_live(link.target()) }
-  claim if is_sound { heap.are_live(@stack) }
+  claim if is_sound {
+    heap.are_live(@stack) and every link in @links { heap.is_live(link.target()) }
+  }
 
   rank.sort(edit @links)
   for link in reverse @links[1..] {
